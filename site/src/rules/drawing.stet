@@ -1,0 +1,60 @@
+// A drawing is a pile of strokes, from the bottom one up.
+import json { Json }
+import ./stroke { Stroke }
+import ./vector { Vector }
+
+// How far the pointer may miss a stroke, and still pick it.
+const picking_slack = 16.0
+
+pub type StrokeId = Int
+
+pub type Drawing { pub readonly strokes: Map<StrokeId, Stroke>, next_id: StrokeId }
+  // An id is never used again, so a new stroke can't inherit an erased one's pairing.
+  claim every id, _ in @strokes { id < @next_id }
+
+pub Drawing is Json
+
+pub fn Drawing.new(strokes: [Stroke] = []) -> Drawing {
+  var drawing = Drawing { strokes: Map(), next_id: 0 }
+  for stroke in strokes { drawing.add(stroke) }
+  drawing
+}
+
+pub fn Drawing.add(edit self, stroke: Stroke) {
+  claim @strokes.values() == old @strokes.values() + [stroke]
+  claim every id, earlier in old @strokes { @strokes.get(id) == earlier }
+
+  @strokes[@next_id] = stroke
+  @next_id += 1
+}
+
+pub fn Drawing.erase(edit self, id: StrokeId) {
+  claim not @strokes.has(id)
+  claim every other, stroke in old @strokes { other == id or @strokes.get(other) == stroke }
+
+  @strokes.retain((other, _) => other != id)
+}
+
+// Puts a stroke in another's place. It keeps that one's id, and so its pairings.
+pub fn Drawing.reshape(edit self, id: StrokeId, stroke: Stroke) {
+  claim every other, earlier in old @strokes {
+    @strokes.get(other) == if other == id { stroke } else { earlier }
+  }
+
+  if @strokes.has(id) { @strokes[id] = stroke }
+}
+
+// The top stroke under a spot, or else the nearest one that it only just misses.
+pub fn Drawing.stroke_at(self, spot: Vector) -> StrokeId? {
+  var found: StrokeId? = none, least_gap = picking_slack
+  for id, stroke in @strokes {
+    // A thin line is hard to hit when it lies on a wide stroke, so it counts as a little wider.
+    gap = max(stroke.gap_to(spot) - (if stroke.brush == :line { 5.0 } else { 0.0 }), 0.0)
+    if gap <= least_gap {
+      found = id
+      least_gap = gap
+    }
+  }
+
+  found
+}

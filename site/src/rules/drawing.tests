@@ -1,0 +1,29 @@
+import ./sketches { at, through }
+
+fn cross() -> Drawing {
+  Drawing([through([(0, 100), (200, 100)]), through([(100, 0), (100, 200)])])
+}
+
+test "the top stroke under the pointer is picked, or one that's just missed" {
+  expect cross().stroke_at(at(100, 100)) == 1
+  expect cross().stroke_at(at(70, 100)) == 0
+  expect cross().stroke_at(at(20, 135)) == 0
+  expect cross().stroke_at(at(20, 140)) is none
+}
+
+test "erasing keeps the others in order, and the id isn't used again" {
+  var drawing = cross()
+  drawing.add(through([(5, 5)]))
+  drawing.add(through([(6, 6)]))
+  drawing.erase(0)
+  drawing.erase(3)
+  drawing.add(through([(7, 7)]))
+  expect drawing.strokes.keys() == [1, 2, 4]
+}
+
+test "an erased stroke can't be reshaped back into the drawing" {
+  var drawing = cross()
+  drawing.erase(0)
+  drawing.reshape(0, through([(5, 5)]))
+  expect drawing.strokes.keys() == [1]
+}

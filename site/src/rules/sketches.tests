@@ -1,0 +1,9 @@
+// Short ways for tests to make strokes.
+import ./stroke { Brush, Point, Stroke }
+import ./vector { Vector }
+
+pub fn at(x: Int, y: Int) -> Vector { Vector { x: F64(x), y: F64(y) } }
+
+pub fn through(corners: [(Int, Int)], brush: Brush = :limb) -> Stroke {
+  Stroke { points: corners.map(((x, y)) => Point { x, y }), brush }
+}
