@@ -1,4 +1,5 @@
 // Short ways for tests to make strokes.
+import ./pairing { Link, Pairing }
 import ./stroke { Brush, Point, Stroke }
 import ./vector { Vector }
 
@@ -6,4 +7,12 @@ pub fn at(x: Int, y: Int) -> Vector { Vector { x: F64(x), y: F64(y) } }
 
 pub fn through(corners: [(Int, Int)], brush: Brush = :limb) -> Stroke {
   Stroke { points: corners.map(((x, y)) => Point { x, y }), brush }
+}
+
+pub fn pair(from: Int, to: Int) -> Link { Link { from, to } }
+
+pub fn chosen(links: [Link]) -> Pairing {
+  var pairing = Pairing()
+  for link in links { pairing.choose(link) }
+  pairing
 }

@@ -1,0 +1,86 @@
+// Which stroke of one key drawing turns into which stroke of the next.
+import json { Json }
+import ./drawing { Drawing, StrokeId }
+
+// A link with no `to` is a stroke that fades out, and one with no `from` fades in.
+pub data Link { from: StrokeId? = none, to: StrokeId? = none }
+
+pub fn Link.is_pair(self) -> Bool { @from is not none and @to is not none }
+
+pub fn Link.shares_stroke(self, other: Link) -> Bool {
+  (@from is not none and @from == other.from) or (@to is not none and @to == other.to)
+}
+
+// Whether the strokes that it names are still in their drawings.
+pub fn Link.fits(self, earlier: Drawing, later: Drawing) -> Bool {
+  if @from is some(id) and not earlier.strokes.has(id) { return false }
+  if @to is some(id) and not later.strokes.has(id) { return false }
+  @from is not none or @to is not none
+}
+
+pub type Pairing { pub readonly links: List<Link> }
+  // No stroke is in two links, so each has at most one partner.
+  // allow(slow-guard): only links made by hand are saved, and those are few.
+  claim every i in 0..@links.size {
+    every j in 0..i { not @links[i].shares_stroke(@links[j]) }
+  }
+
+pub Pairing is Json
+
+pub fn Pairing.new() -> Pairing { Pairing { links: [] } }
+
+// Makes a link, in place of any that its strokes were in.
+pub fn Pairing.choose(edit self, link: Link) {
+  claim @links.has(link)
+  claim every other in old @links { other.shares_stroke(link) or @links.has(other) }
+
+  @release(link)
+  @links.push(link)
+}
+
+// Removes the links that this one's strokes are in.
+pub fn Pairing.release(edit self, link: Link) {
+  claim @links == old @links.filter(other => not other.shares_stroke(link))
+
+  @links.retain(other => not other.shares_stroke(link))
+}
+
+// Makes a link only if its strokes are free.
+fn Pairing.offer(edit self, link: Link) {
+  if not @links.any(other => other.shares_stroke(link)) { @links.push(link) }
+}
+
+// Settles every stroke of two drawings. The links made by hand come first, then the close matches
+// in the order given, and whatever is left fades.
+pub fn settle(earlier: Drawing, later: Drawing, by_hand: Pairing, close: [Link]) -> Pairing {
+  // A pairing made by hand is never overruled.
+  claim every link in by_hand.links {
+    if link.fits(earlier, later) { result.links.has(link) }
+  }
+
+  // No stroke is forgotten, and none is made up.
+  claim every id, _ in earlier.strokes {
+    any link in result.links { link.from == id }
+  }
+
+  claim every id, _ in later.strokes {
+    any link in result.links { link.to == id }
+  }
+
+  claim every link in result.links { link.fits(earlier, later) }
+
+  // A stroke without a close match fades, unless it was paired by hand.
+  claim every link in result.links {
+    if link.is_pair() { close.has(link) or by_hand.links.has(link) }
+  }
+
+  var pairing = by_hand
+  pairing.links.retain(link => link.fits(earlier, later))
+  for link in close {
+    if link.fits(earlier, later) { pairing.offer(link) }
+  }
+
+  for id, _ in earlier.strokes { pairing.offer(Link { from: id }) }
+  for id, _ in later.strokes { pairing.offer(Link { to: id }) }
+  pairing
+}
