@@ -16,3 +16,14 @@ pub fn chosen(links: [Link]) -> Pairing {
   for link in links { pairing.choose(link) }
   pairing
 }
+
+pub fn backward(stroke: Stroke) -> Stroke { Stroke { ..stroke, points: stroke.points.reversed() } }
+
+// A circle that's begun at the given angle.
+pub fn ring(center: Vector, radius: F64, degrees: Int = 0) -> Stroke {
+  points = List.filled_by(37, i => {
+    Point.nearest(center.plus(Vector.polar(radius, F64(degrees + i * 10).to_radians())))
+  })
+
+  Stroke { points }
+}

@@ -1,0 +1,116 @@
+// How unlike two strokes are, by shape and position, whichever way round they were drawn.
+import ./outline { Outline, outline_steps }
+import ./vector { Line, Vector, half_turn, resample }
+
+// Two strokes are a close match if they cost less than this.
+pub const close_cost = 1000
+
+// What each kind of difference costs.
+const per_unit_moved = 2.0
+const for_other_shape = 900.0
+const for_double_length = 480.0
+const for_half_turn = 250.0
+const for_opening_loop = 350.0
+const for_other_brush = 350.0
+const for_other_material = 200.0
+const for_loose_end = 150.0
+const for_other_start = 30.0
+
+// A stroke shorter than this is mostly a dot, so its shape and direction say little.
+const dot_length = 50.0
+
+// How to read the later stroke, so that it runs the way that the earlier one does. A loop may also
+// have been begun at another place, which is `shift` steps of its outline further on.
+pub data Reading { is_reversed: Bool = false, shift: Int = 0 }
+
+// The line as it's read, in `steps` equal steps.
+pub fn Reading.follow(self, line: Line, steps: Int) -> Line {
+  points = resample(if @shift == 0 { line } else { line + [line[0]] }, steps)
+  List.filled_by(steps + 1, i => points[@index(i, steps)])
+}
+
+fn Reading.index(self, step: Int, steps: Int) -> Int {
+  along = if @is_reversed { steps - step } else { step }
+  if @shift == 0 { along } else { (along + @shift * steps / outline_steps) % steps }
+}
+
+pub data Likeness { cost: Int, reading: Reading }
+
+// Finds the reading that makes two strokes most alike. `drift` is how far the whole figure went.
+pub fn likeness(earlier: Outline, later: Outline, drift: Vector = Vector {}) -> Likeness {
+  shifts = if earlier.is_loop() and later.is_loop() { outline_steps } else { 1 }
+  var best = Reading {}, least = F64.infinity()
+  for shift in 0..shifts {
+    for is_reversed in [false, true] {
+      reading = Reading { is_reversed, shift }
+      cost = place_cost(earlier, later, reading, drift)
+        + shape_cost(earlier, later, reading)
+        + ends_cost(earlier, later, reading)
+      if cost < least {
+        best = reading
+        least = cost
+      }
+    }
+  }
+
+  Likeness { cost: (least + kind_cost(earlier, later)).round().to_int_clamped(0), reading: best }
+}
+
+// A stroke may have stayed behind or gone with the figure, which is cheaper than going alone.
+fn place_cost(earlier: Outline, later: Outline, reading: Reading, drift: Vector) -> F64 {
+  alone = distance_moved(earlier, later, reading, Vector {})
+  carried = distance_moved(earlier, later, reading, drift) + drift.length() / 2.0
+  min(alone, carried) * per_unit_moved
+}
+
+// A limb that swings keeps one end still, so the part that moved least counts most.
+fn distance_moved(earlier: Outline, later: Outline, reading: Reading, drift: Vector) -> F64 {
+  center = earlier.center.plus(drift).distance(later.center)
+  var least = center
+  for step in [0, outline_steps] {
+    tip = later.points[reading.index(step, outline_steps)]
+    least = min(least, earlier.points[step].plus(drift).distance(tip))
+  }
+
+  least * 0.6 + center * 0.4
+}
+
+// Turns and scales one stroke to lie on the other as well as it can (a Procrustes fit), and charges
+// for the turn and for what still doesn't fit.
+fn shape_cost(earlier: Outline, later: Outline, reading: Reading) -> F64 {
+  var fit = Vector {}, earlier_spread = 0.0, later_spread = 0.0
+  for step, point in earlier.points {
+    from = point.minus(earlier.center)
+    to = later.points[reading.index(step, outline_steps)].minus(later.center)
+    fit.x += from.dot(to)
+    fit.y += from.cross(to)
+    earlier_spread += from.dot(from)
+    later_spread += to.dot(to)
+  }
+
+  if earlier_spread * later_spread == 0.0 { return 0.0 }
+  misfit = 1.0 - fit.dot(fit) / (earlier_spread * later_spread)
+  weight = min(min(earlier.length, later.length) / dot_length, 1.0)
+  weight * (misfit * for_other_shape + fit.angle().abs() / half_turn * for_half_turn)
+}
+
+fn ends_cost(earlier: Outline, later: Outline, reading: Reading) -> F64 {
+  if earlier.is_loop() and later.is_loop() { return charge(reading.shift != 0, for_other_start) }
+  start = if reading.is_reversed { later.is_end_joined } else { later.is_start_joined }
+  end = if reading.is_reversed { later.is_start_joined } else { later.is_end_joined }
+  charge(earlier.is_start_joined != start, for_loose_end)
+    + charge(earlier.is_end_joined != end, for_loose_end)
+}
+
+// The differences that no reading can change.
+fn kind_cost(earlier: Outline, later: Outline) -> F64 {
+  doublings = ((earlier.length + dot_length) / (later.length + dot_length)).log2().abs()
+  doublings * for_double_length
+    + charge(earlier.is_loop() != later.is_loop(), for_opening_loop)
+    + charge(earlier.brush != later.brush, for_other_brush)
+    + charge(earlier.material != later.material, for_other_material)
+}
+
+fn charge(applies: Bool, cost: F64) -> F64 {
+  if applies { cost } else { 0.0 }
+}

@@ -1,0 +1,50 @@
+// What's needed to compare a stroke with others, worked out once for each stroke.
+import ./drawing { Drawing, StrokeId }
+import ./stroke { Brush, Material, Stroke }
+import ./vector { Line, Vector, center_of, length_of, resample }
+
+pub const outline_steps = 16
+
+// Two strokes touch if the gap between their ink is no wider than this.
+const touching_gap = 14.0
+
+pub data Outline {
+  id: StrokeId,
+  points: Line,
+  center: Vector,
+  length: F64,
+  brush: Brush,
+  material: Material,
+  // Whether each end touches another stroke. That's what tells a shoulder from a hand.
+  is_start_joined: Bool = false,
+  is_end_joined: Bool = false,
+}
+
+pub fn Outline.new(id: StrokeId, stroke: Stroke) -> Outline {
+  points = resample(stroke.line(), outline_steps)
+  center = center_of(points)
+  length = length_of(points)
+  Outline { id, points, center, length, brush: stroke.brush, material: stroke.material }
+}
+
+pub fn Outline.start(self) -> Vector { @points[0] }
+pub fn Outline.end(self) -> Vector { @points[outline_steps] }
+pub fn Outline.is_loop(self) -> Bool { @start().distance(@end()) < @length * 0.15 }
+
+fn Outline.is_touched(self, tip: Vector, brush: Brush) -> Bool {
+  reach = (@brush.width + brush.width) / 2.0 + touching_gap
+  tip.distance(@center) <= @length + reach and tip.distance_to_line(@points) <= reach
+}
+
+pub fn outlines_of(drawing: Drawing) -> List<Outline> {
+  all = drawing.strokes.map((id, stroke) => Outline(id, stroke))
+  all.map(outline => Outline {
+    ..outline,
+    is_start_joined: is_joined(outline, outline.start(), all),
+    is_end_joined: is_joined(outline, outline.end(), all),
+  })
+}
+
+fn is_joined(outline: Outline, tip: Vector, all: [Outline]) -> Bool {
+  all.any(other => other.id != outline.id and other.is_touched(tip, outline.brush))
+}
