@@ -7,6 +7,8 @@ pub const close_cost = 1000
 
 // What each kind of difference costs.
 const per_unit_moved = 2.0
+const per_squared_unit_carried = 0.001
+const per_unit_of_socket = 3.0
 const for_other_shape = 900.0
 const for_double_length = 480.0
 const for_half_turn = 250.0
@@ -58,9 +60,9 @@ pub fn likeness(earlier: Outline, later: Outline, drift: Vector = Vector {}) -> 
 
 // A stroke may have stayed behind or gone with the figure, which is cheaper than going alone.
 fn place_cost(earlier: Outline, later: Outline, reading: Reading, drift: Vector) -> F64 {
-  alone = distance_moved(earlier, later, reading, Vector {})
-  carried = distance_moved(earlier, later, reading, drift) + drift.length() / 2.0
-  min(alone, carried) * per_unit_moved
+  alone = distance_moved(earlier, later, reading, Vector {}) * per_unit_moved
+  carried = distance_moved(earlier, later, reading, drift) * per_unit_moved
+  min(alone, carried + drift.dot(drift) * per_squared_unit_carried)
 }
 
 // A limb that swings keeps one end still, so the part that moved least counts most.
@@ -72,7 +74,7 @@ fn distance_moved(earlier: Outline, later: Outline, reading: Reading, drift: Vec
     least = min(least, earlier.points[step].plus(drift).distance(tip))
   }
 
-  least * 0.6 + center * 0.4
+  least * 0.75 + center * 0.25
 }
 
 // Turns and scales one stroke to lie on the other as well as it can (a Procrustes fit), and charges
@@ -96,10 +98,17 @@ fn shape_cost(earlier: Outline, later: Outline, reading: Reading) -> F64 {
 
 fn ends_cost(earlier: Outline, later: Outline, reading: Reading) -> F64 {
   if earlier.is_loop() and later.is_loop() { return charge(reading.shift != 0, for_other_start) }
-  start = if reading.is_reversed { later.is_end_joined } else { later.is_start_joined }
-  end = if reading.is_reversed { later.is_start_joined } else { later.is_end_joined }
-  charge(earlier.is_start_joined != start, for_loose_end)
-    + charge(earlier.is_end_joined != end, for_loose_end)
+  start = if reading.is_reversed { later.end_socket } else { later.start_socket }
+  end = if reading.is_reversed { later.start_socket } else { later.end_socket }
+  socket_cost(earlier.start_socket, start) + socket_cost(earlier.end_socket, end)
+}
+
+fn socket_cost(earlier: Vector?, later: Vector?) -> F64 {
+  match (earlier, later) {
+    (some(from), some(to)) => min(from.distance(to) * per_unit_of_socket, for_loose_end)
+    (none, none) => 0.0
+    else => for_loose_end
+  }
 }
 
 // The differences that no reading can change.

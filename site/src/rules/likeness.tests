@@ -36,6 +36,11 @@ test "a loop is read from the same side, wherever it was begun" {
   expect points[0].distance(at(400, 300)) < 2.0 and points[4].distance(at(300, 400)) < 2.0
 }
 
+test "a shaky tap is a dot, and not a loop" {
+  shaky = through([(300, 300), (302, 300), (302, 302), (300, 300)])
+  expect compare(through([(300, 300)]), shaky).cost < 100
+}
+
 test "a forearm is read from the elbow, though the hand ends up nearer to where the elbow was" {
   earlier =
     outlines_of(Drawing([through([(0, 300), (100, 300)]), through([(100, 300), (200, 300)])]))

@@ -15,9 +15,10 @@ pub data Outline {
   length: F64,
   brush: Brush,
   material: Material,
-  // Whether each end touches another stroke. That's what tells a shoulder from a hand.
-  is_start_joined: Bool = false,
-  is_end_joined: Bool = false,
+  // If an end touches other strokes, where it is from the middle of the widest one. That tells a
+  // shoulder from a hand, and a left hip from a right one.
+  start_socket: Vector? = none,
+  end_socket: Vector? = none,
 }
 
 pub fn Outline.new(id: StrokeId, stroke: Stroke) -> Outline {
@@ -29,7 +30,11 @@ pub fn Outline.new(id: StrokeId, stroke: Stroke) -> Outline {
 
 pub fn Outline.start(self) -> Vector { @points[0] }
 pub fn Outline.end(self) -> Vector { @points[outline_steps] }
-pub fn Outline.is_loop(self) -> Bool { @start().distance(@end()) < @length * 0.15 }
+
+// A shaky tap can end where it began too, but it has no hole in it.
+pub fn Outline.is_loop(self) -> Bool {
+  @length > @brush.width * 3.0 and @start().distance(@end()) < @length * 0.15
+}
 
 fn Outline.is_touched(self, tip: Vector, brush: Brush) -> Bool {
   reach = (@brush.width + brush.width) / 2.0 + touching_gap
@@ -40,11 +45,13 @@ pub fn outlines_of(drawing: Drawing) -> List<Outline> {
   all = drawing.strokes.map((id, stroke) => Outline(id, stroke))
   all.map(outline => Outline {
     ..outline,
-    is_start_joined: is_joined(outline, outline.start(), all),
-    is_end_joined: is_joined(outline, outline.end(), all),
+    start_socket: socket(outline, outline.start(), all),
+    end_socket: socket(outline, outline.end(), all),
   })
 }
 
-fn is_joined(outline: Outline, tip: Vector, all: [Outline]) -> Bool {
-  all.any(other => other.id != outline.id and other.is_touched(tip, outline.brush))
+fn socket(outline: Outline, tip: Vector, all: [Outline]) -> Vector? {
+  touched = all.filter(other => other.id != outline.id and other.is_touched(tip, outline.brush))
+  host = try touched.max_by(other => (other.brush.width, other.length))
+  tip.minus(host.center)
 }
