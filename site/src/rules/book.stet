@@ -1,0 +1,123 @@
+// A flipbook is its key drawings, each on a page of its own, and the pairings made by hand.
+import json { Json }
+import ./drawing { Drawing }
+import ./pairing { Pairing }
+
+pub const most_pages = 999
+pub type PageNumber = Int where 1 <= it <= most_pages
+
+// How far a new key drawing is from the one before, until it's moved.
+pub const usual_spacing = 12
+
+type KeyId = Int
+
+// Pairings go by the other key's id and not its page, so they outlast a move. If a third drawing
+// comes between the two, they wait until the two are neighbors again.
+type KeyDrawing { id: KeyId, drawing: Drawing, by_hand: Map<KeyId, Pairing> = Map() }
+pub KeyDrawing is Json
+
+pub type Book { keys: Map<PageNumber, KeyDrawing>, next_id: KeyId }
+  claim every _, key in @keys { key.id < @next_id }
+
+pub Book is Json
+
+// Two key drawings that have no other between them.
+pub data Span { from: PageNumber, to: PageNumber } where from < to
+
+pub fn Book.new(drawings: [Drawing] = []) -> Book {
+  var book = Book { keys: Map(), next_id: 0 }
+  for index, drawing in drawings { book.put_drawing(1 + index * usual_spacing, drawing) }
+  book
+}
+
+pub fn Book.is_key(self, page: PageNumber) -> Bool { @keys.has(page) }
+pub fn Book.drawing_on(self, page: PageNumber) -> Drawing? { @keys.get(page)?.drawing }
+pub fn Book.key_pages(self) -> List<PageNumber> { @keys.keys().sorted() }
+
+pub fn Book.key_before(self, page: PageNumber) -> PageNumber? {
+  @keys.keys().filter(other => other < page).max()
+}
+
+pub fn Book.key_after(self, page: PageNumber) -> PageNumber? {
+  @keys.keys().filter(other => other > page).min()
+}
+
+// The span that a page is in or begins.
+pub fn Book.span_at(self, page: PageNumber) -> Span? {
+  claim if result is some(span) {
+    span.from <= page < span.to
+      and @is_key(span.from)
+      and @is_key(span.to)
+      and every other, _ in @keys { other <= span.from or other >= span.to }
+  }
+
+  Span { from: if @is_key(page) { page } else { try @key_before(page) }, to: try @key_after(page) }
+}
+
+// The pairings made by hand from one page's drawing to another's.
+pub fn Book.by_hand(self, from: PageNumber, to: PageNumber) -> Pairing {
+  earlier = @keys.get(from) else return Pairing()
+  later = @keys.get(to) else return Pairing()
+  earlier.by_hand.get(later.id) else Pairing()
+}
+
+pub fn Book.put_drawing(edit self, page: PageNumber, drawing: Drawing) {
+  claim identical(@drawing_on(page), some(drawing))
+  claim every other: PageNumber {
+    other == page or identical(@drawing_on(other), old @drawing_on(other))
+  }
+
+  claim every from, _ in old @keys {
+    every to, _ in old @keys { @by_hand(from, to) == old @by_hand(from, to) }
+  }
+
+  if edit @keys.get(page) is some(key) {
+    key.drawing = drawing
+  } else {
+    @keys[page] = KeyDrawing { id: @next_id, drawing }
+    @next_id += 1
+  }
+}
+
+pub fn Book.put_by_hand(edit self, span: Span, pairing: Pairing) {
+  claim if @is_key(span.from) and @is_key(span.to) { @by_hand(span.from, span.to) == pairing }
+  claim every page: PageNumber { identical(@drawing_on(page), old @drawing_on(page)) }
+
+  later_id = @keys.get(span.to)?.id else return
+  if edit @keys.get(span.from) is some(earlier) { earlier.by_hand[later_id] = pairing }
+}
+
+// Returns false if there's no key drawing to move, or if it would land on one.
+pub fn Book.move_key(edit self, from: PageNumber, to: PageNumber) -> Bool {
+  claim result == (old @is_key(from) and not old @is_key(to))
+  claim if not result { identical(self, old self) }
+  claim if result {
+    identical(@drawing_on(to), old @drawing_on(from)) and not @is_key(from)
+  }
+
+  claim every other, _ in old @keys {
+    if result and other != from {
+      identical(@drawing_on(other), old @drawing_on(other))
+        and @by_hand(other, to) == old @by_hand(other, from)
+        and @by_hand(to, other) == old @by_hand(from, other)
+    }
+  }
+
+  if @keys.has(to) or not @keys.has(from) { return false }
+  key = @keys.swap_remove(from) else panic("the key was just found")
+  @keys[to] = key
+  true
+}
+
+pub fn Book.remove_key(edit self, page: PageNumber) {
+  claim not @is_key(page)
+  claim every other: PageNumber {
+    other == page or identical(@drawing_on(other), old @drawing_on(other))
+  }
+
+  claim every from, _ in @keys {
+    every to, _ in @keys { @by_hand(from, to) == old @by_hand(from, to) }
+  }
+
+  _ = @keys.swap_remove(page)
+}

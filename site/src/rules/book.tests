@@ -1,0 +1,36 @@
+import ./sketches { chosen, pair, through }
+
+fn dot(x: Int) -> Drawing { Drawing([through([(x, 0)])]) }
+
+fn paired_book() -> Book {
+  var book = Book([dot(1), dot(2), dot(3)])
+  book.put_by_hand(Span { from: 1, to: 13 }, chosen([pair(0, 0)]))
+  book
+}
+
+test "a page is in the span between its nearest keys" {
+  book = paired_book()
+  expect book.key_pages() == [1, 13, 25]
+  expect book.span_at(12) == Span { from: 1, to: 13 }
+  expect book.span_at(13) == Span { from: 13, to: 25 }
+  expect book.span_at(25) is none
+}
+
+test "a pairing waits while another drawing is in between" {
+  var book = paired_book()
+  expect book.move_key(25, 7)
+  expect book.by_hand(1, 7).links == [] and book.by_hand(7, 13).links == []
+  book.remove_key(7)
+  expect book.by_hand(1, 13).links == [pair(0, 0)]
+}
+
+test "a new drawing doesn't inherit the pairings of one that was torn out" {
+  var book = paired_book()
+  book.remove_key(13)
+  book.put_drawing(13, dot(9))
+  expect book.by_hand(1, 13).links == []
+}
+
+test "a book reads back from JSON" {
+  expect json.try_decode<Book>(json.encode(paired_book())) == paired_book()
+}
