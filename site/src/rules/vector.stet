@@ -21,6 +21,13 @@ pub fn Vector.toward(self, other: Vector, share: F64) -> Vector {
   Vector { x: blend(@x, other.x, share), y: blend(@y, other.y, share) }
 }
 
+pub fn Vector.turned(self, angle: F64) -> Vector { Vector.polar(@length(), @angle() + angle) }
+
+// The same direction as `angle`, but no more than half a turn from `near`.
+pub fn unwind(angle: F64, near: F64) -> F64 {
+  near + (angle - near + half_turn).floor_mod(2.0 * half_turn) - half_turn
+}
+
 pub fn blend(from: F64, to: F64, share: F64) -> F64 { from + (to - from) * share }
 
 // A path through one or more points, in straight steps.

@@ -1,0 +1,96 @@
+// How one stroke turns into its partner. Sliding each point straight across would shrink a limb on
+// the way. So a stroke is a chain of short bones, whose lengths and angles change instead.
+import ./likeness { Reading }
+import ./outline { outline_steps }
+import ./stroke { Stroke }
+import ./vector { Line, Vector, blend, center_of, length_of, resample, unwind }
+
+const bone_length = 5.0
+const most_bones_per_step = 32
+
+// A point that moves less than this was meant to stand still.
+const planted_slack = 20.0
+
+type Bone { from_length: F64, to_length: F64, angle: F64, turn: F64 }
+
+// `from` and `to` have the same number of points. `pivot` is the one that moves least, and `turn`
+// is how far the stroke turns as a whole.
+pub type Swing {
+  pub readonly from: Line,
+  pub readonly to: Line,
+  pub readonly width: F64,
+  pub readonly pivot: Int,
+  pub readonly turn: F64,
+  bones: List<Bone>,
+}
+
+pub fn Swing.new(earlier: Stroke, later: Stroke, reading: Reading = Reading {}) -> Swing {
+  lengths = (length_of(earlier.line()), length_of(later.line()))
+  per_step = max(lengths.0, lengths.1) / bone_length / F64(outline_steps)
+  steps = per_step.ceil().to_int_clamped(1, most_bones_per_step) * outline_steps
+  from = resample(earlier.line(), steps)
+  to = reading.follow(later.line(), steps)
+
+  width = min(earlier.brush.width, later.brush.width)
+  is_dot = min(lengths.0, lengths.1) < width / 2.0
+  turn = if is_dot { 0.0 } else { overall_turn(from, to) }
+  bones = List.filled_by(steps, i => Bone(from[i + 1].minus(from[i]), to[i + 1].minus(to[i]), turn))
+  Swing { from, to, width, pivot: stillest_point(from, to), turn, bones }
+}
+
+// A bone goes the same way round as the whole stroke, or the stroke would tie itself in a knot.
+fn Bone.new(from: Vector, to: Vector, overall: F64) -> Bone {
+  start = if from.length() == 0.0 { to.angle() } else { from.angle() }
+  end = if to.length() == 0.0 { start } else { to.angle() }
+  Bone {
+    from_length: from.length(),
+    to_length: to.length(),
+    angle: start,
+    turn: unwind(end - start, overall),
+  }
+}
+
+fn overall_turn(from: Line, to: Line) -> F64 {
+  (from_center, to_center) = (center_of(from), center_of(to))
+  var fit = Vector {}
+  for i in 0..from.size {
+    (before, after) = (from[i].minus(from_center), to[i].minus(to_center))
+    fit = fit.plus(Vector { x: before.dot(after), y: before.cross(after) })
+  }
+
+  fit.angle()
+}
+
+fn stillest_point(from: Line, to: Line) -> Int {
+  var best = 0
+  for i in 1..from.size {
+    if from[i].distance(to[i]) < from[best].distance(to[best]) { best = i }
+  }
+
+  best
+}
+
+pub fn Swing.is_planted(self) -> Bool { @from[@pivot].distance(@to[@pivot]) < planted_slack }
+
+// The stroke when it's `share` of the way there, from 0 to 1.
+pub fn Swing.line_at(self, share: F64) -> Line {
+  var tip = Vector {}, line: List<Vector> = [tip]
+  for bone in @bones {
+    length = blend(bone.from_length, bone.to_length, share)
+    tip = tip.plus(Vector.polar(length, bone.angle + bone.turn * share))
+    line.push(tip)
+  }
+
+  @hold_ends(edit line, share)
+  shift = @from[@pivot].toward(@to[@pivot], share).minus(line[@pivot])
+  line.map(point => point.plus(shift))
+}
+
+// If the ends lie the same way in both drawings, as a loop's or a smile's do, they mustn't part.
+fn Swing.hold_ends(self, edit line: List<Vector>, share: F64) {
+  last = @bones.size
+  (before, after) = (@from[last].minus(@from[0]), @to[last].minus(@to[0]))
+  if before.distance(after) > 0.3 * length_of(@from) { return }
+  error = before.toward(after, share).minus(line[last])
+  for i in 0..=last { line[i] = line[i].plus(error.times(F64(i) / F64(last))) }
+}
