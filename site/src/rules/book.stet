@@ -32,6 +32,7 @@ pub fn Book.new(drawings: [Drawing] = []) -> Book {
 
 pub fn Book.is_key(self, page: PageNumber) -> Bool { @keys.has(page) }
 pub fn Book.drawing_on(self, page: PageNumber) -> Drawing? { @keys.get(page)?.drawing }
+pub fn Book.drawing_or_blank(self, page: PageNumber) -> Drawing { @drawing_on(page) else Drawing() }
 pub fn Book.key_pages(self) -> List<PageNumber> { @keys.keys().sorted() }
 
 pub fn Book.key_before(self, page: PageNumber) -> PageNumber? {

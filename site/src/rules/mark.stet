@@ -1,0 +1,58 @@
+// A mark is a stroke as it's shown on some page. Between key drawings, it may be part of the way
+// from one brush or material to another, or half faded.
+import ./stroke { Stroke }
+import ./vector { Line, Vector, blend }
+
+pub data Mark { line: Line, width: F64, core: F64, face: u32, edge: u32, opacity: F64 = 1.0 }
+
+pub fn Mark.new(stroke: Stroke) -> Mark {
+  Mark {
+    line: stroke.line(),
+    width: stroke.brush.width,
+    core: stroke.brush.core,
+    face: stroke.material.face,
+    edge: stroke.material.edge,
+  }
+}
+
+pub spec fn Mark.is_exactly(self, stroke: Stroke) -> Bool {
+  identical((@width, @core, @opacity), (stroke.brush.width, stroke.brush.core, 1.0))
+    and (@face, @edge) == (stroke.material.face, stroke.material.edge)
+    and @line.size == stroke.points.size
+    and every i, point in stroke.points {
+      identical(@line[i], Vector { x: F64(point.x), y: F64(point.y) })
+    }
+}
+
+// A mark along `line`, whose ink is `share` of the way to the other's.
+pub fn Mark.toward(self, other: Mark, share: F64, line: Line) -> Mark {
+  Mark {
+    line,
+    width: blend(@width, other.width, share),
+    core: blend(@core, other.core, share),
+    face: mix(@face, other.face, share),
+    edge: mix(@edge, other.edge, share),
+    opacity: blend(@opacity, other.opacity, share),
+  }
+}
+
+fn mix(from: u32, to: u32, share: F64) -> u32 {
+  var color: u32 = 0
+  for shift in [0, 8, 16] {
+    channel = blend(F64((from >> shift) & 255), F64((to >> shift) & 255), share)
+    color |= u32(channel.round().to_int_clamped(0, 255)) << shift
+  }
+
+  color
+}
+
+// The `d` of an SVG path. It repeats the first point, since a path with no steps isn't drawn.
+pub fn path_of(line: Line) -> Text {
+  spots = line.map(point => "{short(point.x)},{short(point.y)}")
+  "M{spots[0]}L{spots.join(" ")}"
+}
+
+fn short(number: F64) -> Text {
+  text = number.to_fixed(1)
+  text.strip_suffix(".0") else text
+}

@@ -1,0 +1,93 @@
+// The pages between two key drawings.
+import ./book { Book, PageNumber, Span }
+import ./drawing { Drawing }
+import ./mark { Mark }
+import ./matching { Comparison, match_strokes }
+import ./pairing { Link, Pairing }
+import ./rig { Rig }
+import ./swing { Swing }
+import ./vector { Line, length_of }
+
+const trail_steps = 16
+const shortest_trail = 60.0
+
+// `swing` is the part's place in the rig. It has none if it fades or stands still.
+type Part { link: Link, from: Mark, to: Mark, swing: Int? = none }
+
+pub type Motion {
+  pub readonly span: Span,
+  pub readonly pairing: Pairing,
+  parts: List<Part>,
+  rig: Rig,
+}
+
+pub fn Motion.new(book: Book, span: Span) -> Motion {
+  claim every link in book.by_hand(span.from, span.to).links {
+    if link.fits(book.drawing_or_blank(span.from), book.drawing_or_blank(span.to)) {
+      result.pairing.links.has(link)
+    }
+  }
+
+  (earlier, later) = (book.drawing_or_blank(span.from), book.drawing_or_blank(span.to))
+  comparison = Comparison(earlier, later)
+  pairing = match_strokes(earlier, later, book.by_hand(span.from, span.to), comparison)
+  var parts = pairing.links.map(link => Part(link, earlier, later)), swings = List<Swing>()
+  for edit part in parts {
+    swing = swing_of(part.link, earlier, later, comparison) else continue
+    part.swing = swings.size
+    swings.push(swing)
+  }
+
+  Motion { span, pairing, parts, rig: Rig(swings) }
+}
+
+fn Part.new(link: Link, earlier: Drawing, later: Drawing) -> Part {
+  match (mark_of(earlier, link.from), mark_of(later, link.to)) {
+    (some(from), some(to)) => Part { link, from, to }
+    (some(from), none) => Part { link, from, to: Mark { ..from, opacity: 0.0 } }
+    (none, some(to)) => Part { link, from: Mark { ..to, opacity: 0.0 }, to }
+    (none, none) => panic("a settled link has a stroke")
+  }
+}
+
+fn mark_of(drawing: Drawing, id: Int?) -> Mark? { Mark(try drawing.strokes.get(try id)) }
+
+fn swing_of(link: Link, earlier: Drawing, later: Drawing, comparison: Comparison) -> Swing? {
+  from = try earlier.strokes.get(try link.from)
+  to = try later.strokes.get(try link.to)
+  if from.points == to.points { return none }
+  Swing(from, to, reading: (try comparison.of(link)).reading)
+}
+
+// How far along a page is. A statue eases out of one pose and into the next.
+fn Motion.share_on(self, page: PageNumber) -> F64 {
+  time = (F64(page - @span.from) / F64(@span.to - @span.from)).clamp(0.0, 1.0)
+  time * time * (3.0 - 2.0 * time)
+}
+
+// Each link's mark on a page. They're piled up as they are in the nearer key drawing.
+pub fn Motion.marks_on(self, page: PageNumber) -> List<(Link, Mark)> {
+  share = @share_on(page)
+  lines = @rig.lines_at(share)
+  var marks = @parts.map(part => {
+    line = if part.swing is some(index) { lines[index] } else { part.from.line }
+    (part.link, part.from.toward(part.to, share, line))
+  })
+
+  marks.sort_by(((link, _)) => (if share < 0.5 { link.from } else { link.to }) else Int.max_value())
+  marks
+}
+
+// The arc that the freer end of each moving stroke travels along.
+pub fn Motion.trails(self) -> List<Line> {
+  moments = List.filled_by(trail_steps + 1, step => @rig.lines_at(F64(step) / F64(trail_steps)))
+  var trails = List<Line>()
+  for index, line in moments[0] {
+    start = moments.map(lines => lines[index][0])
+    end = moments.map(lines => lines[index][line.size - 1])
+    trail = if length_of(start) > length_of(end) { start } else { end }
+    if min(length_of(trail), length_of(line)) >= shortest_trail { trails.push(trail) }
+  }
+
+  trails
+}

@@ -1,0 +1,61 @@
+import ./book { Span }
+import ./drawing { Drawing }
+import ./mark { path_of }
+import ./sketches { at, chosen, pair, ring, through }
+import ./stroke { Stroke }
+
+const first_span = Span { from: 1, to: 13 }
+
+fn shown(book: Book, page: PageNumber) -> List<Mark> {
+  marks_on(book, page, motion: book.span_at(page).map(span => Motion(book, span)))
+}
+
+fn two_keys(earlier: [Stroke], later: [Stroke]) -> Book { Book([Drawing(earlier), Drawing(later)]) }
+
+test "a ball eases from one key to the next, and the pages after that are blank" {
+  book = two_keys([through([(100, 50)])], [through([(420, 50)])])
+  expect [1, 4, 7, 10, 13].map(page => shown(book, page)[0].line[0].x)
+    == [100.0, 150.0, 260.0, 370.0, 420.0]
+  expect path_of(shown(book, 13)[0].line) == "M420,50L420,50"
+  expect shown(book, 14) == []
+}
+
+test "strokes with no partner fade where they stand" {
+  (post, hoop) = (through([(100, 100), (100, 300)]), ring(at(900, 500), 90.0))
+  expect shown(two_keys([post], [hoop]), 4)
+    == [Mark { ..Mark(post), opacity: 0.84375 }, Mark { ..Mark(hoop), opacity: 0.15625 }]
+}
+
+test "strokes that are nothing alike move if they're paired by hand" {
+  var book = two_keys([through([(100, 100), (100, 300)])], [ring(at(900, 500), 90.0)])
+  book.put_by_hand(first_span, chosen([pair(0, 0)]))
+  expect shown(book, 4).map(mark => mark.opacity) == [1.0]
+}
+
+test "width and color change on the way" {
+  gold = Stroke { ..through([(9, 9)], brush: :body), material: :gold }
+  mark = shown(two_keys([through([(9, 9)])], [gold]), 7)[0]
+  expect (mark.width, mark.core, mark.face) == (74.0, 64.0, 0xf9e1a7)
+}
+
+test "strokes are piled up as in the nearer key drawing" {
+  (head, eye) = (through([(9, 9)], brush: :body), through([(9, 9)], brush: :line))
+  book = two_keys([head, eye], [eye, head])
+  expect shown(book, 2).map(mark => mark.width) == [104.0, 6.0]
+  expect shown(book, 12).map(mark => mark.width) == [6.0, 104.0]
+}
+
+test "a trail follows the hand and not the shoulder" {
+  book = two_keys([through([(300, 300), (500, 300)])], [through([(300, 300), (300, 100)])])
+  trails = Motion(book, first_span).trails()
+  expect trails.size == 1
+    and trails[0].all(point => point.distance(at(300, 300)).is_near(200.0, 0.01))
+}
+
+test "any two drawings have pages between them" (earlier: List<Stroke>, later: List<Stroke>) {
+  marks = shown(two_keys(earlier, later), 7)
+  expect marks.all(mark => mark.line.all(point => point.length().is_finite()))
+
+  // Halfway there, a pair is one solid mark and a stroke by itself is half of one.
+  expect marks.sum(mark => mark.opacity) * 2.0 == F64(earlier.size + later.size)
+}
