@@ -1,0 +1,38 @@
+.wall {
+  container-type: size;
+  display: grid;
+  place-items: center;
+  flex: 1;
+}
+
+.frame {
+  --molding: 12px;
+  box-sizing: content-box;
+  width: min(100cqw - 2 * var(--molding), 1.5 * (100cqh - 2 * var(--molding)));
+  padding: var(--molding);
+  border-radius: 4px;
+  background: linear-gradient(135deg, #f0d083, #b3822c 35%, #e3b653 60%, #94671e);
+  box-shadow: inset 0 0 0 2px #7a5210, inset 0 0 0 5px #f6df9f80, 0 12px 30px #0008;
+}
+
+#paper {
+  display: block;
+  width: 100%;
+  background: var(--paper);
+  outline: 2px solid #7a5210;
+  touch-action: none;
+  user-select: none;
+}
+
+.trail {
+  fill: none;
+  stroke: var(--pencil);
+  stroke-width: 4;
+  stroke-dasharray: 1 12;
+  opacity: 0.6;
+}
+
+@media (max-width: 900px) {
+  .wall { flex: none; aspect-ratio: 1.47; }
+  .frame { --molding: 6px; }
+}

@@ -1,0 +1,23 @@
+// What page tests do and read, as a visitor would.
+import json
+import test_tabs { BrowserTab, css, open_tab }
+import ./rules/book { Book }
+import ./rules/drawing { Drawing }
+import ./rules/stroke { Stroke }
+
+// Opens the page with key drawings saved on pages 1, 13, 25 and so on.
+pub fn open_with(drawings: [List<Stroke>]) -> BrowserTab {
+  tab = open_tab("/")
+  tab.store(:local, "flipbook", json.encode(Book(drawings.map(strokes => Drawing(strokes)))))
+  tab.reload()
+  tab
+}
+
+// The path of each mark in a group, from the bottom one up.
+pub fn paths(tab: BrowserTab, group: Str = "#ink") -> List<Text> {
+  List.filled_by(tab.count(css("{group} .mark")), index => {
+    tab.attribute(css("{group} .mark:nth-of-type({index + 1}) .edge"), "d") else ""
+  })
+}
+
+pub fn counter(tab: BrowserTab) -> Text { tab.texts(css("#counter"))[0] }
