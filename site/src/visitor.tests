@@ -21,3 +21,19 @@ pub fn paths(tab: BrowserTab, group: Str = "#ink") -> List<Text> {
 }
 
 pub fn counter(tab: BrowserTab) -> Text { tab.texts(css("#counter"))[0] }
+
+// Moves the pointer to a spot that's given in the paper's own units.
+pub fn point(tab: BrowserTab, x: Int, y: Int) { tab.point_at(css("#paper"), F64(x), F64(y)) }
+
+// Presses the pointer and moves it through some spots, without lifting it.
+pub fn press_along(tab: BrowserTab, spots: [(Int, Int)]) {
+  for index, spot in spots {
+    point(tab, spot.0, spot.1)
+    if index == 0 { tab.pointer_down() }
+  }
+}
+
+pub fn drag(tab: BrowserTab, spots: [(Int, Int)]) {
+  press_along(tab, spots)
+  tab.pointer_up()
+}

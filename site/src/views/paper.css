@@ -24,6 +24,8 @@
   user-select: none;
 }
 
+.editable { cursor: crosshair; }
+
 .trail {
   fill: none;
   stroke: var(--pencil);

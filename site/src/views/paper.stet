@@ -1,6 +1,8 @@
 // The open page, in its frame.
 import ../rules/mark { path_of }
 import ../rules/stroke { paper_height, paper_width }
+import ../rules/vector { Vector }
+import ../state/easel
 import ../state/flipbook
 import ./ink { Ink }
 
@@ -12,12 +14,21 @@ pub view Paper() {
         viewBox="0 0 {paper_width} {paper_height}"
         role="img"
         aria-label="The drawing on page {flipbook.page}"
+        class={if flipbook.span_around is none { "editable" } else { "filled-in" }}
+        on.pointerdown={if event.button == 0 { easel.put_down(event.id, spot_of(event)) }}
+        on.pointermove={easel.move_to(event.id, spot_of(event))}
+        on.pointerup={easel.lift(event.id)}
+        on.pointercancel={easel.cancel(event.id)}
       >
-        <g id="ink"><Ink marks={flipbook.marks}/></g>
+        <g id="ink"><Ink marks={easel.marks}/></g>
         <Trails/>
       </svg>
     </div>
   </div>
+}
+
+fn spot_of(event: PointerEvent) -> Vector {
+  Vector { x: event.x, y: event.y }.times(F64(paper_width) / max(event.width, 1.0))
 }
 
 view Trails() {

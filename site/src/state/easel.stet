@@ -1,0 +1,70 @@
+// The tool that's in hand, and what the pointer is doing with it.
+import ../rules/gesture { Effect, Gesture }
+import ../rules/mark { Mark }
+import ../rules/stroke { Brush, Material, Point, Stroke }
+import ../rules/vector { Vector }
+import ./flipbook
+
+pub table Tool | label: Str {
+  draw         | "Draw"
+  erase        | "Erase"
+}
+
+type Press { pointer: Int, revision: Int, gesture: Gesture }
+
+pub var tool = Tool.draw
+pub var brush = Brush.limb
+pub var material = Material.marble
+var press: Press? = none
+
+pub live marks = if @press is some(press) and press.revision == flipbook.revision {
+  press.gesture.outcome().strokes.values().map(Mark.new)
+} else {
+  flipbook.marks
+}
+
+pub fn choose_tool(choice: Tool) { @tool = choice }
+
+pub fn choose_brush(choice: Brush) {
+  @brush = choice
+  @tool = :draw
+}
+
+pub fn choose_material(choice: Material) {
+  @material = choice
+  @tool = :draw
+}
+
+pub fn put_down(pointer: Int, spot: Vector) {
+  // A second finger or a resting palm mustn't take over a stroke.
+  if @press is some(press) and press.pointer != pointer and is_pressing(press.pointer) { return }
+  if flipbook.span_around is not none { return }
+  gesture = Gesture(flipbook.drawing, effect_at(spot), spot)
+  @press = Press { pointer, revision: flipbook.revision, gesture }
+}
+
+fn effect_at(spot: Vector) -> Effect {
+  match @tool {
+    :draw => :draw(Stroke { points: [Point.nearest(spot)], brush: @brush, material: @material })
+    :erase => :erase(Set())
+  }
+}
+
+// A press lapses if the page turns or the book changes under it.
+fn is_pressing(pointer: Int) -> Bool {
+  @press is some(press) and press.pointer == pointer and press.revision == flipbook.revision
+}
+
+pub fn move_to(pointer: Int, spot: Vector) {
+  if is_pressing(pointer) and edit @press is some(press) { press.gesture.move_to(spot) }
+}
+
+pub fn lift(pointer: Int) {
+  if is_pressing(pointer) and @press.take() is some(press) {
+    flipbook.put_drawing(press.gesture.outcome())
+  }
+}
+
+pub fn cancel(pointer: Int) {
+  if is_pressing(pointer) { @press = none }
+}
