@@ -1,4 +1,5 @@
 import widgets/tooltips
+import ./views/header { Header }
 import ./views/paper { Paper }
 import ./views/strip { Strip }
 import ./views/toolbox { Toolbox }
@@ -6,7 +7,7 @@ import ./views/transport { Transport }
 
 view Page() {
   <div class="gallery dark">
-    <header><h1>"The Statues Moved " <em>"Again"</em></h1></header>
+    <Header/>
     <main>
       <Toolbox/>
       <section class="exhibit"><Paper/></section>

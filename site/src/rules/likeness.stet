@@ -17,6 +17,7 @@ const for_other_brush = 350.0
 const for_other_material = 200.0
 const for_loose_end = 150.0
 const for_other_start = 30.0
+const most_for_uprooting = 200.0
 
 // A stroke shorter than this is mostly a dot, so its shape and direction say little.
 const dot_length = 50.0
@@ -41,21 +42,25 @@ pub data Likeness { cost: Int, reading: Reading }
 // Finds the reading that makes two strokes most alike. `drift` is how far the whole figure went.
 pub fn likeness(earlier: Outline, later: Outline, drift: Vector = Vector {}) -> Likeness {
   shifts = if earlier.is_loop() and later.is_loop() { outline_steps } else { 1 }
-  var best = Reading {}, least = F64.infinity()
+  var best = Reading {}, best_cost = 0.0, least_doubt = F64.infinity()
   for shift in 0..shifts {
     for is_reversed in [false, true] {
       reading = Reading { is_reversed, shift }
       cost = place_cost(earlier, later, reading, drift)
         + shape_cost(earlier, later, reading)
         + ends_cost(earlier, later, reading)
-      if cost < least {
-        best = reading
-        least = cost
-      }
+
+      // When one limb is all that moves, its swing looks like a drift, which suits both readings.
+      // The one that keeps an end where it was has to win.
+      doubt = cost + min(distance_moved(earlier, later, reading, Vector {}), most_for_uprooting)
+      if doubt < least_doubt { (best, best_cost, least_doubt) = (reading, cost, doubt) }
     }
   }
 
-  Likeness { cost: (least + kind_cost(earlier, later)).round().to_int_clamped(0), reading: best }
+  Likeness {
+    cost: (best_cost + kind_cost(earlier, later)).round().to_int_clamped(0),
+    reading: best,
+  }
 }
 
 // A stroke may have stayed behind or gone with the figure, which is cheaper than going alone.

@@ -24,6 +24,8 @@
   user-select: none;
 }
 
+#guide { opacity: 0.28; }
+#guide :global(.edge) { stroke: var(--pencil); }
 .editable { cursor: crosshair; }
 
 .trail {

@@ -1,5 +1,5 @@
 // The open page, in its frame.
-import ../rules/mark { path_of }
+import ../rules/mark { Mark, path_of }
 import ../rules/stroke { paper_height, paper_width }
 import ../rules/vector { Vector }
 import ../state/easel
@@ -20,6 +20,7 @@ pub view Paper() {
         on.pointerup={easel.lift(event.id)}
         on.pointercancel={easel.cancel(event.id)}
       >
+        <g id="guide"><Ink marks={flipbook.guide.strokes.values().map(Mark.new)}/></g>
         <g id="ink"><Ink marks={easel.marks}/></g>
         <Trails/>
       </svg>

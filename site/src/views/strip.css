@@ -28,7 +28,8 @@
   background: var(--paper);
 }
 
-.key[aria-current="page"] { box-shadow: 0 0 0 2px var(--card), 0 0 0 5px var(--brass); }
+.leaf.fresh { width: 108px; margin-inline: 3px; border: 2px dashed #f6eedb99; background: #f6eedb22; }
+:is(.key, .fresh)[aria-current="page"] { box-shadow: 0 0 0 2px var(--card), 0 0 0 5px var(--brass); }
 .leaf svg { display: block; width: 100%; height: 100%; }
 
 .leaf span {
@@ -42,5 +43,5 @@
   visibility: hidden;
 }
 
-.key span, .leaf:hover span { visibility: visible; }
+.key span, .fresh span, .leaf:hover span { visibility: visible; }
 .leaf[aria-current="page"] span { visibility: visible; color: var(--brass); font-weight: 700; }
