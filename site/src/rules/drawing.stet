@@ -28,6 +28,13 @@ pub fn Drawing.add(edit self, stroke: Stroke) {
   @next_id += 1
 }
 
+// Copies some of a guide's strokes, in the guide's order, unless they're here already.
+pub fn Drawing.trace(edit self, guide: Drawing, ids: Set<StrokeId>) {
+  for id, stroke in guide.strokes {
+    if ids.has(id) and not @strokes.any((_, own) => own == stroke) { @add(stroke) }
+  }
+}
+
 pub fn Drawing.erase(edit self, id: StrokeId) {
   claim not @strokes.has(id)
   claim every other, stroke in old @strokes { other == id or @strokes.get(other) == stroke }

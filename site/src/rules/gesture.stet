@@ -1,13 +1,18 @@
 // What one press of the pointer does to a drawing. A gesture changes nothing until it's applied, so
 // one that's interrupted can simply be dropped.
 import ./drawing { Drawing, StrokeId }
+import ./grip { Grip }
 import ./stroke { Point, Stroke }
 import ./vector { Vector, resample }
 
 // A quick swipe is checked this often along its way, so that it can't jump over a thin line.
 const sweep_step = 20.0
 
-pub type Effect = draw(Stroke) | erase(Set<StrokeId>)
+pub type Effect =
+  | draw(Stroke)
+  | trace(guide: Drawing, ids: Set<StrokeId>)
+  | pose(Grip)
+  | erase(Set<StrokeId>)
 
 pub type Gesture { before: Drawing, effect: Effect, spot: Vector }
 
@@ -23,6 +28,8 @@ pub fn Gesture.move_to(edit self, spot: Vector) {
       point = Point.nearest(spot)
       if stroke.points.last() != point { stroke.points.push(point) }
     }
+    :trace(guide, ids) => sweep(edit ids, guide, @spot, spot)
+    :pose(_) => {}
     :erase(ids) => sweep(edit ids, @before, @spot, spot)
   }
 
@@ -42,6 +49,8 @@ pub fn Gesture.outcome(self) -> Drawing {
   var drawing = @before
   match @effect {
     :draw(stroke) => drawing.add(stroke)
+    :trace(guide, ids) => drawing.trace(guide, ids)
+    :pose(grip) => grip.pull(edit drawing, @spot)
     :erase(ids) => for id in ids { drawing.erase(id) }
   }
 

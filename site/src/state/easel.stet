@@ -1,5 +1,6 @@
 // The tool that's in hand, and what the pointer is doing with it.
 import ../rules/gesture { Effect, Gesture }
+import ../rules/grip { Grip }
 import ../rules/mark { Mark }
 import ../rules/stroke { Brush, Material, Point, Stroke }
 import ../rules/vector { Vector }
@@ -7,6 +8,8 @@ import ./flipbook
 
 pub table Tool | label: Str {
   draw         | "Draw"
+  trace        | "Trace"
+  pose         | "Pose"
   erase        | "Erase"
 }
 
@@ -35,17 +38,28 @@ pub fn choose_material(choice: Material) {
   @tool = :draw
 }
 
+// Copies the whole guide, ready to be bent into a new pose.
+pub fn trace_all() {
+  var traced = copy flipbook.drawing
+  traced.trace(flipbook.guide, Set.of(flipbook.guide.strokes.keys()))
+  flipbook.put_drawing(traced)
+  @tool = :pose
+}
+
 pub fn put_down(pointer: Int, spot: Vector) {
   // A second finger or a resting palm mustn't take over a stroke.
   if @press is some(press) and press.pointer != pointer and is_pressing(press.pointer) { return }
   if flipbook.span_around is not none { return }
-  gesture = Gesture(flipbook.drawing, effect_at(spot), spot)
+  effect = effect_at(spot) else return
+  gesture = Gesture(flipbook.drawing, effect, spot)
   @press = Press { pointer, revision: flipbook.revision, gesture }
 }
 
-fn effect_at(spot: Vector) -> Effect {
+fn effect_at(spot: Vector) -> Effect? {
   match @tool {
     :draw => :draw(Stroke { points: [Point.nearest(spot)], brush: @brush, material: @material })
+    :trace => :trace(flipbook.guide, Set())
+    :pose => :pose(try Grip.at(flipbook.drawing, spot))
     :erase => :erase(Set())
   }
 }

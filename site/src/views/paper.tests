@@ -48,3 +48,32 @@ test "a second finger doesn't disturb a stroke, and a canceled touch leaves none
   tab.cancel_touch()
   expect paths(tab) == dot
 }
+
+test "tracing copies a stroke of the guide exactly, and only once" {
+  tab = open_with([[through([(100, 700), (500, 700)]), through([(300, 100)])]])
+  expect tab.is_disabled("Trace it all")
+  tab.click("Turn the page")
+  tab.click("Trace")
+  drag(tab, [(200, 705)])
+  drag(tab, [(400, 695)])
+  expect paths(tab) == ["M100,700L100,700 500,700"]
+  tab.click("Trace it all")
+  expect paths(tab) == ["M100,700L100,700 500,700", "M300,100L300,100"]
+}
+
+test "a limb swings when it's held by an end, and slides when it's held by the middle" {
+  tab = open_with([[through([(300, 300), (500, 300)])]])
+  tab.click("Pose")
+  drag(tab, [(490, 300), (300, 50)])
+  expect paths(tab) == ["M300,300L300,300 300,100"]
+  drag(tab, [(300, 200), (350, 220)])
+  expect paths(tab) == ["M350,320L350,320 350,120"]
+}
+
+test "a face goes with the head that's posed, and a neighbor stays" {
+  eye = through([(280, 290)], brush: :line)
+  tab = open_with([[through([(300, 300)], brush: :body), eye, through([(400, 300)], brush: :line)]])
+  tab.click("Pose")
+  drag(tab, [(320, 320), (620, 320)])
+  expect paths(tab) == ["M600,300L600,300", "M580,290L580,290", "M400,300L400,300"]
+}

@@ -2,6 +2,7 @@ import icons { Icon }
 import ../rules/mark { Mark }
 import ../rules/stroke { Brush, Material, Point, Stroke }
 import ../state/easel { Tool }
+import ../state/flipbook
 import ./ink { InkMark, paint }
 
 pub view Toolbox() {
@@ -12,6 +13,9 @@ pub view Toolbox() {
         for tool in Tool.all { <ToolButton tool={tool}/> }
       </div>
     </fieldset>
+    <button disabled={flipbook.guide.strokes.is_empty()} on.click={easel.trace_all()}>
+      <Icon name={icons.layers_2}/>"Trace it all"
+    </button>
     <fieldset>
       <legend>"Brush"</legend>
       <div class="choices">
@@ -31,6 +35,8 @@ view ToolButton(tool: Tool) {
   <button class="choice" aria-pressed={easel.tool == tool} on.click={easel.choose_tool(tool)}>
     match tool {
       :draw => <Icon name={icons.pencil}/>
+      :trace => <Icon name={icons.stamp}/>
+      :pose => <Icon name={icons.person_standing}/>
       :erase => <Icon name={icons.eraser}/>
     }
     {tool.label}

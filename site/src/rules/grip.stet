@@ -1,0 +1,51 @@
+// A stroke that's being posed. Held near an end, it swings about the other end. Held anywhere
+// else, it slides.
+import ./drawing { Drawing, StrokeId }
+import ./stroke { Stroke, paper_height, paper_width }
+import ./vector { Vector }
+
+// `ids` are the held stroke and those that are drawn on it, such as the face on a head.
+pub type Grip { ids: List<StrokeId>, start: Vector, hinge: Vector? }
+
+pub fn Grip.at(drawing: Drawing, spot: Vector) -> Grip? {
+  id = try drawing.stroke_at(spot)
+  held = try drawing.strokes.get(id)
+  var ids: List<StrokeId> = [id]
+  for other, stroke in drawing.strokes {
+    if other > id and lies_on(stroke, held) { ids.push(other) }
+  }
+
+  Grip { ids, start: spot, hinge: hinge_of(held, spot) }
+}
+
+fn lies_on(detail: Stroke, held: Stroke) -> Bool {
+  detail.brush.width < held.brush.width and detail.line().all(point => held.gap_to(point) <= 0.0)
+}
+
+fn hinge_of(stroke: Stroke, spot: Vector) -> Vector? {
+  line = stroke.line()
+  ends = [line[0], line[line.size - 1]].sorted_by(end => end.distance(spot))
+  reach = ends[0].distance(ends[1])
+  is_at_tip = ends[0].distance(spot) * 2.0 < ends[1].distance(spot)
+  if reach > stroke.brush.width / 2.0 + 20.0 and is_at_tip { ends[1] } else { none }
+}
+
+pub fn Grip.pull(self, edit drawing: Drawing, spot: Vector) {
+  // The held part stays on the paper, so that a stroke can't be lost off its edge.
+  target = Vector {
+    x: spot.x.clamp(0.0, F64(paper_width)),
+    y: spot.y.clamp(0.0, F64(paper_height)),
+  }
+
+  for id in @ids {
+    stroke = drawing.strokes.get(id) else continue
+    posed = stroke.along(stroke.line().map(point => @carry(point, target)))
+    drawing.reshape(id, posed)
+  }
+}
+
+fn Grip.carry(self, point: Vector, target: Vector) -> Vector {
+  hinge = @hinge else return point.plus(target.minus(@start))
+  turn = target.minus(hinge).angle() - @start.minus(hinge).angle()
+  hinge.plus(point.minus(hinge).turned(turn))
+}
