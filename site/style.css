@@ -17,6 +17,8 @@
   --font-heading: "Iowan Old Style", "Palatino Linotype", Palatino, Georgia, serif;
 }
 
+.toasts { --toasts-inset: 3.5rem 1rem auto auto; }
+
 svg path {
   stroke-linecap: round;
   stroke-linejoin: round;

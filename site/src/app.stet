@@ -1,6 +1,8 @@
+import widgets/toasts
 import widgets/tooltips
 import ./views/header { Header }
 import ./views/paper { Paper }
+import ./views/plaque { Plaque }
 import ./views/strip { Strip }
 import ./views/toolbox { Toolbox }
 import ./views/transport { Transport }
@@ -10,12 +12,13 @@ view Page() {
     <Header/>
     <main>
       <Toolbox/>
-      <section class="exhibit"><Paper/></section>
+      <section class="exhibit"><Paper/><Plaque/></section>
     </main>
     <footer>
       <Transport/>
       <Strip/>
     </footer>
+    <toasts.ToastList/>
     <tooltips.Tooltips/>
   </div>
 }

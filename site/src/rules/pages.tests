@@ -1,5 +1,3 @@
-import ./book { Span }
-import ./drawing { Drawing }
 import ./mark { path_of }
 import ./sketches { at, chosen, pair, ring, through }
 import ./stroke { Stroke }
@@ -58,4 +56,15 @@ test "any two drawings have pages between them" (earlier: List<Stroke>, later: L
 
   // Halfway there, a pair is one solid mark and a stroke by itself is half of one.
   expect marks.sum(mark => mark.opacity) * 2.0 == F64(earlier.size + later.size)
+}
+
+test "pairings made by hand run on through a page that's made a key" {
+  dots = [through([(100, 50)]), through([(420, 50)]), through([(900, 50)])]
+  var book = two_keys(dots, dots)
+  book.put_by_hand(first_span, chosen([pair(0, 1), Link { from: 2 }, Link { to: 2 }]))
+  make_key(edit book, 4)
+  expect shown(book, 4).map(mark => mark.line[0].x) == [150.0, 370.0]
+  expect book.by_hand(1, 4).links == [pair(0, 0), Link { from: 2 }]
+  expect Motion(book, Span { from: 4, to: 13 }).pairing.links
+    == [pair(0, 1), Link { to: 2 }, pair(1, 0)]
 }

@@ -1,4 +1,5 @@
 // The tool that's in hand, and what the pointer is doing with it.
+import widgets/toasts
 import ../rules/gesture { Effect, Gesture }
 import ../rules/grip { Grip }
 import ../rules/mark { Mark }
@@ -49,7 +50,11 @@ pub fn trace_all() {
 pub fn put_down(pointer: Int, spot: Vector) {
   // A second finger or a resting palm mustn't take over a stroke.
   if @press is some(press) and press.pointer != pointer and is_pressing(press.pointer) { return }
-  if flipbook.span_around is not none { return }
+  if flipbook.span_around is not none {
+    toasts.show("This page was filled in. To change it, make it a key drawing.")
+    return
+  }
+
   effect = effect_at(spot) else return
   gesture = Gesture(flipbook.drawing, effect, spot)
   @press = Press { pointer, revision: flipbook.revision, gesture }

@@ -4,7 +4,7 @@ import extra/undo { History }
 import ../rules/book { Book, PageNumber, most_pages, usual_spacing }
 import ../rules/drawing { Drawing }
 import ../rules/motion { Motion }
-import ../rules/pages { marks_on }
+import ../rules/pages { make_key, marks_on }
 import ../rules/sample { sample_drawings }
 
 // The pages where a version of the book was made and where it was next changed. Redo opens the
@@ -62,6 +62,26 @@ pub fn put_drawing(changed: Drawing) {
   if changed.strokes == @drawing.strokes { return }
   var edited = copy @book
   edited.put_drawing(@page, changed)
+  commit(edited, @page)
+}
+
+// Returns false if that page already has a key drawing.
+pub fn move_key(to: PageNumber) -> Bool {
+  var edited = copy @book
+  if not edited.move_key(@page, to) { return false }
+  commit(edited, to)
+  true
+}
+
+pub fn tear_out() {
+  var edited = copy @book
+  edited.remove_key(@page)
+  commit(edited, @page)
+}
+
+pub fn keep_as_key() {
+  var edited = copy @book
+  make_key(edit edited, @page)
   commit(edited, @page)
 }
 

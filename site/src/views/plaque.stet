@@ -1,0 +1,47 @@
+// The label under the frame. It says what kind of page is open, and has that page's controls.
+import icons { Icon }
+import widgets/toasts
+import ../rules/book { PageNumber, most_pages }
+import ../state/flipbook
+
+pub view Plaque() {
+  <div class="plaque" tabindex="-1">
+    if flipbook.key_pages.find(flipbook.page) is some(index) {
+      <h2>"Key drawing {index + 1}"</h2>
+      <MoveForm key={flipbook.page}/>
+      <button class="ghost small" on.click={flipbook.tear_out()}>
+        <Icon name={icons.trash_2}/>"Tear out"
+      </button>
+    } else if flipbook.span_around is some(span) {
+      <h2>"Filled in between {span.from} and {span.to}"</h2>
+      <button class="ghost small" on.click={flipbook.keep_as_key()}>
+        <Icon name={icons.key_round}/>"Make it a key drawing"
+      </button>
+    } else {
+      <h2>"A blank page"</h2>
+    }
+  </div>
+}
+
+view MoveForm() {
+  var wanted = ""
+
+  fn move() {
+    number = @wanted.trim().to_int() else 0
+    target = PageNumber.of(number) else {
+      toasts.show("Give a page number from 1 to {most_pages}.", kind: :warning)
+      return
+    }
+
+    if target != flipbook.page and not flipbook.move_key(target) {
+      toasts.show("Page {target} already has a key drawing.", kind: :warning)
+    }
+  }
+
+  <form on.submit={move()}>
+    <label>
+      "Move to page" <input inputmode="numeric" placeholder="{flipbook.page}" value={edit @wanted}/>
+    </label>
+    <button class="small" disabled={@wanted.is_blank()}>"Move"</button>
+  </form>
+}
