@@ -21,7 +21,7 @@ pub type Book { keys: Map<PageNumber, KeyDrawing>, next_id: KeyId }
 
 pub Book is Json
 
-// Two key drawings that have no other between them.
+// The pages from one key drawing to a later one.
 pub data Span { from: PageNumber, to: PageNumber } where from < to
 
 pub fn Book.new(drawings: [Drawing] = []) -> Book {

@@ -6,6 +6,7 @@ import ../rules/mark { Mark }
 import ../rules/stroke { Brush, Material, Point, Stroke }
 import ../rules/vector { Vector }
 import ./flipbook
+import ./player
 
 pub table Tool | label: Str {
   draw         | "Draw"
@@ -48,6 +49,8 @@ pub fn trace_all() {
 }
 
 pub fn put_down(pointer: Int, spot: Vector) {
+  if player.is_playing { return player.stop() }
+
   // A second finger or a resting palm mustn't take over a stroke.
   if @press is some(press) and press.pointer != pointer and is_pressing(press.pointer) { return }
   if flipbook.span_around is not none {

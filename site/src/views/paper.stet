@@ -4,6 +4,7 @@ import ../rules/stroke { paper_height, paper_width }
 import ../rules/vector { Vector }
 import ../state/easel
 import ../state/flipbook
+import ../state/player
 import ./ink { Ink }
 
 pub view Paper() {
@@ -14,15 +15,17 @@ pub view Paper() {
         viewBox="0 0 {paper_width} {paper_height}"
         role="img"
         aria-label="The drawing on page {flipbook.page}"
-        class={if flipbook.span_around is none { "editable" } else { "filled-in" }}
+        class.editable={flipbook.span_around is none and not player.is_playing}
         on.pointerdown={if event.button == 0 { easel.put_down(event.id, spot_of(event)) }}
         on.pointermove={easel.move_to(event.id, spot_of(event))}
         on.pointerup={easel.lift(event.id)}
         on.pointercancel={easel.cancel(event.id)}
       >
-        <g id="guide"><Ink marks={flipbook.guide.strokes.values().map(Mark.new)}/></g>
+        if not player.is_playing {
+          <g id="guide"><Ink marks={flipbook.guide.strokes.values().map(Mark.new)}/></g>
+        }
         <g id="ink"><Ink marks={easel.marks}/></g>
-        <Trails/>
+        if not player.is_playing { <Trails/> }
       </svg>
     </div>
   </div>

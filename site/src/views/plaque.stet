@@ -3,10 +3,13 @@ import icons { Icon }
 import widgets/toasts
 import ../rules/book { PageNumber, most_pages }
 import ../state/flipbook
+import ../state/player
 
 pub view Plaque() {
   <div class="plaque" tabindex="-1">
-    if flipbook.key_pages.find(flipbook.page) is some(index) {
+    if player.is_playing {
+      <h2>"Now showing"</h2>
+    } else if flipbook.key_pages.find(flipbook.page) is some(index) {
       <h2>"Key drawing {index + 1}"</h2>
       <MoveForm key={flipbook.page}/>
       <button class="ghost small" on.click={flipbook.tear_out()}>

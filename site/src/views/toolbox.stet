@@ -3,6 +3,7 @@ import ../rules/mark { Mark }
 import ../rules/stroke { Brush, Material, Point, Stroke }
 import ../state/easel { Tool }
 import ../state/flipbook
+import ../state/player
 import ./ink { InkMark, paint }
 
 pub view Toolbox() {
@@ -13,7 +14,10 @@ pub view Toolbox() {
         for tool in Tool.all { <ToolButton tool={tool}/> }
       </div>
     </fieldset>
-    <button disabled={flipbook.guide.strokes.is_empty()} on.click={easel.trace_all()}>
+    <button
+      disabled={player.is_playing or flipbook.guide.strokes.is_empty()}
+      on.click={easel.trace_all()}
+    >
       <Icon name={icons.layers_2}/>"Trace it all"
     </button>
     <fieldset>

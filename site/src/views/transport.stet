@@ -1,9 +1,12 @@
 // The controls that go through the pages.
 import icons { Icon }
+import ../rules/playback { Mode }
 import ../state/flipbook
+import ../state/player
 
 pub view Transport() {
   <div class="transport">
+    <PlayButton mode={:steady} label="Play"/>
     <input
       type="range"
       aria-label="Flip through the pages"
@@ -17,4 +20,16 @@ pub view Transport() {
       "Turn the page" <Icon name={icons.arrow_right}/>
     </button>
   </div>
+}
+
+view PlayButton(mode: Mode, label: Str) {
+  <button
+    class="play"
+    aria-pressed={player.mode == mode}
+    disabled={not player.can_play}
+    on.click={player.toggle(mode)}
+  >
+    if player.mode == mode { <Icon name={icons.pause}/> } else { <Icon name={icons.play}/> }
+    {label}
+  </button>
 }
