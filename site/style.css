@@ -9,6 +9,7 @@
   --popover: #112724;
   --border: #35544e;
   --muted: #20413c;
+  --secondary: #2b524b;
   --accent: #284d47;
   --brass: #e3b653;
   --paper: #f6eedb;

@@ -1,5 +1,6 @@
 import widgets/toasts
 import widgets/tooltips
+import ./views/guard { Guard }
 import ./views/header { Header }
 import ./views/paper { Paper }
 import ./views/plaque { Plaque }
@@ -13,6 +14,7 @@ view Page() {
     <main>
       <Toolbox/>
       <section class="exhibit"><Paper/><Plaque/></section>
+      <Guard/>
     </main>
     <footer>
       <Transport/>

@@ -50,8 +50,8 @@ pub fn Playback.tick(edit self, elapsed: Int, next_stare: Int) {
   @time_on_page = (@time_on_page - due) % page_time
   @page = if @page == @pages.to { @pages.from } else { @page + 1 }
 
-  // He always looks up in time to see how it ends.
-  if @page == @pages.to { @until_eyes_change = 0 }
+  // He always looks up a moment after the last move, in time to see how it ends.
+  if @page == @pages.to { (@time_on_page, @until_eyes_change) = (0, page_time) }
 }
 
 pub fn Playback.blink(edit self) {

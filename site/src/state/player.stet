@@ -26,6 +26,11 @@ pub fn toggle(choice: Mode) {
 
 pub fn stop() { @started = none }
 
+pub fn make_guard_blink() {
+  if @mode != :guarded { toggle(:guarded) }
+  if edit @started is some(playing) { playing.blink() }
+}
+
 fn show(playing: Playback) {
   flipbook.open_at(playing.page)
   @revision = flipbook.revision

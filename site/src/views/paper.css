@@ -7,6 +7,7 @@
 
 .frame {
   --molding: 12px;
+  position: relative;
   box-sizing: content-box;
   width: min(100cqw - 2 * var(--molding), 1.5 * (100cqh - 2 * var(--molding)));
   padding: var(--molding);
@@ -34,6 +35,21 @@
   stroke-width: 4;
   stroke-dasharray: 1 12;
   opacity: 0.6;
+}
+
+/* The guard's torch shines in from the right, and dims gently while he blinks. */
+.night {
+  position: absolute;
+  inset: var(--molding);
+  background: conic-gradient(at 112% 72%, #5a68a8 245deg, #5a68a800 256deg 301deg, #5a68a8 312deg);
+  background-color: #fff8d8;
+  mix-blend-mode: multiply;
+  pointer-events: none;
+  transition: background-color 200ms;
+}
+
+@media (prefers-reduced-motion: no-preference) {
+  .night.unwatched { background-color: #9aa4d2; }
 }
 
 @media (max-width: 900px) {

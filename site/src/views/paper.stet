@@ -27,6 +27,9 @@ pub view Paper() {
         <g id="ink"><Ink marks={easel.marks}/></g>
         if not player.is_playing { <Trails/> }
       </svg>
+      if player.mode == :guarded {
+        <div class="night" class.unwatched={player.is_blinking}></div>
+      }
     </div>
   </div>
 }

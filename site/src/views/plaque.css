@@ -10,6 +10,8 @@
 .plaque { flex-wrap: wrap; justify-content: center; gap: 6px 16px; min-height: 36px; outline: none; }
 
 h2 {
+  position: relative;
+  font-family: var(--font-heading);
   margin: 0;
   padding: 5px 18px;
   border-radius: 3px;

@@ -1,10 +1,13 @@
 // All the pages in a row: a picture for each key drawing, and a page's edge for each one between.
-import page { rect }
 import ../rules/book { PageNumber }
 import ../rules/pages { marks_on }
 import ../rules/stroke { paper_height, paper_width }
 import ../state/flipbook
 import ./ink { Ink }
+
+// How many pixels strip.css gives to a key drawing and to another page, with their gaps.
+const key_pitch = 116
+const leaf_pitch = 11
 
 pub view Strip() {
   // Only the strip scrolls. On a phone, scrolling the window would take the drawing out of sight.
@@ -12,12 +15,9 @@ pub view Strip() {
     restart on flipbook.page
 
     await next_draw()
-    strip = rect("#strip") else return
-    first = rect("#page-1") else return
-    open = rect("#page-{flipbook.page}") else return
-    if open.x < strip.x or open.x + open.width > strip.x + strip.width {
-      Window.scroll("strip", (open.x - first.x - strip.width / 3.0).to_int_clamped(0), 0)
-    }
+    keys = flipbook.key_pages.count(key => key < flipbook.page)
+    left = keys * key_pitch + (flipbook.page - keys) * leaf_pitch
+    Window.scroll("strip", max(left + (key_pitch - Window.size().0) / 2, 0), 0)
   }
 
   <nav id="strip" class="strip" aria-label="Pages">

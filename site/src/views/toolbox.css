@@ -25,12 +25,11 @@ legend {
   gap: 3px;
   height: 58px;
   padding: 0;
-  border-color: var(--border);
   background: var(--card);
 }
 
 .choice:hover { background: var(--accent); }
-.choice[aria-pressed="true"] { border-color: var(--brass); background: var(--brass); color: var(--ink); }
+.choice[aria-pressed="true"] { background: var(--brass); color: var(--ink); }
 .dab { width: 48px; height: 25px; border-radius: 5px; background: var(--paper); }
 .swatches { display: grid; grid-template-columns: repeat(3, 1fr); gap: 12px; padding: 5px 0; }
 .swatch { justify-self: center; width: 34px; height: 34px; min-height: 0; border-radius: 50%; }

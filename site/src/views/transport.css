@@ -8,8 +8,6 @@
   padding: 10px 20px 6px;
 }
 
-.play { border-color: var(--brass); background: var(--background); }
-.play:hover { background: var(--accent); }
 .play[aria-pressed="true"] { background: var(--paper); color: var(--ink); }
 
 input { flex: 1 1 160px; width: auto; }

@@ -7,6 +7,7 @@ import ../state/player
 pub view Transport() {
   <div class="transport">
     <PlayButton mode={:steady} label="Play"/>
+    <PlayButton mode={:guarded} label="Sneak past the guard"/>
     <input
       type="range"
       aria-label="Flip through the pages"
@@ -29,7 +30,13 @@ view PlayButton(mode: Mode, label: Str) {
     disabled={not player.can_play}
     on.click={player.toggle(mode)}
   >
-    if player.mode == mode { <Icon name={icons.pause}/> } else { <Icon name={icons.play}/> }
+    if player.mode == mode {
+      <Icon name={icons.pause}/>
+    } else if mode == :guarded {
+      <Icon name={icons.eye}/>
+    } else {
+      <Icon name={icons.play}/>
+    }
     {label}
   </button>
 }

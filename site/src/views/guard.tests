@@ -1,0 +1,45 @@
+import test_tabs { becomes_true, css, open_tab, wait }
+import ../rules/sketches { through }
+import ../visitor { counter, drag, open_with }
+
+with test_tabs
+
+test "the page turns only while the guard's eyes are drawn shut" {
+  tab = open_with([[through([(100, 50)])], [through([(420, 50)])]])
+  tab.set_frame_rate(25)
+  tab.click("Sneak past the guard")
+  var seen: List<Text> = [counter(tab)], was_shut = false
+  for _ in 0..200 {
+    wait(40ms)
+    is_shut = tab.count(css(".open-eye")) == 0 and tab.count(css(".shut-eye")) == 2
+    if seen.last() != counter(tab) {
+      expect was_shut and is_shut
+      seen.push(counter(tab))
+    }
+
+    was_shut = is_shut
+    if tab.is_visible("The statues moved again!") { break }
+  }
+
+  expect seen == List.filled_by(13, index => "Page {index + 1} of 13")
+  expect tab.is_visible("The statues moved again!")
+}
+
+test "poking the guard makes him blink at once" {
+  tab = open_tab("/")
+  tab.click("Make the guard blink")
+  wait(300ms)
+  expect counter(tab) == "Page 4 of 49"
+}
+
+test "the guard talks a beginner through the first two drawings" {
+  tab = open_with([])
+  remark = css("#remark")
+  expect tab.has_text(remark, "Draw me a statue")
+  drag(tab, [(300, 300)])
+  expect tab.has_text(remark, "turn the page")
+  tab.click("Turn the page")
+  expect tab.has_text(remark, "Draw it again")
+  drag(tab, [(400, 300)])
+  expect tab.has_text(remark, "Sneak past the guard")
+}
