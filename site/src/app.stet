@@ -2,6 +2,7 @@ import widgets/toasts
 import widgets/tooltips
 import ./views/guard { Guard }
 import ./views/header { Header }
+import ./views/pairs { PairsDialog }
 import ./views/paper { Paper }
 import ./views/plaque { Plaque }
 import ./views/strip { Strip }
@@ -20,6 +21,7 @@ view Page() {
       <Transport/>
       <Strip/>
     </footer>
+    <PairsDialog/>
     <toasts.ToastList/>
     <tooltips.Tooltips/>
   </div>

@@ -22,7 +22,7 @@ pub live current = match player.playback {
 }
 
 live advice: Text = if flipbook.span_around is not none {
-  "Nobody drew this page! If a stroke goes the wrong way, set it right under Pair strokes."
+  "Nobody drew this page! If a stroke goes the wrong way, press “Fix pairings”."
 } else if flipbook.drawing.strokes.is_empty() and flipbook.guide.strokes.is_empty() {
   "Draw me a statue, with one stroke for each limb. A tap of the Body brush makes a fine head."
 } else if easel.tool != :draw {
@@ -33,7 +33,7 @@ live advice: Text = if flipbook.span_around is not none {
 } else if not player.can_play {
   "Very lifelike. When it's finished, turn the page and draw its next pose."
 } else {
-  "Statues don't move. Press Sneak past the guard if you don't believe me."
+  "Statues don't move. Press “Sneak past the guard” if you don't believe me."
 }
 
 table tool_advice(tool: Tool, has_guide: Bool) -> Str {

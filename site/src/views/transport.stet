@@ -3,6 +3,7 @@ import icons { Icon }
 import ../rules/playback { Mode }
 import ../state/flipbook
 import ../state/player
+import ../state/workbench
 
 pub view Transport() {
   <div class="transport">
@@ -17,6 +18,9 @@ pub view Transport() {
       on.input={flipbook.open_at(value)}
     />
     <span id="counter">"Page {flipbook.page} of {flipbook.page_count}"</span>
+    <button disabled={workbench.spans.is_empty()} on.click={workbench.open()}>
+      <Icon name={icons.link}/>"Fix pairings"
+    </button>
     <button class="primary" disabled={not flipbook.can_turn} on.click={flipbook.turn_page()}>
       "Turn the page" <Icon name={icons.arrow_right}/>
     </button>

@@ -1,0 +1,24 @@
+.pairs {
+  width: min(100vw - 24px, max(720px, 300dvh - 1140px), 1500px);
+  max-width: none;
+  max-height: calc(100dvh - 24px);
+  margin-block: 12px auto;
+  padding: 16px 20px;
+}
+
+.top { display: flex; flex-wrap: wrap; align-items: center; gap: 4px 24px; }
+.top h2 { margin: 0; font: 600 1.3rem var(--font-heading); }
+.top .primary { margin-inline-start: auto; }
+.sheets { display: grid; grid-template-columns: 1fr 1fr; gap: 6px 14px; }
+.below { display: flex; align-items: start; gap: 14px; margin-top: 10px; }
+.choices { flex: 1; min-width: 0; }
+.prompt { display: flex; flex-wrap: wrap; align-items: center; gap: 4px 10px; min-height: 36px; outline: none; }
+.prompt p { margin: 0; }
+
+@media (max-width: 700px) {
+  .pairs { padding: 12px; }
+  .top h2 { font-size: 1.05rem; }
+  .top :global([role="tablist"]) { order: 1; }
+  .sheets { grid-template-columns: 1fr; }
+  .below { flex-direction: column; align-items: stretch; }
+}

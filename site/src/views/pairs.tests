@@ -1,0 +1,104 @@
+import test_tabs { BrowserTab, css, open_tab }
+import ../rules/sketches { through }
+import ../visitor { drag, open_with, paths }
+
+with test_tabs
+
+// Two balls drop straight down, and were drawn in the other order on page 13.
+fn open_bench() -> BrowserTab {
+  tab = open_with([
+    [through([(100, 100)]), through([(500, 100)])],
+    [through([(500, 300)]), through([(100, 300)])],
+  ])
+  tab.click("Fix pairings")
+  tab
+}
+
+// The strokes in each row of the list.
+fn rows(tab: BrowserTab) -> List<Text> {
+  List.filled_by(tab.count(css(".links li")), row => {
+    buttons = ".links li:nth-of-type({row + 1}) button"
+    names = List.filled_by(
+      tab.count(css(buttons)),
+      at => tab.name_of(css("{buttons}:nth-of-type({at + 1})")),
+    )
+    names.join(", ").replace("Stroke ", "").replace(" on page ", "@")
+  })
+}
+
+fn cross_over(tab: BrowserTab) {
+  tab.click("Stroke 1 on page 13")
+  tab.click("Stroke 1 on page 1")
+}
+
+fn balls_on(tab: BrowserTab, page: Int) -> List<Text> {
+  tab.click("Page {page}")
+  paths(tab).map(path => Text(path.cut('L').0))
+}
+
+test "a pairing made by hand changes the pages between, and outlasts a reload" {
+  tab = open_bench()
+  expect rows(tab) == ["1@1, 2@13", "2@1, 1@13"] and not tab.is_visible("by hand")
+  cross_over(tab)
+  expect rows(tab) == ["1@1, 1@13", "2@1, 2@13"] and tab.texts(css(".links strong")) == ["by hand"]
+  tab.reload()
+  expect balls_on(tab, 4) == ["M162.5,131.3", "M437.5,131.3"]
+}
+
+test "a pairing made by hand isn't overruled by a perfect match, or by moving its drawing" {
+  tab = open_bench()
+  cross_over(tab)
+  tab.click("Done")
+  tab.click("Key drawing on page 13")
+  drag(tab, [(100, 100)])
+  tab.type("Move to page", "9")
+  tab.click("Move")
+  tab.click("Fix pairings")
+  expect rows(tab)[0] == "1@1, 1@9"
+}
+
+test "strokes can be picked in the drawings, where partners share a color" {
+  tab = open_bench()
+  (left, right) = (css(".earlier .piece:first-of-type"), css(".later .piece:first-of-type"))
+  expect tab.attribute(left, "style") != tab.attribute(right, "style")
+  tab.click(left)
+  tab.click(right)
+  expect rows(tab)[0] == "1@1, 1@13"
+    and tab.attribute(left, "style") == tab.attribute(right, "style")
+}
+
+test "a stroke can be told to fade, and then handed back" {
+  tab = open_bench()
+  tab.click("Stroke 1 on page 1")
+  tab.click("Let it fade")
+  expect rows(tab) == ["1@1", "2@1, 1@13", "2@13"]
+  expect tab.has_text(css(".links li:first-of-type"), "fades out")
+  tab.click("Stroke 1 on page 1")
+  tab.click("Pair it automatically")
+  expect rows(tab) == ["1@1, 2@13", "2@1, 1@13"]
+}
+
+test "a pick is dropped by picking it again, by closing, or by a change in another tab" {
+  tab = open_bench()
+  tab.click("Stroke 1 on page 1")
+  match each(0, 1, 2) {
+    0 => tab.click("Stroke 1 on page 1")
+    1 => {
+      tab.click("Done")
+      tab.click("Fix pairings")
+    }
+    else => drag(open_tab("/"), [(900, 700)])
+  }
+
+  tab.click("Stroke 1 on page 13")
+  expect not tab.is_visible("by hand")
+}
+
+test "the dialog opens at the span that's on show, and can go to the others" {
+  tab = open_tab("/")
+  tab.click("Page 19")
+  tab.click("Fix pairings")
+  expect tab.texts(css(".sheet figcaption")) == ["Page 13", "Page 25"]
+  tab.click("37 → 49")
+  expect tab.texts(css(".sheet figcaption")) == ["Page 37", "Page 49"]
+}
