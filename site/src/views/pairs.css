@@ -11,6 +11,8 @@
 .top .primary { margin-inline-start: auto; }
 .sheets { display: grid; grid-template-columns: 1fr 1fr; gap: 6px 14px; }
 .below { display: flex; align-items: start; gap: 14px; margin-top: 10px; }
+#preview { display: grid; flex: none; gap: 2px; width: 240px; margin-inline: auto; padding: 0; text-align: center; }
+#preview svg { width: 240px; height: auto; border-radius: 6px; background: var(--paper); }
 .choices { flex: 1; min-width: 0; }
 .prompt { display: flex; flex-wrap: wrap; align-items: center; gap: 4px 10px; min-height: 36px; outline: none; }
 .prompt p { margin: 0; }

@@ -2,7 +2,12 @@
 import widgets/dialog
 import widgets/tabs
 import ../rules/motion { Motion }
+import ../rules/pages { marks_on }
+import ../rules/playback { page_time }
+import ../rules/stroke { paper_height, paper_width }
+import ../state/flipbook
 import ../state/workbench
+import ./ink { Ink }
 import ./sheets { LinkList, Sheet }
 
 pub view PairsDialog() {
@@ -32,11 +37,37 @@ view Bench(motion: Motion) {
     <Sheet motion={motion} side={:later}/>
   </div>
   <div class="below">
+    <Preview motion={motion}/>
     <div class="choices">
       <Prompt/>
       <LinkList motion={motion}/>
     </div>
   </div>
+}
+
+// Plays the span once after each change, and again when it's clicked.
+view Preview(motion: Motion) {
+  var turned = 0
+  var replays = 0
+  live page = min(motion.span.from + @turned, motion.span.to)
+
+  task flip {
+    restart on motion.span, motion.pairing, @replays
+
+    @turned = 0
+    await sleep(400ms)
+    while @page < motion.span.to {
+      @turned += 1
+      await sleep(Duration.from_ms(page_time))
+    }
+  }
+
+  <button id="preview" class="plain" on.click={@replays += 1}>
+    <svg viewBox="0 0 {paper_width} {paper_height}" aria-hidden="true">
+      <Ink marks={marks_on(flipbook.book, @page, motion: workbench.motion)}/>
+    </svg>
+    "Watch it again"
+  </button>
 }
 
 view Prompt() {

@@ -1,4 +1,4 @@
-import test_tabs { BrowserTab, css, open_tab }
+import test_tabs { BrowserTab, css, open_tab, wait }
 import ../rules/sketches { through }
 import ../visitor { drag, open_with, paths }
 
@@ -67,6 +67,16 @@ test "strokes can be picked in the drawings, where partners share a color" {
     and tab.attribute(left, "style") == tab.attribute(right, "style")
 }
 
+test "the preview plays the span again after a change" {
+  tab = open_bench()
+  wait(2s)
+  expect paths(tab, group: "#preview") == ["M500,300L500,300", "M100,300L100,300"]
+  cross_over(tab)
+  wait(840ms)
+  expect paths(tab, group: "#preview").map(path => Text(path.cut('L').0))
+    == ["M300,200", "M300,200"]
+}
+
 test "a stroke can be told to fade, and then handed back" {
   tab = open_bench()
   tab.click("Stroke 1 on page 1")
@@ -87,7 +97,11 @@ test "a pick is dropped by picking it again, by closing, or by a change in anoth
       tab.click("Done")
       tab.click("Fix pairings")
     }
-    else => drag(open_tab("/"), [(900, 700)])
+    else => {
+      other = open_tab("/")
+      other.click("Turn the page")
+      other.click("Trace it all")
+    }
   }
 
   tab.click("Stroke 1 on page 13")
