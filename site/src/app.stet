@@ -1,3 +1,4 @@
+import widgets/dialog
 import widgets/toasts
 import widgets/tooltips
 import ./views/guard { Guard }
@@ -22,6 +23,7 @@ view Page() {
       <Strip/>
     </footer>
     <PairsDialog/>
+    <dialog.ConfirmDialog/>
     <toasts.ToastList/>
     <tooltips.Tooltips/>
   </div>

@@ -12,8 +12,9 @@ import ../rules/sample { sample_drawings }
 data Bookmarks { made_on: PageNumber = 1, changed_on: PageNumber = 1 }
 data Version { book: Book, bookmarks: Bookmarks }
 
-live saved =
-  storage.slot("flipbook", Book(sample_drawings()), on.outside_change: follow_other_tab())
+pub const sample_book = Book(sample_drawings())
+
+live saved = storage.slot("flipbook", sample_book, on.outside_change: follow_other_tab())
 
 var history = History<Version>.new(max_steps: 100)
 var bookmarks = Bookmarks {}
@@ -26,6 +27,7 @@ var turned_to: PageNumber = 1
 pub var revision = 0
 
 pub live book = @saved.value
+pub live is_sample = @book == sample_book
 pub live key_pages = @book.key_pages()
 pub live last_key = @key_pages.last() else 1
 pub live page_count = max(@last_key, max(@turned_to, @page))

@@ -1,5 +1,7 @@
 import icons { Icon }
+import ../rules/book { Book }
 import ../state/flipbook
+import ./file_menu { FileMenu }
 
 pub view Header() {
   <header>
@@ -22,6 +24,14 @@ pub view Header() {
         on.click={flipbook.redo()}
       >
         <Icon name={icons.redo_2}/>
+      </button>
+      <FileMenu/>
+      <button
+        class.primary={flipbook.is_sample}
+        disabled={flipbook.key_pages.is_empty()}
+        on.click={file_menu.switch_to(Book())}
+      >
+        if flipbook.is_sample { "Start your own" } else { "Start over" }
       </button>
     </div>
   </header>

@@ -21,7 +21,11 @@ pub view Transport() {
     <button disabled={workbench.spans.is_empty()} on.click={workbench.open()}>
       <Icon name={icons.link}/>"Fix pairings"
     </button>
-    <button class="primary" disabled={not flipbook.can_turn} on.click={flipbook.turn_page()}>
+    <button
+      class.primary={not flipbook.is_sample}
+      disabled={not flipbook.can_turn}
+      on.click={flipbook.turn_page()}
+    >
       "Turn the page" <Icon name={icons.arrow_right}/>
     </button>
   </div>

@@ -1,0 +1,63 @@
+import test_tabs { BrowserTab, css, open_tab }
+import ../rules/sketches { through }
+import ../visitor { counter, open_with, paths }
+
+with test_tabs
+
+fn rolling_ball() -> BrowserTab { open_with([[through([(100, 50)])], [through([(420, 50)])]]) }
+
+fn choose(tab: BrowserTab, item: Str) {
+  tab.click("File")
+  tab.click(item)
+}
+
+fn open_copy(tab: BrowserTab, text: Str) {
+  tab.add_file("statues.json", "application/json", text.bytes)
+  tab.type("Saved copy", "statues.json")
+}
+
+test "the sample makes way at once, with the pencil in hand" {
+  tab = open_tab("/")
+  tab.click("Erase")
+  tab.click("Start your own")
+  expect counter(tab) == "Page 1 of 1" and paths(tab) == []
+  expect tab.attribute("Draw", "aria-pressed") == "true"
+  choose(tab, "Open the sample")
+  expect counter(tab) == "Page 1 of 49"
+}
+
+test "someone's own work is replaced only if they agree, and Undo brings it back" {
+  tab = rolling_ball()
+  tab.click("Start over")
+  tab.click("Cancel")
+  expect counter(tab) == "Page 1 of 13"
+  tab.click("Start over")
+  tab.click("Replace")
+  expect counter(tab) == "Page 1 of 1"
+  tab.click("Undo")
+  expect counter(tab) == "Page 1 of 13"
+}
+
+test "a saved copy opens in another browser, and a damaged one changes nothing" {
+  tab = rolling_ball()
+  choose(tab, "Save a copy")
+  saved = tab.downloads()[0].text()
+  friend = open_tab("/", browser: "friend")
+  open_copy(friend, saved.replace("[13,", "[0,"))
+  expect friend.is_visible("That file isn't a flipbook that was saved here.")
+  expect counter(friend) == "Page 1 of 49"
+  open_copy(friend, saved)
+  expect counter(friend) == "Page 1 of 13" and paths(friend) == ["M100,50L100,50"]
+}
+
+test "the animation has each page in its turn" {
+  tab = rolling_ball()
+  choose(tab, "Download the animation")
+  film = tab.downloads()[0].text()
+  frames = film.lines().filter(line => line.contains("<animate"))
+  expect frames.size == 13
+
+  // Twelve pages of 80 ms and a last one of 800 ms make 1,760 ms.
+  expect frames[3].contains("d='M150,50L") and frames[3].contains(";0.13636;0.18182' dur='1760ms'")
+  expect frames[12].contains("d='M420,50L420,50'") and frames[12].contains(";0.54545;1.00000'")
+}
