@@ -1,6 +1,8 @@
 import widgets/dialog
+import widgets/shortcuts
 import widgets/toasts
 import widgets/tooltips
+import ./state/commands
 import ./views/guard { Guard }
 import ./views/header { Header }
 import ./views/pairs { PairsDialog }
@@ -11,7 +13,12 @@ import ./views/toolbox { Toolbox }
 import ./views/transport { Transport }
 
 view Page() {
-  <div class="gallery dark">
+  var listener = shortcuts.Listener()
+
+  <div
+    class="gallery dark"
+    on.keydown={if @listener.press(event, commands.all) is some(order) { commands.obey(order) }}
+  >
     <Header/>
     <main>
       <Toolbox/>

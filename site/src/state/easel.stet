@@ -20,6 +20,7 @@ type Press { pointer: Int, revision: Int, gesture: Gesture }
 pub var tool = Tool.draw
 pub var brush = Brush.limb
 pub var material = Material.marble
+pub var shows_guides = true
 var press: Press? = none
 
 pub live marks = if @press is some(press) and press.revision == flipbook.revision {
@@ -28,7 +29,12 @@ pub live marks = if @press is some(press) and press.revision == flipbook.revisio
   flipbook.marks
 }
 
-pub fn choose_tool(choice: Tool) { @tool = choice }
+pub fn choose_tool(choice: Tool) {
+  @tool = choice
+  if choice == :trace { @shows_guides = true }
+}
+
+pub fn toggle_guides() { @shows_guides = not @shows_guides }
 
 pub fn choose_brush(choice: Brush) {
   @brush = choice

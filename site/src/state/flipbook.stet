@@ -23,7 +23,8 @@ pub var page: PageNumber = 1
 // A blank page that was turned to stays in the strip while someone looks back at the others.
 var turned_to: PageNumber = 1
 
-// This goes up whenever the page turns or the book changes.
+// This goes up whenever the page turns or the book changes. A stroke, a playback or a pick that
+// began at an earlier revision has been interrupted.
 pub var revision = 0
 
 pub live book = @saved.value
@@ -50,8 +51,10 @@ pub live can_turn = not @key_pages.is_empty() and @page < @fresh_page and @last_
 
 pub fn open_at(number: PageNumber) {
   @page = number
-  @revision += 1
+  interrupt()
 }
+
+pub fn interrupt() { @revision += 1 }
 
 // Opens a blank page after the last key drawing. It becomes a key once it's drawn on.
 pub fn turn_page() {
@@ -119,5 +122,5 @@ fn show(version: Version, number: PageNumber) {
 // Undo mustn't erase what was drawn in another tab.
 fn follow_other_tab() {
   @history.clear()
-  @revision += 1
+  interrupt()
 }

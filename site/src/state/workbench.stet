@@ -3,7 +3,6 @@ import ../rules/book { Span }
 import ../rules/motion { Motion }
 import ../rules/pairing { Link, Pairing }
 import ./flipbook
-import ./player
 
 var wanted_span: Span? = none
 
@@ -24,7 +23,7 @@ pub live lit = if @picked is none { @hovered } else { @picked }
 
 // Opens the span that leads up to the open page, or else the nearest one.
 pub fn open() {
-  player.stop()
+  flipbook.interrupt()
   show(@spans.first_where(pages => pages.to >= min(flipbook.page, flipbook.last_key)))
 }
 

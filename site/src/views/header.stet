@@ -2,6 +2,7 @@ import icons { Icon }
 import ../rules/book { Book }
 import ../state/flipbook
 import ./file_menu { FileMenu }
+import ./help { Help }
 
 pub view Header() {
   <header>
@@ -25,6 +26,7 @@ pub view Header() {
       >
         <Icon name={icons.redo_2}/>
       </button>
+      <Help/>
       <FileMenu/>
       <button
         class.primary={flipbook.is_sample}

@@ -8,6 +8,8 @@ import ../state/player
 import ./ink { Ink }
 
 pub view Paper() {
+  live has_guides = easel.shows_guides and not player.is_playing
+
   <div class="wall">
     <div class="frame">
       <svg
@@ -21,11 +23,11 @@ pub view Paper() {
         on.pointerup={easel.lift(event.id)}
         on.pointercancel={easel.cancel(event.id)}
       >
-        if not player.is_playing {
+        if @has_guides {
           <g id="guide"><Ink marks={flipbook.guide.strokes.values().map(Mark.new)}/></g>
         }
         <g id="ink"><Ink marks={easel.marks}/></g>
-        if not player.is_playing { <Trails/> }
+        if @has_guides { <Trails/> }
       </svg>
       if player.mode == :guarded {
         <div class="night" class.unwatched={player.is_blinking}></div>

@@ -3,7 +3,7 @@
   flex: none;
   flex-direction: column;
   justify-content: center;
-  gap: 12px;
+  gap: 10px;
   width: 156px;
 }
 
@@ -23,7 +23,7 @@ legend {
 .choice {
   flex-direction: column;
   gap: 3px;
-  height: 58px;
+  height: 52px;
   padding: 0;
   background: var(--card);
 }
@@ -31,8 +31,8 @@ legend {
 .choice:hover { background: var(--accent); }
 .choice[aria-pressed="true"] { background: var(--brass); color: var(--ink); }
 .dab { width: 48px; height: 25px; border-radius: 5px; background: var(--paper); }
-.swatches { display: grid; grid-template-columns: repeat(3, 1fr); gap: 12px; padding: 5px 0; }
-.swatch { justify-self: center; width: 34px; height: 34px; min-height: 0; border-radius: 50%; }
+.swatches { display: grid; grid-template-columns: repeat(3, 1fr); gap: 10px; padding: 5px 0; }
+.swatch { justify-self: center; width: 32px; height: 32px; min-height: 0; border-radius: 50%; }
 .swatch[aria-pressed="true"] { box-shadow: 0 0 0 2px var(--background), 0 0 0 5px var(--brass); }
 
 @media (max-width: 900px) {

@@ -32,6 +32,15 @@ pub view Toolbox() {
         for material in Material.all { <Swatch material={material}/> }
       </div>
     </fieldset>
+    <label>
+      <input
+        type="checkbox"
+        role="switch"
+        checked={easel.shows_guides}
+        on.change={easel.toggle_guides()}
+      />
+      "Guides"
+    </label>
   </aside>
 }
 
