@@ -8,6 +8,7 @@
   --card: #112724;
   --popover: #112724;
   --border: #35544e;
+  --muted-foreground: #b3c4bf;
   --muted: #20413c;
   --secondary: #2b524b;
   --accent: #284d47;

@@ -24,4 +24,6 @@ footer { background: var(--card); border-top: 3px solid #7a5a22; }
 @media (max-width: 900px) {
   main { flex-direction: column; gap: 12px; padding-inline: 12px; }
   .exhibit { flex: none; }
+  .gallery { display: flex; flex-direction: column; }
+  footer { display: contents; }
 }

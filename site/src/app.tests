@@ -20,3 +20,16 @@ test "the strip and the slider open key drawings and the pages between" {
   expect paths(tab) == ["M420,50L420,50"]
   expect paths(tab, group: ".key:first-child") == ["M100,50L100,50"]
 }
+
+test "on a phone, the drawing, the guard and the play buttons are all in sight" {
+  tab = open_tab("/")
+  tab.resize(390, 740)
+  expect not tab.overflows_horizontally(css("html"))
+  (guard, play) = (tab.bounding_box("Make the guard blink"), tab.bounding_box("Play"))
+  expect guard.y + guard.height <= play.y and play.y + play.height <= 740.0
+}
+
+test "no run of clicks, keys and reloads breaks the page" {
+  set_time_limit(120s)
+  open_with([[through([(100, 50), (200, 90)])], [through([(420, 50)])]]).run_random_steps(80)
+}

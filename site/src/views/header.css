@@ -11,7 +11,12 @@ h1 { margin: 0; font-size: 1.7rem; font-weight: 600; }
 /* The last word has crept out of line. */
 h1 em { display: inline-block; color: var(--brass); rotate: -5deg; translate: 2px -2px; }
 
+p { margin: 6px 0 0; color: #c3d2cd; }
 .row { --gap: 4px; }
+
+@media (max-width: 1150px) {
+  p { display: none; }
+}
 
 @media (max-width: 900px) {
   header { padding-inline: 12px; }

@@ -7,6 +7,7 @@ import ./help { Help }
 pub view Header() {
   <header>
     <h1>"The Statues Moved " <em>"Again"</em></h1>
+    <p>"You draw the poses. The flipbook fills in the pages between."</p>
     <div class="row end">
       <button
         class="ghost icon"

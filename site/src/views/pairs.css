@@ -13,14 +13,15 @@
 .below { display: flex; align-items: start; gap: 14px; margin-top: 10px; }
 #preview { display: grid; flex: none; gap: 2px; width: 240px; margin-inline: auto; padding: 0; text-align: center; }
 #preview svg { width: 240px; height: auto; border-radius: 6px; background: var(--paper); }
-.choices { flex: 1; min-width: 0; }
-.prompt { display: flex; flex-wrap: wrap; align-items: center; gap: 4px 10px; min-height: 36px; outline: none; }
+.prompt { display: flex; flex-wrap: wrap; align-items: center; gap: 4px 10px; min-height: 36px; margin: -8px 0 6px; outline: none; }
 .prompt p { margin: 0; }
 
 @media (max-width: 700px) {
   .pairs { padding: 12px; }
   .top h2 { font-size: 1.05rem; }
   .top :global([role="tablist"]) { order: 1; }
+  .prompt { min-height: 68px; }
+  .prompt p { width: 100%; }
   .sheets { grid-template-columns: 1fr; }
   .below { flex-direction: column; align-items: stretch; }
 }

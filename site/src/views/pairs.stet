@@ -32,16 +32,14 @@ pub view PairsDialog() {
 }
 
 view Bench(motion: Motion) {
+  <Prompt/>
   <div class="sheets">
     <Sheet motion={motion} side={:earlier}/>
     <Sheet motion={motion} side={:later}/>
   </div>
   <div class="below">
     <Preview motion={motion}/>
-    <div class="choices">
-      <Prompt/>
-      <LinkList motion={motion}/>
-    </div>
+    <LinkList motion={motion}/>
   </div>
 }
 

@@ -53,6 +53,6 @@
 }
 
 @media (max-width: 900px) {
-  .wall { flex: none; aspect-ratio: 1.47; }
+  .wall { flex: none; width: 100%; max-height: 85dvh; aspect-ratio: 1.47; }
   .frame { --molding: 6px; }
 }

@@ -24,7 +24,7 @@ text {
   dominant-baseline: central;
 }
 
-.links { display: flex; flex-wrap: wrap; gap: 6px; margin: 6px 0 0; padding: 0; list-style: none; outline: none; }
+.links { display: flex; flex-wrap: wrap; gap: 6px; margin: 0; padding: 0; list-style: none; outline: none; }
 li { display: flex; align-items: center; gap: 5px; margin: 0; padding: 4px 7px; border-radius: 8px; background: var(--muted); }
 li.lit { background: #46776d; }
 strong { color: var(--brass); }

@@ -22,7 +22,8 @@ legend {
 
 .choice {
   flex-direction: column;
-  gap: 3px;
+  gap: 2px;
+  line-height: 1.2;
   height: 52px;
   padding: 0;
   background: var(--card);
@@ -30,7 +31,7 @@ legend {
 
 .choice:hover { background: var(--accent); }
 .choice[aria-pressed="true"] { background: var(--brass); color: var(--ink); }
-.dab { width: 48px; height: 25px; border-radius: 5px; background: var(--paper); }
+.dab { width: 44px; height: 22px; border-radius: 5px; background: var(--paper); }
 .swatches { display: grid; grid-template-columns: repeat(3, 1fr); gap: 10px; padding: 5px 0; }
 .swatch { justify-self: center; width: 32px; height: 32px; min-height: 0; border-radius: 50%; }
 .swatch[aria-pressed="true"] { box-shadow: 0 0 0 2px var(--background), 0 0 0 5px var(--brass); }
