@@ -3,7 +3,7 @@
 @palette { color: #e3b653 }
 
 /* The page is a gallery after closing time. Each view has its own sheet beside it. */
-:root, .dark {
+.dark {
   --background: #17332f;
   --card: #112724;
   --popover: #112724;

@@ -45,7 +45,9 @@ view Piece(stroke: Stroke, end: Link, link: Link) {
   live path = path_of(stroke.line())
   live middle = resample(stroke.line(), 2)[1]
 
+  // This is for the pointer. The keyboard picks the same strokes from the list.
   <g
+    role="presentation"
     class="piece"
     class.fading={not link.is_pair()}
     class.lit={is_lit(link)}
