@@ -1,6 +1,6 @@
 import test_tabs { css, open_tab }
 import ./rules/sketches { through }
-import ./visitor { counter, open_with, paths }
+import ./visitor { counter, open_with, paths, rolling_ball }
 
 with test_tabs
 
@@ -11,7 +11,7 @@ test "a first visit opens the sample" {
 }
 
 test "the strip and the slider open key drawings and the pages between" {
-  tab = open_with([[through([(100, 50)])], [through([(420, 50)])]])
+  tab = rolling_ball()
   tab.click("Page 4")
   expect counter(tab) == "Page 4 of 13" and paths(tab)[0].starts_with("M150,50L")
   tab.type("Flip through the pages", "7")

@@ -3,6 +3,7 @@ import json
 import test_tabs { BrowserTab, css, open_tab }
 import ./rules/book { Book }
 import ./rules/drawing { Drawing }
+import ./rules/sketches { through }
 import ./rules/stroke { Stroke }
 
 // Opens the page with key drawings saved on pages 1, 13, 25 and so on.
@@ -12,6 +13,9 @@ pub fn open_with(drawings: [List<Stroke>]) -> BrowserTab {
   tab.reload()
   tab
 }
+
+// A ball goes from x = 100 on page 1 to x = 420 on page 13, by way of 150 on page 4 and 260 on 7.
+pub fn rolling_ball() -> BrowserTab { open_with([[through([(100, 50)])], [through([(420, 50)])]]) }
 
 // The path of each mark in a group, from the bottom one up.
 pub fn paths(tab: BrowserTab, group: Str = "#ink") -> List<Text> {

@@ -1,4 +1,4 @@
-import test_tabs { css, open_tab, wait }
+import test_tabs { open_tab }
 import ../rules/sketches { through }
 import ../visitor { counter, open_with, paths, press_along }
 

@@ -1,10 +1,8 @@
-import test_tabs { BrowserTab, css, wait }
+import test_tabs { wait }
 import ../rules/sketches { through }
-import ../visitor { counter, drag, open_with, paths }
+import ../visitor { counter, drag, open_with, paths, rolling_ball }
 
 with test_tabs
-
-fn rolling_ball() -> BrowserTab { open_with([[through([(100, 50)])], [through([(420, 50)])]]) }
 
 test "playing goes to the last key drawing, with no guide, and round again" {
   tab = rolling_ball()

@@ -1,10 +1,7 @@
-import test_tabs { BrowserTab, css, open_tab }
-import ../rules/sketches { through }
-import ../visitor { counter, open_with, paths }
+import test_tabs { BrowserTab, open_tab }
+import ../visitor { counter, paths, rolling_ball }
 
 with test_tabs
-
-fn rolling_ball() -> BrowserTab { open_with([[through([(100, 50)])], [through([(420, 50)])]]) }
 
 fn choose(tab: BrowserTab, item: Str) {
   tab.click("File")

@@ -1,11 +1,10 @@
-import test_tabs { becomes_true, css, open_tab, wait }
-import ../rules/sketches { through }
-import ../visitor { counter, drag, open_with }
+import test_tabs { css, open_tab, wait }
+import ../visitor { counter, drag, open_with, rolling_ball }
 
 with test_tabs
 
 test "the page turns only while the guard's eyes are drawn shut" {
-  tab = open_with([[through([(100, 50)])], [through([(420, 50)])]])
+  tab = rolling_ball()
   tab.set_frame_rate(25)
   tab.click("Sneak past the guard")
   var seen: List<Text> = [counter(tab)], was_shut = false

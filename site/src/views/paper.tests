@@ -1,6 +1,6 @@
 import test_tabs { css }
 import ../rules/sketches { through }
-import ../visitor { drag, open_with, paths, point, press_along }
+import ../visitor { drag, open_with, paths, point }
 
 with test_tabs
 

@@ -1,10 +1,7 @@
 import test_tabs { BrowserTab, css }
-import ../rules/sketches { through }
-import ../visitor { counter, drag, open_with, paths }
+import ../visitor { counter, drag, paths, rolling_ball }
 
 with test_tabs
-
-fn rolling_ball() -> BrowserTab { open_with([[through([(100, 50)])], [through([(420, 50)])]]) }
 
 fn move_to(tab: BrowserTab, page: Str) {
   tab.type("Move to page", page)
