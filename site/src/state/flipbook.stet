@@ -29,6 +29,7 @@ pub var revision = 0
 
 pub live book = @saved.value
 pub live is_sample = @book == sample_book
+pub live is_unreadable = @saved.is_unreadable
 pub live key_pages = @book.key_pages()
 pub live last_key = @key_pages.last() else 1
 pub live page_count = max(@last_key, max(@turned_to, @page))

@@ -21,6 +21,13 @@ pub live picked = if @picked_at == flipbook.revision { @wanted_pick } else { non
 pub live can_release = @picked is some(end) and @by_hand.links.any(link => link.shares_stroke(end))
 pub live lit = if @picked is none { @hovered } else { @picked }
 
+// If another tab tears out one of the drawings, the dialog closes, and mustn't come back by itself.
+task forget_lost_span {
+  run while @span is none and @wanted_span is not none
+
+  show(none)
+}
+
 // Opens the span that leads up to the open page, or else the nearest one.
 pub fn open() {
   flipbook.interrupt()

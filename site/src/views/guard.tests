@@ -42,3 +42,10 @@ test "the guard talks a beginner through the first two drawings" {
   drag(tab, [(400, 300)])
   expect tab.has_text(remark, "Sneak past the guard")
 }
+
+test "the guard says so if what was saved can't be read" {
+  tab = open_tab("/")
+  tab.store(:local, "flipbook", "rubble")
+  tab.reload()
+  expect tab.has_text(css("#remark"), "couldn't read") and counter(tab) == "Page 1 of 49"
+}

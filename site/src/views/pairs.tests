@@ -116,3 +116,12 @@ test "the dialog opens at the span that's on show, and can go to the others" {
   tab.click("37 → 49")
   expect tab.texts(css(".sheet figcaption")) == ["Page 37", "Page 49"]
 }
+
+test "the dialog closes for good if another tab tears out one of its drawings" {
+  tab = open_bench()
+  other = open_tab("/")
+  expect tab.is_visible("Done")
+  other.click("Tear out")
+  other.click("Undo")
+  expect not tab.is_visible("Done")
+}

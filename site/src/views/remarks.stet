@@ -21,7 +21,9 @@ pub live current = match player.playback {
   none => @advice
 }
 
-live advice: Text = if flipbook.span_around is not none {
+live advice: Text = if flipbook.is_unreadable {
+  "I couldn't read the flipbook that was saved in this browser, so here's the sample."
+} else if flipbook.span_around is not none {
   "Nobody drew this page! If a stroke goes the wrong way, press “Fix pairings”."
 } else if flipbook.drawing.strokes.is_empty() and flipbook.guide.strokes.is_empty() {
   "Draw me a statue, with one stroke for each limb. A tap of the Body brush makes a fine head."
