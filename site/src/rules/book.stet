@@ -18,6 +18,10 @@ pub KeyDrawing is Json
 
 pub type Book { keys: Map<PageNumber, KeyDrawing>, next_id: KeyId }
   claim every _, key in @keys { key.id < @next_id }
+  // allow(slow-guard): there are no more keys than pages.
+  claim every page, key in @keys {
+    every other, rival in @keys { page == other or key.id != rival.id }
+  }
 
 pub Book is Json
 
@@ -82,6 +86,12 @@ pub fn Book.put_drawing(edit self, page: PageNumber, drawing: Drawing) {
 
 pub fn Book.put_by_hand(edit self, span: Span, pairing: Pairing) {
   claim if @is_key(span.from) and @is_key(span.to) { @by_hand(span.from, span.to) == pairing }
+  claim every from, _ in @keys {
+    every to, _ in @keys {
+      (from, to) == (span.from, span.to) or @by_hand(from, to) == old @by_hand(from, to)
+    }
+  }
+
   claim every page: PageNumber { identical(@drawing_on(page), old @drawing_on(page)) }
 
   later_id = @keys.get(span.to)?.id else return
@@ -101,6 +111,12 @@ pub fn Book.move_key(edit self, from: PageNumber, to: PageNumber) -> Bool {
       identical(@drawing_on(other), old @drawing_on(other))
         and @by_hand(other, to) == old @by_hand(other, from)
         and @by_hand(to, other) == old @by_hand(from, other)
+    }
+  }
+
+  claim every one, _ in old @keys {
+    every other, _ in old @keys {
+      one == from or other == from or @by_hand(one, other) == old @by_hand(one, other)
     }
   }
 

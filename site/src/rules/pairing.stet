@@ -13,6 +13,10 @@ pub fn Link.shares_stroke(self, other: Link) -> Bool {
 
 // Whether the strokes that it names are still in their drawings.
 pub fn Link.fits(self, earlier: Drawing, later: Drawing) -> Bool {
+  claim if @from is some(from) and @to is some(to) {
+    result == (earlier.strokes.has(from) and later.strokes.has(to))
+  }
+
   if @from is some(id) and not earlier.strokes.has(id) { return false }
   if @to is some(id) and not later.strokes.has(id) { return false }
   @from is not none or @to is not none
@@ -26,6 +30,15 @@ pub type Pairing { pub readonly links: List<Link> }
   }
 
 pub Pairing is Json
+
+// No stroke splits in two, and no two merge into one.
+pub proof fn has_one_partner_each(pairing: Pairing) {
+  claim every one in pairing.links {
+    every other in pairing.links {
+      if one.is_pair() and other.is_pair() { (one.from == other.from) == (one.to == other.to) }
+    }
+  }
+}
 
 pub fn Pairing.new() -> Pairing { Pairing { links: [] } }
 
