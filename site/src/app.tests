@@ -33,3 +33,18 @@ test "no run of clicks, keys and reloads breaks the page" {
   set_time_limit(120s)
   open_with([[through([(100, 50), (200, 90)])], [through([(420, 50)])]]).run_random_steps(80)
 }
+
+test "each thumbnail is its own drawing, and the guide is the drawing just before" {
+  tab = open_with([[through([(1, 1)])], [through([(2, 2)])], [through([(3, 3)])]])
+  tab.click("Key drawing on page 25")
+  expect paths(tab, group: "#guide") == ["M2,2L2,2"]
+  expect [1, 13, 25].flat_map(page => paths(tab, group: "#page-{page}"))
+    == ["M1,1L1,1", "M2,2L2,2", "M3,3L3,3"]
+}
+
+test "a stroke with no partner is solid on its own page, and half gone halfway" {
+  tab = open_with([[through([(1, 1)])], []])
+  expect tab.attribute(css("#ink .mark"), "opacity") == "1"
+  tab.click("Page 7")
+  expect tab.attribute(css("#ink .mark"), "opacity") == "0.5"
+}

@@ -125,3 +125,14 @@ test "the dialog closes for good if another tab tears out one of its drawings" {
   other.click("Undo")
   expect not tab.is_visible("Done")
 }
+
+test "each sheet shows its own drawing, and partners have the same number" {
+  earlier = [through([(100, 100), (100, 300)]), through([(500, 100), (500, 300)])]
+  later = [through([(500, 100), (560, 290)]), through([(100, 100), (40, 290)])]
+  tab = open_with([earlier, later])
+  tab.click("Fix pairings")
+  expect tab.attribute(css(".earlier .piece:first-of-type .rim"), "d") == "M100,100L100,100 100,300"
+  expect tab.attribute(css(".later .piece:first-of-type .rim"), "d") == "M500,100L500,100 560,290"
+  expect tab.texts(css(".earlier text")) == ["1", "2"]
+    and tab.texts(css(".later text")) == ["2", "1"]
+}
