@@ -23,6 +23,7 @@ pub view Transport() {
     </button>
     <button
       class.primary={not flipbook.is_sample}
+      data-tip="Draw the next pose, after the last drawing"
       disabled={not flipbook.can_turn}
       on.click={flipbook.turn_page()}
     >
