@@ -2,7 +2,10 @@ import widgets/dialog
 import widgets/shortcuts
 import widgets/toasts
 import widgets/tooltips
+import ./rules/book { Book }
+import ./rules/pages
 import ./state/commands
+import ./state/workbench
 import ./views/guard { Guard }
 import ./views/header { Header }
 import ./views/pairs { PairsDialog }
@@ -11,6 +14,11 @@ import ./views/plaque { Plaque }
 import ./views/strip { Strip }
 import ./views/toolbox { Toolbox }
 import ./views/transport { Transport }
+
+// No handler replaces a span's pairings wholesale. They change one link at a time, in the dialog.
+claim never uses Book.put_by_hand except [Book.choose, Book.release, pages.make_key]
+claim never uses Book.choose except [workbench.pick, workbench.fade_picked]
+claim never uses Book.release except [workbench.release_picked]
 
 view Page() {
   var listener = shortcuts.Listener()

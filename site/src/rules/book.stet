@@ -1,7 +1,7 @@
 // A flipbook is its key drawings, each on a page of its own, and the pairings made by hand.
 import json { Json }
 import ./drawing { Drawing }
-import ./pairing { Pairing }
+import ./pairing { Link, Pairing }
 
 pub const most_pages = 999
 pub type PageNumber = Int where 1 <= it <= most_pages
@@ -86,16 +86,48 @@ pub fn Book.put_drawing(edit self, page: PageNumber, drawing: Drawing) {
 
 pub fn Book.put_by_hand(edit self, span: Span, pairing: Pairing) {
   claim if @is_key(span.from) and @is_key(span.to) { @by_hand(span.from, span.to) == pairing }
-  claim every from, _ in @keys {
-    every to, _ in @keys {
-      (from, to) == (span.from, span.to) or @by_hand(from, to) == old @by_hand(from, to)
-    }
-  }
-
-  claim every page: PageNumber { identical(@drawing_on(page), old @drawing_on(page)) }
+  claim differs_only_in_pairing(old self, self, span)
 
   later_id = @keys.get(span.to)?.id else return
   if edit @keys.get(span.from) is some(earlier) { earlier.by_hand[later_id] = pairing }
+}
+
+// Records a choice made by hand. It replaces only the earlier choices for its own strokes.
+pub fn Book.choose(edit self, span: Span, link: Link) {
+  spec before = old @by_hand(span.from, span.to).links
+  claim if @is_key(span.from) and @is_key(span.to) { @by_hand(span.from, span.to).links.has(link) }
+
+  claim every other in before {
+    other.shares_stroke(link) or @by_hand(span.from, span.to).links.has(other)
+  }
+
+  claim every other in @by_hand(span.from, span.to).links { other == link or before.has(other) }
+  claim differs_only_in_pairing(old self, self, span)
+
+  var pairing = @by_hand(span.from, span.to)
+  pairing.choose(link)
+  @put_by_hand(span, pairing)
+}
+
+// Hands a link's strokes back to be paired automatically, and keeps every other choice.
+pub fn Book.release(edit self, span: Span, link: Link) {
+  claim @by_hand(span.from, span.to).links
+    == old @by_hand(span.from, span.to).links.filter(other => not other.shares_stroke(link))
+  claim differs_only_in_pairing(old self, self, span)
+
+  var pairing = @by_hand(span.from, span.to)
+  pairing.release(link)
+  @put_by_hand(span, pairing)
+}
+
+// Every drawing is as it was, and so are the pairings of all but this span's two.
+spec fn differs_only_in_pairing(was: Book, now: Book, span: Span) -> Bool {
+  (every page: PageNumber { identical(now.drawing_on(page), was.drawing_on(page)) })
+    and every from, _ in now.keys {
+      every to, _ in now.keys {
+        (from, to) == (span.from, span.to) or now.by_hand(from, to) == was.by_hand(from, to)
+      }
+    }
 }
 
 // Returns false if there's no key drawing to move, or if it would land on one.

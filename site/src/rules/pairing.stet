@@ -40,12 +40,17 @@ pub proof fn has_one_partner_each(pairing: Pairing) {
   }
 }
 
-pub fn Pairing.new() -> Pairing { Pairing { links: [] } }
+pub fn Pairing.new() -> Pairing {
+  claim result.links.is_empty()
+
+  Pairing { links: [] }
+}
 
 // Makes a link, in place of any that its strokes were in.
 pub fn Pairing.choose(edit self, link: Link) {
   claim @links.has(link)
   claim every other in old @links { other.shares_stroke(link) or @links.has(other) }
+  claim every other in @links { other == link or old @links.has(other) }
 
   @release(link)
   @links.push(link)

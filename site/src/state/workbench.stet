@@ -57,19 +57,13 @@ pub fn pick(end: Link) {
 pub fn fade_picked() { choose(@picked else return) }
 
 pub fn release_picked() {
-  var pairing = copy @by_hand
-  pairing.release(@picked else return)
-  save(pairing)
+  var edited = copy flipbook.book
+  edited.release(@span else return, @picked else return)
+  flipbook.commit(edited, flipbook.page)
 }
 
 fn choose(link: Link) {
-  var pairing = copy @by_hand
-  pairing.choose(link)
-  save(pairing)
-}
-
-fn save(pairing: Pairing) {
   var edited = copy flipbook.book
-  edited.put_by_hand(@span else return, pairing)
+  edited.choose(@span else return, link)
   flipbook.commit(edited, flipbook.page)
 }

@@ -26,6 +26,16 @@ fn rows(tab: BrowserTab) -> List<Text> {
   })
 }
 
+// The rows that are labeled as made by hand.
+fn rows_by_hand(tab: BrowserTab) -> List<Text> {
+  var found = List<Text>()
+  for index, row in rows(tab) {
+    if tab.has_text(css(".links li:nth-of-type({index + 1})"), "by hand") { found.push(row) }
+  }
+
+  found
+}
+
 fn cross_over(tab: BrowserTab) {
   tab.click("Stroke 1 on page 13")
   tab.click("Stroke 1 on page 1")
@@ -86,6 +96,30 @@ test "a stroke can be told to fade, and then handed back" {
   tab.click("Stroke 1 on page 1")
   tab.click("Pair it automatically")
   expect rows(tab) == ["1@1, 2@13", "2@1, 1@13"]
+}
+
+test "choices add up, and handing one stroke back keeps the others" {
+  balls = [through([(100, 100)]), through([(300, 100)]), through([(500, 100)])]
+  tab = open_with([balls, balls])
+  tab.click("Fix pairings")
+  for target in ["Stroke 1 on page 1", "Stroke 2 on page 13"] { tab.click(target) }
+  for target in ["Stroke 1 on page 13", "Stroke 2 on page 1"] { tab.click(target) }
+  for target in ["Stroke 3 on page 13", "Let it fade"] { tab.click(target) }
+  expect rows_by_hand(tab) == ["1@1, 2@13", "2@1, 1@13", "3@13"]
+
+  tab.click(each("Stroke 2 on page 1", "Stroke 1 on page 13"))
+  tab.click("Pair it automatically")
+  expect rows_by_hand(tab) == ["1@1, 2@13", "3@13"]
+}
+
+test "two tabs with the dialog open keep each other's choices" {
+  first = open_bench()
+  second = open_tab("/")
+  second.click("Fix pairings")
+  cross_over(first)
+  second.click("Stroke 2 on page 1")
+  second.click("Let it fade")
+  for tab in [first, second] { expect rows_by_hand(tab) == ["1@1, 1@13", "2@1"] }
 }
 
 test "a pick is dropped by picking it again, by closing, or by a change in another tab" {
