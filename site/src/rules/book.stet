@@ -12,7 +12,8 @@ pub const usual_spacing = 12
 type KeyId = Int
 
 // Pairings go by the other key's id and not its page, so they outlast a move. If a third drawing
-// comes between the two, they wait until the two are neighbors again.
+// comes between the two, they wait until the two are neighbors again. They're kept by the key
+// that came first when they were last changed, and are read backward if the two trade places.
 type KeyDrawing { id: KeyId, drawing: Drawing, by_hand: Map<KeyId, Pairing> = Map() }
 pub KeyDrawing is Json
 
@@ -23,12 +24,29 @@ pub type Book { keys: Map<PageNumber, KeyDrawing>, next_id: KeyId }
     every other, rival in @keys { page == other or key.id != rival.id }
   }
 
+  // The first version could save a pairing for each order, so this can't be asked of every book.
+  claim every method {
+    if (old self).ignores_order() { @ignores_order() }
+  }
+
 pub Book is Json
+
+// Two drawings have the same pairings made by hand, whichever of them comes first.
+pub spec fn Book.ignores_order(self) -> Bool {
+  every one, _ in @keys {
+    every other, _ in @keys {
+      one == other
+        or @by_hand(one, other).links == @by_hand(other, one).links.map(link => link.reversed())
+    }
+  }
+}
 
 // The pages from one key drawing to a later one.
 pub data Span { from: PageNumber, to: PageNumber } where from < to
 
 pub fn Book.new(drawings: [Drawing] = []) -> Book {
+  claim result.ignores_order()
+
   var book = Book { keys: Map(), next_id: 0 }
   for index, drawing in drawings { book.put_drawing(1 + index * usual_spacing, drawing) }
   book
@@ -63,7 +81,7 @@ pub fn Book.span_at(self, page: PageNumber) -> Span? {
 pub fn Book.by_hand(self, from: PageNumber, to: PageNumber) -> Pairing {
   earlier = @keys.get(from) else return Pairing()
   later = @keys.get(to) else return Pairing()
-  earlier.by_hand.get(later.id) else Pairing()
+  earlier.by_hand.get(later.id) else later.by_hand.get(earlier.id)?.reversed() else Pairing()
 }
 
 pub fn Book.put_drawing(edit self, page: PageNumber, drawing: Drawing) {
@@ -85,11 +103,16 @@ pub fn Book.put_drawing(edit self, page: PageNumber, drawing: Drawing) {
 }
 
 pub fn Book.put_by_hand(edit self, span: Span, pairing: Pairing) {
-  claim if @is_key(span.from) and @is_key(span.to) { @by_hand(span.from, span.to) == pairing }
+  claim if @is_key(span.from) and @is_key(span.to) {
+    @by_hand(span.from, span.to) == pairing and @by_hand(span.to, span.from) == pairing.reversed()
+  }
+
   claim differs_only_in_pairing(old self, self, span)
 
+  earlier_id = @keys.get(span.from)?.id else return
   later_id = @keys.get(span.to)?.id else return
   if edit @keys.get(span.from) is some(earlier) { earlier.by_hand[later_id] = pairing }
+  if edit @keys.get(span.to) is some(later) { _ = later.by_hand.swap_remove(earlier_id) }
 }
 
 // Records a choice made by hand. It replaces only the earlier choices for its own strokes.
@@ -125,7 +148,9 @@ spec fn differs_only_in_pairing(was: Book, now: Book, span: Span) -> Bool {
   (every page: PageNumber { identical(now.drawing_on(page), was.drawing_on(page)) })
     and every from, _ in now.keys {
       every to, _ in now.keys {
-        (from, to) == (span.from, span.to) or now.by_hand(from, to) == was.by_hand(from, to)
+        (from, to) == (span.from, span.to)
+          or (to, from) == (span.from, span.to)
+          or now.by_hand(from, to) == was.by_hand(from, to)
       }
     }
 }

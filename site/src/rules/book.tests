@@ -24,6 +24,18 @@ test "a pairing waits while another drawing is in between" {
   expect book.by_hand(1, 13).links == [pair(0, 0)]
 }
 
+test "pairings are read backward when two drawings trade places, and can be changed there" {
+  var book = paired_book()
+  book.choose(Span { from: 1, to: 13 }, pair(1, 2))
+  book.choose(Span { from: 1, to: 13 }, Link { from: 3 })
+  expect book.move_key(1, 20)
+  expect book.by_hand(13, 20).links == [pair(0, 0), pair(2, 1), Link { to: 3 }]
+
+  book.release(Span { from: 13, to: 20 }, Link { from: 0 })
+  expect book.move_key(20, 1)
+  expect book.by_hand(1, 13).links == [pair(1, 2), Link { from: 3 }]
+}
+
 test "a new drawing doesn't inherit the pairings of one that was torn out" {
   var book = paired_book()
   book.remove_key(13)

@@ -7,6 +7,13 @@ pub data Link { from: StrokeId? = none, to: StrokeId? = none }
 
 pub fn Link.is_pair(self) -> Bool { @from is not none and @to is not none }
 
+// The same link, when its two drawings have traded places.
+pub fn Link.reversed(self) -> Link {
+  claim result.from == @to and result.to == @from
+
+  Link { from: @to, to: @from }
+}
+
 pub fn Link.shares_stroke(self, other: Link) -> Bool {
   (@from is not none and @from == other.from) or (@to is not none and @to == other.to)
 }
@@ -44,6 +51,12 @@ pub fn Pairing.new() -> Pairing {
   claim result.links.is_empty()
 
   Pairing { links: [] }
+}
+
+pub fn Pairing.reversed(self) -> Pairing {
+  claim result.links == @links.map(link => link.reversed())
+
+  Pairing { links: @links.map(link => link.reversed()) }
 }
 
 // Makes a link, in place of any that its strokes were in.

@@ -67,6 +67,16 @@ test "a pairing made by hand isn't overruled by a perfect match, or by moving it
   expect rows(tab)[0] == "1@1, 1@9"
 }
 
+test "a pairing made by hand isn't overruled when its two drawings trade places" {
+  tab = open_bench()
+  cross_over(tab)
+  tab.click("Done")
+  tab.type("Move to page", "20")
+  tab.click("Move")
+  tab.click("Fix pairings")
+  expect rows(tab) == ["1@13, 1@20", "2@13, 2@20"] and rows_by_hand(tab) == ["1@13, 1@20"]
+}
+
 test "strokes can be picked in the drawings, where partners share a color" {
   tab = open_bench()
   (left, right) = (css(".earlier .piece:first-of-type"), css(".later .piece:first-of-type"))
