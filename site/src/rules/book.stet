@@ -54,8 +54,25 @@ pub fn Book.new(drawings: [Drawing] = []) -> Book {
 
 pub fn Book.is_key(self, page: PageNumber) -> Bool { @keys.has(page) }
 pub fn Book.drawing_on(self, page: PageNumber) -> Drawing? { @keys.get(page)?.drawing }
-pub fn Book.drawing_or_blank(self, page: PageNumber) -> Drawing { @drawing_on(page) else Drawing() }
-pub fn Book.key_pages(self) -> List<PageNumber> { @keys.keys().sorted() }
+
+pub fn Book.drawing_or_blank(self, page: PageNumber) -> Drawing {
+  claim if @is_key(page) {
+    identical(some(result), @drawing_on(page))
+  } else {
+    result.strokes.is_empty()
+  }
+
+  @drawing_on(page) else Drawing()
+}
+
+pub fn Book.key_pages(self) -> List<PageNumber> {
+  claim every page: PageNumber { result.has(page) == @is_key(page) }
+  claim every i in 0..result.size {
+    every j in 0..i { result[j] <= result[i] }
+  }
+
+  @keys.keys().sorted()
+}
 
 pub fn Book.key_before(self, page: PageNumber) -> PageNumber? {
   @keys.keys().filter(other => other < page).max()
@@ -72,6 +89,12 @@ pub fn Book.span_at(self, page: PageNumber) -> Span? {
       and @is_key(span.from)
       and @is_key(span.to)
       and every other, _ in @keys { other <= span.from or other >= span.to }
+  }
+
+  claim every from, _ in @keys {
+    every to, _ in @keys {
+      if from <= page < to { result is not none }
+    }
   }
 
   Span { from: if @is_key(page) { page } else { try @key_before(page) }, to: try @key_after(page) }

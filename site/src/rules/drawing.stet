@@ -15,6 +15,8 @@ pub type Drawing { pub readonly strokes: Map<StrokeId, Stroke>, next_id: StrokeI
 pub Drawing is Json
 
 pub fn Drawing.new(strokes: [Stroke] = []) -> Drawing {
+  claim result.strokes.values() == strokes
+
   var drawing = Drawing { strokes: Map(), next_id: 0 }
   for stroke in strokes { drawing.add(stroke) }
   drawing
