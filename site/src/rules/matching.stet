@@ -60,6 +60,7 @@ pub fn match_strokes(
     any link in result.links { link.to == id }
   }
 
+  claim every link in result.links { link.fits(earlier, later) }
   claim every link in result.links {
     if link.is_pair() and not by_hand.links.has(link) {
       comparison.of(link) is some(found) and found.cost < close_cost

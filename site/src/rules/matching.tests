@@ -35,6 +35,15 @@ test "the strokes that a hand pairing leaves over find each other" {
   expect links(posts, posts, by_hand: [pair(0, 1)]) == [pair(0, 1), pair(1, 0)]
 }
 
+test "strokes are scored under their own ids, though others were erased before them" {
+  var from = Drawing([post(900), post(100), post(500)])
+  var to = Drawing([post(100), post(900), post(500), ring(at(900, 200), 80.0), post(100)])
+  from.erase(0)
+  for id in [0, 1] { to.erase(id) }
+  expect match_strokes(from, to, Pairing(), Comparison(from, to)).links
+    == [pair(2, 2), pair(1, 4), Link { to: 3 }]
+}
+
 // The stroke as an unsteady hand would copy it, in either direction.
 fn redrawn(stroke: Stroke, seed: u64) -> Stroke {
   var rng = random.new(seed)

@@ -1,6 +1,7 @@
 // The pages between two key drawings.
 import ./book { Book, PageNumber, Span }
 import ./drawing { Drawing }
+import ./likeness { close_cost }
 import ./mark { Mark }
 import ./matching { Comparison, match_strokes }
 import ./pairing { Link, Pairing }
@@ -22,9 +23,31 @@ pub type Motion {
 }
 
 pub fn Motion.new(book: Book, span: Span) -> Motion {
-  claim every link in book.by_hand(span.from, span.to).links {
-    if link.fits(book.drawing_or_blank(span.from), book.drawing_or_blank(span.to)) {
-      result.pairing.links.has(link)
+  spec before = book.drawing_or_blank(span.from)
+  spec after = book.drawing_or_blank(span.to)
+  spec by_hand = book.by_hand(span.from, span.to).links
+  claim result.span == span
+
+  // A pairing made by hand is never overruled.
+  claim every link in by_hand {
+    if link.fits(before, after) { result.pairing.links.has(link) }
+  }
+
+  // Every stroke is either paired or fading, and none is made up.
+  claim every id, _ in before.strokes {
+    any link in result.pairing.links { link.from == id }
+  }
+
+  claim every id, _ in after.strokes {
+    any link in result.pairing.links { link.to == id }
+  }
+
+  claim every link in result.pairing.links { link.fits(before, after) }
+
+  // Any other pair is a close match, in a comparison of these very drawings.
+  claim every link in result.pairing.links {
+    if link.is_pair() and not by_hand.has(link) {
+      Comparison(before, after).of(link) is some(found) and found.cost < close_cost
     }
   }
 

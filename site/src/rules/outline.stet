@@ -42,6 +42,8 @@ fn Outline.is_touched(self, tip: Vector, brush: Brush) -> Bool {
 }
 
 pub fn outlines_of(drawing: Drawing) -> List<Outline> {
+  claim result.map(outline => outline.id) == drawing.strokes.keys()
+
   all = drawing.strokes.map((id, stroke) => Outline(id, stroke))
   all.map(outline => Outline {
     ..outline,

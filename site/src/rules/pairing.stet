@@ -5,7 +5,11 @@ import ./drawing { Drawing, StrokeId }
 // A link with no `to` is a stroke that fades out, and one with no `from` fades in.
 pub data Link { from: StrokeId? = none, to: StrokeId? = none }
 
-pub fn Link.is_pair(self) -> Bool { @from is not none and @to is not none }
+pub fn Link.is_pair(self) -> Bool {
+  claim result == (self is Link { from: some(_), to: some(_) })
+
+  @from is not none and @to is not none
+}
 
 // The same link, when its two drawings have traded places.
 pub fn Link.reversed(self) -> Link {
@@ -15,13 +19,20 @@ pub fn Link.reversed(self) -> Link {
 }
 
 pub fn Link.shares_stroke(self, other: Link) -> Bool {
+  claim result == any id: StrokeId {
+    (@from == id and other.from == id) or (@to == id and other.to == id)
+  }
+
   (@from is not none and @from == other.from) or (@to is not none and @to == other.to)
 }
 
 // Whether the strokes that it names are still in their drawings.
 pub fn Link.fits(self, earlier: Drawing, later: Drawing) -> Bool {
-  claim if @from is some(from) and @to is some(to) {
-    result == (earlier.strokes.has(from) and later.strokes.has(to))
+  claim result == match (@from, @to) {
+    (some(from), some(to)) => earlier.strokes.has(from) and later.strokes.has(to)
+    (some(from), none) => earlier.strokes.has(from)
+    (none, some(to)) => later.strokes.has(to)
+    (none, none) => false
   }
 
   if @from is some(id) and not earlier.strokes.has(id) { return false }
