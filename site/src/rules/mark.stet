@@ -26,6 +26,19 @@ pub spec fn Mark.is_exactly(self, stroke: Stroke) -> Bool {
 
 // A mark along `line`, whose ink is `share` of the way to the other's.
 pub fn Mark.toward(self, other: Mark, share: F64, line: Line) -> Mark {
+  spec is_under_way = 0.000001 <= share <= 0.999999
+  claim if is_under_way and identical((@opacity, other.opacity), (1.0, 1.0)) {
+    result.opacity == 1.0
+  }
+
+  claim if is_under_way and identical((@opacity, other.opacity), (1.0, 0.0)) {
+    0.0 < result.opacity < 1.0
+  }
+
+  claim if is_under_way and identical((@opacity, other.opacity), (0.0, 1.0)) {
+    0.0 < result.opacity < 1.0
+  }
+
   Mark {
     line,
     width: blend(@width, other.width, share),

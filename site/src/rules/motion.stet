@@ -21,6 +21,12 @@ pub type Motion {
   parts: List<Part>,
   rig: Rig,
 }
+  claim @parts.map(part => part.link) == @pairing.links
+  claim every part in @parts {
+    part.link != Link {}
+      and identical(part.from.opacity, if part.link.from is none { 0.0 } else { 1.0 })
+      and identical(part.to.opacity, if part.link.to is none { 0.0 } else { 1.0 })
+  }
 
 pub fn Motion.new(book: Book, span: Span) -> Motion {
   spec before = book.drawing_or_blank(span.from)
@@ -84,12 +90,31 @@ fn swing_of(link: Link, earlier: Drawing, later: Drawing, comparison: Comparison
 
 // How far along a page is. A statue eases out of one pose and into the next.
 fn Motion.share_on(self, page: PageNumber) -> F64 {
+  claim if @span.from < page < @span.to { 0.000001 <= result <= 0.999999 }
+
   time = (F64(page - @span.from) / F64(@span.to - @span.from)).clamp(0.0, 1.0)
+  prove if @span.from < page < @span.to {
+    1.0 <= F64(page - @span.from) <= F64(@span.to - @span.from) - 1.0 <= 997.0
+  }
+
+  prove if @span.from < page < @span.to { 0.001 <= time }
+  prove if @span.from < page < @span.to { time <= 0.999 }
+  prove if 0.001 <= time <= 0.999 { 0.000001 <= time * time * (3.0 - 2.0 * time) }
+  prove if 0.001 <= time <= 0.999 { time * time * (3.0 - 2.0 * time) <= 0.999999 }
   time * time * (3.0 - 2.0 * time)
 }
 
 // Each link's mark on a page. They're piled up as they are in the nearer key drawing.
 pub fn Motion.marks_on(self, page: PageNumber) -> List<(Link, Mark)> {
+  claim is_permutation(result.map(entry => entry.0), @pairing.links)
+
+  // Between the keys, a pair is solid, and a stroke with no partner is partly faded.
+  claim if @span.from < page < @span.to {
+    every entry in result {
+      if entry.0.is_pair() { entry.1.opacity == 1.0 } else { 0.0 < entry.1.opacity < 1.0 }
+    }
+  }
+
   share = @share_on(page)
   lines = @rig.lines_at(share)
   var marks = @parts.map(part => {

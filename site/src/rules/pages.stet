@@ -13,6 +13,10 @@ pub fn marks_on(book: Book, page: PageNumber, motion: Motion? = none) -> List<Ma
       and every i, stroke in drawing.strokes.values() { result[i].is_exactly(stroke) }
   }
 
+  claim if not book.is_key(page) and motion is some(planned) {
+    identical(result, planned.marks_on(page).map(entry => entry.1))
+  }
+
   if book.drawing_on(page) is some(drawing) { return drawing.strokes.values().map(Mark.new) }
   between = motion else return []
   between.marks_on(page).map(((_, mark)) => mark)

@@ -58,6 +58,41 @@ test "any two drawings have pages between them" (earlier: List<Stroke>, later: L
   expect marks.sum(mark => mark.opacity) * 2.0 == F64(earlier.size + later.size)
 }
 
+type SmallId = Int where 0 <= it <= 3
+
+// A loop may be read from any point, and is then closed.
+fn lies_along(mark: Mark, stroke: Stroke) -> Bool {
+  closed = stroke.line() + [stroke.points[0].vector()]
+  (mark.width, mark.core) == (stroke.brush.width, stroke.brush.core)
+    and (mark.face, mark.edge) == (stroke.material.face, stroke.material.edge)
+    and mark.line.all(point => point.distance_to_line(closed) < 0.01)
+}
+
+test "each mark goes from its own stroke to its partner, or else fades where it stands" (
+  earlier: List<Stroke>,
+  later: List<Stroke>,
+  choices: List<(SmallId, SmallId)>,
+) {
+  var book = two_keys(earlier, later)
+  for choice in choices { book.choose(first_span, pair(choice.0, choice.1)) }
+  motion = Motion(book, first_span)
+  for (link, mark) in motion.marks_on(1) {
+    expect match (link.from, link.to) {
+      (some(id), _) => lies_along(mark, earlier[id]) and mark.opacity == 1.0
+      (none, some(id)) => mark == Mark { ..Mark(later[id]), opacity: 0.0 }
+      else => false
+    }
+  }
+
+  for (link, mark) in motion.marks_on(13) {
+    expect match (link.from, link.to) {
+      (_, some(id)) => lies_along(mark, later[id]) and mark.opacity == 1.0
+      (some(id), none) => mark == Mark { ..Mark(earlier[id]), opacity: 0.0 }
+      else => false
+    }
+  }
+}
+
 test "pairings made by hand run on through a page that's made a key" {
   dots = [through([(100, 50)]), through([(420, 50)]), through([(900, 50)])]
   var book = two_keys(dots, dots)
