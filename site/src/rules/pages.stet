@@ -30,6 +30,26 @@ pub fn make_key(edit book: Book, page: PageNumber) {
     }
   }
 
+  claim every other: PageNumber {
+    book.is_key(other)
+      == (old book.is_key(other) or (other == page and old book.span_at(page) is not none))
+  }
+
+  // The other keys keep their pairings made by hand, even the two that this one comes between.
+  claim every from: PageNumber {
+    every to: PageNumber {
+      if old book.is_key(from) and old book.is_key(to) {
+        book.by_hand(from, to) == old book.by_hand(from, to)
+      }
+    }
+  }
+
+  claim if not old book.is_key(page) and old book.span_at(page) is some(split) {
+    every link in old book.by_hand(split.from, split.to).links {
+      if is_in_force(old book, split.from, split.to, link) { runs_through(book, split, page, link) }
+    }
+  }
+
   if book.is_key(page) { return }
   span = book.span_at(page) else return
   earlier = book.drawing_or_blank(span.from)
@@ -39,19 +59,60 @@ pub fn make_key(edit book: Book, page: PageNumber) {
   book.put_drawing(page, middle)
 
   // The new drawing has the earlier one's ids, so each pairing made by hand runs on through it.
-  var first_half = Pairing()
-  for link in by_hand.links {
-    if link.from is none or not link.fits(earlier, later) { continue }
-    first_half.choose(Link { from: link.from, to: if link.is_pair() { link.from } else { none } })
-  }
-
-  book.put_by_hand(Span { from: span.from, to: page }, first_half)
+  book.put_by_hand(Span { from: span.from, to: page }, first_half(by_hand, earlier, later))
   book.put_by_hand(Span { from: page, to: span.to }, by_hand)
 }
 
+// A link was made by hand and its strokes are there, so `Motion.new` has to keep it.
+spec fn is_in_force(book: Book, from: PageNumber, to: PageNumber, link: Link) -> Bool {
+  book.by_hand(from, to).links.has(link)
+    and link.fits(book.drawing_or_blank(from), book.drawing_or_blank(to))
+}
+
+// A pair is joined by way of one stroke on the page. A stroke fades out before it, or in after it.
+spec fn runs_through(book: Book, span: Span, page: PageNumber, link: Link) -> Bool {
+  if link.to is none { return is_in_force(book, span.from, page, link) }
+  is_in_force(book, page, span.to, link)
+    and (link.from is none
+      or is_in_force(book, span.from, page, Link { from: link.from, to: link.from }))
+}
+
+fn first_half(by_hand: Pairing, earlier: Drawing, later: Drawing) -> Pairing {
+  claim every link in by_hand.links {
+    if link.from is not none and link.fits(earlier, later) {
+      result.links.has(if link.is_pair() { Link { from: link.from, to: link.from } } else { link })
+    }
+  }
+
+  var half = Pairing()
+  for link in by_hand.links {
+    if link.from is none or not link.fits(earlier, later) { continue }
+    half.choose(Link { from: link.from, to: if link.is_pair() { link.from } else { none } })
+  }
+
+  half
+}
+
 fn caught_on(page: PageNumber, earlier: Drawing, motion: Motion) -> Drawing {
+  claim every link in motion.pairing.links {
+    if link.from is some(id) and earlier.strokes.has(id) {
+      result.strokes.has(id) == link.is_pair()
+    }
+  }
+
   var caught = earlier
-  for entry in motion.marks_on(page) {
+  marks = motion.marks_on(page)
+  for at, entry in marks {
+    invariant every done in marks[..at] {
+      if done.0.from is some(id) and done.0.to is none { not caught.strokes.has(id) }
+    }
+
+    invariant every kept in motion.pairing.links {
+      if kept.from is some(id) and kept.is_pair() and earlier.strokes.has(id) {
+        caught.strokes.has(id)
+      }
+    }
+
     (link, mark) = entry
     id = link.from else continue
     if link.is_pair() and earlier.strokes.get(id) is some(stroke) {
