@@ -32,9 +32,10 @@ pub fn Drawing.add(edit self, stroke: Stroke) {
 
 // Copies some of a guide's strokes, in the guide's order, unless they're here already.
 pub fn Drawing.trace(edit self, guide: Drawing, ids: Set<StrokeId>) {
-  for id, stroke in guide.strokes {
-    if ids.has(id) and not @strokes.any((_, own) => own == stroke) { @add(stroke) }
-  }
+  fresh = guide.strokes.filter(
+    (id, stroke) => ids.has(id) and not @strokes.any((_, own) => own == stroke)
+  )
+  for stroke in fresh.values() { @add(stroke) }
 }
 
 pub fn Drawing.erase(edit self, id: StrokeId) {

@@ -27,3 +27,10 @@ test "an erased stroke can't be reshaped back into the drawing" {
   drawing.reshape(0, through([(5, 5)]))
   expect drawing.strokes.keys() == [1]
 }
+
+test "a stroke that's in the guide twice is traced twice, so that it still ends up on top" {
+  (eye, head) = (through([(5, 5)], brush: :line), through([(6, 6)], brush: :body))
+  var drawing = Drawing()
+  for _ in 0..2 { drawing.trace(Drawing([eye, head, eye]), Set.of([0, 1, 2])) }
+  expect drawing.strokes.values() == [eye, head, eye]
+}
