@@ -11,6 +11,10 @@ pub type StrokeId = Int
 pub type Drawing { pub readonly strokes: Map<StrokeId, Stroke>, next_id: StrokeId }
   // An id is never used again, so a new stroke can't inherit an erased one's pairing.
   claim every id, _ in @strokes { id < @next_id }
+  claim every method {
+    @next_id >= old @next_id
+      and every id, _ in @strokes { old @strokes.has(id) or id >= old @next_id }
+  }
 
 pub Drawing is Json
 
@@ -32,6 +36,16 @@ pub fn Drawing.add(edit self, stroke: Stroke) {
 
 // Copies some of a guide's strokes, in the guide's order, unless they're here already.
 pub fn Drawing.trace(edit self, guide: Drawing, ids: Set<StrokeId>) {
+  claim every id, earlier in old @strokes { @strokes.get(id) == earlier }
+  claim @strokes.values().starts_with(old @strokes.values())
+  claim every id, stroke in guide.strokes {
+    if ids.has(id) { @strokes.values().has(stroke) }
+  }
+
+  claim every added in @strokes.values()[old @strokes.size..] {
+    any id, stroke in guide.strokes { ids.has(id) and stroke == added }
+  }
+
   fresh = guide.strokes.filter(
     (id, stroke) => ids.has(id) and not @strokes.any((_, own) => own == stroke)
   )
@@ -41,12 +55,14 @@ pub fn Drawing.trace(edit self, guide: Drawing, ids: Set<StrokeId>) {
 pub fn Drawing.erase(edit self, id: StrokeId) {
   claim not @strokes.has(id)
   claim every other, stroke in old @strokes { other == id or @strokes.get(other) == stroke }
+  claim @strokes.keys() == old @strokes.keys().filter(other => other != id)
 
   @strokes.retain((other, _) => other != id)
 }
 
 // Puts a stroke in another's place. It keeps that one's id, and so its pairings.
 pub fn Drawing.reshape(edit self, id: StrokeId, stroke: Stroke) {
+  claim @strokes.keys() == old @strokes.keys()
   claim every other, earlier in old @strokes {
     @strokes.get(other) == if other == id { stroke } else { earlier }
   }

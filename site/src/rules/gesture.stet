@@ -15,14 +15,25 @@ pub type Effect =
   | erase(Set<StrokeId>)
 
 pub type Gesture { before: Drawing, effect: Effect, spot: Vector }
+  claim every method { identical(@before, old @before) }
 
 pub fn Gesture.new(before: Drawing, effect: Effect, spot: Vector) -> Gesture {
+  claim identical(result.before, before)
+
   var gesture = Gesture { before, effect, spot }
   gesture.move_to(spot)
   gesture
 }
 
 pub fn Gesture.move_to(edit self, spot: Vector) {
+  // A stroke that's being drawn keeps all that it has, and ends where the pointer is.
+  claim if old @effect is :draw(was) {
+    @effect is :draw(now)
+      and (now.brush, now.material) == (was.brush, was.material)
+      and now.points.last() == Point.nearest(spot)
+      and (now.points == was.points or now.points == was.points + [Point.nearest(spot)])
+  }
+
   match edit @effect {
     :draw(stroke) => {
       point = Point.nearest(spot)
@@ -46,13 +57,49 @@ fn sweep(edit ids: Set<StrokeId>, drawing: Drawing, from: Vector, to: Vector) {
 
 // The drawing as it would be if the pointer were lifted now.
 pub fn Gesture.outcome(self) -> Drawing {
+  // A stroke that isn't posed or erased keeps its points and its id, and so its pairings.
+  claim every id, stroke in @before.strokes {
+    result.strokes.get(id) == stroke
+      or (@effect is :pose(grip) and grip.ids.has(id))
+      or (@effect is :erase(ids) and ids.has(id))
+  }
+
+  // The pile keeps its order, and new strokes go on top.
+  claim match @effect {
+    :draw(stroke) => result.strokes.values() == @before.strokes.values() + [stroke]
+    :trace(_, _) => result.strokes.values().starts_with(@before.strokes.values())
+    :pose(_) => result.strokes.keys() == @before.strokes.keys()
+    :erase(ids) => result.strokes.keys() == @before.strokes.keys().filter(id => not ids.keys().has(id))
+  }
+
   var drawing = @before
   match @effect {
     :draw(stroke) => drawing.add(stroke)
     :trace(guide, ids) => drawing.trace(guide, ids)
     :pose(grip) => grip.pull(edit drawing, @spot)
-    :erase(ids) => for id in ids { drawing.erase(id) }
+    :erase(ids) => erase_all(edit drawing, ids.keys())
   }
 
   drawing
+}
+
+fn erase_all(edit drawing: Drawing, ids: [StrokeId]) {
+  claim drawing.strokes.keys() == old drawing.strokes.keys().filter(id => not ids.has(id))
+  claim every id, stroke in old drawing.strokes { ids.has(id) or drawing.strokes.get(id) == stroke }
+
+  spec pile = drawing.strokes.keys()
+  for at, id in ids {
+    invariant drawing.strokes.keys() == pile.filter(other => not ids[..at].has(other))
+
+    drawing.erase(id)
+    proof erase_one_more(pile, ids, at)
+  }
+}
+
+proof fn erase_one_more(pile: [StrokeId], ids: [StrokeId], at: Int) {
+  require 0 <= at < ids.size
+  claim pile.filter(id => not ids[..at].has(id)).filter(id => id != ids[at])
+    == pile.filter(id => not ids[..at + 1].has(id))
+
+  if pile.size > 0 { erase_one_more(pile[..pile.size - 1], ids, at) }
 }

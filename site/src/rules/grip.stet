@@ -5,7 +5,7 @@ import ./stroke { Stroke, paper_height, paper_width }
 import ./vector { Vector }
 
 // `ids` are the held stroke and those that are drawn on it, such as the face on a head.
-pub type Grip { ids: List<StrokeId>, start: Vector, hinge: Vector? }
+pub type Grip { pub readonly ids: List<StrokeId>, start: Vector, hinge: Vector? }
 
 pub fn Grip.at(drawing: Drawing, spot: Vector) -> Grip? {
   id = try drawing.stroke_at(spot)
@@ -31,6 +31,14 @@ fn hinge_of(stroke: Stroke, spot: Vector) -> Vector? {
 }
 
 pub fn Grip.pull(self, edit drawing: Drawing, spot: Vector) {
+  // Every stroke keeps its id, its place in the pile and its ink, and only those held move.
+  claim drawing.strokes.keys() == old drawing.strokes.keys()
+  claim every id, was in old drawing.strokes {
+    drawing.strokes.get(id) is some(now)
+      and (now.brush, now.material) == (was.brush, was.material)
+      and (@ids.has(id) or now == was)
+  }
+
   // The held part stays on the paper, so that a stroke can't be lost off its edge.
   target = Vector {
     x: spot.x.clamp(0.0, F64(paper_width)),

@@ -77,6 +77,20 @@ test "a pairing made by hand isn't overruled when its two drawings trade places"
   expect rows(tab) == ["1@13, 1@20", "2@13, 2@20"] and rows_by_hand(tab) == ["1@13, 1@20"]
 }
 
+test "a pairing made by hand outlasts posing its stroke, erasing another and tracing" {
+  tab = open_bench()
+  for target in ["Stroke 2 on page 1", "Stroke 2 on page 13", "Done"] { tab.click(target) }
+  tab.click("Key drawing on page 13")
+  tab.click("Pose")
+  drag(tab, [(100, 300), (100, 500)])
+  tab.click("Erase")
+  drag(tab, [(500, 300)])
+  tab.click("Trace it all")
+  expect balls_on(tab, 7).has("M300,300")
+  tab.click("Fix pairings")
+  expect rows_by_hand(tab) == ["2@1, 2@13"]
+}
+
 test "strokes can be picked in the drawings, where partners share a color" {
   tab = open_bench()
   (left, right) = (css(".earlier .piece:first-of-type"), css(".later .piece:first-of-type"))
