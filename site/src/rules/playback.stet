@@ -19,8 +19,16 @@ pub type Playback {
   until_eyes_change: Int = first_stare,
 }
   claim @pages.from <= @page <= @pages.to
+  // This covers any method that's added later.
+  claim every method {
+    @mode == old @mode
+      and (@mode == :steady or @page == old @page or (old @is_blinking and @is_blinking))
+  }
 
 pub fn Playback.new(mode: Mode, pages: Span, page: PageNumber) -> Playback {
+  claim result.mode == mode and not result.is_blinking
+  claim if pages.from <= page < pages.to { result.page == page }
+
   Playback { mode, pages, page: if pages.from <= page < pages.to { page } else { pages.from } }
 }
 
@@ -33,6 +41,12 @@ pub fn Playback.tick(edit self, elapsed: Int, next_stare: Int) {
   // No page is skipped, however slow the device is, so every key drawing is seen.
   claim @page == old @page
     or @page == if old @page == @pages.to { @pages.from } else { old @page + 1 }
+
+  // A page that has had its time does turn, unless the guard is looking.
+  claim if @mode == :steady and old @time_on_page + elapsed >= last_page_time { @page != old @page }
+  claim if @mode == :guarded and old @is_blinking and @is_blinking {
+    if old @time_on_page + elapsed >= page_time { @page != old @page }
+  }
 
   if @mode == :guarded {
     @until_eyes_change -= elapsed

@@ -22,3 +22,8 @@ test "guarded playback waits for a blink, and stops when it's over" {
 test "playing from the last page or a blank one starts at the first key" {
   expect Playback(:steady, Span { from: 3, to: 5 }, each(1, 5, 17)).page == 3
 }
+
+test "guarded playback gets to the last page, however slow the frames are" {
+  playback = Playback(:guarded, Span { from: 1, to: 20 }, 1)
+  expect pages_seen(playback, List.filled(600, each(16, 79, 81, 100))).has(20)
+}

@@ -24,6 +24,15 @@ test "the page turns only while the guard's eyes are drawn shut" {
   expect tab.is_visible("The statues moved again!")
 }
 
+test "sneaking takes over from playing on the same page, and waits for a blink" {
+  tab = rolling_ball()
+  tab.click("Play")
+  wait(540ms)
+  tab.click("Sneak past the guard")
+  wait(800ms)
+  expect counter(tab) == "Page 7 of 13" and tab.count(css(".open-eye")) == 2
+}
+
 test "poking the guard makes him blink at once" {
   tab = open_tab("/")
   tab.click("Make the guard blink")
