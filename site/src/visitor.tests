@@ -41,3 +41,25 @@ pub fn drag(tab: BrowserTab, spots: [(Int, Int)]) {
   press_along(tab, spots)
   tab.pointer_up()
 }
+
+// The strokes in each row of the dialog's list. "2@13" is stroke 2 on page 13.
+pub fn rows(tab: BrowserTab) -> List<Text> {
+  List.filled_by(tab.count(css(".links li")), row => {
+    buttons = ".links li:nth-of-type({row + 1}) button"
+    names = List.filled_by(
+      tab.count(css(buttons)),
+      at => tab.name_of(css("{buttons}:nth-of-type({at + 1})")),
+    )
+    names.join(", ").replace("Stroke ", "").replace(" on page ", "@")
+  })
+}
+
+// The rows that are labeled as made by hand.
+pub fn rows_by_hand(tab: BrowserTab) -> List<Text> {
+  var found = List<Text>()
+  for index, row in rows(tab) {
+    if tab.has_text(css(".links li:nth-of-type({index + 1})"), "by hand") { found.push(row) }
+  }
+
+  found
+}

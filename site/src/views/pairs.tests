@@ -1,6 +1,6 @@
 import test_tabs { BrowserTab, css, open_tab, wait }
 import ../rules/sketches { through }
-import ../visitor { drag, open_with, paths }
+import ../visitor { drag, open_with, paths, rows, rows_by_hand }
 
 with test_tabs
 
@@ -12,28 +12,6 @@ fn open_bench() -> BrowserTab {
   ])
   tab.click("Fix pairings")
   tab
-}
-
-// The strokes in each row of the list.
-fn rows(tab: BrowserTab) -> List<Text> {
-  List.filled_by(tab.count(css(".links li")), row => {
-    buttons = ".links li:nth-of-type({row + 1}) button"
-    names = List.filled_by(
-      tab.count(css(buttons)),
-      at => tab.name_of(css("{buttons}:nth-of-type({at + 1})")),
-    )
-    names.join(", ").replace("Stroke ", "").replace(" on page ", "@")
-  })
-}
-
-// The rows that are labeled as made by hand.
-fn rows_by_hand(tab: BrowserTab) -> List<Text> {
-  var found = List<Text>()
-  for index, row in rows(tab) {
-    if tab.has_text(css(".links li:nth-of-type({index + 1})"), "by hand") { found.push(row) }
-  }
-
-  found
 }
 
 fn cross_over(tab: BrowserTab) {
