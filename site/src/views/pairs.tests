@@ -114,6 +114,16 @@ test "choices add up, and handing one stroke back keeps the others" {
   expect rows_by_hand(tab) == ["1@1, 2@13", "3@13"]
 }
 
+test "a stroke whose chosen partner was erased is free, with nothing to hand back" {
+  tab = open_bench()
+  cross_over(tab)
+  for target in ["Done", "Erase"] { tab.click(target) }
+  drag(tab, [(100, 100)])
+  for target in ["Fix pairings", "Stroke 1 on page 13"] { tab.click(target) }
+  expect rows(tab) == ["2@1, 1@13", "2@13"] and rows_by_hand(tab) == []
+  expect tab.is_visible("Let it fade") and not tab.is_visible("Pair it automatically")
+}
+
 test "two tabs with the dialog open keep each other's choices" {
   first = open_bench()
   second = open_tab("/")
