@@ -21,6 +21,12 @@ test "the strip and the slider open key drawings and the pages between" {
   expect paths(tab, group: ".key:first-child") == ["M100,50L100,50"]
 }
 
+test "a page in a later span shows that span's motion" {
+  tab = open_with([[through([(100, 50)])], [through([(420, 50)])], [through([(420, 370)])]])
+  tab.click("Page 16")
+  expect paths(tab) is [ball] and ball.starts_with("M420,100L")
+}
+
 test "on a phone, the drawing, the guard and the play buttons are all in sight" {
   tab = open_tab("/")
   tab.resize(390, 740)

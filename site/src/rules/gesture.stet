@@ -69,7 +69,8 @@ pub fn Gesture.outcome(self) -> Drawing {
     :draw(stroke) => result.strokes.values() == @before.strokes.values() + [stroke]
     :trace(_, _) => result.strokes.values().starts_with(@before.strokes.values())
     :pose(_) => result.strokes.keys() == @before.strokes.keys()
-    :erase(ids) => result.strokes.keys() == @before.strokes.keys().filter(id => not ids.keys().has(id))
+    :erase(ids) =>
+      result.strokes.keys() == @before.strokes.keys().filter(id => not ids.keys().has(id))
   }
 
   var drawing = @before

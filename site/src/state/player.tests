@@ -17,6 +17,21 @@ test "playing goes to the last key drawing, with no guide, and round again" {
   expect counter(tab) == "Page 2 of 13"
 }
 
+test "playing goes round every page from the first key drawing to the last, and no others" {
+  tab = open_with([[], [], [], []])
+  tab.click("Tear out")
+  tab.set_frame_rate(25)
+  tab.click("Play")
+  var seen: List<Text> = [counter(tab)]
+  for _ in 0..100 {
+    wait(40ms)
+    if seen.last() != counter(tab) { seen.push(counter(tab)) }
+    if seen.size == 26 { break }
+  }
+
+  expect seen == List.filled_by(26, index => "Page {13 + index % 25} of 37")
+}
+
 test "opening a page stops the playing" {
   tab = rolling_ball()
   tab.click("Play")

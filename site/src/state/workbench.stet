@@ -18,7 +18,10 @@ pub live span = @spans.first_where(other => other == @wanted_span)
 pub live motion = @span.map(pages => Motion(flipbook.book, pages))
 pub live by_hand = @span.map(pages => flipbook.book.by_hand(pages.from, pages.to)) else Pairing()
 pub live picked = if @picked_at == flipbook.revision { @wanted_pick } else { none }
-live picked_link = @motion?.pairing.links.first_where(link => @picked is some(end) and link.shares_stroke(end))
+
+live picked_link =
+  @motion?.pairing.links.first_where(link => @picked is some(end) and link.shares_stroke(end))
+
 pub live can_release = @picked_link is some(link) and @by_hand.links.has(link)
 pub live lit = if @picked is none { @hovered } else { @picked }
 

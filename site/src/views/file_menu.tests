@@ -1,5 +1,5 @@
 import test_tabs { BrowserTab, open_tab }
-import ../visitor { counter, paths, rolling_ball }
+import ../visitor { counter, paths, rolling_ball, rows_by_hand }
 
 with test_tabs
 
@@ -45,6 +45,21 @@ test "a saved copy opens in another browser, and a damaged one changes nothing" 
   expect counter(friend) == "Page 1 of 49"
   open_copy(friend, saved)
   expect counter(friend) == "Page 1 of 13" and paths(friend) == ["M100,50L100,50"]
+}
+
+test "a saved copy keeps its page numbers and its pairings made by hand" {
+  tab = rolling_ball()
+  tab.type("Move to page", "5")
+  for target in ["Move", "Fix pairings", "Stroke 1 on page 5", "Let it fade", "Done"] {
+    tab.click(target)
+  }
+
+  choose(tab, "Save a copy")
+  friend = open_tab("/", browser: "friend")
+  open_copy(friend, tab.downloads()[0].text())
+  expect counter(friend) == "Page 5 of 13"
+  friend.click("Fix pairings")
+  expect rows_by_hand(friend) == ["1@5"]
 }
 
 test "the animation has each page in its turn" {

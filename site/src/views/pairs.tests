@@ -69,6 +69,17 @@ test "a pairing made by hand outlasts posing its stroke, erasing another and tra
   expect rows_by_hand(tab) == ["2@1, 2@13"]
 }
 
+test "a pairing made by hand runs on through a page that's made a key, which can be undone" {
+  tab = open_bench()
+  cross_over(tab)
+  for target in ["Done", "Page 4", "Make it a key drawing", "Fix pairings"] { tab.click(target) }
+  expect rows_by_hand(tab) == ["1@1, 1@4"]
+  tab.click("4 → 13")
+  expect rows_by_hand(tab) == ["1@4, 1@13"]
+  for target in ["Done", "Undo", "Fix pairings"] { tab.click(target) }
+  expect rows_by_hand(tab) == ["1@1, 1@13"]
+}
+
 test "strokes can be picked in the drawings, where partners share a color" {
   tab = open_bench()
   (left, right) = (css(".earlier .piece:first-of-type"), css(".later .piece:first-of-type"))
@@ -87,6 +98,15 @@ test "the preview plays the span again after a change" {
   wait(840ms)
   expect paths(tab, group: "#preview").map(path => Text(path.cut('L').0))
     == ["M300,200", "M300,200"]
+}
+
+test "the preview of a later span starts at that span's first drawing" {
+  tab = open_with([[through([(1, 1)])], [through([(2, 2)])], [through([(3, 3)])]])
+  tab.click("Fix pairings")
+  tab.click("13 → 25")
+  expect paths(tab, group: "#preview") == ["M2,2L2,2"]
+  wait(2s)
+  expect paths(tab, group: "#preview") == ["M3,3L3,3"]
 }
 
 test "a stroke can be told to fade, and then handed back" {

@@ -1,5 +1,6 @@
 import test_tabs { css }
 import ../rules/sketches { through }
+import ../rules/stroke { Stroke }
 import ../visitor { drag, open_with, paths, point }
 
 with test_tabs
@@ -15,6 +16,47 @@ test "strokes appear exactly as drawn, and are still there after a reload" {
   expect paths(tab) == ["M100,200L100,200 300,250 320,600", "M900,90L900,90"]
   expect tab.attribute(css("#ink .mark:last-of-type .edge"), "stroke-width") == "104"
   expect tab.attribute(css("#ink .mark:last-of-type .edge + path"), "stroke") == "#f3c34eff"
+}
+
+test "each stroke has its own brush's widths and its own material's colors, and isn't filled" {
+  arm = Stroke { ..through([(1, 2), (30, 4), (5, 60)], brush: :slim), material: :copper }
+  tab = open_with([[arm, Stroke { ..through([(7, 8)], brush: :line), material: :lapis }]])
+  layers = ["first-of-type .edge", "first-of-type .edge + path", "last-of-type path"].map(layer => {
+    ["d", "stroke", "stroke-width"]
+      .map(name => tab.attribute(css("#ink .mark:{layer}"), name) else "")
+      .join(" ")
+  })
+
+  expect layers == [
+    "M1,2L1,2 30,4 5,60 #1f5c50ff 22",
+    "M1,2L1,2 30,4 5,60 #7cc7b0ff 13",
+    "M7,8L7,8 #233a85ff 6",
+  ]
+  expect tab.count(css("#ink .mark[fill='none']")) == 2
+}
+
+test "a tap leaves a dot that's really painted" {
+  tab = open_with([])
+  drag(tab, [(300, 300), (301, 301)])
+
+  // This spot is on the mark only if the style sheet rounds its ends.
+  tab.point_at(css("#ink .mark"), -6.0, -6.0)
+  expect paths(tab).size == 1
+}
+
+test "a stroke follows the pointer off the paper and back, on a screen of any size" {
+  tab = open_with([])
+  tab.resize(each(390, 1600), 900)
+  drag(tab, [(100, 100), (-30, 400), (1100, 700), (600, -30)])
+  tab.reload()
+  expect paths(tab) == ["M100,100L100,100 -30,400 1100,700 600,-30"]
+}
+
+test "a right click leaves no mark" {
+  tab = open_with([])
+  point(tab, 300, 300)
+  tab.right_click(css("#paper"))
+  expect paths(tab) == []
 }
 
 test "the eraser takes the top stroke and leaves the one under it" {
