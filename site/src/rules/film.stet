@@ -39,6 +39,8 @@ fn frames_of(book: Book) -> List<Text> {
   var frames = List<Text>(), motion: Motion? = none
   for page in first..last + 1 {
     invariant frames.size == page - first
+
+    // The motion that was planned at the last key serves every page up to the next one.
     invariant page == first
       or page > last
       or (motion is some(kept)

@@ -93,13 +93,6 @@ fn Motion.share_on(self, page: PageNumber) -> F64 {
   claim if @span.from < page < @span.to { 0.000001 <= result <= 0.999999 }
 
   time = (F64(page - @span.from) / F64(@span.to - @span.from)).clamp(0.0, 1.0)
-  prove if @span.from < page < @span.to {
-    1.0 <= F64(page - @span.from) <= F64(@span.to - @span.from) - 1.0 <= 997.0
-  }
-
-  prove if @span.from < page < @span.to { 0.001 <= time }
-  prove if @span.from < page < @span.to { time <= 0.999 }
-  prove if 0.001 <= time <= 0.999 { 0.000001 <= time * time * (3.0 - 2.0 * time) }
   prove if 0.001 <= time <= 0.999 { time * time * (3.0 - 2.0 * time) <= 0.999999 }
   time * time * (3.0 - 2.0 * time)
 }
