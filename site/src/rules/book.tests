@@ -36,6 +36,23 @@ test "pairings are read backward when two drawings trade places, and can be chan
   expect book.by_hand(1, 13).links == [pair(1, 2), Link { from: 3 }]
 }
 
+test "an old book with a pairing for each order keeps both, until one is changed" {
+  var book = paired_book()
+  book.keys[13].by_hand[0] = chosen([Link { from: 0 }])
+  expect json.try_decode<Book>(json.encode(book)) == book
+  expect book.by_hand(1, 13).links == [pair(0, 0)]
+  expect book.by_hand(13, 1).links == [Link { from: 0 }]
+  book.choose(Span { from: 1, to: 13 }, pair(1, 2))
+  expect book.by_hand(13, 1).links == [pair(0, 0), pair(2, 1)]
+}
+
+test "a saved book is refused if it would use a stroke's or a drawing's id again" {
+  saved = json.encode(paired_book())
+  (sound, damaged) =
+    each((`"next_id":1`, `"next_id":0`), (`"next_id":3`, `"next_id":2`), (`"id":1`, `"id":0`))
+  expect json.try_decode<Book>(saved.replace(sound, damaged)) is none
+}
+
 test "a new drawing doesn't inherit the pairings of one that was torn out" {
   var book = paired_book()
   book.remove_key(13)
