@@ -24,17 +24,22 @@ The label under the frame moves a key drawing to another page, tears it out, or 
 
 | Rule | Proved | Only tested |
 |-|-|-|
-| Key drawings appear exactly as drawn, on their own page numbers. | A key page shows its strokes' own points, widths and colors, in order and fully solid. Changing, moving, removing or making one key leaves every other key as it was, on its page. | Turning the pointer's path into points, on a grid of 1200 by 800, and turning points into SVG. |
-| Each stroke has at most one partner in the next drawing. | No pairing splits a stroke or merges two, and every stroke is either paired or fading. | That the pages between are drawn from that pairing. |
-| Strokes without a close match fade. | Two strokes are paired only by hand, or if their score is under the limit. | The score itself, that good matches are found, and the fading. |
-| A pairing made by hand is never overruled. | While both its strokes exist, it's in the pairing from which the motion is planned. The book keeps it through drawing, moving keys, removing other keys and pairing other strokes. | That the dialog records what was picked, and that a pairing runs on through a page that's made a key. |
-| Guarded playback advances only while the guard blinks. | A tick turns the page only if his eyes are shut both before and after it. No tick skips a page. | That playback does advance, and that his eyes are drawn shut. |
+| Key drawings appear exactly as drawn, on their own page numbers. | A stroke that's being drawn keeps each point that it's given. Drawing, tracing, posing and erasing leave the other strokes as they were, in order. A key page shows its strokes' own points, widths and colors, in order and fully solid. Changing, moving, removing or making one key leaves every other key as it was, on its page. A download has one frame for each page from the first key to the last, made from what that page shows. | Turning the pointer's path into points, on a grid of 1200 by 800, and finding the strokes that a tool touches. Turning points into SVG, on the screen and in a download, and a download's timing. |
+| Each stroke has at most one partner in the next drawing. | No pairing splits a stroke or merges two. In the motion between two keys, every stroke is either paired or fading, and none is made up. A page between has just one mark for each pair or fading stroke. | That a pair's mark goes from the one stroke to the other, and that the screen is given the open page's motion. |
+| Strokes without a close match fade. | Two strokes are paired only by hand, or if their score is under the limit when those two drawings are compared. On every page between, a pair is solid, and a stroke with no partner is partly faded. | The score and its limit, that good matches are found, and that a stroke fades gradually, the right way and where it stands. |
+| A pairing made by hand is never overruled. | While its strokes exist, it's in the pairing from which the motion is planned. A stroke keeps its id until it's erased, and no other stroke of that drawing gets it. The book keeps a pairing through drawing, moving keys (even past each other), making keys, removing other keys, and pairing or handing back other strokes. It runs on through a page that's made a key. All of this goes for "Let it fade" too. | That the dialog passes on the strokes that were picked, and that a new drawing inherits no pairings from one that was torn out. |
+| Guarded playback advances only while the guard blinks. | Once it has started, no step turns the page unless his eyes are shut both before and after it. A page whose time is up does turn while they stay shut. No tick skips a page. | Keeping time, that he does blink, that his eyes are drawn shut, and that the screen follows the playback. |
 
-The arcs, the joints, the tools, Undo, saving and files are only tested. Matching is a good guess and no more: two legs that trade places can fool it.
+The proofs are about site/src/rules, and about calls that return, so they don't rule out a panic. That the state and the views call those rules with the right values is only tested, partly against a plain model in site/src/state/workbench.tests. The compiler does check that only the dialog and making a key can write a pairing into a book.
+
+One thing is checked at run time. A saved book or an opened copy is refused if it gives a stroke two partners, or could use an id twice.
+
+The arcs, the joints, where a posed stroke lands, Undo, saving and files are only tested. Matching is a good guess and no more: two legs that trade places can fool it.
 
 Where the brief was silent:
 
-- A pairing is between two particular drawings. If you move a third between them, it waits until they're neighbors again.
+- A pairing is between two particular drawings, whichever comes first. If you move a third between them, it waits until they're neighbors again.
+- The first version could save a separate pairing for each order of two drawings. Such a book keeps both until you change one, which then holds for either order. The proof about moving keys past each other leaves those books out.
 - Your own later choice for a stroke replaces your earlier one. Erasing a stroke frees its partner.
 - A filled-in page that's made a key leaves out the strokes that were fading on it, and has the earlier drawing's brushes and materials.
 - Playing from the last page rewinds to the first key drawing before it starts.
