@@ -45,6 +45,17 @@ test "two tabs draw in one book, and the first can't undo the second's work" {
   expect paths(first) == ["M100,100L100,100", "M200,200L200,200"] and first.is_disabled("Undo")
 }
 
+test "a drawing outlasts a browser that's killed" {
+  tab = open_tab("/")
+  on_disk = tab.stored(:local, "flipbook")
+  for target in ["Turn the page", "Trace it all"] { tab.click(target) }
+
+  // A crash takes the last minute of what was put in this area.
+  tab.store(:local, "flipbook", on_disk, is_heard: false)
+  tab.reload()
+  expect counter(tab) == "Page 1 of 61"
+}
+
 test "drawing goes on when the browser's storage is full" {
   tab = open_with([])
   tab.set_storage_full(true)
