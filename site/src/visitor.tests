@@ -9,7 +9,7 @@ import ./rules/stroke { Stroke }
 // Opens the page with key drawings saved on pages 1, 13, 25 and so on.
 pub fn open_with(drawings: [List<Stroke>]) -> BrowserTab {
   tab = open_tab("/")
-  tab.store(:local, "flipbook", json.encode(Book(drawings.map(strokes => Drawing(strokes)))))
+  tab.store(:unsent, "flipbook", json.encode(Book(drawings.map(strokes => Drawing(strokes)))))
   tab.reload()
   tab
 }

@@ -6,6 +6,7 @@ import ../rules/drawing { Drawing }
 import ../rules/motion { Motion }
 import ../rules/pages { make_key, marks_on }
 import ../rules/sample { sample_drawings }
+import ./shelf
 
 // The pages where a version of the book was made and where it was next changed. Redo opens the
 // first and Undo the second, so that what they do is never out of sight.
@@ -14,7 +15,10 @@ data Version { book: Book, bookmarks: Bookmarks }
 
 pub const sample_book = Book(sample_drawings())
 
-live saved = storage.slot("flipbook", sample_book, on.outside_change: follow_other_tab())
+var area = shelf.prepare()
+
+live saved =
+  storage.slot(shelf.key, sample_book, area: @area, on.outside_change: follow_other_tab())
 
 var history = History<Version>.new(max_steps: 100)
 var bookmarks = Bookmarks {}

@@ -1,4 +1,4 @@
-import test_tabs { css, open_tab, wait }
+import test_tabs { TabStorageArea, css, open_tab, wait }
 import ../visitor { counter, drag, open_with, rolling_ball }
 
 with test_tabs
@@ -54,7 +54,7 @@ test "the guard talks a beginner through the first two drawings" {
 
 test "the guard says so if what was saved can't be read" {
   tab = open_tab("/")
-  tab.store(:local, "flipbook", "rubble")
+  tab.store(each(TabStorageArea.local, :unsent), "flipbook", "rubble")
   tab.reload()
   expect tab.has_text(css("#remark"), "couldn't read") and counter(tab) == "Page 1 of 49"
 }
