@@ -64,6 +64,17 @@ test "drawing goes on when the browser's storage is full" {
   expect paths(tab).size == 2
 }
 
+test "the browser asks before leaving, just while there's work that couldn't be saved" {
+  has_room_again = each(false, true)
+  tab = open_with([[], [], []])
+  tab.set_storage_full(true)
+  tab.click("Tear out")
+  tab.set_storage_full(not has_room_again)
+  for target in ["Key drawing on page 25", "Tear out"] { tab.click(target) }
+  tab.reload()
+  expect tab.browser_messages().has("Leave site?") == not has_room_again
+}
+
 test "the strip scrolls to a page that's out of sight" {
   tab = open_tab("/")
   tab.resize(390, 800)
