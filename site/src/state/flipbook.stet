@@ -1,4 +1,5 @@
 // The open flipbook, and the page that it's open at.
+import router
 import storage
 import extra/undo { History }
 import ../rules/book { Book, PageNumber, most_pages, usual_spacing }
@@ -53,6 +54,12 @@ pub live can_undo = @history.can_undo()
 pub live can_redo = @history.can_redo()
 live fresh_page = min(@last_key + usual_spacing, most_pages)
 pub live can_turn = not @key_pages.is_empty() and @page < @fresh_page and @last_key < most_pages
+
+task guard_unsaved_work {
+  run while @saved.has_failed
+
+  await router.ask_before_leaving("This flipbook couldn't be saved. Leave it anyway?")
+}
 
 pub fn open_at(number: PageNumber) {
   @page = number
