@@ -30,6 +30,16 @@ test "strokes that are nothing alike move if they're paired by hand" {
   expect shown(book, 4).map(mark => mark.opacity) == [1.0]
 }
 
+test "a traced leg stands still while the other swings past it" {
+  torso = through([(500, 250), (500, 400)], brush: :body)
+  standing = through([(500, 420), (500, 650)])
+  book = two_keys(
+    [standing, through([(500, 420), (284, 499)]), torso],
+    [standing, through([(500, 420), (716, 499)]), torso],
+  )
+  expect shown(book, 7)[0].line.last() == at(500, 650)
+}
+
 test "width and color change on the way" {
   gold = Stroke { ..through([(9, 9)], brush: :body), material: :gold }
   mark = shown(two_keys([through([(9, 9)])], [gold]), 7)[0]
