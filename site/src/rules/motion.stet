@@ -50,6 +50,9 @@ pub fn Motion.new(book: Book, span: Span) -> Motion {
 
   claim every link in result.pairing.links { link.fits(before, after) }
 
+  // What was traced stands still.
+  claim result.pairing.keeps_copies_still(before, after, by_hand)
+
   // Any other pair is a close match, in a comparison of these very drawings.
   claim every link in result.pairing.links {
     if link.is_pair() and not by_hand.has(link) {

@@ -40,6 +40,13 @@ pub fn Link.fits(self, earlier: Drawing, later: Drawing) -> Bool {
   @from is not none or @to is not none
 }
 
+// Whether it pairs a stroke with an exact copy, such as tracing makes.
+pub spec fn Link.is_still(self, earlier: Drawing, later: Drawing) -> Bool {
+  self is Link { from: some(from), to: some(to) }
+    and earlier.strokes.has(from)
+    and earlier.strokes.get(from) == later.strokes.get(to)
+}
+
 pub type Pairing { pub readonly links: List<Link> }
   // No stroke is in two links, so each has at most one partner.
   // allow(slow-guard): only links made by hand are saved, and those are few.
@@ -54,6 +61,24 @@ pub proof fn has_one_partner_each(pairing: Pairing) {
   claim every one in pairing.links {
     every other in pairing.links {
       if one.is_pair() and other.is_pair() { (one.from == other.from) == (one.to == other.to) }
+    }
+  }
+}
+
+// A stroke and its exact copy are paired, unless the hand or another such copy has taken one of
+// them.
+pub spec fn Pairing.keeps_copies_still(
+  self,
+  earlier: Drawing,
+  later: Drawing,
+  by_hand: [Link],
+) -> Bool {
+  every from, stroke in earlier.strokes {
+    every to, other in later.strokes {
+      stroke != other or any link in @links {
+        (link.from == from or link.to == to)
+          and (by_hand.has(link) or link.is_still(earlier, later))
+      }
     }
   }
 }
