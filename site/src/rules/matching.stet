@@ -3,7 +3,7 @@ import ./assignment { cheapest_assignment }
 import ./drawing { Drawing, StrokeId }
 import ./likeness { Likeness, close_cost, likeness }
 import ./outline { Outline, outlines_of }
-import ./pairing { Link, Pairing, settle }
+import ./pairing { Link, Pairing, foregone, settle }
 import ./vector { Vector, center_of }
 
 // A stroke that's traced by hand lands about this near to its guide.
@@ -61,17 +61,18 @@ pub fn match_strokes(
   }
 
   claim every link in result.links { link.fits(earlier, later) }
+  claim result.keeps_copies_still(earlier, later, by_hand.links)
   claim every link in result.links {
-    if link.is_pair() and not by_hand.links.has(link) {
+    if link.is_pair() and not by_hand.links.has(link) and not link.is_still(earlier, later) {
       comparison.of(link) is some(found) and found.cost < close_cost
     }
   }
 
-  kept = by_hand.links.filter(link => link.fits(earlier, later))
-  starts = earlier.strokes.keys().filter(id => not kept.any(link => link.from == id))
-  ends = later.strokes.keys().filter(id => not kept.any(link => link.to == id))
+  kept = foregone(earlier, later, by_hand)
+  starts = earlier.strokes.keys().filter(id => not kept.links.any(link => link.from == id))
+  ends = later.strokes.keys().filter(id => not kept.links.any(link => link.to == id))
   close = comparison.propose(starts, ends).filter(link => comparison.is_close(link))
-  settle(earlier, later, by_hand, close)
+  settle(earlier, later, kept, close)
 }
 
 // Fading costs as much as the worst close match. Costs are squared, so that two legs would rather

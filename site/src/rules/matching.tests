@@ -13,14 +13,14 @@ fn links(earlier: [Stroke], later: [Stroke], by_hand: [Link] = []) -> List<Link>
 fn post(x: Int) -> Stroke { through([(x, 300), (x, 500)]) }
 
 test "a figure that steps sideways keeps its left leg on the left" {
-  // The left leg lands just where the right one stood.
+  // The left leg lands as near to where the right one stood as it can without being traced.
   earlier = [post(100), post(200), through([(150, 300), (150, 150)]), ring(at(150, 100), 50.0)]
-  later = [post(300), post(200), through([(250, 300), (250, 150)]), ring(at(250, 100), 50.0)]
+  later = [post(300), post(201), through([(250, 300), (250, 150)]), ring(at(250, 100), 50.0)]
   expect links(earlier, later) == [pair(0, 1), pair(1, 0), pair(2, 2), pair(3, 3)]
 }
 
 test "a stroke with no close match fades, and so does one whose match is taken" {
-  expect links([post(100), post(160)], [post(100), ring(at(900, 200), 80.0)])
+  expect links([post(100), post(160)], [post(each(100, 101)), ring(at(900, 200), 80.0)])
     == [pair(0, 0), Link { from: 1 }, Link { to: 1 }]
 }
 
@@ -36,7 +36,7 @@ test "the strokes that a hand pairing leaves over find each other" {
 }
 
 test "strokes are scored under their own ids, though others were erased before them" {
-  var from = Drawing([post(900), post(100), post(500)])
+  var from = Drawing([post(901), post(101), post(501)])
   var to = Drawing([post(100), post(900), post(500), ring(at(900, 200), 80.0), post(100)])
   from.erase(0)
   for id in [0, 1] { to.erase(id) }

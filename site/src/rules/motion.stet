@@ -55,7 +55,7 @@ pub fn Motion.new(book: Book, span: Span) -> Motion {
 
   // Any other pair is a close match, in a comparison of these very drawings.
   claim every link in result.pairing.links {
-    if link.is_pair() and not by_hand.has(link) {
+    if link.is_pair() and not by_hand.has(link) and not link.is_still(before, after) {
       Comparison(before, after).of(link) is some(found) and found.cost < close_cost
     }
   }

@@ -117,11 +117,51 @@ fn Pairing.offer(edit self, link: Link) {
   if not @links.any(other => other.shares_stroke(link)) { @links.push(link) }
 }
 
-// Settles every stroke of two drawings. The links made by hand come first, then the close matches
-// in the order given, and whatever is left fades.
-pub fn settle(earlier: Drawing, later: Drawing, by_hand: Pairing, close: [Link]) -> Pairing {
-  // A pairing made by hand is never overruled.
+// The links that need no search: those made by hand, and then each stroke with its exact copy.
+pub fn foregone(earlier: Drawing, later: Drawing, by_hand: Pairing) -> Pairing {
   claim every link in by_hand.links {
+    if link.fits(earlier, later) { result.links.has(link) }
+  }
+
+  claim result.keeps_copies_still(earlier, later, by_hand.links)
+  claim every link in result.links {
+    link.fits(earlier, later) and (by_hand.links.has(link) or link.is_still(earlier, later))
+  }
+
+  var pairing = by_hand
+  pairing.links.retain(link => link.fits(earlier, later))
+  offers = copies(earlier, later)
+  for at, link in offers {
+    invariant every done in offers[..at] {
+      any kept in pairing.links { kept.from == done.from or kept.to == done.to }
+    }
+
+    pairing.offer(link)
+  }
+
+  pairing
+}
+
+fn copies(earlier: Drawing, later: Drawing) -> List<Link> {
+  claim every link in result { link.fits(earlier, later) and link.is_still(earlier, later) }
+  claim every from, stroke in earlier.strokes {
+    every to, other in later.strokes { stroke != other or result.has(Link { from, to }) }
+  }
+
+  var links = List<Link>()
+  for from, stroke in earlier.strokes {
+    for to, other in later.strokes {
+      if stroke == other { links.push(Link { from, to }) }
+    }
+  }
+
+  links
+}
+
+// Settles every stroke of two drawings. The `fixed` links come first, then the close matches
+// in the order given, and whatever is left fades.
+pub fn settle(earlier: Drawing, later: Drawing, fixed: Pairing, close: [Link]) -> Pairing {
+  claim every link in fixed.links {
     if link.fits(earlier, later) { result.links.has(link) }
   }
 
@@ -136,12 +176,12 @@ pub fn settle(earlier: Drawing, later: Drawing, by_hand: Pairing, close: [Link])
 
   claim every link in result.links { link.fits(earlier, later) }
 
-  // A stroke without a close match fades, unless it was paired by hand.
+  // A stroke without a close match fades, unless its pair was fixed.
   claim every link in result.links {
-    if link.is_pair() { close.has(link) or by_hand.links.has(link) }
+    if link.is_pair() { close.has(link) or fixed.links.has(link) }
   }
 
-  var pairing = by_hand
+  var pairing = fixed
   pairing.links.retain(link => link.fits(earlier, later))
   for link in close {
     if link.fits(earlier, later) { pairing.offer(link) }
