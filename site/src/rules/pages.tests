@@ -40,6 +40,11 @@ test "a traced leg stands still while the other swings past it" {
   expect shown(book, 7)[0].line.last() == at(500, 650)
 }
 
+test "an arm that swings a long way round keeps its shoulder still" {
+  book = two_keys([through([(500, 400), (600, 400)])], [through([(500, 400), (440, 320)])])
+  expect shown(book, 7)[0].line[0].distance(at(500, 400)) < 0.01
+}
+
 test "width and color change on the way" {
   gold = Stroke { ..through([(9, 9)], brush: :body), material: :gold }
   mark = shown(two_keys([through([(9, 9)])], [gold]), 7)[0]
