@@ -17,7 +17,8 @@ const for_other_brush = 350.0
 const for_other_material = 200.0
 const for_loose_end = 150.0
 const for_other_start = 30.0
-const most_for_uprooting = 200.0
+const most_for_uprooting = for_half_turn - 10.0
+const most_for_uprooting_loop = 200.0
 
 // A stroke shorter than this is mostly a dot, so its shape and direction say little.
 const dot_length = 50.0
@@ -50,9 +51,7 @@ pub fn likeness(earlier: Outline, later: Outline, drift: Vector = Vector {}) -> 
         + shape_cost(earlier, later, reading)
         + ends_cost(earlier, later, reading)
 
-      // When one limb is all that moves, its swing looks like a drift, which suits both readings.
-      // The one that keeps an end where it was has to win.
-      doubt = cost + min(distance_moved(earlier, later, reading, Vector {}), most_for_uprooting)
+      doubt = cost + uprooting_cost(earlier, later, reading)
       if doubt < least_doubt { (best, best_cost, least_doubt) = (reading, cost, doubt) }
     }
   }
@@ -61,6 +60,19 @@ pub fn likeness(earlier: Outline, later: Outline, drift: Vector = Vector {}) -> 
     cost: (best_cost + kind_cost(earlier, later)).round().to_int_clamped(0),
     reading: best,
   }
+}
+
+// When one limb is all that moves, its swing looks like a drift, which suits both readings. The one
+// that keeps an end where it was has to win, however short the limb and wide the swing. So moving
+// both ends costs nearly as much as a half turn.
+fn uprooting_cost(earlier: Outline, later: Outline, reading: Reading) -> F64 {
+  if earlier.is_loop() {
+    return min(distance_moved(earlier, later, reading, Vector {}), most_for_uprooting_loop)
+  }
+
+  // An end that lands any farther off than this wasn't meant to stay.
+  slack = max(earlier.start().distance(earlier.end()), dot_length) / 3.0
+  min(stiller_end_moved(earlier, later, reading, Vector {}) / slack, 1.0) * most_for_uprooting
 }
 
 // A stroke may have stayed behind or gone with the figure, which is cheaper than going alone.
@@ -73,13 +85,17 @@ fn place_cost(earlier: Outline, later: Outline, reading: Reading, drift: Vector)
 // A limb that swings keeps one end still, so the part that moved least counts most.
 fn distance_moved(earlier: Outline, later: Outline, reading: Reading, drift: Vector) -> F64 {
   center = earlier.center.plus(drift).distance(later.center)
-  var least = center
+  min(center, stiller_end_moved(earlier, later, reading, drift)) * 0.75 + center * 0.25
+}
+
+fn stiller_end_moved(earlier: Outline, later: Outline, reading: Reading, drift: Vector) -> F64 {
+  var least = F64.infinity()
   for step in [0, outline_steps] {
     tip = later.points[reading.index(step, outline_steps)]
     least = min(least, earlier.points[step].plus(drift).distance(tip))
   }
 
-  least * 0.75 + center * 0.25
+  least
 }
 
 // Turns and scales one stroke to lie on the other as well as it can (a Procrustes fit), and charges

@@ -66,3 +66,8 @@ test "any limb that was only slid doesn't turn on the way" (
     limb.line(shift: at(x, y).times(0.5)),
   )
 }
+
+test "a stick that's slid by just its own length doesn't flip over" {
+  (earlier, later) = (through([(500, 400), (594, 402)]), through([(688, 404), (594, 402)]))
+  expect passes_through([earlier], [later], [at(547, 401), at(641, 403)])
+}
