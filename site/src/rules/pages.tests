@@ -58,6 +58,12 @@ test "strokes are piled up as in the nearer key drawing" {
   expect shown(book, 12).map(mark => mark.width) == [6.0, 104.0]
 }
 
+test "a wall that fades stays behind the statue" {
+  (wall, head) = (through([(100, 300), (900, 300)], brush: :body), through([(500, 300)]))
+  book = each(two_keys([wall, head], [head]), two_keys([head], [wall, head]))
+  for page in 1..=13 { expect shown(book, page).last()?.width == 44.0 }
+}
+
 test "a trail follows the hand and not the shoulder" {
   book = two_keys([through([(300, 300), (500, 300)])], [through([(300, 300), (300, 100)])])
   trails = Motion(book, first_span).trails()
