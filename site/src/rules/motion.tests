@@ -1,4 +1,4 @@
-import ./sketches { at, backward, through }
+import ./sketches { at, backward, pair, through }
 import ./stroke { Stroke }
 import ./vector { Vector }
 
@@ -70,4 +70,32 @@ test "any limb that was only slid doesn't turn on the way" (
 test "a stick that's slid by just its own length doesn't flip over" {
   (earlier, later) = (through([(500, 400), (594, 402)]), through([(688, 404), (594, 402)]))
   expect passes_through([earlier], [later], [at(547, 401), at(641, 403)])
+}
+
+type SmallId = Int where 0 <= it <= 4
+
+test "a fading stroke keeps its place in the pile" (choices: List<(SmallId, SmallId)>) {
+  dots = Drawing(List.filled(5, through([(9, 9)])))
+  var book = Book([dots, dots])
+  for id in 0..5 { book.choose(first_span, Link { from: id }) }
+  for choice in choices { book.choose(first_span, pair(choice.0, choice.1)) }
+  motion = Motion(book, first_span)
+  for page in 2..13 {
+    pile = motion.marks_on(page).map(entry => entry.0)
+    pairs = pile.filter(link => link.is_pair())
+    pairs_cross =
+      pairs.sorted_by(link => link.from else 0) != pairs.sorted_by(link => link.to else 0)
+    for height, lower in pile {
+      for upper in pile[height + 1..] {
+        // If pairs trade places, they may have to pass over a fading stroke as well.
+        if is_above(lower.from, upper.from) or is_above(lower.to, upper.to) {
+          expect pairs_cross and upper.is_pair()
+        }
+      }
+    }
+  }
+}
+
+fn is_above(one: Int?, other: Int?) -> Bool {
+  one is some(id) and other is some(rival) and id > rival
 }
