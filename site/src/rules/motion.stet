@@ -118,8 +118,19 @@ pub fn Motion.marks_on(self, page: PageNumber) -> List<(Link, Mark)> {
     (part.link, part.from.toward(part.to, share, line))
   })
 
-  marks.sort_by(((link, _)) => (if share < 0.5 { link.from } else { link.to }) else Int.max_value())
+  nearer = if share < 0.5 { @pairing } else { @pairing.reversed() }
+  marks.sort_by(((link, _)) => height_of(if share < 0.5 { link } else { link.reversed() }, nearer))
   marks
+}
+
+// Where a link is in the earlier drawing's pile. A stroke that isn't in that drawing goes just
+// under those that cover it in the later one.
+fn height_of(link: Link, pairing: Pairing) -> (Int, Int) {
+  top = Int.max_value()
+  if link.from is some(id) { return (id, top) }
+  own = link.to else panic("a settled link has a stroke")
+  covers = pairing.links.filter(other => other.to is some(id) and id > own)
+  (covers.filter_map(other => other.from).min() else top, own)
 }
 
 // The arc that the freer end of each moving stroke travels along.
