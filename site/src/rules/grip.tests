@@ -1,4 +1,5 @@
 import ./sketches { at, through }
+import ./vector { resample }
 
 test "only thinner strokes that lie wholly on top of the held one go with it" {
   drawing = Drawing([
@@ -18,4 +19,25 @@ test "a stroke can't be slid off the paper" {
   (spot, corner) = each((at(-500, 2000), (0, 800)), (at(2000, -500), (1200, 0)))
   grip.pull(edit drawing, spot)
   expect drawing.strokes.values() == [through([corner])]
+}
+
+// The drawing after a drag with the Pose tool.
+fn posed(take drawing: Drawing, from: Vector, to: Vector) -> Drawing {
+  if Grip.at(drawing, from) is some(grip) { grip.pull(edit drawing, to) }
+  drawing
+}
+
+fn is_in_sight(stroke: Stroke) -> Bool {
+  resample(stroke.line(), 2000).any(point => {
+    edge = Vector { x: point.x.clamp(0.0, 1200.0), y: point.y.clamp(0.0, 800.0) }
+    point.distance(edge) < stroke.brush.width / 2.0
+  })
+}
+
+test "a stroke stays in sight if its hinge is off the paper, or it's held by a near miss" {
+  drawing = each(
+    posed(Drawing([through([(50, 400), (-150, 400)])]), at(45, 400), at(0, 0)),
+    posed(Drawing([through([(300, 400)], brush: :line)]), at(320, 400), at(-50, 400)),
+  )
+  expect drawing.strokes.values().all(is_in_sight)
 }
