@@ -1,5 +1,6 @@
 import ./sketches { at, through }
-import ./vector { resample }
+import ./stroke { Brush }
+import ./vector { length_of, resample }
 
 test "only thinner strokes that lie wholly on top of the held one go with it" {
   drawing = Drawing([
@@ -40,4 +41,23 @@ test "a stroke stays in sight if its hinge is off the paper, or it's held by a n
     posed(Drawing([through([(300, 400)], brush: :line)]), at(320, 400), at(-50, 400)),
   )
   expect drawing.strokes.values().all(is_in_sight)
+}
+
+type Across = Int where 0 <= it <= 1200
+type Down = Int where 0 <= it <= 800
+type Anywhere = Int where -500 <= it <= 1700
+type Miss = Int where -20 <= it <= 20
+
+test "no drag takes a stroke out of sight, or changes its length" (
+  start: (Across, Down),
+  end: (Anywhere, Anywhere),
+  brush: Brush,
+  miss: (Miss, Miss),
+  target: (Anywhere, Anywhere),
+) {
+  stroke = through([(start.0, start.1), (end.0, end.1)], brush: brush)
+  held = at(start.0 + miss.0, start.1 + miss.1)
+  moved = posed(Drawing([stroke]), held, at(target.0, target.1)).strokes.values()[0]
+  expect is_in_sight(moved)
+  expect (length_of(moved.line()) - length_of(stroke.line())).abs() < 1.5
 }
