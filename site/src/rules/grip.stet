@@ -1,11 +1,14 @@
 // A stroke that's being posed. Held near an end, it swings about the other end. Held anywhere
 // else, it slides.
 import ./drawing { Drawing, StrokeId }
-import ./stroke { Stroke, paper_height, paper_width }
-import ./vector { Vector }
+import ./stroke { Brush, Stroke, paper_height, paper_width }
+import ./vector { Line, Vector, length_of, resample }
+
+// This much of a held stroke's ink stays on the paper, so that it can't be lost off the edge.
+const least_in_sight = 3.0
 
 // `ids` are the held stroke and those that are drawn on it, such as the face on a head.
-pub type Grip { pub readonly ids: List<StrokeId>, start: Vector, hinge: Vector? }
+pub type Grip { pub readonly ids: List<StrokeId>, held: Stroke, start: Vector, hinge: Vector? }
 
 pub fn Grip.at(drawing: Drawing, spot: Vector) -> Grip? {
   id = try drawing.stroke_at(spot)
@@ -15,7 +18,7 @@ pub fn Grip.at(drawing: Drawing, spot: Vector) -> Grip? {
     if other > id and lies_on(stroke, held) { ids.push(other) }
   }
 
-  Grip { ids, start: spot, hinge: hinge_of(held, spot) }
+  Grip { ids, held, start: spot, hinge: hinge_of(held, spot) }
 }
 
 fn lies_on(detail: Stroke, held: Stroke) -> Bool {
@@ -39,15 +42,11 @@ pub fn Grip.pull(self, edit drawing: Drawing, spot: Vector) {
       and (@ids.has(id) or now == was)
   }
 
-  // The held part stays on the paper, so that a stroke can't be lost off its edge.
-  target = Vector {
-    x: spot.x.clamp(0.0, F64(paper_width)),
-    y: spot.y.clamp(0.0, F64(paper_height)),
-  }
-
+  target = on_paper(spot)
+  back = way_into_sight(@held.line().map(point => @carry(point, target)), @held.brush)
   for id in @ids {
     stroke = drawing.strokes.get(id) else continue
-    posed = stroke.along(stroke.line().map(point => @carry(point, target)))
+    posed = stroke.along(stroke.line().map(point => @carry(point, target).plus(back)))
     drawing.reshape(id, posed)
   }
 }
@@ -56,4 +55,16 @@ fn Grip.carry(self, point: Vector, target: Vector) -> Vector {
   hinge = @hinge else return point.plus(target.minus(@start))
   turn = target.minus(hinge).angle() - @start.minus(hinge).angle()
   hinge.plus(point.minus(hinge).turned(turn))
+}
+
+fn on_paper(spot: Vector) -> Vector {
+  Vector { x: spot.x.clamp(0.0, F64(paper_width)), y: spot.y.clamp(0.0, F64(paper_height)) }
+}
+
+// The shortest slide that leaves some of a stroke's ink on the paper.
+fn way_into_sight(line: Line, brush: Brush) -> Vector {
+  points = resample(line, length_of(line).ceil().to_int_clamped(1))
+  ways = points.map(point => on_paper(point).minus(point))
+  way = ways.min_by(one => one.length()) else panic("a line has a point")
+  Vector.polar(max(way.length() - brush.width / 2.0 + least_in_sight, 0.0), way.angle())
 }
