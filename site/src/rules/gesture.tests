@@ -12,3 +12,11 @@ fn traced(line_at: Int, from: Int, to: Int) -> Drawing {
 }
 
 expect traced(310, 200, 400).strokes.size == 2
+
+type Across = Int where 0 <= it <= 1200
+
+test "a swipe takes every line that it crosses" (spots: [Across; 3]) {
+  places = spots.sorted()
+  expect traced(places[1], places[0], places[2]).strokes.any((_, one) => one.brush == :line)
+  expect traced(places[1], places[2], places[0]).strokes.any((_, one) => one.brush == :line)
+}
