@@ -5,8 +5,9 @@ import ./grip { Grip }
 import ./stroke { Point, Stroke }
 import ./vector { Vector, resample }
 
-// A quick swipe is checked this often along its way, so that it can't jump over a thin line.
-const sweep_step = 20.0
+// A quick swipe is checked this often along its way, so that it can't jump over a thin line. One
+// that lies on another stroke can be picked only in a band 16 wide.
+const sweep_step = 12.0
 
 pub type Effect =
   | draw(Stroke)
