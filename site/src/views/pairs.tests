@@ -90,6 +90,15 @@ test "strokes can be picked in the drawings, where partners share a color" {
     and tab.attribute(left, "style") == tab.attribute(right, "style")
 }
 
+test "after a pick, the keyboard still shows which stroke it has got to" {
+  tab = open_bench()
+  tab.press_in("Stroke 1 on page 1", "enter")
+  tab.focus("Stroke 1 on page 13")
+  expect tab.count(css(".later .piece.lit:first-of-type")) == 1
+  tab.focus("Let it fade")
+  expect tab.count(css(".later .piece.lit:first-of-type")) == 0
+}
+
 test "the preview plays the span again after a change" {
   tab = open_bench()
   wait(2s)
