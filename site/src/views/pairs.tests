@@ -99,6 +99,18 @@ test "after a pick, the keyboard still shows which stroke it has got to" {
   expect tab.count(css(".later .piece.lit:first-of-type")) == 0
 }
 
+test "whatever is picked, each stroke lights up when its button has the focus" {
+  tab = open_bench()
+  picked_on: Int? = each(none, 1, 13)
+  if picked_on is some(page) { tab.press_in("Stroke 2 on page {page}", "enter") }
+  for (sheet, page) in [("earlier", 1), ("later", 13)] {
+    for number in [1, 2] {
+      tab.focus("Stroke {number} on page {page}")
+      expect tab.count(css(".{sheet} .piece.lit:nth-of-type({number})")) == 1
+    }
+  }
+}
+
 test "the preview plays the span again after a change" {
   tab = open_bench()
   wait(2s)
