@@ -8,7 +8,7 @@ var wanted_span: Span? = none
 
 // Each of these is one stroke, written as a link that has only that end.
 var wanted_pick: Link? = none
-var hovered: Link? = none
+pub var hovered: Link? = none
 
 // A pick lapses if another tab changes the book, since its stroke may have gone.
 var picked_at = 0

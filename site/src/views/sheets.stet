@@ -50,7 +50,7 @@ view Piece(stroke: Stroke, end: Link, link: Link) {
     role="presentation"
     class="piece"
     class.fading={not link.is_pair()}
-    class.lit={is_lit(link)}
+    class.lit={is_lit(link) or workbench.hovered == end}
     class.picked={workbench.picked == end}
     style.--hue={hue_of(link)}
     on.click={workbench.pick(end)}
@@ -106,6 +106,7 @@ view StrokeButton(drawing: Drawing, page: Int, side: Side, id: StrokeId) {
     on.pointerenter={workbench.hover(side.end(id))}
     on.pointerleave={workbench.hover(none)}
     on.focus={workbench.hover(side.end(id))}
+    on.blur={workbench.hover(none)}
   >
     <svg
       viewBox="{center.x - radius} {center.y - radius} {radius * 2.0} {radius * 2.0}"
