@@ -1,4 +1,7 @@
 import test_tabs { BrowserTab, open_tab }
+import ../rules/book { Span }
+import ../rules/drawing { Drawing }
+import ../rules/sketches { pair, through }
 import ../visitor { counter, paths, rolling_ball, rows_by_hand }
 
 with test_tabs
@@ -60,6 +63,27 @@ test "a saved copy keeps its page numbers and its pairings made by hand" {
   expect counter(friend) == "Page 5 of 13"
   friend.click("Fix pairings")
   expect rows_by_hand(friend) == ["1@5"]
+}
+
+// The first version could save a pairing for each order of two drawings.
+fn old_book() -> Text {
+  dots = Drawing(List.filled(3, through([(9, 9)])))
+  var book = Book([dots, dots])
+  book.choose(Span { from: 1, to: 13 }, pair(0, 0))
+  json.encode(book).replace(`"by_hand":[]`, `"by_hand":[[0,{"links":[{"from":2,"to":1}]}]]`)
+}
+
+test "in an old book or copy, a new choice keeps those that were made in the other order" {
+  tab = open_tab("/")
+  if each(true, false) {
+    tab.store(:local, "flipbook", old_book())
+    tab.reload()
+  } else {
+    open_copy(tab, old_book())
+  }
+
+  for target in ["Fix pairings", "Stroke 3 on page 1", "Let it fade"] { tab.click(target) }
+  expect rows_by_hand(tab) == ["1@1, 1@13", "2@1, 3@13", "3@1"]
 }
 
 test "the animation has each page in its turn" {
