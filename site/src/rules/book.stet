@@ -52,6 +52,9 @@ pub fn Book.new(drawings: [Drawing] = []) -> Book {
   book
 }
 
+// Reads what the browser has kept, or a saved copy.
+pub fn Book.from_json(text: Str) -> Book? { json.try_decode<Book>(text) }
+
 pub fn Book.is_key(self, page: PageNumber) -> Bool { @keys.has(page) }
 pub fn Book.drawing_on(self, page: PageNumber) -> Drawing? { @keys.get(page)?.drawing }
 

@@ -46,6 +46,24 @@ test "an old book with a pairing for each order keeps both, until one is changed
   expect book.by_hand(13, 1).links == [pair(0, 0), pair(2, 1)]
 }
 
+type SmallId = Int where 0 <= it <= 3
+
+test "every choice in an old book counts in both orders, unless one for that order conflicts" (
+  choices: [List<(SmallId, SmallId?)>; 2],
+) {
+  saved = choices.map(ends => chosen(ends.map(((from, to)) => Link { from, to })))
+  var book = paired_book()
+  book.keys[1].by_hand[1] = saved[0]
+  book.keys[13].by_hand[0] = saved[1]
+  opened = Book.from_json(json.encode(book)) else panic("the book is sound")
+  for order, found in [opened.by_hand(1, 13).links, opened.by_hand(13, 1).links] {
+    (own, other) = (saved[order].links, saved[1 - order].reversed().links)
+    expect own.all(link => found.has(link))
+    expect other.all(link => found.has(link) or own.any(rival => rival.shares_stroke(link)))
+    expect found.all(link => own.has(link) or other.has(link))
+  }
+}
+
 test "a saved book is refused if it would use a stroke's or a drawing's id again" {
   saved = json.encode(paired_book())
   (sound, damaged) =

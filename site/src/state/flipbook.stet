@@ -18,8 +18,13 @@ pub const sample_book = Book(sample_drawings())
 
 var area = shelf.prepare()
 
-live saved =
-  storage.slot(shelf.key, sample_book, area: @area, on.outside_change: follow_other_tab())
+live saved = storage.slot(
+  shelf.key,
+  sample_book,
+  from_text: Book.from_json,
+  area: @area,
+  on.outside_change: follow_other_tab(),
+)
 
 var history = History<Version>.new(max_steps: 100)
 var bookmarks = Bookmarks {}
