@@ -53,7 +53,24 @@ pub fn Book.new(drawings: [Drawing] = []) -> Book {
 }
 
 // Reads what the browser has kept, or a saved copy.
-pub fn Book.from_json(text: Str) -> Book? { json.try_decode<Book>(text) }
+pub fn Book.from_json(text: Str) -> Book? {
+  saved = try json.try_decode<Book>(text)
+
+  // If the first version saved a pairing for each order, each takes up the other's choices.
+  var keys = saved.keys
+  for page, key in saved.keys {
+    var by_hand = key.by_hand
+    for _, other in saved.keys {
+      own = key.by_hand.get(other.id) else continue
+      opposite = other.by_hand.get(key.id) else continue
+      by_hand[other.id] = own.joined(opposite.reversed())
+    }
+
+    keys[page].by_hand = by_hand
+  }
+
+  Book { keys, next_id: saved.next_id }
+}
 
 pub fn Book.is_key(self, page: PageNumber) -> Bool { @keys.has(page) }
 pub fn Book.drawing_on(self, page: PageNumber) -> Drawing? { @keys.get(page)?.drawing }

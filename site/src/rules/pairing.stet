@@ -95,6 +95,13 @@ pub fn Pairing.reversed(self) -> Pairing {
   Pairing { links: @links.map(link => link.reversed()) }
 }
 
+// These links, and those of another pairing whose strokes are free.
+pub fn Pairing.joined(self, other: Pairing) -> Pairing {
+  var both = self
+  for link in other.links { both.offer(link) }
+  both
+}
+
 // Makes a link, in place of any that its strokes were in.
 pub fn Pairing.choose(edit self, link: Link) {
   claim @links.has(link)
