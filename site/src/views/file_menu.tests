@@ -50,6 +50,17 @@ test "a saved copy opens in another browser, and a damaged one changes nothing" 
   expect counter(friend) == "Page 1 of 13" and paths(friend) == ["M100,50L100,50"]
 }
 
+test "a copy is refused if it has run out of ids, or has a pairing for a drawing that's yet to come" {
+  tab = rolling_ball()
+  choose(tab, "Save a copy")
+  (sound, damaged) = each(
+    (`"next_id":2`, `"next_id":9223372036854775807`),
+    (`"by_hand":[]`, `"by_hand":[[2,{"links":[{"from":0}]}]]`),
+  )
+  open_copy(tab, tab.downloads()[0].text().replace(sound, damaged))
+  expect tab.is_visible("That file isn't a flipbook that was saved here.")
+}
+
 test "a saved copy keeps its page numbers and its pairings made by hand" {
   tab = rolling_ball()
   tab.type("Move to page", "5")
