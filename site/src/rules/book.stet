@@ -72,6 +72,8 @@ pub fn Book.from_json(text: Str) -> Book? {
   Book { keys, next_id: saved.next_id }
 }
 
+pub fn Book.from_copy(text: Str) -> Book? { Book.from_json(text) }
+
 pub fn Book.is_key(self, page: PageNumber) -> Bool { @keys.has(page) }
 pub fn Book.drawing_on(self, page: PageNumber) -> Drawing? { @keys.get(page)?.drawing }
 

@@ -71,6 +71,40 @@ test "a saved book is refused if it would use a stroke's or a drawing's id again
   expect json.try_decode<Book>(saved.replace(sound, damaged)) is none
 }
 
+test "whichever id is damaged, a copy that opens takes new strokes and drawings, with no pairings" {
+  saved = json.encode(paired_book())
+  expect Book.from_copy(saved) == paired_book()
+  number = each("-1", "1", "3", "9223372036854775807")
+  for at, byte in saved.bytes {
+    if not byte.is_digit() { continue }
+    var book = Book.from_copy("{saved[..at]}{number}{saved[at + 1..]}") else continue
+    pages = book.key_pages()
+    in_force = links_in_force(book)
+    for page in pages + [500] {
+      var drawing = book.drawing_or_blank(page)
+      drawing.add(through([(9, 9)]))
+      book.put_drawing(page, drawing)
+    }
+
+    expect links_in_force(book) == in_force
+  }
+}
+
+fn links_in_force(book: Book) -> List<Link> {
+  book.key_pages().flat_map(from => book.key_pages().flat_map(to => {
+    (earlier, later) = (book.drawing_or_blank(from), book.drawing_or_blank(to))
+    book.by_hand(from, to).links.filter(link => link.fits(earlier, later))
+  }))
+}
+
+test "a copy opens though strokes and drawings that were paired have since gone" {
+  var book = paired_book()
+  book.choose(Span { from: 13, to: 25 }, pair(0, 0))
+  book.remove_key(25)
+  book.keys[each(1, 13)].drawing.erase(0)
+  expect Book.from_copy(json.encode(book)) == book
+}
+
 test "a new drawing doesn't inherit the pairings of one that was torn out" {
   var book = paired_book()
   book.remove_key(13)

@@ -38,7 +38,7 @@ pub view FileMenu() {
 
     text = await Files.read_text(file)
     @files_read += 1
-    match Book.from_json(text else "") {
+    match Book.from_copy(text else "") {
       some(opened) => switch_to(opened)
       none => toasts.show("That file isn't a flipbook that was saved here.", kind: :error)
     }
