@@ -11,6 +11,9 @@ pub const usual_spacing = 12
 
 type KeyId = Int
 
+// Nobody can draw enough to get this far, or to use up the ids that are left after it.
+const unreachable_id = Int.max_value() / 2
+
 // Pairings go by the other key's id and not its page, so they outlast a move. If a third drawing
 // comes between the two, they wait until the two are neighbors again. They're kept by the key
 // that came first when they were last changed, and are read backward if the two trade places.
@@ -72,7 +75,34 @@ pub fn Book.from_json(text: Str) -> Book? {
   Book { keys, next_id: saved.next_id }
 }
 
-pub fn Book.from_copy(text: Str) -> Book? { Book.from_json(text) }
+// A file may have been edited, so it's checked for what would only go wrong later.
+pub fn Book.from_copy(text: Str) -> Book? {
+  book = try Book.from_json(text)
+  if book.has_ids_left() and book.pairs_only_issued_ids() { book } else { none }
+}
+
+fn Book.has_ids_left(self) -> Bool {
+  @next_id <= unreachable_id and @keys.all((_, key) => not key.drawing.has_issued(unreachable_id))
+}
+
+fn Book.pairs_only_issued_ids(self) -> Bool {
+  for _, key in @keys {
+    for id, pairing in key.by_hand {
+      if id >= @next_id or not starts_in(pairing, key.drawing) { return false }
+      if @keys.any(
+        (_, other) => other.id == id and not starts_in(pairing.reversed(), other.drawing)
+      ) {
+        return false
+      }
+    }
+  }
+
+  true
+}
+
+fn starts_in(pairing: Pairing, drawing: Drawing) -> Bool {
+  pairing.links.filter_map(link => link.from).all(id => drawing.has_issued(id))
+}
 
 pub fn Book.is_key(self, page: PageNumber) -> Bool { @keys.has(page) }
 pub fn Book.drawing_on(self, page: PageNumber) -> Drawing? { @keys.get(page)?.drawing }

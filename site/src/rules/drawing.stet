@@ -26,6 +26,9 @@ pub fn Drawing.new(strokes: [Stroke] = []) -> Drawing {
   drawing
 }
 
+// Whether no new stroke can get this id.
+pub fn Drawing.has_issued(self, id: StrokeId) -> Bool { id < @next_id }
+
 pub fn Drawing.add(edit self, stroke: Stroke) {
   claim @strokes.values() == old @strokes.values() + [stroke]
   claim every id, earlier in old @strokes { @strokes.get(id) == earlier }
