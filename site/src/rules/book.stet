@@ -238,6 +238,7 @@ pub fn Book.move_key(edit self, from: PageNumber, to: PageNumber) -> Bool {
     identical(@drawing_on(to), old @drawing_on(from)) and not @is_key(from)
   }
 
+  claim every other: PageNumber { other == to or not @is_key(other) or old @is_key(other) }
   claim every other, _ in old @keys {
     if result and other != from {
       identical(@drawing_on(other), old @drawing_on(other))

@@ -48,6 +48,16 @@ pub fn Playback.tick(edit self, elapsed: Int, next_stare: Int) {
     if old @time_on_page + elapsed >= page_time { @page != old @page }
   }
 
+  // His eyes close or open just when that's due, and a stare lasts as long as it was given.
+  claim if @mode == :guarded {
+    (@is_blinking != old @is_blinking) == (elapsed >= old @until_eyes_change)
+  }
+
+  claim if @mode == :guarded and not @is_blinking {
+    @until_eyes_change
+      == if old @is_blinking { next_stare } else { old @until_eyes_change - elapsed }
+  }
+
   if @mode == :guarded {
     @until_eyes_change -= elapsed
     if @until_eyes_change <= 0 {
@@ -69,7 +79,7 @@ pub fn Playback.tick(edit self, elapsed: Int, next_stare: Int) {
 }
 
 pub fn Playback.blink(edit self) {
-  claim @page == old @page
+  claim @is_blinking and @page == old @page
 
   if not @is_blinking { @time_on_page = 0 }
   @is_blinking = true
