@@ -1,3 +1,4 @@
+import json
 import ./mark { path_of }
 import ./sketches { at, chosen, pair, ring, through }
 import ./stroke { Stroke }
@@ -123,4 +124,31 @@ test "pairings made by hand run on through a page that's made a key" {
   expect book.by_hand(1, 4).links == [pair(0, 0), Link { from: 2 }]
   expect Motion(book, Span { from: 4, to: 13 }).pairing.links
     == [pair(0, 1), Link { to: 2 }, pair(1, 0)]
+}
+
+type EarlyPage = Int where 1 <= it <= 5
+type Edit = draw | erase(SmallId) | join(SmallId?, SmallId?) | move(EarlyPage) | tear_out | keep
+
+test "a copy of any book that can be made opens unchanged" (edits: List<(EarlyPage, Edit)>) {
+  var book = two_keys([through([(1, 1)])], [through([(5, 5)])])
+  for (page, change) in edits {
+    var drawing = book.drawing_or_blank(page)
+    match change {
+      :draw => drawing.add(through([(page * 9, 9)]))
+      :erase(id) => drawing.erase(id)
+      :join(from, to) => {
+        span = book.span_at(page) else continue
+        link = Link { from, to }
+        if link.fits(book.drawing_or_blank(span.from), book.drawing_or_blank(span.to)) {
+          book.choose(span, link)
+        }
+      }
+      :move(to) => _ = book.move_key(page, to)
+      :tear_out => book.remove_key(page)
+      :keep => make_key(edit book, page)
+    }
+
+    if change is :draw | :erase(_) { book.put_drawing(page, drawing) }
+    expect Book.from_copy(json.encode(book)) == book
+  }
 }
