@@ -1,7 +1,7 @@
 import json
 import ./mark { path_of }
 import ./sketches { at, chosen, pair, ring, through }
-import ./stroke { Stroke }
+import ./stroke { Point, Stroke }
 
 const first_span = Span { from: 1, to: 13 }
 
@@ -124,6 +124,27 @@ test "pairings made by hand run on through a page that's made a key" {
   expect book.by_hand(1, 4).links == [pair(0, 0), Link { from: 2 }]
   expect Motion(book, Span { from: 4, to: 13 }).pairing.links
     == [pair(0, 1), Link { to: 2 }, pair(1, 0)]
+}
+
+test "a page that's made a key keeps the shape of each solid stroke" (
+  earlier: List<Stroke>,
+  later: List<Stroke>,
+) {
+  var book = two_keys(earlier, later)
+  book.choose(first_span, pair(0, 0))
+  solid = shown(book, 4).filter(mark => mark.opacity == 1.0)
+  make_key(edit book, 4)
+  expect book.drawing_or_blank(4).strokes.values().map(stroke => stroke.points)
+    == solid.map(mark => mark.line.map(Point.nearest))
+}
+
+test "a traced stroke is exactly the same on every page" (
+  traced: Stroke,
+  earlier: Stroke,
+  later: Stroke,
+) {
+  book = two_keys([earlier, traced], [traced, later])
+  for page in [2, 7, 12] { expect shown(book, page).has(Mark(traced)) }
 }
 
 type EarlyPage = Int where 1 <= it <= 5
