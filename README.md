@@ -9,11 +9,18 @@ It's a page of HTML and SVG, written in Stet. Stet's pages are experimental, and
     stet prove          # proves the claims
     stet release        # writes the site to site/dist
 
+## Questions for the owner
+
+1. **Should a pairing made by hand carry across a third drawing?** Today it's between two particular drawings. Move a third between them, and both new spans are matched automatically, so the stroke may end up at another partner. Tear out a middle drawing, and its pairings go with it. The alternative is to guess a route through the third, and to join up two pairings when the middle one goes.
+2. **Should "Make it a key drawing" keep the page just as it looks?** Today it leaves out fading strokes, even one that's 98% solid, and takes the earlier drawing's brushes and materials. Automatic pairs are also matched afresh, and sometimes change. It could follow the nearer drawing, and fix every pair as if by hand.
+3. **May guarded playback rewind while the guard is looking?** Today, starting from the last page jumps to the first key with his eyes open. It could wait for his first blink.
+4. **Does drawing have to work from the keyboard?** Today Draw, Pose, Erase and tracing a single stroke need a mouse, a pen or a finger. Everything else has keys. The alternative is a pen that the arrow keys steer.
+
 ## Using it
 
 It opens on a sample. Press **Start your own**, and the guard will tell you what to do next.
 
-1. **Draw** a statue, with one stroke for each limb. Drawing needs a mouse, a pen or a finger.
+1. **Draw** a statue, with one stroke for each limb.
 2. **Turn the page**, and draw the next pose over the faint guide. **Trace** copies a stroke from the guide, and **Pose** swings or slides one.
 3. **Play** it, or **Sneak past the guard**, when the pages turn only while he blinks. Poke him to make him blink.
 4. If a stroke goes the wrong way, press **Fix pairings**, and pick it and its partner, or let it fade.
@@ -26,23 +33,23 @@ The label under the frame moves a key drawing to another page, tears it out, or 
 |-|-|-|
 | Key drawings appear exactly as drawn, on their own page numbers. | A stroke that's being drawn keeps each point that it's given. Drawing, tracing, posing and erasing leave the other strokes as they were, in order. A key page shows its strokes' own points, widths and colors, in order and fully solid. Changing, moving, removing or making one key leaves every other key as it was, on its page. A download has one frame for each page from the first key to the last, made from what that page shows. | Turning the pointer's path into points, on a grid of 1200 by 800, and finding the strokes that a tool touches. Turning points into SVG, on the screen and in a download, and a download's timing. |
 | Each stroke has at most one partner in the next drawing. | No pairing splits a stroke or merges two. In the motion between two keys, every stroke is either paired or fading, and none is made up. A page between has just one mark for each pair or fading stroke. | That a pair's mark goes from the one stroke to the other, and that the screen is given the open page's motion. |
-| Strokes without a close match fade. | Two strokes are paired only by hand, or if their score is under the limit when those two drawings are compared. On every page between, a pair is solid, and a stroke with no partner is partly faded. | The score and its limit, that good matches are found, and that a stroke fades gradually, the right way and where it stands. |
+| Strokes without a close match fade. | Two strokes are paired only by hand, or if one is an exact copy of the other, or if their score is under the limit when those two drawings are compared. A stroke and its exact copy are always paired, unless the hand or another such copy has taken one of them. On every page between, a pair is solid, and a stroke with no partner is partly faded. | The score and its limit, that other good matches are found, that a copy is drawn standing still, and that a stroke fades gradually, the right way, where it stands and under whatever covers it. |
 | A pairing made by hand is never overruled. | While its strokes exist, it's in the pairing from which the motion is planned. A stroke keeps its id until it's erased, and no other stroke of that drawing gets it. The book keeps a pairing through drawing, moving keys (even past each other), making keys, removing other keys, and pairing or handing back other strokes. It runs on through a page that's made a key. All of this goes for "Let it fade" too. | That the dialog passes on the strokes that were picked, and that a new drawing inherits no pairings from one that was torn out. |
-| Guarded playback advances only while the guard blinks. | Once it has started, no step turns the page unless his eyes are shut both before and after it. A page whose time is up does turn while they stay shut. No tick skips a page. | Keeping time, that he does blink, that his eyes are drawn shut, and that the screen follows the playback. |
+| Guarded playback advances only while the guard blinks. | Once it has started, no step turns the page unless his eyes are shut both before and after it. A page whose time is up does turn while they stay shut. No tick skips a page. He blinks when he's poked, or when his stare's time is up. | Keeping time, that his eyes are drawn shut, and that the screen follows the playback. |
 
-The proofs are about site/src/rules, and about calls that return, so they don't rule out a panic. That the state and the views call those rules with the right values is only tested, partly against a plain model in site/src/state/workbench.tests. The compiler does check that only the dialog and making a key can write a pairing into a book.
+The proofs are about site/src/rules, and about calls that return, so they don't rule out a panic. That the state and the views call those rules with the right values is only tested, partly against a plain model in site/src/state/workbench.tests. The compiler does check that the book's three ways to write a pairing are used only by the dialog's actions and by making a key. Undo, opening a copy and another tab replace the whole book.
 
-One thing is checked at run time. A saved book or an opened copy is refused if it gives a stroke two partners, or could use an id twice.
+Reading a book is checked at run time. A saved book or an opened copy is refused if it gives a stroke two partners, or could give two strokes or two drawings one id. A copy is also refused if it has run out of ids, or pairs something that's yet to be drawn.
 
 The arcs, the joints, where a posed stroke lands, Undo, saving and files are only tested. Matching is a good guess and no more: two legs that trade places can fool it.
 
 Where the brief was silent:
 
-- A pairing is between two particular drawings, whichever comes first. If you move a third between them, it waits until they're neighbors again.
-- The first version could save a separate pairing for each order of two drawings. Such a book keeps both until you change one, which then holds for either order. The proof about moving keys past each other leaves those books out.
+- A pairing is between two particular drawings, whichever comes first. While a third is between them, it waits.
+- The first version could save a separate pairing for each order of two drawings. Both count. Where they disagree about a stroke, each holds in its own order until you next change those drawings' pairings. That's only tested, and the proof about moving keys past each other leaves those books out.
 - Your own later choice for a stroke replaces your earlier one. Erasing a stroke frees its partner.
-- A filled-in page that's made a key leaves out the strokes that were fading on it, and has the earlier drawing's brushes and materials.
-- Playing from the last page rewinds to the first key drawing before it starts.
+- The flipbook outlasts a crash of the browser. If it can't be saved, the page says so, and asks before you leave. Undo lasts until you reload, or another tab changes the book.
+- A book that an earlier version kept in the storage area `:local` is moved to `:unsent` when the page opens. That version can't see it there, so save a copy before rolling back.
 - The guide lies under a drawing and the guard's torchlight over it. Neither is part of it, or of a download.
 
 ## The code
