@@ -57,22 +57,20 @@ pub fn Book.new(drawings: [Drawing] = []) -> Book {
 
 // Reads what the browser has kept, or a saved copy.
 pub fn Book.from_json(text: Str) -> Book? {
-  saved = try json.try_decode<Book>(text)
+  var book = try json.try_decode<Book>(text)
 
   // If the first version saved a pairing for each order, each takes up the other's choices.
-  var keys = saved.keys
-  for page, key in saved.keys {
-    var by_hand = key.by_hand
-    for _, other in saved.keys {
+  var joined = List<(PageNumber, KeyId, Pairing)>()
+  for page, key in book.keys {
+    for _, other in book.keys {
       own = key.by_hand.get(other.id) else continue
       opposite = other.by_hand.get(key.id) else continue
-      by_hand[other.id] = own.joined(opposite.reversed())
+      joined.push((page, other.id, own.joined(opposite.reversed())))
     }
-
-    keys[page].by_hand = by_hand
   }
 
-  Book { keys, next_id: saved.next_id }
+  for (page, id, pairing) in joined { book.keys[page].by_hand[id] = pairing }
+  book
 }
 
 // A file may have been edited, so it's checked for what would only go wrong later.
