@@ -1,5 +1,6 @@
 import test_tabs { BrowserTab, css }
-import ../visitor { counter, drag, paths, rolling_ball }
+import ../rules/sketches { through }
+import ../visitor { counter, drag, open_with, paths, rolling_ball, rows_by_hand }
 
 with test_tabs
 
@@ -44,4 +45,85 @@ test "a filled-in page can be drawn on only once it's been made a key" {
   drag(tab, [(600, 600)])
   expect tab.texts(css(".key")) == ["1", "7", "13"]
   expect paths(tab) is [ball, "M600,600L600,600"] and ball.starts_with("M260,50L")
+}
+
+const square = through([(800, 100), (1100, 100), (1100, 300), (800, 300), (800, 100)], brush: :line)
+const limb_bar = through([(300, 300), (300, 500)])
+const body_bar = through([(340, 300), (340, 500)], brush: :body)
+
+fn make_key_on(tab: BrowserTab, page: Int) {
+  tab.click("Page {page}")
+  tab.click("Make it a key drawing")
+}
+
+// An attribute of each mark on the open page, or of a part of each, from the bottom one up.
+fn numbers(tab: BrowserTab, name: Str, part: Str = "") -> List<F64> {
+  List.filled_by(paths(tab).size, index => {
+    text = tab.attribute(css("#ink .mark:nth-of-type({index + 1}) {part}"), name)
+    text?.to_float() else panic("a mark has no {name}")
+  })
+}
+
+fn widths(tab: BrowserTab) -> List<F64> { numbers(tab, "stroke-width", part: ".edge") }
+
+fn is_bar_at(path: Str, x: Int) -> Bool {
+  path.starts_with("M{x},300L")
+    and path.ends_with(" {x},500")
+    and path.split(' ').list()[1..].all(spot => spot.starts_with("{x},"))
+}
+
+// How solid the square is on the open page, if it's there with its very points.
+fn square_opacity(tab: BrowserTab) -> F64? {
+  at = try paths(tab).find("M800,100L800,100 1100,100 1100,300 800,300 800,100")
+  numbers(tab, "opacity")[at]
+}
+
+fn expect_square_fading(tab: BrowserTab, from: Int, to: Int) {
+  for page in from..=to {
+    tab.click("Page {page}")
+    expect square_opacity(tab) is some(opacity) and 0.0 < opacity < 1.0
+  }
+}
+
+test "a key that's made near the earlier drawing keeps its scenery, and is one step of Undo" {
+  tab = open_with([[limb_bar, square], [body_bar]])
+  make_key_on(tab, 2)
+  expect widths(tab) == [44.0, 6.0] and is_bar_at(paths(tab)[0], 301)
+  expect square_opacity(tab) == 1.0
+  expect_square_fading(tab, 3, 12)
+  tab.click("Undo")
+  expect counter(tab) == "Page 2 of 13" and tab.is_visible("Filled in between 1 and 13")
+  expect tab.is_disabled("Undo")
+}
+
+test "a key that's made near the later drawing takes its brush" {
+  tab = open_with([[limb_bar, square], [body_bar]])
+  make_key_on(tab, 12)
+  expect widths(tab) == [104.0] and is_bar_at(paths(tab)[0], 339)
+}
+
+test "a key that's made exactly halfway follows the later drawing" {
+  tab = open_with([[limb_bar, square], [body_bar]])
+  make_key_on(tab, 7)
+  expect widths(tab) == [104.0] and is_bar_at(paths(tab)[0], 320)
+  expect_square_fading(tab, 2, 6)
+  for page in 8..=13 {
+    tab.type("Flip through the pages", "{page}")
+    expect widths(tab) == [104.0]
+  }
+}
+
+test "scenery that was told to fade in does so before a key that keeps it, and then stands still" {
+  tab = open_with([[limb_bar], [body_bar, square]])
+  for target in ["Fix pairings", "Stroke 2 on page 13", "Let it fade", "Done"] { tab.click(target) }
+  make_key_on(tab, 7)
+  expect widths(tab) == [104.0, 6.0] and is_bar_at(paths(tab)[0], 320)
+  tab.click("Fix pairings")
+  expect rows_by_hand(tab).has("2@7")
+  tab.click("Done")
+  expect_square_fading(tab, 2, 6)
+  for page in 7..=13 {
+    tab.type("Flip through the pages", "{page}")
+    expect square_opacity(tab) == 1.0
+  }
 }
