@@ -4,6 +4,7 @@ import ./drawing { Drawing }
 import ./mark { Mark }
 import ./motion { Motion }
 import ./pairing { Link, Pairing }
+import ./stroke { Point }
 
 // A motion takes a while to plan, so the caller keeps the one for the page's span, if it has one.
 pub fn marks_on(book: Book, page: PageNumber, motion: Motion? = none) -> List<Mark> {
@@ -44,6 +45,23 @@ pub fn make_key(edit book: Book, page: PageNumber) {
     }
   }
 
+  // It follows the nearer drawing, which is the later one on a page that's exactly halfway.
+  claim if not old book.is_key(page) and old book.span_at(page) is some(split) {
+    has_ink_of(
+      book.drawing_or_blank(page),
+      old book.drawing_or_blank(
+        if page * 2 < split.from + split.to { split.from } else { split.to }
+      ),
+    )
+  }
+
+  // No stroke that was more than half solid is lost.
+  claim if not old book.is_key(page) and old book.span_at(page) is some(split) {
+    every entry in Motion(old book, split).marks_on(page) {
+      if entry.1.opacity > 0.5 { is_caught(book, split, page, entry.0, entry.1) }
+    }
+  }
+
   claim if not old book.is_key(page) and old book.span_at(page) is some(split) {
     every link in old book.by_hand(split.from, split.to).links {
       if is_in_force(old book, split.from, split.to, link) { runs_through(book, split, page, link) }
@@ -61,6 +79,24 @@ pub fn make_key(edit book: Book, page: PageNumber) {
   // The new drawing has the earlier one's ids, so each pairing made by hand runs on through it.
   book.put_by_hand(Span { from: span.from, to: page }, first_half(by_hand, earlier, later))
   book.put_by_hand(Span { from: page, to: span.to }, by_hand)
+}
+
+// It has a stroke for each of the model's and no more, in the same order, brushes and materials.
+spec fn has_ink_of(drawing: Drawing, model: Drawing) -> Bool {
+  drawing.strokes.keys() == model.strokes.keys() and every id, was in model.strokes {
+    drawing.strokes.get(id) is some(now) and (now.brush, now.material) == (was.brush, was.material)
+  }
+}
+
+// The page's drawing has a pair's stroke where its mark was, or a fading stroke exactly as drawn.
+spec fn is_caught(book: Book, span: Span, page: PageNumber, link: Link, mark: Mark) -> Bool {
+  any _, stroke in book.drawing_or_blank(page).strokes {
+    match (link.from, link.to) {
+      (some(id), none) => book.drawing_or_blank(span.from).strokes.get(id) == stroke
+      (none, some(id)) => book.drawing_or_blank(span.to).strokes.get(id) == stroke
+      else => stroke.points == mark.line.map(Point.nearest)
+    }
+  }
 }
 
 // A link was made by hand and its strokes are there, so `Motion.new` has to keep it.

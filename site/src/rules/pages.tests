@@ -126,16 +126,64 @@ test "pairings made by hand run on through a page that's made a key" {
     == [pair(0, 1), Link { to: 2 }, pair(1, 0)]
 }
 
-test "a page that's made a key keeps the shape of each solid stroke" (
+type Between = Int where 2 <= it <= 12
+type Choices = List<(SmallId?, SmallId?)>
+
+fn with_choices(earlier: [Stroke], later: [Stroke], choices: Choices) -> Book {
+  var book = two_keys(earlier, later)
+  for choice in choices {
+    book.choose(first_span, Link { from: choice.0, to: choice.1 })
+  }
+
+  book
+}
+
+test "a page that's made a key has the marks that it showed, in the nearer drawing's ink" (
   earlier: List<Stroke>,
   later: List<Stroke>,
+  choices: Choices,
+  page: Between,
 ) {
-  var book = two_keys(earlier, later)
+  var book = with_choices(earlier, later, choices)
   book.choose(first_span, pair(0, 0))
-  solid = shown(book, 4).filter(mark => mark.opacity == 1.0)
-  make_key(edit book, 4)
-  expect book.drawing_or_blank(4).strokes.values().map(stroke => stroke.points)
-    == solid.map(mark => mark.line.map(Point.nearest))
+  expected = Motion(book, first_span).marks_on(page).filter_map(((link, mark)) => {
+    nearer = if page < 7 { earlier[try link.from] } else { later[try link.to] }
+    if link.is_pair() { Stroke { ..nearer, points: mark.line.map(Point.nearest) } } else { nearer }
+  })
+
+  make_key(edit book, page)
+  expect book.drawing_or_blank(page).strokes.values() == expected
+}
+
+// With so few kinds of stroke, some are often exact copies of others.
+fn posts(places: [SmallId]) -> List<Stroke> {
+  places.map(place => through([(place * place * 100, 100), (place * place * 100, 300)]))
+}
+
+test "a fading stroke that a new key keeps stands still on the way to its own drawing" (
+  earlier: List<SmallId>,
+  later: List<SmallId>,
+  choices: Choices,
+  page: Between,
+) {
+  var book = with_choices(posts(earlier), posts(later), choices)
+  kept = Motion(book, first_span).pairing.links.filter_map(link => {
+    if link.is_pair() { none } else if page < 7 { link.from } else { link.to }
+  })
+
+  make_key(edit book, page)
+  (own, half) = if page < 7 {
+    (1, Span { from: 1, to: page })
+  } else {
+    (13, Span { from: page, to: 13 })
+  }
+
+  for between in half.from..=half.to {
+    marks = shown(book, between)
+    for id in kept {
+      expect marks.get(id) == Mark(book.drawing_or_blank(own).strokes[id])
+    }
+  }
 }
 
 test "a traced stroke is exactly the same on every page" (
