@@ -47,6 +47,9 @@ pub spec fn Book.ignores_order(self) -> Bool {
 // The pages from one key drawing to a later one.
 pub data Span { from: PageNumber, to: PageNumber } where from < to
 
+// Whether a page is nearer to the earlier drawing. One that's exactly halfway goes with the later.
+pub fn Span.is_early(self, page: PageNumber) -> Bool { page - @from < @to - page }
+
 pub fn Book.new(drawings: [Drawing] = []) -> Book {
   claim result.ignores_order()
 

@@ -118,8 +118,9 @@ pub fn Motion.marks_on(self, page: PageNumber) -> List<(Link, Mark)> {
     (part.link, part.from.toward(part.to, share, line))
   })
 
-  nearer = if share < 0.5 { @pairing } else { @pairing.reversed() }
-  marks.sort_by(((link, _)) => height_of(if share < 0.5 { link } else { link.reversed() }, nearer))
+  is_early = @span.is_early(page)
+  nearer = if is_early { @pairing } else { @pairing.reversed() }
+  marks.sort_by(((link, _)) => height_of(if is_early { link } else { link.reversed() }, nearer))
   marks
 }
 

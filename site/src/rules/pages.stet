@@ -1,6 +1,6 @@
 // What each page of a flipbook shows.
 import ./book { Book, PageNumber, Span }
-import ./drawing { Drawing }
+import ./drawing { Drawing, StrokeId }
 import ./mark { Mark }
 import ./motion { Motion }
 import ./pairing { Link, Pairing }
@@ -23,7 +23,7 @@ pub fn marks_on(book: Book, page: PageNumber, motion: Motion? = none) -> List<Ma
   between.marks_on(page).map(((_, mark)) => mark)
 }
 
-// Turns a filled-in page into a key drawing, without the strokes that were fading on it.
+// Turns a filled-in page into a key drawing: the nearer one, with its paired strokes as shown.
 pub fn make_key(edit book: Book, page: PageNumber) {
   claim every other: PageNumber {
     if old book.is_key(other) {
@@ -70,15 +70,16 @@ pub fn make_key(edit book: Book, page: PageNumber) {
 
   if book.is_key(page) { return }
   span = book.span_at(page) else return
-  earlier = book.drawing_or_blank(span.from)
-  later = book.drawing_or_blank(span.to)
+  is_early = span.is_early(page)
   by_hand = book.by_hand(span.from, span.to)
-  middle = caught_on(page, earlier, Motion(book, span))
-  book.put_drawing(page, middle)
+  motion = Motion(book, span)
+  nearer = book.drawing_or_blank(if is_early { span.from } else { span.to })
+  book.put_drawing(page, caught_on(page, nearer, motion))
 
-  // The new drawing has the earlier one's ids, so each pairing made by hand runs on through it.
-  book.put_by_hand(Span { from: span.from, to: page }, first_half(by_hand, earlier, later))
-  book.put_by_hand(Span { from: page, to: span.to }, by_hand)
+  // The new drawing has the nearer one's ids, so it takes that one's place in the pairings.
+  near_half = each_to_itself(motion.pairing.links.filter(link => by_hand.links.has(link)), is_early)
+  book.put_by_hand(Span { from: span.from, to: page }, if is_early { near_half } else { by_hand })
+  book.put_by_hand(Span { from: page, to: span.to }, if is_early { by_hand } else { near_half })
 }
 
 // It has a stroke for each of the model's and no more, in the same order, brushes and materials.
@@ -105,57 +106,42 @@ spec fn is_in_force(book: Book, from: PageNumber, to: PageNumber, link: Link) ->
     and link.fits(book.drawing_or_blank(from), book.drawing_or_blank(to))
 }
 
-// A pair is joined by way of one stroke on the page. A stroke fades out before it, or in after it.
+// A pair is joined by way of one stroke on the page. A stroke that fades does so between the page
+// and the farther drawing.
 spec fn runs_through(book: Book, span: Span, page: PageNumber, link: Link) -> Bool {
-  if link.to is none { return is_in_force(book, span.from, page, link) }
-  is_in_force(book, page, span.to, link)
-    and (link.from is none
-      or is_in_force(book, span.from, page, Link { from: link.from, to: link.from }))
+  if link.is_pair() {
+    any id, _ in book.drawing_or_blank(page).strokes {
+      is_in_force(book, span.from, page, Link { from: link.from, to: id })
+        and is_in_force(book, page, span.to, Link { from: id, to: link.to })
+    }
+  } else if span.is_early(page) {
+    is_in_force(book, page, span.to, link)
+  } else {
+    is_in_force(book, span.from, page, link)
+  }
 }
 
-fn first_half(by_hand: Pairing, earlier: Drawing, later: Drawing) -> Pairing {
-  claim every link in by_hand.links {
-    if link.from is not none and link.fits(earlier, later) {
-      result.links.has(if link.is_pair() { Link { from: link.from, to: link.from } } else { link })
-    }
-  }
+// A pair's stroke in the nearer drawing. A link that fades has none.
+fn paired_id(link: Link, is_early: Bool) -> StrokeId? {
+  if not link.is_pair() { none } else if is_early { link.from } else { link.to }
+}
 
+fn each_to_itself(links: [Link], is_early: Bool) -> Pairing {
   var half = Pairing()
-  for link in by_hand.links {
-    if link.from is none or not link.fits(earlier, later) { continue }
-    half.choose(Link { from: link.from, to: if link.is_pair() { link.from } else { none } })
+  for link in links {
+    id = paired_id(link, is_early) else continue
+    half.choose(Link { from: id, to: id })
   }
 
   half
 }
 
-fn caught_on(page: PageNumber, earlier: Drawing, motion: Motion) -> Drawing {
-  claim every link in motion.pairing.links {
-    if link.from is some(id) and earlier.strokes.has(id) {
-      result.strokes.has(id) == link.is_pair()
-    }
-  }
-
-  var caught = earlier
-  marks = motion.marks_on(page)
-  for at, entry in marks {
-    invariant every done in marks[..at] {
-      if done.0.from is some(id) and done.0.to is none { not caught.strokes.has(id) }
-    }
-
-    invariant every kept in motion.pairing.links {
-      if kept.from is some(id) and kept.is_pair() and earlier.strokes.has(id) {
-        caught.strokes.has(id)
-      }
-    }
-
-    (link, mark) = entry
-    id = link.from else continue
-    if link.is_pair() and earlier.strokes.get(id) is some(stroke) {
-      caught.reshape(id, stroke.along(mark.line))
-    } else {
-      caught.erase(id)
-    }
+fn caught_on(page: PageNumber, nearer: Drawing, motion: Motion) -> Drawing {
+  var caught = nearer
+  for (link, mark) in motion.marks_on(page) {
+    id = paired_id(link, motion.span.is_early(page)) else continue
+    stroke = nearer.strokes.get(id) else panic("a settled link's strokes are there")
+    caught.reshape(id, stroke.along(mark.line))
   }
 
   caught

@@ -1,7 +1,7 @@
 import json
 import ./mark { path_of }
 import ./sketches { at, chosen, pair, ring, through }
-import ./stroke { Point, Stroke }
+import ./stroke { Stroke }
 
 const first_span = Span { from: 1, to: 13 }
 
@@ -120,10 +120,10 @@ test "pairings made by hand run on through a page that's made a key" {
   var book = two_keys(dots, dots)
   book.put_by_hand(first_span, chosen([pair(0, 1), Link { from: 2 }, Link { to: 2 }]))
   make_key(edit book, 4)
-  expect shown(book, 4).map(mark => mark.line[0].x) == [150.0, 370.0]
-  expect book.by_hand(1, 4).links == [pair(0, 0), Link { from: 2 }]
+  expect shown(book, 4).map(mark => mark.line[0].x) == [150.0, 370.0, 900.0]
+  expect book.by_hand(1, 4).links == [pair(0, 0)]
   expect Motion(book, Span { from: 4, to: 13 }).pairing.links
-    == [pair(0, 1), Link { to: 2 }, pair(1, 0)]
+    == [pair(0, 1), Link { from: 2 }, Link { to: 2 }, pair(1, 0)]
 }
 
 type Between = Int where 2 <= it <= 12
