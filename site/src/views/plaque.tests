@@ -1,6 +1,6 @@
 import test_tabs { BrowserTab, css }
 import ../rules/sketches { through }
-import ../visitor { counter, drag, open_with, paths, rolling_ball, rows_by_hand }
+import ../visitor { counter, drag, open_with, paths, rolling_ball, rows, rows_by_hand }
 
 with test_tabs
 
@@ -126,4 +126,50 @@ test "scenery that was told to fade in does so before a key that keeps it, and t
     tab.type("Flip through the pages", "{page}")
     expect square_opacity(tab) == 1.0
   }
+}
+
+fn rows_by_hand_in(tab: BrowserTab, span: Str) -> List<Text> {
+  for target in ["Fix pairings", span] { tab.click(target) }
+  found = rows_by_hand(tab)
+  tab.click("Done")
+  found
+}
+
+// If these were matched afresh from page 4, they'd trade partners.
+fn crossing_bars() -> BrowserTab {
+  open_with([
+    [through([(600, 500), (400, 500)]), through([(300, 500), (300, 600)])],
+    [through([(600, 400), (400, 400)]), through([(600, 500), (600, 300)])],
+  ])
+}
+
+test "automatic pairs run on through a new key as if made by hand, and outlast Pose" {
+  tab = crossing_bars()
+  tab.click("Fix pairings")
+  expect rows(tab) == ["1@1, 1@13", "2@1, 2@13"] and rows_by_hand(tab) == []
+  tab.click("Done")
+  make_key_on(tab, 4)
+
+  // These are the middles of the two strokes.
+  held: (Int, Int)? = each(none, (500, 484), (347, 527))
+  if held is some((x, y)) {
+    before = paths(tab)
+    tab.click("Pose")
+    drag(tab, [(x, y), (x + 400, y - 300)])
+    expect paths(tab).count(path => before.has(path)) == 1
+  }
+
+  expect rows_by_hand_in(tab, "4 → 13") == ["1@4, 1@13", "2@4, 2@13"]
+  expect rows_by_hand_in(tab, "1 → 4") == ["1@1, 1@4", "2@1, 2@4"]
+}
+
+test "half of a pair that runs through a new key can be handed back" {
+  tab = crossing_bars()
+  make_key_on(tab, 4)
+  for target in ["Fix pairings", "Stroke 1 on page 4", "Pair it automatically", "Done"] {
+    tab.click(target)
+  }
+
+  expect rows_by_hand_in(tab, "1 → 4") == ["2@1, 2@4"]
+  expect rows_by_hand_in(tab, "4 → 13") == ["1@4, 1@13", "2@4, 2@13"]
 }
