@@ -68,6 +68,13 @@ pub fn make_key(edit book: Book, page: PageNumber) {
     }
   }
 
+  // No paired stroke is sent to another partner, even if its pair was automatic.
+  claim if not old book.is_key(page) and old book.span_at(page) is some(split) {
+    every link in Motion(old book, split).pairing.links {
+      if link.is_pair() { runs_through(book, split, page, link) }
+    }
+  }
+
   if book.is_key(page) { return }
   span = book.span_at(page) else return
   is_early = span.is_early(page)

@@ -186,6 +186,39 @@ test "a fading stroke that a new key keeps stands still on the way to its own dr
   }
 }
 
+test "a kept stroke and a paired one don't trade partners that are twins" {
+  var book = with_choices(posts([0, 1]), posts([0, 0]), [(0, none)])
+  make_key(edit book, 7)
+  expect Motion(book, Span { from: 7, to: 13 }).pairing.links == [pair(0, 0), pair(1, 1)]
+}
+
+test "every pair and chosen fade runs on through a new key by hand, and nothing else does" (
+  earlier: List<SmallId>,
+  later: List<SmallId>,
+  choices: Choices,
+  page: Between,
+) {
+  var book = with_choices(posts(earlier), posts(later), choices)
+  links = Motion(book, first_span).pairing.links
+  pairs = links.filter(link => link.is_pair())
+  fades = links.filter(link => not link.is_pair() and book.by_hand(1, 13).links.has(link))
+  make_key(edit book, page)
+
+  halves = [Span { from: 1, to: page }, Span { from: page, to: 13 }].map(half => {
+    Motion(book, half).pairing.links
+      .filter(link => book.by_hand(half.from, half.to).links.has(link))
+  })
+
+  routes = halves[0].filter(link => link.is_pair()).map(first => {
+    Link { from: first.from, to: halves[1].first_where(second => second.from == first.to)?.to }
+  })
+
+  expect Set.of(routes) == Set.of(pairs)
+  (near, far) = if page < 7 { (halves[0], halves[1]) } else { (halves[1], halves[0]) }
+  expect near.size == pairs.size and far.size == pairs.size + fades.size
+  expect fades.all(link => far.has(link))
+}
+
 test "a traced stroke is exactly the same on every page" (
   traced: Stroke,
   earlier: Stroke,
