@@ -78,15 +78,16 @@ pub fn make_key(edit book: Book, page: PageNumber) {
   if book.is_key(page) { return }
   span = book.span_at(page) else return
   is_early = span.is_early(page)
-  by_hand = book.by_hand(span.from, span.to)
   motion = Motion(book, span)
   nearer = book.drawing_or_blank(if is_early { span.from } else { span.to })
-  book.put_drawing(page, caught_on(page, nearer, motion))
 
-  // The new drawing has the nearer one's ids, so it takes that one's place in the pairings.
-  near_half = each_to_itself(motion.pairing.links.filter(link => by_hand.links.has(link)), is_early)
-  book.put_by_hand(Span { from: span.from, to: page }, if is_early { near_half } else { by_hand })
-  book.put_by_hand(Span { from: page, to: span.to }, if is_early { by_hand } else { near_half })
+  // The new drawing has the nearer one's ids, so it takes that one's place in the pairing. A fading
+  // stroke that it keeps is an exact copy, and needs no link to stand still.
+  near_half = each_to_itself(motion.pairing.links, is_early)
+  far_half = motion.pairing.without_automatic_fades(book.by_hand(span.from, span.to))
+  book.put_drawing(page, caught_on(page, nearer, motion))
+  book.put_by_hand(Span { from: span.from, to: page }, if is_early { near_half } else { far_half })
+  book.put_by_hand(Span { from: page, to: span.to }, if is_early { far_half } else { near_half })
 }
 
 // It has a stroke for each of the model's and no more, in the same order, brushes and materials.

@@ -121,7 +121,7 @@ test "pairings made by hand run on through a page that's made a key" {
   book.put_by_hand(first_span, chosen([pair(0, 1), Link { from: 2 }, Link { to: 2 }]))
   make_key(edit book, 4)
   expect shown(book, 4).map(mark => mark.line[0].x) == [150.0, 370.0, 900.0]
-  expect book.by_hand(1, 4).links == [pair(0, 0)]
+  expect book.by_hand(1, 4).links == [pair(0, 0), pair(1, 1)]
   expect Motion(book, Span { from: 4, to: 13 }).pairing.links
     == [pair(0, 1), Link { from: 2 }, Link { to: 2 }, pair(1, 0)]
 }

@@ -49,7 +49,7 @@ pub spec fn Link.is_still(self, earlier: Drawing, later: Drawing) -> Bool {
 
 pub type Pairing { pub readonly links: List<Link> }
   // No stroke is in two links, so each has at most one partner.
-  // allow(slow-guard): only links made by hand are saved, and those are few.
+  // allow(slow-guard): a saved pairing has no more links than two drawings have had strokes.
   claim every i in 0..@links.size {
     every j in 0..i { not @links[i].shares_stroke(@links[j]) }
   }
@@ -100,6 +100,13 @@ pub fn Pairing.joined(self, other: Pairing) -> Pairing {
   var both = self
   for link in other.links { both.offer(link) }
   both
+}
+
+// All of its pairs, and only those of its fading strokes that were told to fade.
+pub fn Pairing.without_automatic_fades(self, by_hand: Pairing) -> Pairing {
+  var kept = self
+  kept.links.retain(link => link.is_pair() or by_hand.links.has(link))
+  kept
 }
 
 // Makes a link, in place of any that its strokes were in.

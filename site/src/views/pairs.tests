@@ -73,9 +73,9 @@ test "a pairing made by hand runs on through a page that's made a key, which can
   tab = open_bench()
   cross_over(tab)
   for target in ["Done", "Page 4", "Make it a key drawing", "Fix pairings"] { tab.click(target) }
-  expect rows_by_hand(tab) == ["1@1, 1@4"]
+  expect rows_by_hand(tab) == ["1@1, 1@4", "2@1, 2@4"]
   tab.click("4 → 13")
-  expect rows_by_hand(tab) == ["1@4, 1@13"]
+  expect rows_by_hand(tab) == ["1@4, 1@13", "2@4, 2@13"]
   for target in ["Done", "Undo", "Fix pairings"] { tab.click(target) }
   expect rows_by_hand(tab) == ["1@1, 1@13"]
 }
