@@ -173,3 +173,60 @@ test "half of a pair that runs through a new key can be handed back" {
   expect rows_by_hand_in(tab, "1 → 4") == ["2@1, 2@4"]
   expect rows_by_hand_in(tab, "4 → 13") == ["1@4, 1@13", "2@4, 2@13"]
 }
+
+// Two bars fall down pages 1, 13 and 25.
+fn falling_bars() -> BrowserTab {
+  open_with([100, 300, 500].map(y => [300, 600].map(x => through([(x, y), (x, y + 200)]))))
+}
+
+// Each end is a stroke's number and its page.
+fn pair_by_hand(tab: BrowserTab, from: (Int, Int), to: (Int, Int)) {
+  for target in ["Fix pairings", "{from.1} → {to.1}"] { tab.click(target) }
+  for (number, page) in [from, to] { tab.click("Stroke {number} on page {page}") }
+  tab.click("Done")
+}
+
+fn choose_route(tab: BrowserTab) {
+  pair_by_hand(tab, (1, 1), (2, 13))
+  pair_by_hand(tab, (2, 13), (2, 25))
+}
+
+fn tear_out_middle(tab: BrowserTab) {
+  for target in ["Key drawing on page 13", "Tear out"] { tab.click(target) }
+}
+
+test "a route chosen by hand is joined up when its middle is torn out, in one step of Undo" {
+  tab = falling_bars()
+  choose_route(tab)
+  tear_out_middle(tab)
+  expect rows_by_hand_in(tab, "1 → 25") == ["1@1, 2@25"]
+
+  tab.click("Undo")
+  expect rows_by_hand_in(tab, "1 → 13") == ["1@1, 2@13"]
+  expect rows_by_hand_in(tab, "13 → 25") == ["2@13, 2@25"]
+
+  tab.click("Redo")
+  tab.reload()
+  tab.click("Fix pairings")
+  expect rows(tab) == ["1@1, 2@25", "2@1, 1@25"] and rows_by_hand(tab) == ["1@1, 2@25"]
+}
+
+test "a route that was only half chosen by hand isn't joined up" {
+  tab = falling_bars()
+  pair_by_hand(tab, (1, 1), (2, 13))
+  tear_out_middle(tab)
+  tab.click("Fix pairings")
+  expect rows(tab) == ["1@1, 1@25", "2@1, 2@25"] and rows_by_hand(tab) == []
+}
+
+test "a choice that was waiting stands, in place of a route through the drawing that's torn out" {
+  tab = falling_bars()
+  tab.click("Key drawing on page 13")
+  move_to(tab, "30")
+  pair_by_hand(tab, (1, 1), (1, 25))
+  move_to(tab, "13")
+  choose_route(tab)
+  tear_out_middle(tab)
+  tab.click("Fix pairings")
+  expect rows(tab) == ["1@1, 1@25", "2@1, 2@25"] and rows_by_hand(tab) == ["1@1, 1@25"]
+}
