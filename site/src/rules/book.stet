@@ -160,6 +160,11 @@ pub fn Book.by_hand(self, from: PageNumber, to: PageNumber) -> Pairing {
   earlier.by_hand.get(later.id) else later.by_hand.get(earlier.id)?.reversed() else Pairing()
 }
 
+// A link was made by hand and its strokes are there, so `Motion.new` has to keep it.
+pub spec fn Book.is_in_force(self, from: PageNumber, to: PageNumber, link: Link) -> Bool {
+  @by_hand(from, to).links.has(link) and link.fits(@drawing_or_blank(from), @drawing_or_blank(to))
+}
+
 pub fn Book.put_drawing(edit self, page: PageNumber, drawing: Drawing) {
   claim identical(@drawing_on(page), some(drawing))
   claim every other: PageNumber {
@@ -266,9 +271,46 @@ pub fn Book.remove_key(edit self, page: PageNumber) {
     other == page or identical(@drawing_on(other), old @drawing_on(other))
   }
 
+  // No pairing made by hand between two other drawings is overruled.
   claim every from, _ in @keys {
-    every to, _ in @keys { @by_hand(from, to) == old @by_hand(from, to) }
+    every to, _ in @keys {
+      every link in old @by_hand(from, to).links {
+        if old @is_in_force(from, to, link) { @by_hand(from, to).links.has(link) }
+      }
+    }
+  }
+
+  // Only the two that become neighbors can gain any.
+  claim every from, _ in @keys {
+    every to, _ in @keys {
+      @by_hand(from, to) == old @by_hand(from, to)
+        or (@span_at(page) is some(gap) and (gap.from, gap.to) == (min(from, to), max(from, to)))
+    }
+  }
+
+  // They gain each route whose ends were free, and nothing else.
+  claim if @span_at(page) is some(gap) {
+    every link: Link {
+      @is_in_force(gap.from, gap.to, link)
+        == (old @is_in_force(gap.from, gap.to, link)
+          or (is_route(old self, gap, page, link) and is_free(old self, gap, link)))
+    }
   }
 
   _ = @keys.swap_remove(page)
+}
+
+// One stroke on the page is paired by hand with each of the link's two strokes.
+pub spec fn is_route(book: Book, span: Span, page: PageNumber, link: Link) -> Bool {
+  link.is_pair() and any id, _ in book.drawing_or_blank(page).strokes {
+    book.is_in_force(span.from, page, Link { from: link.from, to: id })
+      and book.is_in_force(page, span.to, Link { from: id, to: link.to })
+  }
+}
+
+// Neither of the link's strokes has a choice made by hand in this span.
+spec fn is_free(book: Book, span: Span, link: Link) -> Bool {
+  every other in book.by_hand(span.from, span.to).links {
+    not (book.is_in_force(span.from, span.to, other) and other.shares_stroke(link))
+  }
 }

@@ -91,10 +91,7 @@ test "whichever id is damaged, a copy that opens takes new strokes and drawings,
 }
 
 fn links_in_force(book: Book) -> List<Link> {
-  book.key_pages().flat_map(from => book.key_pages().flat_map(to => {
-    (earlier, later) = (book.drawing_or_blank(from), book.drawing_or_blank(to))
-    book.by_hand(from, to).links.filter(link => link.fits(earlier, later))
-  }))
+  book.key_pages().flat_map(from => book.key_pages().flat_map(to => standing(book, from, to)))
 }
 
 test "a copy opens though strokes and drawings that were paired have since gone" {
@@ -110,6 +107,79 @@ test "a new drawing doesn't inherit the pairings of one that was torn out" {
   book.remove_key(13)
   book.put_drawing(13, dot(9))
   expect book.by_hand(1, 13).links == []
+}
+
+type Third = Int where 0 <= it <= 2
+type Ends = List<(Third?, Third?)>
+
+fn chosen_from(ends: Ends) -> Pairing { chosen(ends.map(((from, to)) => Link { from, to })) }
+
+// There are three dots on each of the pages 1, 13 and 25, and every one has a route through 13.
+fn routed_book() -> Book {
+  var book = Book(List.filled(3, Drawing(List.filled(3, through([(9, 9)])))))
+  book.put_by_hand(Span { from: 1, to: 13 }, chosen([pair(0, 1), pair(1, 2), pair(2, 0)]))
+  book.put_by_hand(Span { from: 13, to: 25 }, chosen([pair(0, 1), pair(1, 2), pair(2, 0)]))
+  book
+}
+
+fn standing(book: Book, from: PageNumber, to: PageNumber) -> List<Link> {
+  (earlier, later) = (book.drawing_or_blank(from), book.drawing_or_blank(to))
+  book.by_hand(from, to).links.filter(link => link.fits(earlier, later))
+}
+
+test "tearing out joins up just the routes whose ends are free, whichever strokes were erased" (
+  choices: [(Third, Third?, Third?); 3],
+  erased: (Third, Third)?,
+  is_turned_round: Bool,
+) {
+  var book = routed_book()
+  spans = [Span { from: 1, to: 13 }, Span { from: 13, to: 25 }, Span { from: 1, to: 25 }]
+  for (span, from, to) in choices { book.choose(spans[span], Link { from, to }) }
+  if erased is some((key, id)) { book.keys[1 + key * 12].drawing.erase(id) }
+  if is_turned_round {
+    expect book.move_key(1, 2) and book.move_key(25, 1) and book.move_key(2, 25)
+  }
+
+  waiting = standing(book, 1, 25)
+  var expected = Set.of(waiting)
+  for first in standing(book, 1, 13) {
+    for second in standing(book, 13, 25) {
+      if not first.is_pair() or not second.is_pair() or first.to != second.from { continue }
+      if waiting.any(link => link.from == first.from or link.to == second.to) { continue }
+      expected.add(Link { from: first.from, to: second.to })
+    }
+  }
+
+  book.remove_key(13)
+  expect Set.of(standing(book, 1, 25)) == expected
+  expect standing(book, 25, 1).map(link => link.reversed()) == standing(book, 1, 25)
+}
+
+test "a choice whose partner was erased doesn't stop a route from being joined up" {
+  var book = routed_book()
+  book.choose(Span { from: 1, to: 25 }, pair(0, 0))
+  book.keys[25].drawing.erase(0)
+  book.remove_key(13)
+  expect standing(book, 1, 25) == [pair(0, 2), pair(2, 1)]
+}
+
+test "tearing out a drawing keeps both orders of an old book's pairings" (saved: [Ends; 2]) {
+  var unread = routed_book()
+  unread.keys[1].by_hand[2] = chosen_from(saved[0])
+  unread.keys[25].by_hand[0] = chosen_from(saved[1])
+  var book = Book.from_json(json.encode(unread)) else panic("the book is sound")
+  (forward, backward) = (standing(book, 1, 25), standing(book, 25, 1))
+  book.remove_key(13)
+  expect forward.all(link => standing(book, 1, 25).has(link))
+  expect backward.all(link => standing(book, 25, 1).has(link))
+
+  // A route that's free in both orders counts in both.
+  for route in [pair(0, 2), pair(1, 0), pair(2, 1)] {
+    if forward.any(link => link.shares_stroke(route)) { continue }
+    expect standing(book, 1, 25).has(route)
+    expect standing(book, 25, 1).has(route.reversed())
+      == not backward.any(link => link.shares_stroke(route.reversed()))
+  }
 }
 
 test "a book reads back from JSON" {

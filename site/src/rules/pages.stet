@@ -1,5 +1,5 @@
 // What each page of a flipbook shows.
-import ./book { Book, PageNumber, Span }
+import ./book { Book, PageNumber, Span, is_route }
 import ./drawing { Drawing, StrokeId }
 import ./mark { Mark }
 import ./motion { Motion }
@@ -64,7 +64,7 @@ pub fn make_key(edit book: Book, page: PageNumber) {
 
   claim if not old book.is_key(page) and old book.span_at(page) is some(split) {
     every link in old book.by_hand(split.from, split.to).links {
-      if is_in_force(old book, split.from, split.to, link) { runs_through(book, split, page, link) }
+      if old book.is_in_force(split.from, split.to, link) { runs_through(book, split, page, link) }
     }
   }
 
@@ -108,24 +108,15 @@ spec fn is_caught(book: Book, span: Span, page: PageNumber, link: Link, mark: Ma
   }
 }
 
-// A link was made by hand and its strokes are there, so `Motion.new` has to keep it.
-spec fn is_in_force(book: Book, from: PageNumber, to: PageNumber, link: Link) -> Bool {
-  book.by_hand(from, to).links.has(link)
-    and link.fits(book.drawing_or_blank(from), book.drawing_or_blank(to))
-}
-
 // A pair is joined by way of one stroke on the page. A stroke that fades does so between the page
 // and the farther drawing.
 spec fn runs_through(book: Book, span: Span, page: PageNumber, link: Link) -> Bool {
   if link.is_pair() {
-    any id, _ in book.drawing_or_blank(page).strokes {
-      is_in_force(book, span.from, page, Link { from: link.from, to: id })
-        and is_in_force(book, page, span.to, Link { from: id, to: link.to })
-    }
+    is_route(book, span, page, link)
   } else if span.is_early(page) {
-    is_in_force(book, page, span.to, link)
+    book.is_in_force(page, span.to, link)
   } else {
-    is_in_force(book, span.from, page, link)
+    book.is_in_force(span.from, page, link)
   }
 }
 

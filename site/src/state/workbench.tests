@@ -58,6 +58,25 @@ fn Model.choose(edit self, drawings: List<Int>, dots: List<Dot>) {
   @choices.push(Choice { drawings, dots })
 }
 
+// Joins up each route by hand through the middle drawing, unless either end has a choice already.
+fn Model.join_up(edit self) {
+  (first, middle, last) = (copy @keys[0], copy @keys[1], copy @keys[2])
+  for number in 0..3 {
+    ends = [first, last].flat_map(key => {
+      @choices
+        .filter(
+          choice => choice.drawings == both(key, middle) and choice.dots.has(middle.dot(number))
+        )
+        .flat_map(choice => choice.dots.filter(dot => dot.drawing == key.drawing))
+    })
+
+    is_taken = @choices.any(
+      choice => choice.drawings == both(first, last) and choice.dots.any(dot => ends.has(dot))
+    )
+    if ends.size == 2 and not is_taken { @choose(both(first, last), ends) }
+  }
+}
+
 // Takes a step on the page and in the model.
 fn Model.follow(edit self, tab: BrowserTab, step: Step) {
   match step {
@@ -96,7 +115,12 @@ fn Model.follow(edit self, tab: BrowserTab, step: Step) {
       tab.click("Tear out")
 
       // Two drawings always stay, so that there's something to pair.
-      if is_undone or @keys.size == 2 { tab.click("Undo") } else { _ = @keys.remove(at) }
+      if is_undone or @keys.size == 2 {
+        tab.click("Undo")
+      } else {
+        if at == 1 { @join_up() }
+        _ = @keys.remove(at)
+      }
     }
     :reload => tab.reload()
   }
@@ -130,12 +154,24 @@ fn Choice.row(self, keys: [Key]) -> Text {
     .join(", ")
 }
 
-test "drawings and choices made by hand agree with a plain model" {
-  set_time_limit(120s)
+fn expect_agreement(steps: [Step]) {
   tab = open_with([0, 1, 2].map(drawing => [100, 200, 300].map(x => through([(x, drawing)]))))
   var model = Model { keys: [0, 1, 2].map(drawing => Key { page: 1 + drawing * 12, drawing }) }
-  for index, step in steps_from(u64(each(0..6)), 24) {
+  for index, step in steps {
     model.follow(tab, step)
     if index % 4 == 3 { model.check(tab) }
   }
+}
+
+test "drawings and choices made by hand agree with a plain model" {
+  set_time_limit(120s)
+  expect_agreement(steps_from(u64(each(0..6)), 24))
+}
+
+// The seeds seldom make a whole route and then tear out its middle.
+test "a route that's joined up agrees with the model, even when its drawings trade places" {
+  expect_agreement([
+    :pair(0, 0, 1), :pair(1, 1, 2), :pair(0, 1, 0), :fade(1, 0, false),
+    :pair(0, 2, 2), :tear_out(1, false), :move(0, 7), :reload,
+  ])
 }
