@@ -265,6 +265,7 @@ pub fn Book.move_key(edit self, from: PageNumber, to: PageNumber) -> Bool {
   true
 }
 
+// A stroke that was paired by hand with both neighbors leaves its two partners paired by hand.
 pub fn Book.remove_key(edit self, page: PageNumber) {
   claim not @is_key(page)
   claim every other: PageNumber {
@@ -297,7 +298,30 @@ pub fn Book.remove_key(edit self, page: PageNumber) {
     }
   }
 
+  if @key_before(page) is some(from) and @key_after(page) is some(to) {
+    @offer_by_hand(Span { from, to }, @in_force(from, page).followed_by(@in_force(page, to)))
+  }
+
   _ = @keys.swap_remove(page)
+}
+
+// The choices made by hand, less those that have lost a stroke.
+fn Book.in_force(self, from: PageNumber, to: PageNumber) -> Pairing {
+  @by_hand(from, to).fitting(@drawing_or_blank(from), @drawing_or_blank(to))
+}
+
+// Adds the links whose strokes have no choice made by hand. An old book may have a pairing for each
+// order, and this isn't the owner's change to them, so both stay.
+fn Book.offer_by_hand(edit self, span: Span, offered: Pairing) {
+  if offered.links.is_empty() { return }
+  has_two_orders = @by_hand(span.to, span.from) != @by_hand(span.from, span.to).reversed()
+  forward = @in_force(span.from, span.to).joined(offered)
+  backward = @in_force(span.to, span.from).joined(forward.reversed())
+  @put_by_hand(span, forward)
+  if has_two_orders {
+    earlier_id = @keys[span.from].id
+    @keys[span.to].by_hand[earlier_id] = backward
+  }
 }
 
 // One stroke on the page is paired by hand with each of the link's two strokes.

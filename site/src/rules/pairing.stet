@@ -102,6 +102,25 @@ pub fn Pairing.joined(self, other: Pairing) -> Pairing {
   both
 }
 
+// The links whose strokes are still in their drawings.
+pub fn Pairing.fitting(self, earlier: Drawing, later: Drawing) -> Pairing {
+  var kept = self
+  kept.links.retain(link => link.fits(earlier, later))
+  kept
+}
+
+// The pairs that skip a drawing, where this pairing leads into it and the next leads out.
+pub fn Pairing.followed_by(self, next: Pairing) -> Pairing {
+  var routes = Pairing()
+  for first in @links {
+    if not first.is_pair() { continue }
+    second = next.links.first_where(link => link.is_pair() and link.from == first.to) else continue
+    routes.offer(Link { from: first.from, to: second.to })
+  }
+
+  routes
+}
+
 // All of its pairs, and only those of its fading strokes that were told to fade.
 pub fn Pairing.without_automatic_fades(self, by_hand: Pairing) -> Pairing {
   var kept = self
@@ -142,8 +161,7 @@ pub fn foregone(earlier: Drawing, later: Drawing, by_hand: Pairing) -> Pairing {
     link.fits(earlier, later) and (by_hand.links.has(link) or link.is_still(earlier, later))
   }
 
-  var pairing = by_hand
-  pairing.links.retain(link => link.fits(earlier, later))
+  var pairing = by_hand.fitting(earlier, later)
   offers = copies(earlier, later)
   for at, link in offers {
     invariant every done in offers[..at] {
@@ -195,8 +213,7 @@ pub fn settle(earlier: Drawing, later: Drawing, fixed: Pairing, close: [Link]) -
     if link.is_pair() { close.has(link) or fixed.links.has(link) }
   }
 
-  var pairing = fixed
-  pairing.links.retain(link => link.fits(earlier, later))
+  var pairing = fixed.fitting(earlier, later)
   for link in close {
     if link.fits(earlier, later) { pairing.offer(link) }
   }
