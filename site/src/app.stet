@@ -17,7 +17,13 @@ import ./views/transport { Transport }
 
 // No handler replaces a span's pairings wholesale. They change one link at a time, in the dialog,
 // or when a key drawing is made or torn out.
-claim never uses Book.put_by_hand except [Book.choose, Book.release, Book.remove_key, pages.make_key]
+claim never uses Book.put_by_hand except [
+  Book.choose,
+  Book.release,
+  Book.remove_key,
+  pages.make_key,
+]
+
 claim never uses Book.choose except [workbench.pick, workbench.fade_picked]
 claim never uses Book.release except [workbench.release_picked]
 

@@ -285,43 +285,113 @@ pub fn Book.remove_key(edit self, page: PageNumber) {
   claim every from, _ in @keys {
     every to, _ in @keys {
       @by_hand(from, to) == old @by_hand(from, to)
-        or (@span_at(page) is some(gap) and (gap.from, gap.to) == (min(from, to), max(from, to)))
+        or (@span_at(page) is some(span) and (span.from, span.to) == (min(from, to), max(from, to)))
     }
   }
 
   // They gain each route whose ends were free, and nothing else.
-  claim if @span_at(page) is some(gap) {
+  claim if @span_at(page) is some(span) {
     every link: Link {
-      @is_in_force(gap.from, gap.to, link)
-        == (old @is_in_force(gap.from, gap.to, link)
-          or (is_route(old self, gap, page, link) and is_free(old self, gap, link)))
+      @is_in_force(span.from, span.to, link)
+        == (old @is_in_force(span.from, span.to, link)
+          or (is_route(old self, span, page, link) and is_free(old self, span, link)))
     }
   }
 
-  if @key_before(page) is some(from) and @key_after(page) is some(to) {
-    @offer_by_hand(Span { from, to }, @in_force(from, page).followed_by(@in_force(page, to)))
+  gap = @gap_around(page)
+  routes = if gap is some(span) { @routes(span, page) } else { Pairing() }
+  _ = @keys.swap_remove(page)
+  prove every from, _ in @keys {
+    every to, _ in @keys { @by_hand(from, to) == old @by_hand(from, to) }
   }
 
-  _ = @keys.swap_remove(page)
+  prove @span_at(page) == gap
+  spec torn = self
+  if gap is some(span) { @offer_by_hand(span, routes) }
+  prove every other: PageNumber { @is_key(other) == torn.is_key(other) }
+  prove @span_at(page) == gap
+}
+
+// The span from the key before a page to the key after it.
+fn Book.gap_around(self, page: PageNumber) -> Span? {
+  claim if result is some(span) {
+    span.from < page < span.to
+      and @is_key(span.from)
+      and @is_key(span.to)
+      and every other, _ in @keys { other <= span.from or other == page or other >= span.to }
+  }
+
+  claim every from, _ in @keys {
+    every to, _ in @keys {
+      if from < page < to { result is not none }
+    }
+  }
+
+  Span { from: try @key_before(page), to: try @key_after(page) }
+}
+
+fn Book.routes(self, span: Span, page: PageNumber) -> Pairing {
+  claim every link: Link { result.links.has(link) == is_route(self, span, page, link) }
+
+  @in_force(span.from, page).followed_by(@in_force(page, span.to))
 }
 
 // The choices made by hand, less those that have lost a stroke.
 fn Book.in_force(self, from: PageNumber, to: PageNumber) -> Pairing {
+  claim every link: Link { result.links.has(link) == @is_in_force(from, to, link) }
+
   @by_hand(from, to).fitting(@drawing_or_blank(from), @drawing_or_blank(to))
 }
 
 // Adds the links whose strokes have no choice made by hand. An old book may have a pairing for each
 // order, and this isn't the owner's change to them, so both stay.
 fn Book.offer_by_hand(edit self, span: Span, offered: Pairing) {
-  if offered.links.is_empty() { return }
-  has_two_orders = @by_hand(span.to, span.from) != @by_hand(span.from, span.to).reversed()
-  forward = @in_force(span.from, span.to).joined(offered)
-  backward = @in_force(span.to, span.from).joined(forward.reversed())
-  @put_by_hand(span, forward)
-  if has_two_orders {
-    earlier_id = @keys[span.from].id
-    @keys[span.to].by_hand[earlier_id] = backward
+  proved require @is_key(span.from) and @is_key(span.to)
+  claim differs_only_in_pairing(old self, self, span)
+  claim every link: Link {
+    if old @is_in_force(span.to, span.from, link) { @by_hand(span.to, span.from).links.has(link) }
   }
+
+  claim every link: Link {
+    if link.fits(@drawing_or_blank(span.from), @drawing_or_blank(span.to)) {
+      @by_hand(span.from, span.to).links.has(link)
+        == (old @by_hand(span.from, span.to).links.has(link)
+          or (offered.links.has(link) and is_free(old self, span, link)))
+    }
+  }
+
+  if offered.links.is_empty() { return }
+  standing = @in_force(span.from, span.to)
+  forward = standing.joined(offered)
+  prove every link in offered.links {
+    is_free(self, span, link) == every rival in standing.links { not rival.shares_stroke(link) }
+  }
+
+  if @by_hand(span.to, span.from) == @by_hand(span.from, span.to).reversed() {
+    prove every link: Link {
+      if @is_in_force(span.to, span.from, link) {
+        @is_in_force(span.from, span.to, link.reversed())
+      }
+    }
+
+    prove every link: Link {
+      if @is_in_force(span.to, span.from, link) { forward.reversed().links.has(link) }
+    }
+
+    @put_by_hand(span, forward)
+  } else {
+    @put_each_order(span, forward, @in_force(span.to, span.from).joined(forward.reversed()))
+  }
+}
+
+fn Book.put_each_order(edit self, span: Span, forward: Pairing, backward: Pairing) {
+  proved require @is_key(span.from) and @is_key(span.to) and not @ignores_order()
+  claim @by_hand(span.from, span.to) == forward and @by_hand(span.to, span.from) == backward
+  claim differs_only_in_pairing(old self, self, span)
+
+  (earlier_id, later_id) = (@keys[span.from].id, @keys[span.to].id)
+  @keys[span.from].by_hand[later_id] = forward
+  @keys[span.to].by_hand[earlier_id] = backward
 }
 
 // One stroke on the page is paired by hand with each of the link's two strokes.

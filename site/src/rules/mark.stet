@@ -32,11 +32,11 @@ pub fn Mark.toward(self, other: Mark, share: F64, line: Line) -> Mark {
   }
 
   claim if is_under_way and identical((@opacity, other.opacity), (1.0, 0.0)) {
-    0.0 < result.opacity < 1.0
+    0.0 < result.opacity < 1.0 and (result.opacity <= 0.5 or share < 0.5)
   }
 
   claim if is_under_way and identical((@opacity, other.opacity), (0.0, 1.0)) {
-    0.0 < result.opacity < 1.0
+    0.0 < result.opacity < 1.0 and (result.opacity <= 0.5 or share > 0.5)
   }
 
   Mark {

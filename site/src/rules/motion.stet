@@ -94,10 +94,26 @@ fn swing_of(link: Link, earlier: Drawing, later: Drawing, comparison: Comparison
 // How far along a page is. A statue eases out of one pose and into the next.
 fn Motion.share_on(self, page: PageNumber) -> F64 {
   claim if @span.from < page < @span.to { 0.000001 <= result <= 0.999999 }
+  claim if @span.from < page < @span.to {
+    if @span.is_early(page) { result <= 0.5 } else { result >= 0.5 }
+  }
 
   time = (F64(page - @span.from) / F64(@span.to - @span.from)).clamp(0.0, 1.0)
   prove if 0.001 <= time <= 0.999 { time * time * (3.0 - 2.0 * time) <= 0.999999 }
+  prove if @span.from < page < @span.to and @span.is_early(page) { 0.0 <= time <= 0.4999 }
+  prove if 0.0 <= time <= 0.4999 { time * time * (3.0 - 2.0 * time) <= 0.5 }
+  prove if @span.from < page < @span.to and page * 2 > @span.from + @span.to { time >= 0.5001 }
+  prove if 0.5001 <= time <= 1.0 { time * time * (3.0 - 2.0 * time) >= 0.5 }
+  proof if page * 2 == @span.from + @span.to { halves_exactly(page - @span.from) }
+  prove if page * 2 == @span.from + @span.to { time == 0.5 }
+  prove if time == 0.5 { time * time * (3.0 - 2.0 * time) >= 0.5 }
   time * time * (3.0 - 2.0 * time)
+}
+
+proof fn halves_exactly(pages: PageNumber) {
+  claim identical(F64(pages) / F64(pages * 2), 0.5)
+
+  cases pages
 }
 
 // Each link's mark on a page. They're piled up as they are in the nearer key drawing.
@@ -108,6 +124,15 @@ pub fn Motion.marks_on(self, page: PageNumber) -> List<(Link, Mark)> {
   claim if @span.from < page < @span.to {
     every entry in result {
       if entry.0.is_pair() { entry.1.opacity == 1.0 } else { 0.0 < entry.1.opacity < 1.0 }
+    }
+  }
+
+  // A fading stroke is more than half solid only on its own drawing's side of the middle.
+  claim if @span.from < page < @span.to {
+    every entry in result {
+      if entry.1.opacity > 0.5 {
+        (if @span.is_early(page) { entry.0.from } else { entry.0.to }) is not none
+      }
     }
   }
 

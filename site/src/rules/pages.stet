@@ -88,6 +88,42 @@ pub fn make_key(edit book: Book, page: PageNumber) {
   book.put_drawing(page, caught_on(page, nearer, motion))
   book.put_by_hand(Span { from: span.from, to: page }, if is_early { near_half } else { far_half })
   book.put_by_hand(Span { from: page, to: span.to }, if is_early { far_half } else { near_half })
+
+  spec made = book.drawing_or_blank(page)
+  prove identical(made, caught_on(page, nearer, motion))
+  prove identical(book.drawing_or_blank(span.from), old book.drawing_or_blank(span.from))
+  prove identical(book.drawing_or_blank(span.to), old book.drawing_or_blank(span.to))
+  prove book.by_hand(span.from, page) == if is_early { near_half } else { far_half }
+  prove book.by_hand(page, span.to) == if is_early { far_half } else { near_half }
+  prove every id, _ in nearer.strokes { made.strokes.has(id) }
+  prove every link in motion.pairing.links {
+    if paired_id(link, is_early) is some(id) {
+      made.strokes.has(id)
+        and book.is_in_force(span.from, page, Link { from: link.from, to: id })
+        and book.is_in_force(page, span.to, Link { from: id, to: link.to })
+    }
+  }
+
+  prove every link in motion.pairing.links {
+    if far_half.links.has(link) { runs_through(book, span, page, link) }
+  }
+
+  prove every link in motion.pairing.links {
+    if not link.is_pair() and (if is_early { link.from } else { link.to }) is some(id) {
+      made.strokes.has(id) and made.strokes.get(id) == nearer.strokes.get(id)
+    }
+  }
+
+  prove every entry in motion.marks_on(page) { motion.pairing.links.has(entry.0) }
+  prove every entry in motion.marks_on(page) {
+    if entry.0.is_pair() { is_caught(book, span, page, entry.0, entry.1) }
+  }
+
+  prove every entry in motion.marks_on(page) {
+    if not entry.0.is_pair() and entry.1.opacity > 0.5 {
+      is_caught(book, span, page, entry.0, entry.1)
+    }
+  }
 }
 
 // It has a stroke for each of the model's and no more, in the same order, brushes and materials.
@@ -126,6 +162,10 @@ fn paired_id(link: Link, is_early: Bool) -> StrokeId? {
 }
 
 fn each_to_itself(links: [Link], is_early: Bool) -> Pairing {
+  claim every link in links {
+    if paired_id(link, is_early) is some(id) { result.links.has(Link { from: id, to: id }) }
+  }
+
   var half = Pairing()
   for link in links {
     id = paired_id(link, is_early) else continue
@@ -136,8 +176,35 @@ fn each_to_itself(links: [Link], is_early: Bool) -> Pairing {
 }
 
 fn caught_on(page: PageNumber, nearer: Drawing, motion: Motion) -> Drawing {
+  spec is_early = motion.span.is_early(page)
+  claim has_ink_of(result, nearer)
+  claim every entry in motion.marks_on(page) {
+    if paired_id(entry.0, is_early) is some(id) {
+      result.strokes.get(id)?.points == entry.1.line.map(Point.nearest)
+    }
+  }
+
+  claim every id, stroke in nearer.strokes {
+    result.strokes.get(id) == stroke
+      or any link in motion.pairing.links { paired_id(link, is_early) == id }
+  }
+
   var caught = nearer
-  for (link, mark) in motion.marks_on(page) {
+  marks = motion.marks_on(page)
+  for at, entry in marks {
+    invariant has_ink_of(caught, nearer)
+    invariant every done in marks[..at] {
+      if paired_id(done.0, is_early) is some(id) {
+        caught.strokes.get(id)?.points == done.1.line.map(Point.nearest)
+      }
+    }
+
+    invariant every id, stroke in nearer.strokes {
+      caught.strokes.get(id) == stroke
+        or any link in motion.pairing.links { paired_id(link, is_early) == id }
+    }
+
+    (link, mark) = entry
     id = paired_id(link, motion.span.is_early(page)) else continue
     stroke = nearer.strokes.get(id) else panic("a settled link's strokes are there")
     caught.reshape(id, stroke.along(mark.line))

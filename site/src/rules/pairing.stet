@@ -97,13 +97,33 @@ pub fn Pairing.reversed(self) -> Pairing {
 
 // These links, and those of another pairing whose strokes are free.
 pub fn Pairing.joined(self, other: Pairing) -> Pairing {
+  claim every link: Link {
+    result.links.has(link) == is_in_join(self, other.links, link)
+  }
+
   var both = self
-  for link in other.links { both.offer(link) }
+  for at, link in other.links {
+    invariant every kept: Link {
+      both.links.has(kept) == is_in_join(self, other.links[..at], kept)
+    }
+
+    both.offer(link)
+  }
+
   both
+}
+
+spec fn is_in_join(own: Pairing, others: [Link], link: Link) -> Bool {
+  own.links.has(link)
+    or (others.has(link) and every rival in own.links { not rival.shares_stroke(link) })
 }
 
 // The links whose strokes are still in their drawings.
 pub fn Pairing.fitting(self, earlier: Drawing, later: Drawing) -> Pairing {
+  claim every link: Link {
+    result.links.has(link) == (@links.has(link) and link.fits(earlier, later))
+  }
+
   var kept = self
   kept.links.retain(link => link.fits(earlier, later))
   kept
@@ -111,14 +131,32 @@ pub fn Pairing.fitting(self, earlier: Drawing, later: Drawing) -> Pairing {
 
 // The pairs that skip a drawing, where this pairing leads into it and the next leads out.
 pub fn Pairing.followed_by(self, next: Pairing) -> Pairing {
+  claim every link in result.links { is_by_way_of(@links, next.links, link) }
+  claim every link: Link {
+    if is_by_way_of(@links, next.links, link) { result.links.has(link) }
+  }
+
   var routes = Pairing()
-  for first in @links {
+  for at, first in @links {
+    invariant every link in routes.links { is_by_way_of(@links[..at], next.links, link) }
+    invariant every link: Link {
+      if is_by_way_of(@links[..at], next.links, link) { routes.links.has(link) }
+    }
+
     if not first.is_pair() { continue }
     second = next.links.first_where(link => link.is_pair() and link.from == first.to) else continue
     routes.offer(Link { from: first.from, to: second.to })
   }
 
   routes
+}
+
+spec fn is_by_way_of(firsts: [Link], seconds: [Link], link: Link) -> Bool {
+  link.is_pair() and any first in firsts {
+    first.is_pair()
+      and first.from == link.from
+      and seconds.has(Link { from: first.to, to: link.to })
+  }
 }
 
 // All of its pairs, and only those of its fading strokes that were told to fade.
