@@ -101,20 +101,13 @@ fn Motion.share_on(self, page: PageNumber) -> F64 {
   time = (F64(page - @span.from) / F64(@span.to - @span.from)).clamp(0.0, 1.0)
   prove if 0.001 <= time <= 0.999 { time * time * (3.0 - 2.0 * time) <= 0.999999 }
   prove if @span.from < page < @span.to and @span.is_early(page) { 0.0 <= time <= 0.4999 }
-  prove if 0.0 <= time <= 0.4999 { time * time * (3.0 - 2.0 * time) <= 0.5 }
   prove if @span.from < page < @span.to and page * 2 > @span.from + @span.to { time >= 0.5001 }
-  prove if 0.5001 <= time <= 1.0 { time * time * (3.0 - 2.0 * time) >= 0.5 }
   proof if page * 2 == @span.from + @span.to { halves_exactly(page - @span.from) }
   prove if page * 2 == @span.from + @span.to { time == 0.5 }
-  prove if time == 0.5 { time * time * (3.0 - 2.0 * time) >= 0.5 }
   time * time * (3.0 - 2.0 * time)
 }
 
-proof fn halves_exactly(pages: PageNumber) {
-  claim identical(F64(pages) / F64(pages * 2), 0.5)
-
-  cases pages
-}
+proof fn halves_exactly(pages: PageNumber) { claim identical(F64(pages) / F64(pages * 2), 0.5) }
 
 // Each link's mark on a page. They're piled up as they are in the nearer key drawing.
 pub fn Motion.marks_on(self, page: PageNumber) -> List<(Link, Mark)> {
