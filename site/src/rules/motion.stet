@@ -100,6 +100,8 @@ fn Motion.share_on(self, page: PageNumber) -> F64 {
 
   time = (F64(page - @span.from) / F64(@span.to - @span.from)).clamp(0.0, 1.0)
   prove if 0.001 <= time <= 0.999 { time * time * (3.0 - 2.0 * time) <= 0.999999 }
+
+  // Rounding can't carry a page across the middle, and there's none on the middle page itself.
   prove if @span.from < page < @span.to and @span.is_early(page) { 0.0 <= time <= 0.4999 }
   prove if @span.from < page < @span.to and page * 2 > @span.from + @span.to { time >= 0.5001 }
   proof if page * 2 == @span.from + @span.to { halves_exactly(page - @span.from) }

@@ -62,6 +62,7 @@ pub fn make_key(edit book: Book, page: PageNumber) {
     }
   }
 
+  // A choice made by hand still holds, "Let it fade" included.
   claim if not old book.is_key(page) and old book.span_at(page) is some(split) {
     every link in old book.by_hand(split.from, split.to).links {
       if old book.is_in_force(split.from, split.to, link) { runs_through(book, split, page, link) }
@@ -89,12 +90,15 @@ pub fn make_key(edit book: Book, page: PageNumber) {
   book.put_by_hand(Span { from: span.from, to: page }, if is_early { near_half } else { far_half })
   book.put_by_hand(Span { from: page, to: span.to }, if is_early { far_half } else { near_half })
 
+  // The book holds what was just put in it.
   spec made = book.drawing_or_blank(page)
   prove identical(made, caught_on(page, nearer, motion))
   prove identical(book.drawing_or_blank(span.from), old book.drawing_or_blank(span.from))
   prove identical(book.drawing_or_blank(span.to), old book.drawing_or_blank(span.to))
   prove book.by_hand(span.from, page) == if is_early { near_half } else { far_half }
   prove book.by_hand(page, span.to) == if is_early { far_half } else { near_half }
+
+  // A pair runs by way of the stroke that has its id in the nearer drawing.
   prove every id, _ in nearer.strokes { made.strokes.has(id) }
   prove every link in motion.pairing.links {
     if paired_id(link, is_early) is some(id) {
@@ -108,6 +112,7 @@ pub fn make_key(edit book: Book, page: PageNumber) {
     if far_half.links.has(link) { runs_through(book, span, page, link) }
   }
 
+  // A fading mark that's more than half solid is the nearer drawing's, and wasn't reshaped.
   prove every link in motion.pairing.links {
     if not link.is_pair() and (if is_early { link.from } else { link.to }) is some(id) {
       made.strokes.has(id) and made.strokes.get(id) == nearer.strokes.get(id)
@@ -161,6 +166,7 @@ fn paired_id(link: Link, is_early: Bool) -> StrokeId? {
   if not link.is_pair() { none } else if is_early { link.from } else { link.to }
 }
 
+// Pairs each paired stroke of the nearer drawing with the one that has its id in the new key.
 fn each_to_itself(links: [Link], is_early: Bool) -> Pairing {
   claim every link in links {
     if paired_id(link, is_early) is some(id) { result.links.has(Link { from: id, to: id }) }
@@ -175,6 +181,7 @@ fn each_to_itself(links: [Link], is_early: Bool) -> Pairing {
   half
 }
 
+// The nearer drawing, with each paired stroke moved to where the page shows it.
 fn caught_on(page: PageNumber, nearer: Drawing, motion: Motion) -> Drawing {
   spec is_early = motion.span.is_early(page)
   claim has_ink_of(result, nearer)
