@@ -9,13 +9,6 @@ It's a page of HTML and SVG, written in Stet. Stet's pages are experimental, and
     stet prove          # proves the claims
     stet release        # writes the site to site/dist
 
-## Questions for the owner
-
-1. **Should a pairing made by hand carry across a third drawing?** Today it's between two particular drawings. Move a third between them, and both new spans are matched automatically, so the stroke may end up at another partner. Tear out a middle drawing, and its pairings go with it. The alternative is to guess a route through the third, and to join up two pairings when the middle one goes.
-2. **Should "Make it a key drawing" keep the page just as it looks?** Today it leaves out fading strokes, even one that's 98% solid, and takes the earlier drawing's brushes and materials. Automatic pairs are also matched afresh, and sometimes change. It could follow the nearer drawing, and fix every pair as if by hand.
-3. **May guarded playback rewind while the guard is looking?** Today, starting from the last page jumps to the first key with his eyes open. It could wait for his first blink.
-4. **Does drawing have to work from the keyboard?** Today Draw, Pose, Erase and tracing a single stroke need a mouse, a pen or a finger. Everything else has keys. The alternative is a pen that the arrow keys steer.
-
 ## Using it
 
 It opens on a sample. Press **Start your own**, and the guard will tell you what to do next.
@@ -27,6 +20,21 @@ It opens on a sample. Press **Start your own**, and the guard will tell you what
 
 The label under the frame moves a key drawing to another page, tears it out, or makes a filled-in page into a key drawing. The browser keeps one flipbook, of up to 999 pages. **File** saves and opens copies, and downloads the animation as an SVG that plays by itself.
 
+Draw, Pose, Erase and tracing one stroke need a mouse, a pen or a finger. Everything else has keys.
+
+### Making a key drawing, and tearing one out
+
+Each is one step of Undo.
+
+**Make it a key drawing** follows the nearer key drawing, which is the later one on a page that's exactly halfway.
+
+- Each paired stroke keeps the shape and place that it has on the page, and takes its brush and material from the nearer drawing. The strokes are piled as the page showed them.
+- The nearer drawing's fading strokes are kept, exactly as drawn and fully solid. The farther drawing's are left out. One that's kept stands still between the new key and its own drawing. That's an automatic pair, like a traced stroke's.
+- Every pair, automatic or not, runs on through the new key to the same partner, and both halves count as made by hand.
+- A stroke that was told to fade still does, between the new key and the farther drawing. Other unpaired strokes are matched automatically.
+
+**Tear out** joins up a route that was chosen by hand. If a stroke of that drawing is paired by hand with both the key before and the key after, its two partners become a pair made by hand. If either already has a choice made by hand between those two drawings, "Let it fade" included, that choice stands instead. Nothing else is joined up. So if you make a key and then tear it out, the pairs that ran through it stay made by hand.
+
 ## Its rules
 
 | Rule | Proved | Only tested |
@@ -35,9 +43,11 @@ The label under the frame moves a key drawing to another page, tears it out, or 
 | Each stroke has at most one partner in the next drawing. | No pairing splits a stroke or merges two. In the motion between two keys, every stroke is either paired or fading, and none is made up. A page between has just one mark for each pair or fading stroke. | That a pair's mark goes from the one stroke to the other, and that the screen is given the open page's motion. |
 | Strokes without a close match fade. | Two strokes are paired only by hand, or if one is an exact copy of the other, or if their score is under the limit when those two drawings are compared. A stroke and its exact copy are always paired, unless the hand or another such copy has taken one of them. On every page between, a pair is solid, and a stroke with no partner is partly faded. | The score and its limit, that other good matches are found, that a copy is drawn standing still, and that a stroke fades gradually, the right way, where it stands and under whatever covers it. |
 | A pairing made by hand is never overruled. | While its strokes exist, it's in the pairing from which the motion is planned. A stroke keeps its id until it's erased, and no other stroke of that drawing gets it. The book keeps a pairing through drawing, moving keys (even past each other), making keys, removing other keys, and pairing or handing back other strokes. It runs on through a page that's made a key. All of this goes for "Let it fade" too. | That the dialog passes on the strokes that were picked, and that a new drawing inherits no pairings from one that was torn out. |
+| Making a key never sends a paired stroke to another partner, and never loses a stroke that was more than half solid. | Every pair runs by hand through a stroke of the new key, to the partner that it had. The key has a stroke for each of the nearer drawing's and no more, in that drawing's order, brushes and materials. For each mark that was more than half solid, it has a stroke with that mark's points on the grid, or the fading stroke exactly as drawn. | That each shape goes with its own ink and its own pair, that the pile is the one that the page showed, that a fading stroke is kept unchanged on the halfway page, that one which is kept stands still, and that nothing else becomes a choice made by hand. |
+| Tearing out a drawing joins up the routes chosen by hand through it. | The two keys that become neighbors gain a pair for each such route whose ends had no choice between them, and gain nothing else. They keep every choice whose strokes exist. No other two drawings' pairings change. | What an old book's other order gains. |
 | Guarded playback advances only while the guard blinks. | Once it has started, no step turns the page unless his eyes are shut both before and after it. A page whose time is up does turn while they stay shut. No tick skips a page. He blinks when he's poked, or when his stare's time is up. | Keeping time, that his eyes are drawn shut, and that the screen follows the playback. |
 
-The proofs are about site/src/rules, and about calls that return, so they don't rule out a panic. That the state and the views call those rules with the right values is only tested, partly against a plain model in site/src/state/workbench.tests. The compiler does check that the book's three ways to write a pairing are used only by the dialog's actions and by making a key. Undo, opening a copy and another tab replace the whole book.
+The proofs are about site/src/rules, and about calls that return, so they don't rule out a panic. That the state and the views call those rules with the right values is only tested, partly against a plain model in site/src/state/workbench.tests. The compiler does check that the book's three ways to write a pairing are used only by the dialog's actions, by making a key and by tearing one out. Undo, opening a copy and another tab replace the whole book.
 
 Reading a book is checked at run time. A saved book or an opened copy is refused if it gives a stroke two partners, or could give two strokes or two drawings one id. A copy is also refused if it has run out of ids, or pairs something that's yet to be drawn.
 
@@ -45,9 +55,10 @@ The arcs, the joints, where a posed stroke lands, Undo, saving and files are onl
 
 Where the brief was silent:
 
-- A pairing is between two particular drawings, whichever comes first. While a third is between them, it waits.
-- The first version could save a separate pairing for each order of two drawings. Both count. Where they disagree about a stroke, each holds in its own order until you next change those drawings' pairings. That's only tested, and the proof about moving keys past each other leaves those books out.
-- Your own later choice for a stroke replaces your earlier one. Erasing a stroke frees its partner.
+- A pairing is between two particular drawings, whichever comes first. When you move a third between them, it waits, and no route through the third is guessed.
+- The first version could save a separate pairing for each order of two drawings. Both count. Where they disagree about a stroke, each holds in its own order until you next change those drawings' pairings. Tearing out a drawing between them keeps both: a route is joined if its ends are free in the order that the two are in, and the other order takes it up if they're free there too. That's only tested, and the proof about moving keys past each other leaves those books out.
+- Your own later choice for a stroke replaces your earlier one. Erasing a stroke frees its partner, even for a route that's joined up later.
+- Starting guarded playback from the last page may rewind with the guard's eyes open, since the show hasn't begun.
 - The flipbook outlasts a crash of the browser. If it can't be saved, the page says so, and asks before you leave. Undo lasts until you reload, or another tab changes the book.
 - A book that an earlier version kept in the storage area `:local` is moved to `:unsent` when the page opens. That version can't see it there, so save a copy before rolling back.
 - The guide lies under a drawing and the guard's torchlight over it. Neither is part of it, or of a download.
