@@ -20,7 +20,26 @@ It opens on a sample. Press **Start your own**, and the guard will tell you what
 
 The label under the frame moves a key drawing to another page, tears it out, or makes a filled-in page into a key drawing. The browser keeps one flipbook, of up to 999 pages. **File** saves and opens copies, and downloads the animation as an SVG that plays by itself.
 
-Draw, Pose, Erase and tracing one stroke need a mouse, a pen or a finger. Everything else has keys.
+Draw, Pose, gathering, Erase and tracing one stroke need a mouse, a pen or a finger. Everything else has keys.
+
+### Posing a whole statue
+
+Turn the page and press **Trace it all**, which leaves Pose in your hand.
+
+1. **Gather** the strokes that should move together. Start on bare paper, and draw a loop round them. It closes itself, and takes the strokes that lie wholly inside, in place of any gathered before. Tap a stroke to add it or drop it.
+2. **Drag** any of them, and they all slide or swing as that one would have alone. The details drawn on them go too, as a face goes with its head, and together they're *the piece*. Any other stroke still moves by itself.
+3. **Turn it round** mirrors the piece left to right, about the line halfway between its leftmost and rightmost points.
+4. **Let go** by tapping bare paper, or with Escape. Another tool or page, playback, Undo, Redo and any other change to the book let go too.
+
+Each drag or turning round is one step of Undo. Gathering isn't one, and isn't saved. At the paper's edge the piece slides back or stops short, so that each of its strokes that had ink on the paper still has some.
+
+### Traced strokes remember
+
+A traced stroke is *the same stroke* as the one that it came from, however either is posed later. So is a tracing of a tracing, and a made key's strokes count as traced from the nearer drawing's. A stroke that's drawn afresh remembers nothing.
+
+- The same stroke in two neighboring key drawings is paired with itself, however far it has gone, and ahead of an exact copy. That pair is automatic. Your own choice for either stroke comes first, and **Pair it automatically** brings the pair back.
+- Tracing skips a stroke that the page already holds, posed or not. Erase it, and you can trace it again.
+- The memory is saved with the book. One that was saved before strokes remembered plays as it did, and remembers what you trace from now on.
 
 ### Making a key drawing, and tearing one out
 
@@ -57,6 +76,11 @@ Where the brief was silent:
 
 - A pairing is between two particular drawings, whichever comes first. When you move a third between them, it waits, and no route through the third is guessed.
 - The first version could save a separate pairing for each order of two drawings. Both count. Where they disagree about a stroke, each holds in its own order until you next change those drawings' pairings. Tearing out a drawing between them keeps both: a route is joined if its ends are free in the order that the two are in, and the other order takes it up if they're free there too. That's only tested, and the proof about moving keys past each other leaves those books out.
+- A press is a tap until it has strayed 10 pixels of the screen with a finger or a pen, or 5 with a mouse. After that it's a drag, even if it comes back, which is how to nudge a stroke by less.
+- Opening a dialog, choosing Pose again and pressing the open page's own picture don't let go of what's gathered.
+- A stroke outside the piece takes its own details with it as ever, even one that's gathered.
+- The pairs that run through a made key still count as made by hand, though its strokes remember too.
+- Tracing also skips a stroke if the page has an exact copy of it, as an old book may, unless that copy is known to be another of the guide's strokes. The copy doesn't start to remember.
 - Your own later choice for a stroke replaces your earlier one. Erasing a stroke frees its partner, even for a route that's joined up later.
 - Starting guarded playback from the last page may rewind with the guard's eyes open, since the show hasn't begun.
 - The flipbook outlasts a crash of the browser. If it can't be saved, the page says so, and asks before you leave. Undo lasts until you reload, or another tab changes the book.
