@@ -3,7 +3,8 @@ import json
 import test_tabs { BrowserTab, css, open_tab }
 import ./rules/book { Book }
 import ./rules/drawing { Drawing }
-import ./rules/sketches { through }
+import ./rules/mark { path_of }
+import ./rules/sketches { statue, through }
 import ./rules/stroke { Stroke }
 
 // Opens the page with key drawings saved on pages 1, 13, 25 and so on.
@@ -16,6 +17,16 @@ pub fn open_with(drawings: [List<Stroke>]) -> BrowserTab {
 
 // A ball goes from x = 100 on page 1 to x = 420 on page 13, by way of 150 on page 4 and 260 on 7.
 pub fn rolling_ball() -> BrowserTab { open_with([[through([(100, 50)])], [through([(420, 50)])]]) }
+
+// The statue is on page 1, and has just been traced onto page 13, with Pose in hand.
+pub fn traced_statue() -> BrowserTab {
+  tab = open_with([statue])
+  for target in ["Turn the page", "Trace it all"] { tab.click(target) }
+  tab
+}
+
+// What `paths` gives if just these strokes are on show.
+pub fn paths_of(strokes: [Stroke]) -> List<Text> { strokes.map(stroke => path_of(stroke.line())) }
 
 // The path of each mark in a group, from the bottom one up.
 pub fn paths(tab: BrowserTab, group: Str = "#ink") -> List<Text> {

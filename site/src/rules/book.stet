@@ -1,6 +1,6 @@
 // A flipbook is its key drawings, each on a page of its own, and the pairings made by hand.
 import json { Json }
-import ./drawing { Drawing }
+import ./drawing { Drawing, Origin }
 import ./pairing { Link, Pairing }
 
 pub const most_pages = 999
@@ -73,7 +73,20 @@ pub fn Book.from_json(text: Str) -> Book? {
   }
 
   for (page, id, pairing) in joined { book.keys[page].by_hand[id] = pairing }
+
+  // In a book that was saved before strokes remembered, no two are the same.
+  var taken = book.origins()
+  for page in book.keys.keys() { book.keys[page].drawing.give_origins(edit taken) }
   book
+}
+
+fn Book.origins(self) -> Set<Origin> {
+  var origins = Set<Origin>()
+  for _, key in @keys {
+    for _, origin in key.drawing.origins { origins.add(origin) }
+  }
+
+  origins
 }
 
 // A file may have been edited, so it's checked for what would only go wrong later.
@@ -166,7 +179,17 @@ pub spec fn Book.is_in_force(self, from: PageNumber, to: PageNumber, link: Link)
 }
 
 pub fn Book.put_drawing(edit self, page: PageNumber, drawing: Drawing) {
-  claim identical(@drawing_on(page), some(drawing))
+  claim @is_key(page) and identical(@drawing_or_blank(page).strokes, drawing.strokes)
+
+  // A stroke that has an origin keeps it, and one that's drawn afresh is the same as no other.
+  claim every id, origin in drawing.origins { @drawing_or_blank(page).origins.get(id) == origin }
+  claim every id, _ in drawing.strokes {
+    @drawing_or_blank(page).origins.get(id) is some(origin)
+      and (drawing.origins.has(id) or every other, _ in old @keys {
+        every _, rival in old @drawing_or_blank(other).origins { rival != origin }
+      })
+  }
+
   claim every other: PageNumber {
     other == page or identical(@drawing_on(other), old @drawing_on(other))
   }
@@ -175,10 +198,16 @@ pub fn Book.put_drawing(edit self, page: PageNumber, drawing: Drawing) {
     every to, _ in old @keys { @by_hand(from, to) == old @by_hand(from, to) }
   }
 
+  var complete = drawing
+  if drawing.strokes.any((id, _) => not drawing.origins.has(id)) {
+    var taken = @origins()
+    complete.give_origins(edit taken)
+  }
+
   if edit @keys.get(page) is some(key) {
-    key.drawing = drawing
+    key.drawing = complete
   } else {
-    @keys[page] = KeyDrawing { id: @next_id, drawing }
+    @keys[page] = KeyDrawing { id: @next_id, drawing: complete }
     @next_id += 1
   }
 }

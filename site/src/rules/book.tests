@@ -185,3 +185,35 @@ test "tearing out a drawing keeps both orders of an old book's pairings" (saved:
 test "a book reads back from JSON" {
   expect json.try_decode<Book>(json.encode(paired_book())) == paired_book()
 }
+
+test "a stroke that's drawn afresh is the same as no other, whichever were erased before" (
+  edits: List<(Third, SmallId?)>,
+) {
+  var book = Book([dot(1), dot(1), dot(1)])
+  for (key, erased) in edits {
+    var drawing = book.drawing_or_blank(1 + key * 12)
+    if erased is some(id) { drawing.erase(id) } else { drawing.add(through([(1, 0)])) }
+    book.put_drawing(1 + key * 12, drawing)
+    expect book.origins().size == book.keys.values().sum(one => one.drawing.strokes.size)
+  }
+}
+
+test "a copy is refused if it has the same stroke twice, or remembers one that isn't there" {
+  saved = json.encode(Book([Drawing([through([(1, 1)]), through([(2, 2)])])]))
+  expect Book.from_copy(saved) is not none
+  (sound, damaged) = each(
+    (`[[0,0],[1,1]]`, `[[0,0],[1,0]]`),
+    (`[[0,0],[1,1]]`, `[[0,0],[2,1]]`),
+    (`[1,{"points"`, `[0,{"points"`),
+  )
+  expect Book.from_copy(saved.replace(sound, damaged)) is none
+}
+
+// The build before strokes remembered wrote this. The same dot is on pages 1 and 13.
+const forgetful_book = `{"keys":[[1,{"id":0,"drawing":{"strokes":[[0,{"points":[{"x":100,"y":50}],"brush":"limb","material":"marble"}]],"next_id":1},"by_hand":[]}],[13,{"id":1,"drawing":{"strokes":[[0,{"points":[{"x":100,"y":50}],"brush":"limb","material":"marble"}]],"next_id":1},"by_hand":[]}]],"next_id":2}`
+
+test "a book that was saved before strokes remembered opens, and no two of its strokes are the same" {
+  book = Book.from_copy(forgetful_book) else panic("the book is sound")
+  expect book == Book(List.filled(2, Drawing([through([(100, 50)])])))
+  expect book.origins().size == 2
+}

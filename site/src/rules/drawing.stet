@@ -8,7 +8,19 @@ const picking_slack = 16.0
 
 pub type StrokeId = Int
 
-pub type Drawing { pub readonly strokes: Map<StrokeId, Stroke>, next_id: StrokeId }
+// Strokes that share an origin are the same stroke, in whichever drawings of a book they are.
+pub type Origin = Int
+
+// A stroke that's drawn afresh has no origin until its drawing is put in a book.
+pub type Drawing {
+  pub readonly strokes: Map<StrokeId, Stroke>,
+  next_id: StrokeId,
+  pub readonly origins: Map<StrokeId, Origin> = Map(),
+}
+  claim every id, _ in @origins { @strokes.has(id) }
+  // No drawing holds the same stroke twice.
+  claim are_all_different(@origins)
+
   // An id is never used again, so a new stroke can't inherit an erased one's pairing.
   claim every id, _ in @strokes { id < @next_id }
   claim every method {
@@ -17,6 +29,17 @@ pub type Drawing { pub readonly strokes: Map<StrokeId, Stroke>, next_id: StrokeI
   }
 
 pub Drawing is Json
+
+// This runs on each drawing that's read, so it doesn't compare every two strokes.
+fn are_all_different(origins: Map<StrokeId, Origin>) -> Bool {
+  claim result == every id, origin in origins {
+    every other, rival in origins { id == other or origin != rival }
+  }
+
+  var holders = Map<Origin, StrokeId>()
+  for id, origin in origins { holders[origin] = id }
+  origins.all((id, origin) => holders.get(origin) == id)
+}
 
 pub fn Drawing.new(strokes: [Stroke] = []) -> Drawing {
   claim result.strokes.values() == strokes
@@ -32,40 +55,89 @@ pub fn Drawing.has_issued(self, id: StrokeId) -> Bool { id < @next_id }
 pub fn Drawing.add(edit self, stroke: Stroke) {
   claim @strokes.values() == old @strokes.values() + [stroke]
   claim every id, earlier in old @strokes { @strokes.get(id) == earlier }
+  claim identical(@origins, old @origins)
 
   @strokes[@next_id] = stroke
   @next_id += 1
 }
 
+// Gives each stroke that has no origin one that isn't taken.
+pub fn Drawing.give_origins(edit self, edit taken: Set<Origin>) {
+  claim identical(@strokes, old @strokes)
+  claim every id, origin in old @origins { @origins.get(id) == origin }
+  claim every id, _ in @strokes {
+    @origins.get(id) is some(origin)
+      and taken.has(origin)
+      and (old @origins.has(id) or not old taken.has(origin))
+  }
+
+  claim every origin in old taken { taken.has(origin) }
+
+  for _, origin in @origins { taken.add(origin) }
+  for id, _ in @strokes {
+    if @origins.has(id) { continue }
+    var origin: Origin = taken.size
+    while taken.has(origin) { origin += 1 }
+    @origins[id] = origin
+    taken.add(origin)
+  }
+}
+
 // Copies some of a guide's strokes, in the guide's order, unless they're here already.
 pub fn Drawing.trace(edit self, guide: Drawing, ids: Set<StrokeId>) {
-  claim every id, earlier in old @strokes { @strokes.get(id) == earlier }
+  claim every id, earlier in old @strokes {
+    @strokes.get(id) == earlier and @origins.get(id) == old @origins.get(id)
+  }
+
   claim @strokes.values().starts_with(old @strokes.values())
   claim every id, stroke in guide.strokes {
-    if ids.has(id) { @strokes.values().has(stroke) }
+    if ids.has(id) and not (old self).holds(guide, id) {
+      any own, added in @strokes {
+        added == stroke and @origins.get(own) == guide.origins.get(id)
+      }
+    }
   }
 
-  claim every added in @strokes.values()[old @strokes.size..] {
-    any id, stroke in guide.strokes { ids.has(id) and stroke == added }
+  claim every own, added in @strokes {
+    old @strokes.has(own) or any id, stroke in guide.strokes {
+      ids.has(id)
+        and not (old self).holds(guide, id)
+        and stroke == added
+        and @origins.get(own) == guide.origins.get(id)
+    }
   }
 
-  fresh = guide.strokes.filter(
-    (id, stroke) => ids.has(id) and not @strokes.any((_, own) => own == stroke)
-  )
-  for stroke in fresh.values() { @add(stroke) }
+  fresh = guide.strokes.keys().filter(id => ids.has(id) and not @holds(guide, id))
+  for id in fresh {
+    own = @next_id
+    @add(guide.strokes[id])
+    if guide.origins.get(id) is some(origin) { @origins[own] = origin }
+  }
 }
+
+// Whether a guide's stroke is here, posed or not. An exact copy counts too, since that's all that
+// an old book has to go by, unless it's really another of the guide's strokes.
+fn Drawing.holds(self, guide: Drawing, id: StrokeId) -> Bool {
+  @has_origin(guide.origins.get(id)) or @strokes.any((own, stroke) => {
+    guide.strokes.get(id) == stroke and not guide.has_origin(@origins.get(own))
+  })
+}
+
+fn Drawing.has_origin(self, origin: Origin?) -> Bool { @origins.any((_, own) => own == origin) }
 
 pub fn Drawing.erase(edit self, id: StrokeId) {
   claim not @strokes.has(id)
   claim every other, stroke in old @strokes { other == id or @strokes.get(other) == stroke }
   claim @strokes.keys() == old @strokes.keys().filter(other => other != id)
+  claim every other, _ in @strokes { @origins.get(other) == old @origins.get(other) }
 
   @strokes.retain((other, _) => other != id)
+  _ = @origins.swap_remove(id)
 }
 
-// Puts a stroke in another's place. It keeps that one's id, and so its pairings.
+// Puts a stroke in another's place. It keeps that one's id, and so its pairings and its origin.
 pub fn Drawing.reshape(edit self, id: StrokeId, stroke: Stroke) {
-  claim @strokes.keys() == old @strokes.keys()
+  claim @strokes.keys() == old @strokes.keys() and identical(@origins, old @origins)
   claim every other, earlier in old @strokes {
     @strokes.get(other) == if other == id { stroke } else { earlier }
   }

@@ -92,7 +92,7 @@ pub fn make_key(edit book: Book, page: PageNumber) {
 
   // The book holds what was just put in it.
   spec made = book.drawing_or_blank(page)
-  prove identical(made, caught_on(page, nearer, motion))
+  prove identical(made.strokes, caught_on(page, nearer, motion).strokes)
   prove identical(book.drawing_or_blank(span.from), old book.drawing_or_blank(span.from))
   prove identical(book.drawing_or_blank(span.to), old book.drawing_or_blank(span.to))
   prove book.by_hand(span.from, page) == if is_early { near_half } else { far_half }

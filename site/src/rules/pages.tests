@@ -229,7 +229,15 @@ test "a traced stroke is exactly the same on every page" (
 }
 
 type EarlyPage = Int where 1 <= it <= 5
-type Edit = draw | erase(SmallId) | join(SmallId?, SmallId?) | move(EarlyPage) | tear_out | keep
+
+type Edit =
+  | draw
+  | trace(SmallId)
+  | erase(SmallId)
+  | join(SmallId?, SmallId?)
+  | move(EarlyPage)
+  | tear_out
+  | keep
 
 test "a copy of any book that can be made opens unchanged" (edits: List<(EarlyPage, Edit)>) {
   var book = two_keys([through([(1, 1)])], [through([(5, 5)])])
@@ -237,6 +245,10 @@ test "a copy of any book that can be made opens unchanged" (edits: List<(EarlyPa
     var drawing = book.drawing_or_blank(page)
     match change {
       :draw => drawing.add(through([(page * 9, 9)]))
+      :trace(id) => {
+        guide = book.key_before(page) else continue
+        drawing.trace(book.drawing_or_blank(guide), Set.of([id]))
+      }
       :erase(id) => drawing.erase(id)
       :join(from, to) => {
         span = book.span_at(page) else continue
@@ -250,7 +262,7 @@ test "a copy of any book that can be made opens unchanged" (edits: List<(EarlyPa
       :keep => make_key(edit book, page)
     }
 
-    if change is :draw | :erase(_) { book.put_drawing(page, drawing) }
+    if change is :draw | :trace(_) | :erase(_) { book.put_drawing(page, drawing) }
     expect Book.from_copy(json.encode(book)) == book
   }
 }

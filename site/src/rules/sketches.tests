@@ -9,6 +9,17 @@ pub fn through(corners: [(Int, Int)], brush: Brush = :limb) -> Stroke {
   Stroke { points: corners.map(((x, y)) => Point { x, y }), brush }
 }
 
+// A torso, a head, an eye, an arm, two legs and the floor.
+pub const statue: List<Stroke> = [
+  through([(300, 300), (300, 450)], brush: :body),
+  through([(300, 195)], brush: :body),
+  through([(315, 185), (315, 195)], brush: :line),
+  through([(330, 310), (480, 310)]),
+  through([(300, 470), (220, 650)]),
+  through([(300, 470), (380, 650)]),
+  through([(100, 690), (1100, 690)], brush: :slim),
+]
+
 pub fn pair(from: Int, to: Int) -> Link { Link { from, to } }
 
 pub fn chosen(links: [Link]) -> Pairing {
