@@ -65,6 +65,22 @@ pub fn rows(tab: BrowserTab) -> List<Text> {
   })
 }
 
+// Checks that the traced statue's seven strokes each go to their own number, and none by hand.
+pub fn expect_own_numbers(tab: BrowserTab, from: Int, to: Int) {
+  tab.click("Fix pairings")
+  expect rows(tab) == List.filled_by(7, id => "{id + 1}@{from}, {id + 1}@{to}")
+  expect rows_by_hand(tab) == []
+  tab.click("Done")
+}
+
+// The traced statue's feet cross over, so that each lies nearer to where the other stood.
+pub fn striding_statue() -> BrowserTab {
+  tab = traced_statue()
+  drag(tab, [(220, 650), (460, 590)])
+  drag(tab, [(380, 650), (140, 590)])
+  tab
+}
+
 // The rows that are labeled as made by hand.
 pub fn rows_by_hand(tab: BrowserTab) -> List<Text> {
   var found = List<Text>()

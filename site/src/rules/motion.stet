@@ -50,12 +50,13 @@ pub fn Motion.new(book: Book, span: Span) -> Motion {
 
   claim every link in result.pairing.links { link.fits(before, after) }
 
-  // What was traced stands still.
+  // The same stroke is paired with itself, and an exact copy stands still.
+  claim result.pairing.remembers(before, after, by_hand)
   claim result.pairing.keeps_copies_still(before, after, by_hand)
 
   // Any other pair is a close match, in a comparison of these very drawings.
   claim every link in result.pairing.links {
-    if link.is_pair() and not by_hand.has(link) and not link.is_still(before, after) {
+    if link.is_pair() and not link.is_foregone(before, after, by_hand) {
       Comparison(before, after).of(link) is some(found) and found.cost < close_cost
     }
   }

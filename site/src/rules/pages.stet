@@ -83,7 +83,7 @@ pub fn make_key(edit book: Book, page: PageNumber) {
   nearer = book.drawing_or_blank(if is_early { span.from } else { span.to })
 
   // The new drawing has the nearer one's ids, so it takes that one's place in the pairing. A fading
-  // stroke that it keeps is an exact copy, and needs no link to stand still.
+  // stroke that it keeps is remembered, and needs no link to stand still.
   near_half = each_to_itself(motion.pairing.links, is_early)
   far_half = motion.pairing.without_automatic_fades(book.by_hand(span.from, span.to))
   book.put_drawing(page, caught_on(page, nearer, motion))
@@ -131,10 +131,13 @@ pub fn make_key(edit book: Book, page: PageNumber) {
   }
 }
 
-// It has a stroke for each of the model's and no more, in the same order, brushes and materials.
+// It has a stroke for each of the model's and no more, in the same order, brushes and materials,
+// and each counts as traced from the model's.
 spec fn has_ink_of(drawing: Drawing, model: Drawing) -> Bool {
   drawing.strokes.keys() == model.strokes.keys() and every id, was in model.strokes {
-    drawing.strokes.get(id) is some(now) and (now.brush, now.material) == (was.brush, was.material)
+    drawing.strokes.get(id) is some(now)
+      and (now.brush, now.material) == (was.brush, was.material)
+      and (not model.origins.has(id) or drawing.origins.get(id) == model.origins.get(id))
   }
 }
 

@@ -228,6 +228,56 @@ test "a traced stroke is exactly the same on every page" (
   for page in [2, 7, 12] { expect shown(book, page).has(Mark(traced)) }
 }
 
+// Page 13 has page 1's strokes, traced in the order given.
+fn traced_book(strokes: [Stroke], order: [Int]) -> Book {
+  var book = Book([Drawing(strokes)]), traced = Drawing()
+  for id in order { traced.trace(book.drawing_or_blank(1), Set.of([id])) }
+  book.put_drawing(13, traced)
+  book
+}
+
+fn reshape(edit book: Book, page: PageNumber, id: Int, stroke: Stroke) {
+  var drawing = book.drawing_or_blank(page)
+  drawing.reshape(id, stroke)
+  book.put_drawing(page, drawing)
+}
+
+test "a traced stroke is paired with itself however either is posed, unless the hand says not" (
+  order: List<SmallId>,
+  poses: List<(Bool, SmallId, SmallId)>,
+  choices: Choices,
+) {
+  // A pose often makes a stroke an exact copy of another, or takes it too far for a close match.
+  var book = traced_book(posts([0, 1, 1, 3]), order)
+  for (is_later, id, place) in poses {
+    reshape(edit book, if is_later { 13 } else { 1 }, id, posts([place])[0])
+  }
+
+  for (from, to) in choices { book.choose(first_span, Link { from, to }) }
+  by_hand = book.by_hand(1, 13).fitting(book.drawing_or_blank(1), book.drawing_or_blank(13)).links
+  links = Motion(book, first_span).pairing.links
+  for to, from in Set.of(order).keys() {
+    expect links.has(pair(from, to)) or by_hand.any(link => link.from == from or link.to == to)
+  }
+
+  expect by_hand.all(link => links.has(link))
+}
+
+test "a made key's strokes count as traced from the nearer drawing's" (page: Between) {
+  var book = two_keys(posts([0, 1]), posts([1, 0, 3]))
+  make_key(edit book, page)
+  expect book.drawing_or_blank(page).origins
+    == book.drawing_or_blank(if page < 7 { 1 } else { 13 }).origins
+}
+
+test "a fading stroke that a new key keeps is still paired with itself once it's posed" {
+  var book = two_keys(posts([0]), [])
+  make_key(edit book, 2)
+  reshape(edit book, 2, 0, ring(at(900, 500), 90.0))
+  expect Motion(book, Span { from: 1, to: 2 }).pairing.links == [pair(0, 0)]
+  expect book.by_hand(1, 2).links == []
+}
+
 type EarlyPage = Int where 1 <= it <= 5
 
 type Edit =

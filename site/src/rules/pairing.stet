@@ -40,11 +40,23 @@ pub fn Link.fits(self, earlier: Drawing, later: Drawing) -> Bool {
   @from is not none or @to is not none
 }
 
-// Whether it pairs a stroke with an exact copy, such as tracing makes.
+// Whether it pairs a stroke with itself: one was traced from the other, or both from a third.
+pub spec fn Link.is_remembered(self, earlier: Drawing, later: Drawing) -> Bool {
+  self is Link { from: some(from), to: some(to) }
+    and earlier.origins.has(from)
+    and earlier.origins.get(from) == later.origins.get(to)
+}
+
+// Whether it pairs a stroke with an exact copy.
 pub spec fn Link.is_still(self, earlier: Drawing, later: Drawing) -> Bool {
   self is Link { from: some(from), to: some(to) }
     and earlier.strokes.has(from)
     and earlier.strokes.get(from) == later.strokes.get(to)
+}
+
+// Whether it can be made with no search, however unlike its strokes score.
+pub spec fn Link.is_foregone(self, earlier: Drawing, later: Drawing, by_hand: [Link]) -> Bool {
+  by_hand.has(self) or @is_remembered(earlier, later) or @is_still(earlier, later)
 }
 
 pub type Pairing { pub readonly links: List<Link> }
@@ -65,8 +77,19 @@ pub proof fn has_one_partner_each(pairing: Pairing) {
   }
 }
 
-// A stroke and its exact copy are paired, unless the hand or another such copy has taken one of
-// them.
+// The same stroke in both drawings is paired with itself, unless either has a choice made by hand.
+pub spec fn Pairing.remembers(self, earlier: Drawing, later: Drawing, by_hand: [Link]) -> Bool {
+  every from, origin in earlier.origins {
+    every to, other in later.origins {
+      origin != other or @links.has(Link { from, to }) or any link in by_hand {
+        link.fits(earlier, later) and (link.from == from or link.to == to)
+      }
+    }
+  }
+}
+
+// A stroke and its exact copy are paired, unless the hand, a remembered pair or another such copy
+// has taken one of them.
 pub spec fn Pairing.keeps_copies_still(
   self,
   earlier: Drawing,
@@ -76,8 +99,7 @@ pub spec fn Pairing.keeps_copies_still(
   every from, stroke in earlier.strokes {
     every to, other in later.strokes {
       stroke != other or any link in @links {
-        (link.from == from or link.to == to)
-          and (by_hand.has(link) or link.is_still(earlier, later))
+        (link.from == from or link.to == to) and link.is_foregone(earlier, later, by_hand)
       }
     }
   }
@@ -188,18 +210,20 @@ fn Pairing.offer(edit self, link: Link) {
   if not @links.any(other => other.shares_stroke(link)) { @links.push(link) }
 }
 
-// The links that need no search: those made by hand, and then each stroke with its exact copy.
+// The links that need no search: those made by hand, then each stroke with itself, and then each
+// with its exact copy.
 pub fn foregone(earlier: Drawing, later: Drawing, by_hand: Pairing) -> Pairing {
   claim every link in by_hand.links {
     if link.fits(earlier, later) { result.links.has(link) }
   }
 
+  claim result.remembers(earlier, later, by_hand.links)
   claim result.keeps_copies_still(earlier, later, by_hand.links)
   claim every link in result.links {
-    link.fits(earlier, later) and (by_hand.links.has(link) or link.is_still(earlier, later))
+    link.fits(earlier, later) and link.is_foregone(earlier, later, by_hand.links)
   }
 
-  var pairing = by_hand.fitting(earlier, later)
+  var pairing = by_hand.fitting(earlier, later).joined(remembered(earlier, later))
   offers = copies(earlier, later)
   for at, link in offers {
     invariant every done in offers[..at] {
@@ -207,6 +231,19 @@ pub fn foregone(earlier: Drawing, later: Drawing, by_hand: Pairing) -> Pairing {
     }
 
     pairing.offer(link)
+  }
+
+  pairing
+}
+
+fn remembered(earlier: Drawing, later: Drawing) -> Pairing {
+  claim every link: Link { result.links.has(link) == link.is_remembered(earlier, later) }
+
+  var pairing = Pairing()
+  for from, origin in earlier.origins {
+    for to, other in later.origins {
+      if origin == other { pairing.offer(Link { from, to }) }
+    }
   }
 
   pairing

@@ -2,7 +2,9 @@ import test_tabs { BrowserTab, open_tab }
 import ../rules/book { Span }
 import ../rules/drawing { Drawing }
 import ../rules/sketches { pair, through }
-import ../visitor { counter, paths, rolling_ball, rows_by_hand }
+import ../visitor {
+  counter, drag, expect_own_numbers, paths, rolling_ball, rows, rows_by_hand, striding_statue,
+}
 
 with test_tabs
 
@@ -74,6 +76,48 @@ test "a saved copy keeps its page numbers and its pairings made by hand" {
   expect counter(friend) == "Page 5 of 13"
   friend.click("Fix pairings")
   expect rows_by_hand(friend) == ["1@5"]
+}
+
+test "a tracing of a tracing outlasts tearing out, Undo, a reload, a copy and a move" {
+  tab = striding_statue()
+  for target in ["Turn the page", "Trace it all", "Key drawing on page 13", "Tear out"] {
+    tab.click(target)
+  }
+
+  expect_own_numbers(tab, 1, 25)
+  for target in ["Undo", "Redo"] { tab.click(target) }
+  tab.reload()
+  expect_own_numbers(tab, 1, 25)
+
+  choose(tab, "Save a copy")
+  friend = open_tab("/", browser: "friend")
+  open_copy(friend, tab.downloads()[0].text())
+  expect_own_numbers(friend, 1, 25)
+  friend.type("Move to page", "30")
+  friend.click("Move")
+  expect_own_numbers(friend, 25, 30)
+}
+
+test "a book from before strokes remembered knows only what's traced from it now" {
+  tab = open_tab("/")
+  key = `"drawing":{"strokes":[[0,{"points":[{"x":100,"y":50}]}]],"next_id":1}`
+  saved = `{"keys":[[1,{"id":0,KEY}],[13,{"id":1,KEY}]],"next_id":2}`.replace("KEY", key)
+  if each(true, false) {
+    tab.store(:unsent, "flipbook", saved)
+    tab.reload()
+  } else {
+    open_copy(tab, saved)
+  }
+
+  // The exact copy on page 13 isn't traced again, but it's lost once it has gone far enough.
+  for target in ["Key drawing on page 13", "Trace it all"] { tab.click(target) }
+  drag(tab, [(100, 50), (1150, 750)])
+  for target in ["Turn the page", "Trace it all"] { tab.click(target) }
+  drag(tab, [(1150, 750), (100, 60)])
+  tab.click("Fix pairings")
+  expect rows(tab) == ["1@13, 1@25"]
+  tab.click("1 → 13")
+  expect rows(tab) == ["1@1", "1@13"]
 }
 
 // The first version could save a pairing for each order of two drawings.

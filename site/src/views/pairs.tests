@@ -1,6 +1,9 @@
 import test_tabs { BrowserTab, css, open_tab, wait }
-import ../rules/sketches { through }
-import ../visitor { drag, open_with, paths, rows, rows_by_hand }
+import ../rules/sketches { at, through }
+import ../rules/vector { Vector }
+import ../visitor {
+  drag, expect_own_numbers, open_with, paths, rows, rows_by_hand, striding_statue,
+}
 
 with test_tabs
 
@@ -222,4 +225,24 @@ test "each sheet shows its own drawing, and partners have the same number" {
   expect tab.attribute(css(".later .piece:first-of-type .rim"), "d") == "M500,100L500,100 560,290"
   expect tab.texts(css(".earlier text")) == ["1", "2"]
     and tab.texts(css(".later text")) == ["2", "1"]
+}
+
+fn end_of(path: Str) -> Vector {
+  (x, some(y)) = (path.cut_last(' ').1 else path).cut(',') else panic("a path ends at a point")
+  Vector { x: x.to_float() else panic("x is a number"), y: y.to_float() else panic("so is y") }
+}
+
+test "traced legs keep their partners through a stride, unless the hand says otherwise" {
+  tab = striding_statue()
+  expect paths(tab)[4..6].map(path => end_of(path)) == [at(458, 588), at(142, 588)]
+  expect_own_numbers(tab, 1, 13)
+  tab.click("Page 7")
+  expect end_of(paths(tab)[4]).distance(at(350, 661)) <= 2.0
+  expect end_of(paths(tab)[5]).distance(at(250, 661)) <= 2.0
+
+  (choice, chosen) = each(("Stroke 6 on page 13", "5@1, 6@13"), ("Let it fade", "5@1"))
+  for target in ["Fix pairings", "Stroke 5 on page 1", choice] { tab.click(target) }
+  expect rows_by_hand(tab) == [chosen]
+  for target in ["Stroke 5 on page 1", "Pair it automatically", "Done"] { tab.click(target) }
+  expect_own_numbers(tab, 1, 13)
 }
