@@ -16,6 +16,7 @@
   --paper: #f6eedb;
   --ink: #2b2a33;
   --pencil: #2f6fc0;
+  --highlight: #e0218a;
   --font-heading: "Iowan Old Style", "Palatino Linotype", Palatino, Georgia, serif;
 }
 

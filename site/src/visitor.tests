@@ -53,6 +53,20 @@ pub fn drag(tab: BrowserTab, spots: [(Int, Int)]) {
   tab.pointer_up()
 }
 
+// This goes round the whole statue, but not round the floor.
+pub const statue_loop: List<(Int, Int)> = [(150, 100), (560, 100), (560, 740), (150, 740)]
+
+// The numbers of the strokes that are marked as gathered, counting up the pile from 1.
+pub fn gathered(tab: BrowserTab) -> List<Int> {
+  ink = paths(tab)
+  List
+    .filled_by(tab.count(css("#gathered path")), index => {
+      path = tab.attribute(css("#gathered path:nth-of-type({index + 1})"), "d") else ""
+      (ink.find(path) else panic("a highlight lies on no stroke")) + 1
+    })
+    .sorted()
+}
+
 // The strokes in each row of the dialog's list. "2@13" is stroke 2 on page 13.
 pub fn rows(tab: BrowserTab) -> List<Text> {
   List.filled_by(tab.count(css(".links li")), row => {

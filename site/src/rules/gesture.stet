@@ -2,7 +2,8 @@
 // one that's interrupted can simply be dropped.
 import ./drawing { Drawing, StrokeId }
 import ./grip { Grip }
-import ./stroke { Point, Stroke }
+import ./lasso { enclosed }
+import ./stroke { Point, Points, Stroke }
 import ./vector { Vector, resample }
 
 // A quick swipe is checked this often along its way, so that it can't jump over a thin line. One
@@ -13,15 +14,24 @@ pub type Effect =
   | draw(Stroke)
   | trace(guide: Drawing, ids: Set<StrokeId>)
   | pose(Grip)
+  | gather(lasso: Points)
   | erase(Set<StrokeId>)
 
-pub type Gesture { before: Drawing, effect: Effect, spot: Vector }
+// It's a tap until the pointer has strayed from its start by more than `wobble`.
+pub type Gesture {
+  before: Drawing,
+  pub readonly effect: Effect,
+  start: Vector,
+  spot: Vector,
+  wobble: F64,
+  is_tap: Bool = true,
+}
   claim every method { identical(@before, old @before) }
 
-pub fn Gesture.new(before: Drawing, effect: Effect, spot: Vector) -> Gesture {
+pub fn Gesture.new(before: Drawing, effect: Effect, spot: Vector, wobble: F64 = 0.0) -> Gesture {
   claim identical(result.before, before)
 
-  var gesture = Gesture { before, effect, spot }
+  var gesture = Gesture { before, effect, start: spot, spot, wobble }
   gesture.move_to(spot)
   gesture
 }
@@ -42,13 +52,15 @@ pub fn Gesture.move_to(edit self, spot: Vector) {
     }
     :trace(guide, ids) => sweep(edit ids, guide, @spot, spot)
     :pose(_) => {}
+    :gather(lasso) => lasso.push(Point.nearest(spot))
     :erase(ids) => sweep(edit ids, @before, @spot, spot)
   }
 
   @spot = spot
+  if spot.distance(@start) > @wobble { @is_tap = false }
 }
 
-// Gathers the strokes that are on top anywhere between two spots.
+// Collects the strokes that are on top anywhere between two spots.
 fn sweep(edit ids: Set<StrokeId>, drawing: Drawing, from: Vector, to: Vector) {
   steps = (from.distance(to) / sweep_step).ceil().to_int_clamped(1)
   for spot in resample([from, to], steps)[1..] {
@@ -61,7 +73,7 @@ pub fn Gesture.outcome(self) -> Drawing {
   // A stroke that isn't posed or erased keeps its points and its id, and so its pairings.
   claim every id, stroke in @before.strokes {
     result.strokes.get(id) == stroke
-      or (@effect is :pose(grip) and grip.ids.has(id))
+      or (@effect is :pose(grip) and grip.ids.has(id) and not @is_tap)
       or (@effect is :erase(ids) and ids.has(id))
   }
 
@@ -69,7 +81,7 @@ pub fn Gesture.outcome(self) -> Drawing {
   claim match @effect {
     :draw(stroke) => result.strokes.values() == @before.strokes.values() + [stroke]
     :trace(_, _) => result.strokes.values().starts_with(@before.strokes.values())
-    :pose(_) => result.strokes.keys() == @before.strokes.keys()
+    :pose(_) | :gather(_) => result.strokes.keys() == @before.strokes.keys()
     :erase(ids) =>
       result.strokes.keys() == @before.strokes.keys().filter(id => not ids.keys().has(id))
   }
@@ -78,11 +90,32 @@ pub fn Gesture.outcome(self) -> Drawing {
   match @effect {
     :draw(stroke) => drawing.add(stroke)
     :trace(guide, ids) => drawing.trace(guide, ids)
-    :pose(grip) => grip.pull(edit drawing, @spot)
+    :pose(grip) => if not @is_tap { grip.pull(edit drawing, @spot) }
+    :gather(_) => {}
     :erase(ids) => erase_all(edit drawing, ids.keys())
   }
 
   drawing
+}
+
+// The strokes that would be gathered if the pointer were lifted now, given those that are.
+pub fn Gesture.gathers(self, gathered: Set<StrokeId>) -> Set<StrokeId> {
+  claim every id: StrokeId {
+    result.has(id) == match @effect {
+      :gather(lasso) => not @is_tap and enclosed(@before, lasso).has(id)
+      :pose(grip) if @is_tap and id == grip.id() => not gathered.has(id)
+      else => gathered.has(id)
+    }
+  }
+
+  var ids = gathered
+  match @effect {
+    :gather(lasso) => ids = if @is_tap { Set() } else { enclosed(@before, lasso) }
+    :pose(grip) if @is_tap => if not ids.swap_remove(grip.id()) { ids.add(grip.id()) }
+    else => {}
+  }
+
+  ids
 }
 
 fn erase_all(edit drawing: Drawing, ids: [StrokeId]) {

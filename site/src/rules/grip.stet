@@ -10,6 +10,9 @@ const least_in_sight = 3.0
 // `ids` are the held stroke and those that are drawn on it, such as the face on a head.
 pub type Grip { pub readonly ids: List<StrokeId>, held: Stroke, start: Vector, hinge: Vector? }
 
+// The stroke that's under the pointer.
+pub fn Grip.id(self) -> StrokeId { @ids[0] }
+
 pub fn Grip.at(drawing: Drawing, spot: Vector) -> Grip? {
   id = try drawing.stroke_at(spot)
   held = try drawing.strokes.get(id)

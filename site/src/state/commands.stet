@@ -8,6 +8,7 @@ import ./workbench
 pub type Order =
   | step(Int)
   | take_tool(Tool)
+  | let_go
   | turn
   | play
   | sneak
@@ -30,6 +31,7 @@ pub const all: List<Command<Order>> = [
   Command { id: :take_tool(:trace), label: "Trace", keys: "2" },
   Command { id: :take_tool(:pose), label: "Pose", keys: "3" },
   Command { id: :take_tool(:erase), label: "Erase", keys: "4" },
+  Command { id: :let_go, label: "Let go of gathered strokes", keys: "escape" },
   Command { id: :undo, label: "Undo", keys: "mod+z" },
   Command { id: :redo, label: "Redo", keys: "mod+shift+z" },
 ]
@@ -38,6 +40,7 @@ pub fn obey(order: Order) {
   match order {
     :step(pages) => flipbook.open_at((flipbook.page + pages).clamp(1, flipbook.page_count))
     :take_tool(tool) => easel.choose_tool(tool)
+    :let_go => easel.let_go()
     :turn => flipbook.turn_page()
     :play => player.toggle(:steady)
     :sneak => player.toggle(:guarded)

@@ -1,11 +1,13 @@
 // The tool that's in hand, and what the pointer is doing with it.
 import widgets/toasts
+import ../rules/drawing { Drawing }
 import ../rules/gesture { Effect, Gesture }
 import ../rules/grip { Grip }
 import ../rules/mark { Mark }
 import ../rules/stroke { Brush, Material, Point, Stroke }
-import ../rules/vector { Vector }
+import ../rules/vector { Line, Vector }
 import ./flipbook
+import ./gathering
 import ./player
 
 pub table Tool | label: Str {
@@ -23,27 +25,54 @@ pub var material = Material.marble
 pub var shows_guides = true
 var press: Press? = none
 
-pub live marks = if @press is some(press) and press.revision == flipbook.revision {
-  press.gesture.outcome().strokes.values().map(Mark.new)
+live pending: Drawing? = if @press is some(press) and press.revision == flipbook.revision {
+  press.gesture.outcome()
+} else {
+  none
+}
+
+pub live marks = if @pending is some(drawing) {
+  drawing.strokes.values().map(Mark.new)
 } else {
   flipbook.marks
 }
 
+// The gathered strokes, which follow the pointer if it's dragging them.
+pub live gathered = gathering.ids.filter_map(id => {
+  if @pending is some(drawing) { drawing.strokes.get(id) } else { flipbook.drawing.strokes.get(id) }
+})
+
+// The loop that's being drawn.
+pub live lasso: Line? = if @press is some(press)
+    and press.revision == flipbook.revision
+    and press.gesture.effect is :gather(points) {
+  points.map(point => point.vector())
+} else {
+  none
+}
+
 pub fn choose_tool(choice: Tool) {
+  if choice != @tool { let_go() }
   @tool = choice
   if choice == :trace { @shows_guides = true }
+}
+
+// A press with Pose is dropped too, or it could gather something as it's lifted.
+pub fn let_go() {
+  gathering.let_go()
+  if @tool == :pose { @press = none }
 }
 
 pub fn toggle_guides() { @shows_guides = not @shows_guides }
 
 pub fn choose_brush(choice: Brush) {
   @brush = choice
-  @tool = :draw
+  choose_tool(:draw)
 }
 
 pub fn choose_material(choice: Material) {
   @material = choice
-  @tool = :draw
+  choose_tool(:draw)
 }
 
 // Copies the whole guide, ready to be bent into a new pose.
@@ -54,7 +83,7 @@ pub fn trace_all() {
   @tool = :pose
 }
 
-pub fn put_down(pointer: Int, spot: Vector) {
+pub fn put_down(pointer: Int, spot: Vector, wobble: F64) {
   if player.is_playing { return player.stop() }
 
   // A second finger or a resting palm mustn't take over a stroke.
@@ -64,16 +93,18 @@ pub fn put_down(pointer: Int, spot: Vector) {
     return
   }
 
-  effect = effect_at(spot) else return
-  gesture = Gesture(flipbook.drawing, effect, spot)
+  gesture = Gesture(flipbook.drawing, effect_at(spot), spot, wobble: wobble)
   @press = Press { pointer, revision: flipbook.revision, gesture }
 }
 
-fn effect_at(spot: Vector) -> Effect? {
+fn effect_at(spot: Vector) -> Effect {
   match @tool {
     :draw => :draw(Stroke { points: [Point.nearest(spot)], brush: @brush, material: @material })
     :trace => :trace(flipbook.guide, Set())
-    :pose => :pose(try Grip.at(flipbook.drawing, spot))
+    :pose => match Grip.at(flipbook.drawing, spot) {
+      some(grip) => :pose(grip)
+      none => :gather([Point.nearest(spot)])
+    }
     :erase => :erase(Set())
   }
 }
@@ -89,7 +120,10 @@ pub fn move_to(pointer: Int, spot: Vector) {
 
 pub fn lift(pointer: Int) {
   if is_pressing(pointer) and @press.take() is some(press) {
+    // Any change to the book lets go of what's gathered, so this takes hold again afterward.
+    ids = press.gesture.gathers(gathering.ids)
     flipbook.put_drawing(press.gesture.outcome())
+    gathering.hold(ids)
   }
 }
 

@@ -7,6 +7,7 @@ import ../rules/drawing { Drawing }
 import ../rules/motion { Motion }
 import ../rules/pages { make_key, marks_on }
 import ../rules/sample { sample_drawings }
+import ./gathering
 import ./shelf
 
 // The pages where a version of the book was made and where it was next changed. Redo opens the
@@ -67,6 +68,7 @@ task guard_unsaved_work {
 }
 
 pub fn open_at(number: PageNumber) {
+  if number != @page { gathering.let_go() }
   @page = number
   interrupt()
 }
@@ -130,6 +132,7 @@ pub fn redo() {
 fn current_version() -> Version { Version { book: @book, bookmarks: @bookmarks } }
 
 fn show(version: Version, number: PageNumber) {
+  if version.book != @book { gathering.let_go() }
   @saved.set(version.book)
   @bookmarks = version.bookmarks
   @turned_to = number
@@ -139,5 +142,6 @@ fn show(version: Version, number: PageNumber) {
 // Undo mustn't erase what was drawn in another tab.
 fn follow_other_tab() {
   @history.clear()
+  gathering.let_go()
   interrupt()
 }

@@ -2,6 +2,7 @@
 import ../rules/book { Span }
 import ../rules/playback { Mode, Playback }
 import ./flipbook
+import ./gathering
 
 // The guard stares for between one and two of these, in milliseconds.
 const shortest_stare = 1000
@@ -21,6 +22,7 @@ pub fn toggle(choice: Mode) {
   playing =
     Playback(choice, Span { from: flipbook.key_pages[0], to: flipbook.last_key }, flipbook.page)
   @started = playing
+  gathering.let_go()
   show(playing)
 }
 

@@ -37,6 +37,18 @@
   opacity: 0.6;
 }
 
+/* These lie over the ink, so that a stroke that's covered shows as gathered too. */
+#gathered { fill: none; stroke: var(--highlight); stroke-opacity: 0.35; }
+
+#lasso {
+  fill: var(--highlight);
+  fill-opacity: 0.1;
+  stroke: var(--highlight);
+  stroke-width: 2.5;
+  stroke-dasharray: 7 7;
+  vector-effect: non-scaling-stroke;
+}
+
 /* The guard's torch shines in from the right, and dims gently while he blinks. */
 .night {
   position: absolute;

@@ -1,0 +1,111 @@
+import test_tabs { BrowserTab, css, open_tab }
+import ../rules/sketches { statue }
+import ../visitor { drag, gathered, paths, paths_of, press_along, statue_loop, traced_statue }
+
+with test_tabs
+
+const whole_statue: List<Int> = [1, 2, 3, 4, 5, 6]
+
+test "a loop gathers what's wholly inside in place of the rest, and a tap adds or drops a stroke" {
+  tab = traced_statue()
+  saved = tab.stored(:unsent, "flipbook")
+  press_along(tab, statue_loop)
+  expect tab.attribute(css("#lasso"), "d") is some(path) and path.ends_with(" 560,740 150,740Z")
+  tab.pointer_up()
+  expect gathered(tab) == whole_statue and tab.count(css("#lasso")) == 0
+  expect tab.count(css("#page-13 path")) == tab.count(css("#page-1 path"))
+
+  drag(tab, [(240, 605), (243, 602)])
+  drag(tab, [(900, 690)])
+  expect gathered(tab) == [1, 2, 3, 4, 6, 7]
+  drag(tab, [(200, 100), (400, 100), (400, 250), (200, 250)])
+  expect gathered(tab) == [2, 3]
+
+  // None of that moved anything, was saved, or was a step of Undo.
+  expect paths(tab) == paths_of(statue) and tab.stored(:unsent, "flipbook") == saved
+  tab.click("Undo")
+  expect paths(tab) == []
+}
+
+test "a press that strays and comes back is a drag, which can nudge a stroke" {
+  tab = traced_statue()
+  drag(tab, [(700, 690), (700, 600), (702, 690)])
+  expect paths(tab)[6] == "M102,690L102,690 1102,690" and gathered(tab) == []
+}
+
+fn click_all(tab: BrowserTab, targets: [Str]) {
+  for target in targets { tab.click(target) }
+}
+
+test "gathering ends when the animator goes on to something else" {
+  set_time_limit(120s)
+  tab = traced_statue()
+  drag(tab, [(700, 690), (700, 720)])
+  drag(tab, [(700, 720), (700, 750)])
+  tab.click("Undo")
+  for way in 0..11 {
+    drag(tab, statue_loop)
+    expect gathered(tab) == whole_statue
+    match way {
+      0 => drag(tab, [(900, 200), (902, 203)])
+      1 => tab.press("escape")
+      2 => click_all(tab, ["Erase", "Pose"])
+      3 => click_all(tab, ["Gold", "Pose"])
+      4 => click_all(tab, ["Key drawing on page 1", "Key drawing on page 13"])
+      5 => tab.click("Redo")
+      6 => tab.click("Undo")
+      7 => click_all(tab, ["Fix pairings", "Stroke 1 on page 1", "Let it fade", "Done"])
+      8 => click_all(tab, ["Tear out", "Trace it all"])
+      9 => click_all(open_tab("/"), ["Key drawing on page 13", "Turn the page", "Trace it all"])
+      else => click_all(tab, ["Sneak past the guard", "Sneak past the guard"])
+    }
+
+    expect gathered(tab) == []
+  }
+}
+
+test "gathering outlasts whatever leaves the tool, the page and the book as they were" {
+  tab = traced_statue()
+  drag(tab, statue_loop)
+  click_all(tab, ["Pose", "Trace it all", "Guides", "Key drawing on page 13", "Fix pairings"])
+  tab.press("escape")
+  drag(tab, [(700, 690), (700, 750)])
+  expect gathered(tab) == whole_statue and paths(tab)[6] == "M100,750L100,750 1100,750"
+}
+
+test "a loop that's under way gathers nothing after Escape, or with another tool" {
+  tab = traced_statue()
+  for key in ["escape", "1"] {
+    press_along(tab, statue_loop)
+    tab.press(key)
+    tab.pointer_up()
+    expect gathered(tab) == [] and paths(tab) == paths_of(statue)
+  }
+}
+
+test "Escape still closes the File menu" {
+  tab = traced_statue()
+  drag(tab, statue_loop)
+  tab.click("File")
+  expect tab.is_visible("Save a copy")
+  tab.press("escape")
+  expect not tab.is_visible("Save a copy")
+}
+
+test "on a phone, a finger draws a loop and taps with a wobble, and a second one is ignored" {
+  tab = traced_statue()
+  tab.resize(390, 740)
+  paper = css("#paper")
+  tab.finger_down(paper, 150.0, 100.0)
+  tab.finger_down(paper, 900.0, 200.0, finger: 2)
+  tab.finger_up(finger: 2)
+  for (x, y) in statue_loop[1..] { tab.finger_move(paper, F64(x), F64(y)) }
+  tab.finger_up()
+  expect gathered(tab) == whole_statue
+
+  // This strays by about eight pixels.
+  tab.finger_down(paper, 440.0, 310.0)
+  tab.finger_move(paper, 460.0, 330.0)
+  tab.finger_up()
+  expect gathered(tab) == [1, 2, 3, 5, 6] and paths(tab) == paths_of(statue)
+}
