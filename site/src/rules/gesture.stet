@@ -103,7 +103,7 @@ pub fn Gesture.gathers(self, gathered: Set<StrokeId>) -> Set<StrokeId> {
   claim every id: StrokeId {
     result.has(id) == match @effect {
       :gather(lasso) => not @is_tap and enclosed(@before, lasso).has(id)
-      :pose(grip) if @is_tap and id == grip.id() => not gathered.has(id)
+      :pose(grip) if @is_tap and id == grip.id => not gathered.has(id)
       else => gathered.has(id)
     }
   }
@@ -111,7 +111,7 @@ pub fn Gesture.gathers(self, gathered: Set<StrokeId>) -> Set<StrokeId> {
   var ids = gathered
   match @effect {
     :gather(lasso) => ids = if @is_tap { Set() } else { enclosed(@before, lasso) }
-    :pose(grip) if @is_tap => if not ids.swap_remove(grip.id()) { ids.add(grip.id()) }
+    :pose(grip) if @is_tap => if not ids.swap_remove(grip.id) { ids.add(grip.id) }
     else => {}
   }
 

@@ -1,31 +1,34 @@
 // A stroke that's being posed. Held near an end, it swings about the other end. Held anywhere
 // else, it slides.
 import ./drawing { Drawing, StrokeId }
-import ./stroke { Brush, Stroke, paper_height, paper_width }
-import ./vector { Line, Vector, length_of, resample }
+import ./piece { dragged, is_detail, is_posed, loses_none, piece_of }
+import ./sight { on_paper, way_into_sight }
+import ./stroke { Stroke }
+import ./vector { Vector, unwind }
 
-// This much of a held stroke's ink stays on the paper, so that it can't be lost off the edge.
-const least_in_sight = 3.0
-
-// `ids` are the held stroke and those that are drawn on it, such as the face on a head.
-pub type Grip { pub readonly ids: List<StrokeId>, held: Stroke, start: Vector, hinge: Vector? }
-
-// The stroke that's under the pointer.
-pub fn Grip.id(self) -> StrokeId { @ids[0] }
-
-pub fn Grip.at(drawing: Drawing, spot: Vector) -> Grip? {
-  id = try drawing.stroke_at(spot)
-  held = try drawing.strokes.get(id)
-  var ids: List<StrokeId> = [id]
-  for other, stroke in drawing.strokes {
-    if other > id and lies_on(stroke, held) { ids.push(other) }
-  }
-
-  Grip { ids, held, start: spot, hinge: hinge_of(held, spot) }
+// `ids` are all that goes with the held stroke: the piece if it's part of that, or else itself and
+// the details that are drawn on it.
+pub type Grip {
+  pub readonly id: StrokeId,
+  pub readonly ids: List<StrokeId>,
+  is_piece: Bool,
+  held: Stroke,
+  start: Vector,
+  hinge: Vector?,
 }
 
-fn lies_on(detail: Stroke, held: Stroke) -> Bool {
-  detail.brush.width < held.brush.width and detail.line().all(point => held.gap_to(point) <= 0.0)
+pub fn Grip.at(drawing: Drawing, spot: Vector, gathered: Set<StrokeId> = Set()) -> Grip? {
+  // Holding any stroke of the piece holds all of it, and nothing else.
+  claim if result is some(grip) and piece_of(drawing, gathered).has(grip.id) {
+    grip.is_piece and grip.ids == piece_of(drawing, gathered)
+  }
+
+  id = try drawing.stroke_at(spot)
+  held = try drawing.strokes.get(id)
+  piece = piece_of(drawing, gathered)
+  is_piece = piece.has(id)
+  ids = if is_piece { piece } else { piece_of(drawing, Set.of([id])) }
+  Grip { id, ids, is_piece, held, start: spot, hinge: hinge_of(held, spot) }
 }
 
 fn hinge_of(stroke: Stroke, spot: Vector) -> Vector? {
@@ -37,15 +40,19 @@ fn hinge_of(stroke: Stroke, spot: Vector) -> Vector? {
 }
 
 pub fn Grip.pull(self, edit drawing: Drawing, spot: Vector) {
-  // Every stroke keeps its id, its place in the pile and its ink, and only those held move.
-  claim drawing.strokes.keys() == old drawing.strokes.keys()
-  claim every id, was in old drawing.strokes {
-    drawing.strokes.get(id) is some(now)
-      and (now.brush, now.material) == (was.brush, was.material)
-      and (@ids.has(id) or now == was)
-  }
+  claim is_posed(old drawing, drawing, @ids)
+  claim if @is_piece { loses_none(old drawing, drawing) }
 
   target = on_paper(spot)
+  if @is_piece {
+    drawing = match @hinge {
+      some(hinge) => dragged(drawing, @ids, :swing(hinge, @angle_to(target, hinge)), Vector {})
+      none => dragged(drawing, @ids, :straight, target.minus(@start))
+    }
+
+    return
+  }
+
   back = way_into_sight(@held.line().map(point => @carry(point, target)), @held.brush)
   for id in @ids {
     stroke = drawing.strokes.get(id) else continue
@@ -56,18 +63,10 @@ pub fn Grip.pull(self, edit drawing: Drawing, spot: Vector) {
 
 fn Grip.carry(self, point: Vector, target: Vector) -> Vector {
   hinge = @hinge else return point.plus(target.minus(@start))
-  turn = target.minus(hinge).angle() - @start.minus(hinge).angle()
-  hinge.plus(point.minus(hinge).turned(turn))
+  hinge.plus(point.minus(hinge).turned(@angle_to(target, hinge)))
 }
 
-fn on_paper(spot: Vector) -> Vector {
-  Vector { x: spot.x.clamp(0.0, F64(paper_width)), y: spot.y.clamp(0.0, F64(paper_height)) }
-}
-
-// The shortest slide that leaves some of a stroke's ink on the paper.
-fn way_into_sight(line: Line, brush: Brush) -> Vector {
-  points = resample(line, length_of(line).ceil().to_int_clamped(1))
-  ways = points.map(point => on_paper(point).minus(point))
-  way = ways.min_by(one => one.length()) else panic("a line has a point")
-  Vector.polar(max(way.length() - brush.width / 2.0 + least_in_sight, 0.0), way.angle())
+// This goes the shorter way round, which matters to a piece that has to stop short.
+fn Grip.angle_to(self, target: Vector, hinge: Vector) -> F64 {
+  unwind(target.minus(hinge).angle() - @start.minus(hinge).angle(), 0.0)
 }

@@ -28,6 +28,10 @@ pub fn chosen(links: [Link]) -> Pairing {
   pairing
 }
 
+pub fn shifted(strokes: [Stroke], x: Int, y: Int) -> List<Stroke> {
+  strokes.map(stroke => stroke.along(stroke.line().map(point => point.plus(at(x, y)))))
+}
+
 pub fn backward(stroke: Stroke) -> Stroke { Stroke { ..stroke, points: stroke.points.reversed() } }
 
 // A circle that's begun at the given angle.

@@ -101,7 +101,7 @@ fn effect_at(spot: Vector) -> Effect {
   match @tool {
     :draw => :draw(Stroke { points: [Point.nearest(spot)], brush: @brush, material: @material })
     :trace => :trace(flipbook.guide, Set())
-    :pose => match Grip.at(flipbook.drawing, spot) {
+    :pose => match Grip.at(flipbook.drawing, spot, gathered: gathering.ids) {
       some(grip) => :pose(grip)
       none => :gather([Point.nearest(spot)])
     }

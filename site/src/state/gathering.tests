@@ -1,6 +1,8 @@
 import test_tabs { BrowserTab, css, open_tab }
-import ../rules/sketches { statue }
-import ../visitor { drag, gathered, paths, paths_of, press_along, statue_loop, traced_statue }
+import ../rules/sketches { shifted, statue, through }
+import ../visitor {
+  drag, gathered, paths, paths_of, point, press_along, statue_loop, traced_statue,
+}
 
 with test_tabs
 
@@ -108,4 +110,68 @@ test "on a phone, a finger draws a loop and taps with a wobble, and a second one
   tab.finger_move(paper, 460.0, 330.0)
   tab.finger_up()
   expect gathered(tab) == [1, 2, 3, 5, 6] and paths(tab) == paths_of(statue)
+
+  tab.finger_down(paper, 300.0, 375.0)
+  tab.finger_move(paper, 700.0, 375.0)
+  tab.finger_up()
+  expect paths(tab)[..6].filter(path => paths_of(statue).has(path)) == paths_of([statue[3]])
+}
+
+test "a gathered statue slides as one, in one step of Undo" {
+  tab = traced_statue()
+  drag(tab, statue_loop)
+  press_along(tab, [(300, 375), (500, 375)])
+  expect gathered(tab) == whole_statue
+  point(tab, 700, 375)
+  tab.pointer_up()
+  expect paths(tab) == paths_of(shifted(statue[..6], 400, 0) + [statue[6]])
+  expect gathered(tab) == whole_statue and paths(tab, group: "#page-1") == paths_of(statue)
+
+  // A moving stroke is cut into many short steps, so only its ends are compared.
+  tab.click("Page 7")
+  expect paths(tab).map(ends_of)
+    == paths_of(shifted(statue[..6], 200, 0) + [statue[6]]).map(ends_of)
+  expect tab.count(css("#ink .mark[opacity='1']")) == 7
+  tab.click("Undo")
+  expect paths(tab) == paths_of(statue)
+  tab.click("Undo")
+  expect paths(tab) == []
+}
+
+fn ends_of(path: Text) -> Text {
+  "{path.cut('L').0} {path.cut_last(' ').1 else path.cut('L').1 else ""}"
+}
+
+test "a statue bows from the hip once its legs are dropped" {
+  tab = traced_statue()
+  for spots in [statue_loop, [(240, 605)], [(360, 605)], [(300, 300), (450, 450)]] {
+    drag(tab, spots)
+  }
+
+  bowed = [
+    through([(450, 450), (300, 450)]),
+    through([(555, 450)]),
+    through([(565, 465), (555, 465)]),
+    through([(440, 480), (440, 630)]),
+  ]
+  expect paths(tab) == paths_of(bowed + statue[4..])
+}
+
+test "a statue that's dragged to the edge stops where even its eye is in sight" {
+  tab = traced_statue()
+  drag(tab, statue_loop)
+  drag(tab, [(300, 375), (1199, 375)])
+  expect paths(tab) == paths_of(shifted(statue[..6], 885, 0) + [statue[6]])
+}
+
+test "tapped strokes move with their details, until another tool is chosen" {
+  tab = traced_statue()
+  for spots in [[(270, 195)], [(440, 310)]] { drag(tab, spots) }
+  drag(tab, [(270, 195), (270, 95)])
+  raised = shifted(statue[1..4], 0, -100)
+  expect paths(tab) == paths_of(statue[..1] + raised + statue[4..]) and gathered(tab) == [2, 4]
+  click_all(tab, ["Draw", "Pose"])
+  drag(tab, [(270, 95), (370, 95)])
+  expect paths(tab)
+    == paths_of(statue[..1] + shifted(raised[..2], 100, 0) + raised[2..] + statue[4..])
 }

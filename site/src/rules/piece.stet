@@ -1,0 +1,147 @@
+// A piece is the gathered strokes and the details drawn on them. It moves as one.
+import ./drawing { Drawing, StrokeId }
+import ./sight { has_ink_on_paper, stays_in_sight, way_into_sight }
+import ./stroke { Coordinate, Point, Stroke }
+import ./vector { Vector }
+
+// Sliding one stroke back onto the paper may push another off, and then it can go on for ever.
+const most_slides_back = 6
+
+// This many halvings find where a piece has to stop, to well under a step of the grid.
+const halvings = 16
+
+pub fn piece_of(drawing: Drawing, gathered: Set<StrokeId>) -> List<StrokeId> {
+  claim every id: StrokeId {
+    result.has(id)
+      == (drawing.strokes.has(id)
+        and (gathered.has(id) or any host in gathered { is_detail(drawing, id, host) }))
+  }
+
+  drawing.strokes.keys().filter(id => {
+    gathered.has(id) or gathered.any(host => is_detail(drawing, id, host))
+  })
+}
+
+// Whether a stroke is thinner than its host, and lies wholly on top of it, like a face on a head.
+pub fn is_detail(drawing: Drawing, id: StrokeId, host: StrokeId) -> Bool {
+  detail = drawing.strokes.get(id) else return false
+  under = drawing.strokes.get(host) else return false
+  id > host
+    and detail.brush.width < under.brush.width
+    and detail.points.all(point => under.gap_to(point.vector()) <= 0.0)
+}
+
+pub type Turn = straight | swing(hinge: Vector, angle: F64)
+
+// A turn, and then a slide by whole steps of the grid.
+data Move { turn: Turn, x: Int, y: Int }
+
+fn Move.new(turn: Turn, slide: Vector) -> Move {
+  Move { turn, x: whole(slide.x), y: whole(slide.y) }
+}
+
+fn whole(number: F64) -> Int { number.round().to_int_clamped(-1_000_000, 1_000_000) }
+
+// It's none if the point would leave the grid, where holding it back would squash the piece.
+fn Move.carry(self, point: Point) -> Point? {
+  (x, y): (Int, Int) = match @turn {
+    :straight => (point.x, point.y)
+    :swing(hinge, angle) => {
+      swung = hinge.plus(point.vector().minus(hinge).turned(angle))
+      (whole(swung.x), whole(swung.y))
+    }
+  }
+
+  Point { x: try Coordinate.of(x + @x), y: try Coordinate.of(y + @y) }
+}
+
+fn Move.carry_stroke(self, stroke: Stroke) -> Stroke? {
+  claim if result is some(now) { @carries(stroke, now) }
+
+  var now = stroke
+  for at, point in stroke.points { now.points[at] = try @carry(point) }
+  now
+}
+
+spec fn Move.carries(self, was: Stroke, now: Stroke) -> Bool {
+  (now.brush, now.material, now.points.size) == (was.brush, was.material, was.points.size)
+    and every at, point in was.points { @carry(point) == now.points[at] }
+}
+
+// Only these strokes' points differ. Every stroke has its id, its origin, its place in the pile and
+// its ink.
+pub spec fn is_posed(was: Drawing, now: Drawing, ids: [StrokeId]) -> Bool {
+  now.strokes.keys() == was.strokes.keys()
+    and identical(now.origins, was.origins)
+    and every id, before in was.strokes {
+      now.strokes.get(id) is some(after)
+        and (after.brush, after.material) == (before.brush, before.material)
+        and (ids.has(id) or after == before)
+    }
+}
+
+// Each stroke that had ink on the paper still has some.
+pub spec fn loses_none(was: Drawing, now: Drawing) -> Bool {
+  every id, before in was.strokes {
+    not has_ink_on_paper(before) or (now.strokes.get(id) is some(after) and has_ink_on_paper(after))
+  }
+}
+
+// The drawing after a move, or none if that would squash the piece or lose one of its strokes.
+fn moved(drawing: Drawing, ids: [StrokeId], move: Move) -> Drawing? {
+  claim if result is some(now) { is_posed(drawing, now, ids) and loses_none(drawing, now) }
+
+  var now = drawing
+  for id in ids {
+    was = drawing.strokes.get(id) else continue
+    stroke = try move.carry_stroke(was)
+    if not stays_in_sight(was, stroke) { return none }
+    now.reshape(id, stroke)
+  }
+
+  now
+}
+
+// Turns and slides a piece. If that would lose a stroke, it slides back, or else stops short.
+pub fn dragged(drawing: Drawing, ids: [StrokeId], turn: Turn, slide: Vector) -> Drawing {
+  claim is_posed(drawing, result, ids) and loses_none(drawing, result)
+
+  var move = Move(turn, slide)
+  for _ in 0..=most_slides_back {
+    if moved(drawing, ids, move) is some(now) { return now }
+    back = way_back(drawing, ids, move) else break
+    move = Move { turn, x: move.x + whole(back.x), y: move.y + whole(back.y) }
+  }
+
+  farthest_allowed(drawing, ids, share => Move(turn.times(share), slide.times(share)))
+}
+
+fn Turn.times(self, share: F64) -> Turn {
+  if self is :swing(hinge, angle) { :swing(hinge, angle * share) } else { self }
+}
+
+// The slide that would bring back the stroke that a move takes farthest out of sight.
+fn way_back(drawing: Drawing, ids: [StrokeId], move: Move) -> Vector? {
+  ways = ids.filter_map(id => {
+    was = try drawing.strokes.get(id)
+    now = try move.carry_stroke(was)
+    if stays_in_sight(was, now) { none } else { way_into_sight(now.line(), now.brush) }
+  })
+
+  ways.max_by(way => way.length())
+}
+
+// Looks between the shares 0 and 1 for the last move that's allowed. Failing that, nothing moves.
+fn farthest_allowed(drawing: Drawing, ids: [StrokeId], move_at: fn(F64) -> Move) -> Drawing {
+  var best = drawing, low = 0.0, high = 1.0
+  for _ in 0..halvings {
+    share = (low + high) / 2.0
+    if moved(drawing, ids, move_at(share)) is some(now) {
+      (best, low) = (now, share)
+    } else {
+      high = share
+    }
+  }
+
+  best
+}
