@@ -1,8 +1,8 @@
 // A piece is the gathered strokes and the details drawn on them. It moves as one.
 import ./drawing { Drawing, StrokeId }
 import ./sight { has_ink_on_paper, stays_in_sight, way_into_sight }
-import ./stroke { Coordinate, Point, Stroke }
-import ./vector { Vector }
+import ./stroke { Coordinate, Point, Stroke, paper_width }
+import ./vector { Vector, blend }
 
 // Sliding one stroke back onto the paper may push another off, and then it can go on for ever.
 const most_slides_back = 6
@@ -31,7 +31,7 @@ pub fn is_detail(drawing: Drawing, id: StrokeId, host: StrokeId) -> Bool {
     and detail.points.all(point => under.gap_to(point.vector()) <= 0.0)
 }
 
-pub type Turn = straight | swing(hinge: Vector, angle: F64)
+pub type Turn = straight | swing(hinge: Vector, angle: F64) | mirror
 
 // A turn, and then a slide by whole steps of the grid.
 data Move { turn: Turn, x: Int, y: Int }
@@ -46,6 +46,7 @@ fn whole(number: F64) -> Int { number.round().to_int_clamped(-1_000_000, 1_000_0
 fn Move.carry(self, point: Point) -> Point? {
   (x, y): (Int, Int) = match @turn {
     :straight => (point.x, point.y)
+    :mirror => (-point.x, point.y)
     :swing(hinge, angle) => {
       swung = hinge.plus(point.vector().minus(hinge).turned(angle))
       (whole(swung.x), whole(swung.y))
@@ -114,6 +115,22 @@ pub fn dragged(drawing: Drawing, ids: [StrokeId], turn: Turn, slide: Vector) -> 
   }
 
   farthest_allowed(drawing, ids, share => Move(turn.times(share), slide.times(share)))
+}
+
+// Mirrors a piece about the line halfway between its leftmost and rightmost points.
+pub fn turned_round(drawing: Drawing, ids: [StrokeId]) -> Drawing {
+  claim is_posed(drawing, result, ids) and loses_none(drawing, result)
+
+  points = ids.filter_map(id => drawing.strokes.get(id)).flat_map(stroke => stroke.points)
+  left = points.min_by(point => point.x) else return drawing
+  right = points.max_by(point => point.x) else return drawing
+  both_sides = left.x + right.x
+  if moved(drawing, ids, Move { turn: :mirror, x: both_sides, y: 0 }) is some(now) { return now }
+
+  // Mirroring about the paper's own middle would lose no ink, so the piece slides that way.
+  farthest_allowed(drawing, ids, share => {
+    Move(:mirror, Vector { x: blend(F64(paper_width), F64(both_sides), share) })
+  })
 }
 
 fn Turn.times(self, share: F64) -> Turn {

@@ -109,3 +109,23 @@ test "away from the edge, the held stroke lands just where it would have alone" 
   to = at(target.0, target.1).plus(Vector { x: 0.25, y: 0.25 })
   expect posed(strokes, [0, 1], from, to)[1] == posed(strokes, [], from, to)[1]
 }
+
+test "a piece that's turned round slides back if it would leave a stroke off the paper" {
+  strokes = [through([(900, 100), (1500, 100)]), through([(1050, 400)])]
+  expect turned_round(Drawing(strokes), [0, 1]).strokes.values()
+    == [through([(1370, 100), (770, 100)]), through([(1220, 400)])]
+}
+
+test "turning round mirrors a piece exactly, and takes none of its strokes off the paper" (
+  sketches: List<(Bool, Sketch)>,
+) {
+  strokes = sketched(sketches.map(sketch => sketch.1))
+  ids = List.filled_by(strokes.size, id => id).filter(id => sketches[id].0)
+  after = turned_round(Drawing(strokes), ids).strokes.values()
+  expect_moved_as_one(strokes, after, ids, 0.0)
+
+  (was, now) = (ids.flat_map(id => strokes[id].points), ids.flat_map(id => after[id].points))
+  for at, point in was {
+    expect now[at].y == point.y and now[at].x + point.x == now[0].x + was[0].x
+  }
+}

@@ -1,9 +1,10 @@
 // The tool that's in hand, and what the pointer is doing with it.
 import widgets/toasts
-import ../rules/drawing { Drawing }
+import ../rules/drawing { Drawing, StrokeId }
 import ../rules/gesture { Effect, Gesture }
 import ../rules/grip { Grip }
 import ../rules/mark { Mark }
+import ../rules/piece { piece_of, turned_round }
 import ../rules/stroke { Brush, Material, Point, Stroke }
 import ../rules/vector { Line, Vector }
 import ./flipbook
@@ -83,6 +84,17 @@ pub fn trace_all() {
   @tool = :pose
 }
 
+pub fn turn_round() {
+  piece = piece_of(flipbook.drawing, gathering.ids)
+  put_and_hold(turned_round(flipbook.drawing, piece), copy gathering.ids)
+}
+
+// Any change to the book lets go of what's gathered, so this takes hold again afterward.
+fn put_and_hold(drawing: Drawing, ids: Set<StrokeId>) {
+  flipbook.put_drawing(drawing)
+  gathering.hold(ids)
+}
+
 pub fn put_down(pointer: Int, spot: Vector, wobble: F64) {
   if player.is_playing { return player.stop() }
 
@@ -120,10 +132,7 @@ pub fn move_to(pointer: Int, spot: Vector) {
 
 pub fn lift(pointer: Int) {
   if is_pressing(pointer) and @press.take() is some(press) {
-    // Any change to the book lets go of what's gathered, so this takes hold again afterward.
-    ids = press.gesture.gathers(gathering.ids)
-    flipbook.put_drawing(press.gesture.outcome())
-    gathering.hold(ids)
+    put_and_hold(press.gesture.outcome(), press.gesture.gathers(gathering.ids))
   }
 }
 

@@ -1,7 +1,9 @@
 import test_tabs { BrowserTab, css, open_tab }
 import ../rules/sketches { shifted, statue, through }
+import ../rules/stroke { Point, Stroke }
 import ../visitor {
-  drag, gathered, paths, paths_of, point, press_along, statue_loop, traced_statue,
+  drag, expect_own_numbers, gathered, paths, paths_of, point, press_along, rows_by_hand,
+  statue_loop, traced_statue,
 }
 
 with test_tabs
@@ -174,4 +176,35 @@ test "tapped strokes move with their details, until another tool is chosen" {
   drag(tab, [(270, 95), (370, 95)])
   expect paths(tab)
     == paths_of(statue[..1] + shifted(raised[..2], 100, 0) + raised[2..] + statue[4..])
+}
+
+test "a statue turns round and back, and each stroke keeps its partner" {
+  tab = traced_statue()
+  expect tab.is_disabled("Turn it round")
+  drag(tab, statue_loop)
+  tab.click("Turn it round")
+  turned = paths_of(
+    statue[..6].map(stroke => {
+      Stroke { ..stroke, points: stroke.points.map(point => Point { ..point, x: 700 - point.x }) }
+    }) + [statue[6]]
+  )
+
+  expect paths(tab) == turned and turned[3] == "M370,310L370,310 220,310"
+  expect_own_numbers(tab, 1, 13)
+  tab.click("Turn it round")
+  expect paths(tab) == paths_of(statue) and gathered(tab) == whole_statue
+  tab.press("escape")
+  expect tab.is_disabled("Turn it round")
+  tab.click("Undo")
+  expect paths(tab) == turned
+}
+
+test "a face turns round with its head, and a pairing made by hand stays" {
+  tab = traced_statue()
+  click_all(tab, ["Fix pairings", "Stroke 3 on page 1", "Stroke 4 on page 13", "Done"])
+  drag(tab, [(270, 195)])
+  tab.click("Turn it round")
+  expect paths(tab)[1..3] == ["M315,195L315,195", "M300,185L300,185 300,195"]
+  tab.click("Fix pairings")
+  expect rows_by_hand(tab) == ["3@1, 4@13"]
 }

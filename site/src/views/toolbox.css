@@ -19,6 +19,7 @@ legend {
 }
 
 .choices { display: grid; grid-template-columns: 1fr 1fr; gap: 6px; }
+.helpers { display: grid; gap: 6px; }
 
 .choice {
   flex-direction: column;
@@ -39,6 +40,7 @@ legend {
 @media (max-width: 900px) {
   .toolbox { order: 1; width: auto; gap: 6px; }
   .choices { grid-template-columns: repeat(4, 1fr); }
+  .helpers { grid-template-columns: 1fr 1fr; }
   .swatches { grid-template-columns: repeat(6, 1fr); }
   legend { position: absolute; opacity: 0; pointer-events: none; }
 }

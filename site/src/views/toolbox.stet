@@ -3,6 +3,7 @@ import ../rules/mark { Mark }
 import ../rules/stroke { Brush, Material, Point, Stroke }
 import ../state/easel { Tool }
 import ../state/flipbook
+import ../state/gathering
 import ../state/player
 import ./ink { InkMark, paint }
 
@@ -14,12 +15,17 @@ pub view Toolbox() {
         for tool in Tool.all { <ToolButton tool={tool}/> }
       </div>
     </fieldset>
-    <button
-      disabled={player.is_playing or flipbook.guide.strokes.is_empty()}
-      on.click={easel.trace_all()}
-    >
-      <Icon name={icons.layers_2}/>"Trace it all"
-    </button>
+    <div class="helpers">
+      <button
+        disabled={player.is_playing or flipbook.guide.strokes.is_empty()}
+        on.click={easel.trace_all()}
+      >
+        <Icon name={icons.layers_2}/>"Trace it all"
+      </button>
+      <button disabled={gathering.ids.is_empty()} on.click={easel.turn_round()}>
+        <Icon name={icons.flip_horizontal_2}/>"Turn it round"
+      </button>
+    </div>
     <fieldset>
       <legend>"Brush"</legend>
       <div class="choices">
