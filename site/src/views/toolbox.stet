@@ -23,7 +23,7 @@ pub view Toolbox() {
         <Icon name={icons.layers_2}/>"Trace it all"
       </button>
       <button disabled={gathering.ids.is_empty()} on.click={easel.turn_round()}>
-        <Icon name={icons.flip_horizontal_2}/>"Turn it round"
+        <Icon name={icons.flip_vertical_2}/>"Turn it round"
       </button>
     </div>
     <fieldset>
