@@ -1,5 +1,5 @@
 import test_tabs { TabStorageArea, css, open_tab, wait }
-import ../visitor { counter, drag, open_with, rolling_ball }
+import ../visitor { counter, drag, open_with, rolling_ball, statue_loop, traced_statue }
 
 with test_tabs
 
@@ -50,6 +50,17 @@ test "the guard talks a beginner through the first two drawings" {
   expect tab.has_text(remark, "Draw it again")
   drag(tab, [(400, 300)])
   expect tab.has_text(remark, "Sneak past the guard")
+}
+
+test "the guard and the help teach gathering" {
+  tab = traced_statue()
+  expect tab.has_text(css("#remark"), "draw a loop round them")
+  drag(tab, statue_loop)
+  expect tab.has_text(css("#remark"), "move them all")
+  tab.resize(390, 740)
+  tab.click("How it works")
+  expect 0.0 < tab.bounding_box(css("b", text: "Gather strokes")).y < 400.0
+  expect tab.is_visible("Gather strokes") and tab.is_visible("Let go of gathered strokes")
 }
 
 test "the guard says so if what was saved can't be read" {

@@ -1,6 +1,7 @@
 // What the guard says, which is usually what to do next.
 import ../state/easel { Tool }
 import ../state/flipbook
+import ../state/gathering
 import ../state/player
 
 const suspicions: List<Text> = [
@@ -27,6 +28,8 @@ live advice: Text = if flipbook.is_unreadable {
   "Nobody drew this page! If a stroke goes the wrong way, press “Fix pairings”."
 } else if flipbook.drawing.strokes.is_empty() and flipbook.guide.strokes.is_empty() {
   "Draw me a statue, with one stroke for each limb. A tap of the Body brush makes a fine head."
+} else if not gathering.ids.is_empty() {
+  "Drag any pink stroke to move them all, or press “Turn it round”. Tap a stroke to add or drop it, or bare paper to let go."
 } else if easel.tool != :draw {
   tool_advice(easel.tool, not flipbook.guide.strokes.is_empty())
 } else if flipbook.drawing.strokes.size < flipbook.guide.strokes.size
@@ -41,6 +44,6 @@ live advice: Text = if flipbook.is_unreadable {
 table tool_advice(tool: Tool, has_guide: Bool) -> Str {
   :trace | true  => "Touch a faint stroke to copy it exactly. That's how to keep a plinth still."
   :trace | false => "There's nothing to trace here. The guide is the drawing before this one."
-  :pose  | _     => "Drag the end of a stroke to swing it, or its middle to slide it."
+  :pose  | _     => "Drag a stroke's end to swing it, or its middle to slide it. To gather several, draw a loop round them or tap each."
   _      | _     => "Touch a stroke to rub it out."
 }
