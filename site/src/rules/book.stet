@@ -1,6 +1,6 @@
 // A flipbook is its key drawings, each on a page of its own, and the pairings made by hand.
 import json { Json }
-import ./drawing { Drawing, Origin }
+import ./drawing { Drawing, Origin, StrokeId }
 import ./pairing { Link, Pairing }
 
 pub const most_pages = 999
@@ -81,9 +81,17 @@ pub fn Book.from_json(text: Str) -> Book? {
 }
 
 fn Book.origins(self) -> Set<Origin> {
+  claim every _, key in @keys {
+    every _, origin in key.drawing.origins { result.has(origin) }
+  }
+
   var origins = Set<Origin>()
   for _, key in @keys {
-    for _, origin in key.drawing.origins { origins.add(origin) }
+    invariant every page, done in @keys {
+      _rest.has(page) or every _, origin in done.drawing.origins { origins.has(origin) }
+    }
+
+    origins.extend(key.drawing.origins.values())
   }
 
   origins
@@ -180,6 +188,9 @@ pub spec fn Book.is_in_force(self, from: PageNumber, to: PageNumber, link: Link)
 
 pub fn Book.put_drawing(edit self, page: PageNumber, drawing: Drawing) {
   claim @is_key(page) and identical(@drawing_or_blank(page).strokes, drawing.strokes)
+  claim every id: StrokeId {
+    @drawing_or_blank(page).has_issued(id) == drawing.has_issued(id)
+  }
 
   // A stroke that has an origin keeps it, and one that's drawn afresh is the same as no other.
   claim every id, origin in drawing.origins { @drawing_or_blank(page).origins.get(id) == origin }

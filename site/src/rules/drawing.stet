@@ -19,7 +19,10 @@ pub type Drawing {
 }
   claim every id, _ in @origins { @strokes.has(id) }
   // No drawing holds the same stroke twice.
-  claim are_all_different(@origins)
+  // allow(slow-guard): matching a drawing compares every two strokes too, and far more slowly.
+  claim every id, origin in @origins {
+    every other, rival in @origins { id == other or origin != rival }
+  }
 
   // An id is never used again, so a new stroke can't inherit an erased one's pairing.
   claim every id, _ in @strokes { id < @next_id }
@@ -29,17 +32,6 @@ pub type Drawing {
   }
 
 pub Drawing is Json
-
-// This runs on each drawing that's read, so it doesn't compare every two strokes.
-fn are_all_different(origins: Map<StrokeId, Origin>) -> Bool {
-  claim result == every id, origin in origins {
-    every other, rival in origins { id == other or origin != rival }
-  }
-
-  var holders = Map<Origin, StrokeId>()
-  for id, origin in origins { holders[origin] = id }
-  origins.all((id, origin) => holders.get(origin) == id)
-}
 
 pub fn Drawing.new(strokes: [Stroke] = []) -> Drawing {
   claim result.strokes.values() == strokes
@@ -63,7 +55,7 @@ pub fn Drawing.add(edit self, stroke: Stroke) {
 
 // Gives each stroke that has no origin one that isn't taken.
 pub fn Drawing.give_origins(edit self, edit taken: Set<Origin>) {
-  claim identical(@strokes, old @strokes)
+  claim identical(@strokes, old @strokes) and @next_id == old @next_id
   claim every id, origin in old @origins { @origins.get(id) == origin }
   claim every id, _ in @strokes {
     @origins.get(id) is some(origin)
@@ -73,8 +65,21 @@ pub fn Drawing.give_origins(edit self, edit taken: Set<Origin>) {
 
   claim every origin in old taken { taken.has(origin) }
 
-  for _, origin in @origins { taken.add(origin) }
+  taken.extend(@origins.values())
   for id, _ in @strokes {
+    invariant every origin in old taken { taken.has(origin) }
+    invariant every own, origin in old @origins { @origins.get(own) == origin }
+    invariant every own, _ in @strokes { _rest.has(own) or @origins.has(own) }
+    invariant every own, origin in @origins {
+      @strokes.has(own)
+        and taken.has(origin)
+        and (old @origins.has(own) or not old taken.has(origin))
+    }
+
+    invariant every own, origin in @origins {
+      every other, rival in @origins { own == other or origin != rival }
+    }
+
     if @origins.has(id) { continue }
     var origin: Origin = taken.size
     while taken.has(origin) { origin += 1 }
@@ -90,29 +95,51 @@ pub fn Drawing.trace(edit self, guide: Drawing, ids: Set<StrokeId>) {
   }
 
   claim @strokes.values().starts_with(old @strokes.values())
-  claim every id, stroke in guide.strokes {
+  claim every id, _ in guide.strokes {
     if ids.has(id) and not (old self).holds(guide, id) {
-      any own, added in @strokes {
-        added == stroke and @origins.get(own) == guide.origins.get(id)
-      }
+      any own, _ in @strokes { @is_tracing(own, guide, id) }
     }
   }
 
-  claim every own, added in @strokes {
-    old @strokes.has(own) or any id, stroke in guide.strokes {
-      ids.has(id)
-        and not (old self).holds(guide, id)
-        and stroke == added
-        and @origins.get(own) == guide.origins.get(id)
+  claim every own, _ in @strokes {
+    old @strokes.has(own) or any id, _ in guide.strokes {
+      ids.has(id) and not (old self).holds(guide, id) and @is_tracing(own, guide, id)
     }
   }
 
-  fresh = guide.strokes.keys().filter(id => ids.has(id) and not @holds(guide, id))
-  for id in fresh {
+  fresh = guide.strokes.filter((id, _) => ids.has(id) and not @holds(guide, id))
+  prove every id, _ in fresh {
+    every _, origin in @origins { guide.origins.get(id) != origin }
+  }
+
+  for id, stroke in fresh {
+    invariant every own, earlier in old @strokes {
+      @strokes.get(own) == earlier and @origins.get(own) == old @origins.get(own)
+    }
+
+    invariant @strokes.values().starts_with(old @strokes.values())
+    invariant every waiting, _ in _rest {
+      every _, origin in @origins { guide.origins.get(waiting) != origin }
+    }
+
+    invariant every done, _ in fresh {
+      _rest.has(done) or any own, _ in @strokes { @is_tracing(own, guide, done) }
+    }
+
+    invariant every own, _ in @strokes {
+      old @strokes.has(own) or any done, _ in fresh { @is_tracing(own, guide, done) }
+    }
+
     own = @next_id
-    @add(guide.strokes[id])
+    @add(stroke)
     if guide.origins.get(id) is some(origin) { @origins[own] = origin }
+    prove @is_tracing(own, guide, id)
   }
+}
+
+// One of its strokes is an exact copy of one of the guide's, and is the same stroke.
+spec fn Drawing.is_tracing(self, own: StrokeId, guide: Drawing, id: StrokeId) -> Bool {
+  @strokes.get(own) == guide.strokes.get(id) and @origins.get(own) == guide.origins.get(id)
 }
 
 // Whether a guide's stroke is here, posed or not. An exact copy counts too, since that's all that
@@ -124,6 +151,16 @@ fn Drawing.holds(self, guide: Drawing, id: StrokeId) -> Bool {
 }
 
 fn Drawing.has_origin(self, origin: Origin?) -> Bool { @origins.any((_, own) => own == origin) }
+
+pub fn Drawing.stroke_from(self, origin: Origin) -> StrokeId? {
+  claim every id: StrokeId { (result == id) == (@origins.get(id) == origin) }
+
+  for id, own in @origins {
+    if own == origin { return id }
+  }
+
+  none
+}
 
 pub fn Drawing.erase(edit self, id: StrokeId) {
   claim not @strokes.has(id)

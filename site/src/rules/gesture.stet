@@ -77,6 +77,11 @@ pub fn Gesture.outcome(self) -> Drawing {
       or (@effect is :erase(ids) and ids.has(id))
   }
 
+  // A stroke that isn't erased stays the same stroke.
+  claim every id, origin in @before.origins {
+    result.origins.get(id) == origin or not result.strokes.has(id)
+  }
+
   // The pile keeps its order, and new strokes go on top.
   claim match @effect {
     :draw(stroke) => result.strokes.values() == @before.strokes.values() + [stroke]
@@ -121,6 +126,7 @@ pub fn Gesture.gathers(self, gathered: Set<StrokeId>) -> Set<StrokeId> {
 fn erase_all(edit drawing: Drawing, ids: [StrokeId]) {
   claim drawing.strokes.keys() == old drawing.strokes.keys().filter(id => not ids.has(id))
   claim every id, stroke in old drawing.strokes { ids.has(id) or drawing.strokes.get(id) == stroke }
+  claim every id, _ in drawing.strokes { drawing.origins.get(id) == old drawing.origins.get(id) }
 
   spec pile = drawing.strokes.keys()
   for at, id in ids {

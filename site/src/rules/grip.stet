@@ -1,7 +1,7 @@
 // A stroke that's being posed. Held near an end, it swings about the other end. Held anywhere
 // else, it slides.
 import ./drawing { Drawing, StrokeId }
-import ./piece { dragged, is_detail, is_posed, loses_none, piece_of }
+import ./piece { dragged, is_detail, is_posed, keeps_distances, loses_none, moves_as_one, piece_of }
 import ./sight { on_paper, way_into_sight }
 import ./stroke { Stroke }
 import ./vector { Vector, unwind }
@@ -41,7 +41,13 @@ fn hinge_of(stroke: Stroke, spot: Vector) -> Vector? {
 
 pub fn Grip.pull(self, edit drawing: Drawing, spot: Vector) {
   claim is_posed(old drawing, drawing, @ids)
-  claim if @is_piece { loses_none(old drawing, drawing) }
+
+  // A piece moves as one, and only a swing can change its shape, by rounding to the grid.
+  claim if @is_piece {
+    moves_as_one(old drawing, drawing, @ids)
+      and loses_none(old drawing, drawing)
+      and (@hinge is not none or keeps_distances(old drawing, drawing, @ids))
+  }
 
   target = on_paper(spot)
   if @is_piece {

@@ -241,9 +241,17 @@ fn remembered(earlier: Drawing, later: Drawing) -> Pairing {
 
   var pairing = Pairing()
   for from, origin in earlier.origins {
-    for to, other in later.origins {
-      if origin == other { pairing.offer(Link { from, to }) }
+    invariant every link: Link {
+      pairing.links.has(link)
+        == (link.is_remembered(earlier, later) and link.from is some(id) and not _rest.has(id))
     }
+
+    to = later.stroke_from(origin) else continue
+
+    // Neither drawing holds a stroke twice, so both of these are free.
+    prove every link in pairing.links { link.from != from and link.to != to }
+    pairing.offer(Link { from, to })
+    prove pairing.links.has(Link { from, to })
   }
 
   pairing

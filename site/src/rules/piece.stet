@@ -33,14 +33,18 @@ pub fn is_detail(drawing: Drawing, id: StrokeId, host: StrokeId) -> Bool {
 
 pub type Turn = straight | swing(hinge: Vector, angle: F64) | mirror
 
+// This is far more than the grid is wide, so a move that's cut down to it still isn't allowed.
+const most_steps = 1_000_000
+type Steps = Int where -most_steps <= it <= most_steps
+
 // A turn, and then a slide by whole steps of the grid.
-data Move { turn: Turn, x: Int, y: Int }
+data Move { turn: Turn, x: Steps, y: Steps }
 
 fn Move.new(turn: Turn, slide: Vector) -> Move {
   Move { turn, x: whole(slide.x), y: whole(slide.y) }
 }
 
-fn whole(number: F64) -> Int { number.round().to_int_clamped(-1_000_000, 1_000_000) }
+fn whole(number: F64) -> Steps { number.round().to_int_clamped(-most_steps, most_steps) }
 
 // It's none if the point would leave the grid, where holding it back would squash the piece.
 fn Move.carry(self, point: Point) -> Point? {
@@ -88,9 +92,46 @@ pub spec fn loses_none(was: Drawing, now: Drawing) -> Bool {
   }
 }
 
+// One move took every point of every stroke of the piece to where it is now.
+spec fn is_carried(was: Drawing, now: Drawing, ids: [StrokeId], move: Move) -> Bool {
+  every id, before in was.strokes {
+    not ids.has(id) or (now.strokes.get(id) is some(after) and move.carries(before, after))
+  }
+}
+
+pub spec fn moves_as_one(was: Drawing, now: Drawing, ids: [StrokeId]) -> Bool {
+  any move: Move { is_carried(was, now, ids, move) }
+}
+
+// Any two points of the piece are exactly as far apart as they were.
+pub spec fn keeps_distances(was: Drawing, now: Drawing, ids: [StrokeId]) -> Bool {
+  every one, first in was.strokes {
+    every other, second in was.strokes {
+      if ids.has(one) and ids.has(other) {
+        every i, from in first.points {
+          every j, to in second.points {
+            point_of(now, one, i) is some(start)
+              and point_of(now, other, j) is some(end)
+              and (start.x - end.x).abs() == (from.x - to.x).abs()
+              and start.y - end.y == from.y - to.y
+          }
+        }
+      }
+    }
+  }
+}
+
+spec fn point_of(drawing: Drawing, id: StrokeId, at: Int) -> Point? {
+  (try drawing.strokes.get(id)).points.get(at)
+}
+
 // The drawing after a move, or none if that would squash the piece or lose one of its strokes.
 fn moved(drawing: Drawing, ids: [StrokeId], move: Move) -> Drawing? {
   claim if result is some(now) { is_posed(drawing, now, ids) and loses_none(drawing, now) }
+  claim if result is some(now) { is_carried(drawing, now, ids, move) }
+  claim if result is some(now) and move.turn is not :swing(_, _) {
+    keeps_distances(drawing, now, ids)
+  }
 
   var now = drawing
   for id in ids {
@@ -106,12 +147,14 @@ fn moved(drawing: Drawing, ids: [StrokeId], move: Move) -> Drawing? {
 // Turns and slides a piece. If that would lose a stroke, it slides back, or else stops short.
 pub fn dragged(drawing: Drawing, ids: [StrokeId], turn: Turn, slide: Vector) -> Drawing {
   claim is_posed(drawing, result, ids) and loses_none(drawing, result)
+  claim moves_as_one(drawing, result, ids)
+  claim if turn is :straight { keeps_distances(drawing, result, ids) }
 
   var move = Move(turn, slide)
   for _ in 0..=most_slides_back {
     if moved(drawing, ids, move) is some(now) { return now }
     back = way_back(drawing, ids, move) else break
-    move = Move { turn, x: move.x + whole(back.x), y: move.y + whole(back.y) }
+    move = Move(turn, back.plus(Vector { x: F64(move.x), y: F64(move.y) }))
   }
 
   farthest_allowed(drawing, ids, share => Move(turn.times(share), slide.times(share)))
@@ -120,6 +163,7 @@ pub fn dragged(drawing: Drawing, ids: [StrokeId], turn: Turn, slide: Vector) -> 
 // Mirrors a piece about the line halfway between its leftmost and rightmost points.
 pub fn turned_round(drawing: Drawing, ids: [StrokeId]) -> Drawing {
   claim is_posed(drawing, result, ids) and loses_none(drawing, result)
+  claim keeps_distances(drawing, result, ids)
 
   points = ids.filter_map(id => drawing.strokes.get(id)).flat_map(stroke => stroke.points)
   left = points.min_by(point => point.x) else return drawing
@@ -150,8 +194,13 @@ fn way_back(drawing: Drawing, ids: [StrokeId], move: Move) -> Vector? {
 
 // Looks between the shares 0 and 1 for the last move that's allowed. Failing that, nothing moves.
 fn farthest_allowed(drawing: Drawing, ids: [StrokeId], move_at: fn(F64) -> Move) -> Drawing {
+  claim moves_as_one(drawing, result, ids)
+
   var best = drawing, low = 0.0, high = 1.0
+  prove is_carried(drawing, drawing, ids, Move { turn: :straight, x: 0, y: 0 })
   for _ in 0..halvings {
+    invariant moves_as_one(drawing, best, ids)
+
     share = (low + high) / 2.0
     if moved(drawing, ids, move_at(share)) is some(now) {
       (best, low) = (now, share)

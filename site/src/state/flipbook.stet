@@ -15,13 +15,13 @@ import ./shelf
 data Bookmarks { made_on: PageNumber = 1, changed_on: PageNumber = 1 }
 data Version { book: Book, bookmarks: Bookmarks }
 
-pub const sample_book = Book(sample_drawings())
+pub live sample_book = Book(sample_drawings())
 
 var area = shelf.prepare()
 
 live saved = storage.slot(
   shelf.key,
-  sample_book,
+  @sample_book,
   from_text: Book.from_json,
   area: @area,
   on.outside_change: follow_other_tab(),
@@ -39,7 +39,7 @@ var turned_to: PageNumber = 1
 pub var revision = 0
 
 pub live book = @saved.value
-pub live is_sample = @book == sample_book
+pub live is_sample = @book == @sample_book
 pub live is_unreadable = @saved.is_unreadable
 pub live key_pages = @book.key_pages()
 pub live last_key = @key_pages.last() else 1
