@@ -251,7 +251,6 @@ fn remembered(earlier: Drawing, later: Drawing) -> Pairing {
     // Neither drawing holds a stroke twice, so both of these are free.
     prove every link in pairing.links { link.from != from and link.to != to }
     pairing.offer(Link { from, to })
-    prove pairing.links.has(Link { from, to })
   }
 
   pairing

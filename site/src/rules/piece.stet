@@ -197,8 +197,11 @@ fn farthest_allowed(drawing: Drawing, ids: [StrokeId], move_at: fn(F64) -> Move)
   claim moves_as_one(drawing, result, ids)
 
   var best = drawing, low = 0.0, high = 1.0
+
+  // Staying put is a move too.
   prove is_carried(drawing, drawing, ids, Move { turn: :straight, x: 0, y: 0 })
   for _ in 0..halvings {
+    // Each try starts from the drawing as it was, so rounding never adds up.
     invariant moves_as_one(drawing, best, ids)
 
     share = (low + high) / 2.0
