@@ -129,3 +129,15 @@ test "turning round mirrors a piece exactly, and takes none of its strokes off t
     expect now[at].y == point.y and now[at].x + point.x == now[0].x + was[0].x
   }
 }
+
+test "a stroke that only grazes the paper's corner isn't dragged off it" {
+  strokes = [through([(-99, 8), (9, 899)], brush: :line), through([(1, 0)], brush: :body)]
+  after = posed(strokes, [0, 1], at(1, 0), at(0, 0))
+  expect shows_ink(strokes[0]) and shows_ink(after[0])
+}
+
+test "a piece turns round though one of its strokes only grazes the paper's corner" {
+  strokes = [through([(0, 893), (-87, 3)], brush: :slim), through([(1287, 0)], brush: :line)]
+  expect turned_round(Drawing(strokes), [0, 1]).strokes.values()
+    == [through([(1200, 893), (1287, 3)], brush: :slim), through([(-87, 0)], brush: :line)]
+}
