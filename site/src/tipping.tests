@@ -1,0 +1,165 @@
+// A traced statue is tipped over, and the pages between are read back.
+import test_tabs { BrowserTab, css, open_tab }
+import ./rules/sketches { at, through }
+import ./rules/stroke { Stroke }
+import ./rules/vector { Line, Vector }
+import ./visitor { drag, open_with, paths, rows_by_hand }
+
+with test_tabs
+
+// A torso, a head, a hat brim, an arm, an upper arm, a forearm and two legs.
+const hatted_statue: List<Stroke> = [
+  through([(600, 290), (600, 430)], brush: :body),
+  through([(600, 185)], brush: :body),
+  through([(530, 135), (670, 135)], brush: :slim),
+  through([(565, 295), (460, 425)]),
+  through([(635, 295), (690, 365)]),
+  through([(690, 365), (740, 435)]),
+  through([(580, 455), (500, 625)]),
+  through([(620, 455), (700, 625)]),
+]
+
+fn trace_and_gather(tab: BrowserTab) {
+  for target in ["Turn the page", "Trace it all"] { tab.click(target) }
+  drag(tab, [(200, 50), (1000, 50), (1000, 750), (200, 750)])
+}
+
+fn tip(tab: BrowserTab) { drag(tab, [(600, 290), (740, 430)]) }
+
+fn tipped_statue() -> BrowserTab {
+  tab = open_with([hatted_statue])
+  trace_and_gather(tab)
+  tip(tab)
+  tab
+}
+
+fn flip_to(tab: BrowserTab, page: Int) { tab.type("Flip through the pages", "{page}") }
+
+fn make_key_on(tab: BrowserTab, page: Int) {
+  flip_to(tab, page)
+  tab.click("Make it a key drawing")
+}
+
+// A stroke of the open page, counting up the pile from 1.
+fn line_of(tab: BrowserTab, number: Int) -> Line {
+  paths(tab)[number - 1].cut('L').1.map(spots => spots.split(' ').list().map(read_spot))
+    else panic("a path has steps")
+}
+
+fn read_spot(text: Str) -> Vector {
+  (x, y) = text.cut(',')
+  Vector {
+    x: x.to_float() else panic("a spot has an x"),
+    y: y?.to_float() else panic("a spot has a y"),
+  }
+}
+
+fn has_end_at(line: Line, spot: (Int, Int)) -> Bool {
+  [line[0], line[line.size - 1]].any(end => end.distance(at(spot.0, spot.1)) <= 5.0)
+}
+
+fn expect_ends(tab: BrowserTab, number: Int, one: (Int, Int), other: (Int, Int)) {
+  line = line_of(tab, number)
+  expect has_end_at(line, one) and has_end_at(line, other)
+}
+
+fn expect_leaning(tab: BrowserTab, page: Int) {
+  flip_to(tab, page)
+  expect_ends(tab, 1, (699, 331), (600, 430))
+  expect_ends(tab, 2, (773, 257), (773, 257))
+  expect_ends(tab, 4, (671, 310), (505, 327))
+  expect_ends(tab, 5, (720, 359), (710, 448))
+  expect_ends(tab, 6, (710, 448), (695, 533))
+  expect_ends(tab, 7, (568, 434), (391, 497))
+  expect_ends(tab, 8, (596, 462), (533, 639))
+  brim = line_of(tab, 3)
+  slope = brim[brim.size - 1].minus(brim[0])
+  expect (slope.y / slope.x).is_near(1.0, 0.01)
+}
+
+test "a statue that's tipped over leans in one piece, and still does after a reload and in a copy" {
+  tab = tipped_statue()
+  expect paths(tab)[3] == "M735,395L735,395 605,290"
+  expect_leaning(tab, 7)
+  tab.reload()
+  expect_leaning(tab, 7)
+
+  for target in ["File", "Save a copy"] { tab.click(target) }
+  friend = open_tab("/", browser: "friend")
+  friend.add_file("statues.json", "application/json", tab.downloads()[0].text().bytes)
+  friend.type("Saved copy", "statues.json")
+  expect_leaning(friend, 7)
+}
+
+test "a tipped statue gets up in one piece when its drawings trade places" {
+  tab = tipped_statue()
+  tab.click("Key drawing on page 1")
+  tab.type("Move to page", "25")
+  tab.click("Move")
+  expect_leaning(tab, 19)
+}
+
+test "a statue falls in one piece through a made key, and by hand once that's torn out" {
+  tab = tipped_statue()
+  make_key_on(tab, 3)
+  flip_to(tab, 8)
+  expect_ends(tab, 4, (678, 314), (511, 322))
+  expect_ends(tab, 5, (724, 366), (708, 454))
+
+  for target in ["Key drawing on page 3", "Tear out", "Fix pairings"] { tab.click(target) }
+  expect rows_by_hand(tab).size == 8
+  tab.click("Done")
+  expect_leaning(tab, 7)
+}
+
+test "a level brim doesn't spin when its statue turns round" {
+  tab = open_with([hatted_statue])
+  trace_and_gather(tab)
+  tab.click("Turn it round")
+  flip_to(tab, 7)
+  expect_ends(tab, 3, (530, 135), (670, 135))
+}
+
+test "a statue that was turned round, and then traced, falls in one piece" {
+  tab = open_with([hatted_statue])
+  trace_and_gather(tab)
+  tab.click("Turn it round")
+  trace_and_gather(tab)
+  tip(tab)
+  flip_to(tab, 19)
+  expect_ends(tab, 4, (720, 359), (703, 525))
+  expect_ends(tab, 5, (671, 310), (582, 320))
+  expect_ends(tab, 6, (582, 320), (497, 335))
+}
+
+fn new_book() -> BrowserTab {
+  tab = open_tab("/")
+  for target in ["Start your own", "Limb"] { tab.click(target) }
+  tab
+}
+
+test "a key that's made between two limbs that were drawn opposite ways sets neither spinning" {
+  tab = new_book()
+  drag(tab, [(300, 400), (500, 400)])
+  tab.click("Turn the page")
+  drag(tab, [(300, 200), (300, 400)])
+  make_key_on(tab, 10)
+  for page in [5, 11, 12] {
+    flip_to(tab, page)
+    expect has_end_at(line_of(tab, 1), (300, 400))
+  }
+}
+
+test "a flag that's swung on its pole keeps its corners" {
+  tab = new_book()
+  drag(tab, [(600, 430), (600, 290)])
+  tab.click("Slim")
+  drag(tab, [(600, 290), (600, 190), (700, 190), (700, 290), (600, 290)])
+  trace_and_gather(tab)
+  drag(tab, [(600, 310), (720, 430)])
+  flip_to(tab, 7)
+  flag = line_of(tab, 2)
+  for quarter, (x, y) in [(699, 331), (770, 260), (840, 331), (770, 402), (699, 331)] {
+    expect flag[quarter * (flag.size - 1) / 4].distance(at(x, y)) <= 5.0
+  }
+}
