@@ -1,5 +1,6 @@
 // A flipbook is its key drawings, each on a page of its own, and the pairings made by hand.
 import json { Json }
+import ./bearing { Bearing }
 import ./drawing { Drawing, Origin, StrokeId }
 import ./pairing { Link, Pairing }
 
@@ -20,7 +21,7 @@ const unreachable_id = Int.max_value() / 2
 type KeyDrawing { id: KeyId, drawing: Drawing, by_hand: Map<KeyId, Pairing> = Map() }
 pub KeyDrawing is Json
 
-pub type Book { keys: Map<PageNumber, KeyDrawing>, next_id: KeyId }
+pub type Book { keys: Map<PageNumber, KeyDrawing>, next_id: KeyId, has_bearings: Bool = false }
   claim every _, key in @keys { key.id < @next_id }
   // allow(slow-guard): there are no more keys than pages.
   claim every page, key in @keys {
@@ -53,7 +54,7 @@ pub fn Span.is_early(self, page: PageNumber) -> Bool { page - @from < @to - page
 pub fn Book.new(drawings: [Drawing] = []) -> Book {
   claim result.ignores_order()
 
-  var book = Book { keys: Map(), next_id: 0 }
+  var book = Book { keys: Map(), next_id: 0, has_bearings: true }
   for index, drawing in drawings { book.put_drawing(1 + index * usual_spacing, drawing) }
   book
 }
@@ -77,7 +78,24 @@ pub fn Book.from_json(text: Str) -> Book? {
   // In a book that was saved before strokes remembered, no two are the same.
   var taken = book.origins()
   for page in book.keys.keys() { book.keys[page].drawing.give_origins(edit taken) }
+
+  // One that was saved before they had bearings doesn't say which strokes were turned round.
+  if not book.has_bearings {
+    var seen = Set<Origin>()
+    for page in book.key_pages() {
+      recover_bearings(edit book.keys[page].drawing, page, edit seen)
+    }
+
+    book.has_bearings = true
+  }
+
   book
+}
+
+fn recover_bearings(edit drawing: Drawing, page: PageNumber, edit seen: Set<Origin>) {
+  for id, origin in copy drawing.origins {
+    if not seen.add(origin) { drawing.put_bearing(id, Bearing { baseline: page }) }
+  }
 }
 
 fn Book.origins(self) -> Set<Origin> {

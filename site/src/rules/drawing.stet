@@ -1,5 +1,6 @@
 // A drawing is a pile of strokes, from the bottom one up.
 import json { Json }
+import ./bearing { Bearing }
 import ./stroke { Stroke }
 import ./vector { Vector }
 
@@ -11,12 +12,15 @@ pub type StrokeId = Int
 // Strokes that share an origin are the same stroke, in whichever drawings of a book they are.
 pub type Origin = Int
 
-// A stroke that's drawn afresh has no origin until its drawing is put in a book.
+// A stroke that's drawn afresh has no origin until its drawing is put in a book. `bearings` leaves
+// out the strokes that lie as they were first drawn.
 pub type Drawing {
   pub readonly strokes: Map<StrokeId, Stroke>,
   next_id: StrokeId,
   pub readonly origins: Map<StrokeId, Origin> = Map(),
+  pub readonly bearings: Map<StrokeId, Bearing> = Map(),
 }
+  claim every id, _ in @bearings { @strokes.has(id) }
   claim every id, _ in @origins { @strokes.has(id) }
   // No drawing holds the same stroke twice.
   // allow(slow-guard): matching a drawing compares every two strokes too, and far more slowly.
@@ -51,6 +55,16 @@ pub fn Drawing.add(edit self, stroke: Stroke) {
 
   @strokes[@next_id] = stroke
   @next_id += 1
+}
+
+pub fn Drawing.bearing(self, id: StrokeId) -> Bearing { @bearings.get(id) else Bearing {} }
+
+pub fn Drawing.put_bearing(edit self, id: StrokeId, bearing: Bearing) {
+  if bearing == Bearing {} {
+    _ = @bearings.swap_remove(id)
+  } else if @strokes.has(id) {
+    @bearings[id] = bearing
+  }
 }
 
 // Gives each stroke that has no origin one that isn't taken.
@@ -133,6 +147,7 @@ pub fn Drawing.trace(edit self, guide: Drawing, ids: Set<StrokeId>) {
     own = @next_id
     @add(stroke)
     if guide.origins.get(id) is some(origin) { @origins[own] = origin }
+    @put_bearing(own, guide.bearing(id))
     prove @is_tracing(own, guide, id)
   }
 }
@@ -170,9 +185,11 @@ pub fn Drawing.erase(edit self, id: StrokeId) {
 
   @strokes.retain((other, _) => other != id)
   _ = @origins.swap_remove(id)
+  _ = @bearings.swap_remove(id)
 }
 
-// Puts a stroke in another's place. It keeps that one's id, and so its pairings and its origin.
+// Puts a stroke in another's place. It keeps that one's id, and so its pairings, origin and
+// bearing.
 pub fn Drawing.reshape(edit self, id: StrokeId, stroke: Stroke) {
   claim @strokes.keys() == old @strokes.keys() and identical(@origins, old @origins)
   claim every other, earlier in old @strokes {

@@ -23,9 +23,11 @@ const most_for_uprooting_loop = 200.0
 // A stroke shorter than this is mostly a dot, so its shape and direction say little.
 const dot_length = 50.0
 
+type Shift = Int where 0 <= it < outline_steps
+
 // How to read the later stroke, so that it runs the way that the earlier one does. A loop may also
 // have been begun at another place, which is `shift` steps of its outline further on.
-pub data Reading { is_reversed: Bool = false, shift: Int = 0 }
+pub data Reading { is_reversed: Bool = false, shift: Shift = 0 }
 
 // The line as it's read, in `steps` equal steps.
 pub fn Reading.follow(self, line: Line, steps: Int) -> Line {
@@ -36,6 +38,20 @@ pub fn Reading.follow(self, line: Line, steps: Int) -> Line {
 fn Reading.index(self, step: Int, steps: Int) -> Int {
   along = if @is_reversed { steps - step } else { step }
   if @shift == 0 { along } else { (along + @shift * steps / outline_steps) % steps }
+}
+
+// If this reading fits a second stroke to a first, and the next fits a third to the second, this is
+// the one that fits the third to the first.
+pub fn Reading.then(self, next: Reading) -> Reading {
+  Reading {
+    is_reversed: @is_reversed != next.is_reversed,
+    shift: next.index(@shift, outline_steps) % outline_steps,
+  }
+}
+
+// The reading that fits the earlier stroke to the later one.
+pub fn Reading.undone(self) -> Reading {
+  if @is_reversed { self } else { Reading { shift: (outline_steps - @shift) % outline_steps } }
 }
 
 pub data Likeness { cost: Int, reading: Reading }

@@ -1,7 +1,7 @@
 // The pages between two key drawings.
 import ./book { Book, PageNumber, Span }
 import ./drawing { Drawing }
-import ./likeness { close_cost }
+import ./likeness { Reading, close_cost }
 import ./mark { Mark }
 import ./matching { Comparison, match_strokes }
 import ./pairing { Link, Pairing }
@@ -89,7 +89,21 @@ fn swing_of(link: Link, earlier: Drawing, later: Drawing, comparison: Comparison
   from = try earlier.strokes.get(try link.from)
   to = try later.strokes.get(try link.to)
   if from.points == to.points { return none }
-  Swing(from, to, reading: (try comparison.of(link)).reading)
+  Swing(from, to, reading: own_reading(link, earlier, later) else (try comparison.of(link)).reading)
+}
+
+// How to read a stroke that's paired with itself and faces the same way. For any other pair, which
+// end goes to which has to be guessed from their shapes.
+fn own_reading(link: Link, earlier: Drawing, later: Drawing) -> Reading? {
+  (from, to) = (try link.from, try link.to)
+  if later.origins.get(to) != (try earlier.origins.get(from)) { return none }
+  earlier.bearing(from).reading_to(later.bearing(to))
+}
+
+// A pair's mark runs the way that its earlier stroke does. This is how its later one is read.
+pub fn Motion.reading_of(self, link: Link) -> Reading {
+  index = @parts.first_where(part => part.link == link)?.swing else return Reading {}
+  @rig.swings[index].reading
 }
 
 // How far along a page is. A statue eases out of one pose and into the next.

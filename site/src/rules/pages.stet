@@ -218,6 +218,11 @@ fn caught_on(page: PageNumber, nearer: Drawing, motion: Motion) -> Drawing {
     id = paired_id(link, motion.span.is_early(page)) else continue
     stroke = nearer.strokes.get(id) else panic("a settled link's strokes are there")
     caught.reshape(id, stroke.along(mark.line))
+
+    // A mark runs the way that the earlier stroke does, which may not be the later one's way.
+    if not motion.span.is_early(page) {
+      caught.put_bearing(id, nearer.bearing(id).read_as(motion.reading_of(link)))
+    }
   }
 
   caught

@@ -139,6 +139,7 @@ fn moved(drawing: Drawing, ids: [StrokeId], move: Move) -> Drawing? {
     stroke = try move.carry_stroke(was)
     if not stays_in_sight(was, stroke) { return none }
     now.reshape(id, stroke)
+    if move.turn is :mirror { now.put_bearing(id, drawing.bearing(id).mirrored()) }
   }
 
   now

@@ -56,6 +56,7 @@ fn trace(edit book: Book, from: PageNumber, onto: PageNumber) {
   book.put_drawing(onto, drawing)
 }
 
+fn opened(text: Str) -> Book { Book.from_copy(text) else panic("the book is sound") }
 fn line_on(book: Book, page: PageNumber) -> Line { book.drawing_or_blank(page).strokes[0].line() }
 fn shown(motion: Motion, page: PageNumber) -> Line { motion.marks_on(page)[0].1.line }
 
@@ -132,7 +133,7 @@ test "a traced stroke keeps its ends and turns the shorter way, unless it faces 
         is_turned[1 + to * 12] = is_turned[page]
       }
       (:pair_by_hand, _, some(span)) => book.choose(span, pair(0, 0))
-      (:reload, _, _) => book = Book.from_copy(json.encode(book)) else panic("the book is sound")
+      (:reload, _, _) => book = opened(json.encode(book))
       else => continue
     }
 
@@ -182,4 +183,17 @@ test "a made key goes on to the nearer drawing as it was going, however that's p
   due = shown(motion, nearer).map(spot => carried(spot, was, line_on(book, nearer)))
   expect runs_along(shown(Motion(book, near_half), nearer), due)
   expect_guessed_ends(book, far_half)
+}
+
+// The build before strokes had bearings wrote this. A level brim and a bent arm are traced and
+// turned round on page 13, traced and tipped on page 25, and only traced on page 37.
+const old_book = `{"keys":[[1,{"id":0,"drawing":{"strokes":[[0,{"points":[{"x":530,"y":135},{"x":670,"y":135}],"brush":"slim","material":"marble"}],[1,{"points":[{"x":635,"y":295},{"x":690,"y":365},{"x":680,"y":435}],"brush":"limb","material":"marble"}]],"next_id":2,"origins":[[0,0],[1,1]]},"by_hand":[]}],[13,{"id":1,"drawing":{"strokes":[[0,{"points":[{"x":690,"y":135},{"x":550,"y":135}],"brush":"slim","material":"marble"}],[1,{"points":[{"x":585,"y":295},{"x":530,"y":365},{"x":540,"y":435}],"brush":"limb","material":"marble"}]],"next_id":2,"origins":[[0,0],[1,1]]},"by_hand":[]}],[25,{"id":2,"drawing":{"strokes":[[0,{"points":[{"x":895,"y":520},{"x":895,"y":380}],"brush":"slim","material":"marble"}],[1,{"points":[{"x":735,"y":415},{"x":665,"y":360},{"x":595,"y":370}],"brush":"limb","material":"marble"}]],"next_id":2,"origins":[[0,0],[1,1]]},"by_hand":[]}],[37,{"id":3,"drawing":{"strokes":[[0,{"points":[{"x":895,"y":520},{"x":895,"y":380}],"brush":"slim","material":"marble"}],[1,{"points":[{"x":735,"y":415},{"x":665,"y":360},{"x":595,"y":370}],"brush":"limb","material":"marble"}]],"next_id":2,"origins":[[0,0],[1,1]]},"by_hand":[]}]],"next_id":4}`
+
+test "an old book's brim doesn't start to spin, and what's traced from it now keeps its ends" {
+  var book = opened(old_book)
+  expect runs_along(shown(Motion(book, Span { from: 1, to: 13 }), 7), [at(540, 135), at(680, 135)])
+  trace(edit book, 37, 49)
+  pose(edit book, 49, :swing((0, 0), 150))
+  expect_own_ends(book, Span { from: 37, to: 49 })
+  expect opened(json.encode(book)) == book
 }

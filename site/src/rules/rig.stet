@@ -11,7 +11,7 @@ const widest_joint = 45.0
 type Joint { step: Int, host: Int, host_step: Int, distance: F64 }
 
 // In `order`, each stroke comes after the one that it hangs from.
-pub type Rig { swings: List<Swing>, order: List<(Int, Joint?)> }
+pub type Rig { pub readonly swings: List<Swing>, order: List<(Int, Joint?)> }
 
 // Grows trees outward from their trunks, taking the tightest joint that's left each time.
 pub fn Rig.new(take swings: List<Swing>) -> Rig {

@@ -13,11 +13,12 @@ const planted_slack = 20.0
 
 type Bone { from_length: F64, to_length: F64, angle: F64, turn: F64 }
 
-// `from` and `to` have the same number of points. `pivot` is the one that moves least, and `turn`
-// is how far the stroke turns as a whole.
+// `to` is the later stroke as `reading` reads it, and has as many points as `from`. `pivot` is the
+// one that moves least, and `turn` is how far the stroke turns as a whole.
 pub type Swing {
   pub readonly from: Line,
   pub readonly to: Line,
+  pub readonly reading: Reading,
   pub readonly width: F64,
   pub readonly pivot: Int,
   pub readonly turn: F64,
@@ -35,7 +36,7 @@ pub fn Swing.new(earlier: Stroke, later: Stroke, reading: Reading = Reading {}) 
   is_dot = min(lengths.0, lengths.1) < width / 2.0
   turn = if is_dot { 0.0 } else { overall_turn(from, to) }
   bones = List.filled_by(steps, i => Bone(from[i + 1].minus(from[i]), to[i + 1].minus(to[i]), turn))
-  Swing { from, to, width, pivot: stillest_point(from, to), turn, bones }
+  Swing { from, to, reading, width, pivot: stillest_point(from, to), turn, bones }
 }
 
 // A bone goes the same way round as the whole stroke, or the stroke would tie itself in a knot.
