@@ -1,8 +1,8 @@
 // A flipbook is its key drawings, each on a page of its own, and the pairings made by hand.
 import json { Json }
-import ./bearing { Bearing }
 import ./drawing { Drawing, Origin, StrokeId }
 import ./pairing { Link, Pairing }
+import ./recovery { Sightings }
 
 pub const most_pages = 999
 pub type PageNumber = Int where 1 <= it <= most_pages
@@ -81,21 +81,15 @@ pub fn Book.from_json(text: Str) -> Book? {
 
   // One that was saved before they had bearings doesn't say which strokes were turned round.
   if not book.has_bearings {
-    var seen = Set<Origin>()
+    var sightings = Sightings()
     for page in book.key_pages() {
-      recover_bearings(edit book.keys[page].drawing, page, edit seen)
+      sightings.recover_bearings(edit book.keys[page].drawing, page)
     }
 
     book.has_bearings = true
   }
 
   book
-}
-
-fn recover_bearings(edit drawing: Drawing, page: PageNumber, edit seen: Set<Origin>) {
-  for id, origin in copy drawing.origins {
-    if not seen.add(origin) { drawing.put_bearing(id, Bearing { baseline: page }) }
-  }
 }
 
 fn Book.origins(self) -> Set<Origin> {

@@ -197,3 +197,47 @@ test "an old book's brim doesn't start to spin, and what's traced from it now ke
   expect_own_ends(book, Span { from: 37, to: 49 })
   expect opened(json.encode(book)) == book
 }
+
+test "in an old book, a bent arm that was tipped is mended, and a brim that was only traced can be" {
+  var book = opened(old_book)
+  arm = Motion(book, Span { from: 13, to: 25 }).marks_on(25)[1].1.line
+  expect runs_along(arm, book.drawing_or_blank(25).strokes[1].line())
+  pose(edit book, 37, :swing((0, 0), 150))
+  expect_own_ends(book, Span { from: 25, to: 37 })
+}
+
+fn reopened_as_old(book: Book) -> Book {
+  opened(json.encode(book).replace(`"bearings"`, `"unread"`).replace(`"has_bearings"`, `"unread"`))
+}
+
+test "an old book's stroke keeps its ends where its points show them, and else moves as it did" (
+  shape: Shape,
+  poses: List<Pose>,
+  is_turned: Bool,
+) {
+  var book = Book([Drawing([shape.stroke()])])
+  trace(edit book, 1, 13)
+  if is_turned {
+    book.put_drawing(13, turned_round(book.drawing_or_blank(13), [0]))
+  }
+
+  for how in poses[..min(poses.size, 3)] { pose(edit book, 13, how) }
+
+  (span, from, to) = (Span { from: 1, to: 13 }, line_on(book, 1), line_on(book, 13))
+  is_slid = from.map(spot => spot.minus(from[0]).plus(to[0])) == to
+  match shape.form {
+    _ if is_slid => expect_own_ends(reopened_as_old(book), span)
+    _ if is_turned => expect_guessed_ends(reopened_as_old(book), span)
+    :limb(0) => expect_guessed_ends(reopened_as_old(book), span)
+    :limb(bend) if bend.abs() < 10 => {}  // So slight a bend may or may not show.
+    else => expect_own_ends(reopened_as_old(book), span)
+  }
+}
+
+test "an old book's made key between limbs that were drawn opposite ways sets neither spinning" {
+  limbs = [through([(300, 400), (500, 400)]), through([(300, 200), (300, 400)])]
+  var book = Book(limbs.map(limb => Drawing([limb])))
+  make_key(edit book, 10)
+  motion = Motion(reopened_as_old(book), Span { from: 10, to: 13 })
+  for page in [11, 12] { expect shown(motion, page)[0].distance(at(300, 400)) < 1.0 }
+}

@@ -51,7 +51,7 @@ fn Bone.new(from: Vector, to: Vector, overall: F64) -> Bone {
   }
 }
 
-fn overall_turn(from: Line, to: Line) -> F64 {
+pub fn overall_turn(from: Line, to: Line) -> F64 {
   (from_center, to_center) = (center_of(from), center_of(to))
   var fit = Vector {}
   for i in 0..from.size {
