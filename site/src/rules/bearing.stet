@@ -12,11 +12,19 @@ pub fn Bearing.mirrored(self) -> Bearing { Bearing { ..self, is_mirrored: not @i
 // How to read the same stroke in a later drawing, so that each end goes to its own end. It's none
 // if the two face opposite ways, or if that isn't known.
 pub fn Bearing.reading_to(self, later: Bearing) -> Reading? {
+  claim (result is none) == (@is_mirrored != later.is_mirrored or @baseline != later.baseline)
+  claim (result == Reading {}) == (self == later)
+
   if @is_mirrored != later.is_mirrored or @baseline != later.baseline { return none }
   @reading.undone().then(later.reading)
 }
 
 // The bearing of a copy whose points are in the order that a reading gives.
 pub fn Bearing.read_as(self, reading: Reading) -> Bearing {
+  claim result.reading_to(self) == reading
+  claim every earlier: Bearing {
+    if earlier.reading_to(self) == reading { result == earlier }
+  }
+
   Bearing { ..self, reading: @reading.then(reading.undone()) }
 }

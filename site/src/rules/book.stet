@@ -200,6 +200,7 @@ pub spec fn Book.is_in_force(self, from: PageNumber, to: PageNumber, link: Link)
 
 pub fn Book.put_drawing(edit self, page: PageNumber, drawing: Drawing) {
   claim @is_key(page) and identical(@drawing_or_blank(page).strokes, drawing.strokes)
+  claim identical(@drawing_or_blank(page).bearings, drawing.bearings)
   claim every id: StrokeId {
     @drawing_or_blank(page).has_issued(id) == drawing.has_issued(id)
   }

@@ -51,7 +51,7 @@ pub fn Drawing.has_issued(self, id: StrokeId) -> Bool { id < @next_id }
 pub fn Drawing.add(edit self, stroke: Stroke) {
   claim @strokes.values() == old @strokes.values() + [stroke]
   claim every id, earlier in old @strokes { @strokes.get(id) == earlier }
-  claim identical(@origins, old @origins)
+  claim identical(@origins, old @origins) and identical(@bearings, old @bearings)
 
   @strokes[@next_id] = stroke
   @next_id += 1
@@ -60,6 +60,11 @@ pub fn Drawing.add(edit self, stroke: Stroke) {
 pub fn Drawing.bearing(self, id: StrokeId) -> Bearing { @bearings.get(id) else Bearing {} }
 
 pub fn Drawing.put_bearing(edit self, id: StrokeId, bearing: Bearing) {
+  claim identical(self, Drawing { ..old self, bearings: @bearings })
+  claim every other, _ in @strokes {
+    @bearing(other) == if other == id { bearing } else { old @bearing(other) }
+  }
+
   if bearing == Bearing {} {
     _ = @bearings.swap_remove(id)
   } else if @strokes.has(id) {
@@ -70,6 +75,7 @@ pub fn Drawing.put_bearing(edit self, id: StrokeId, bearing: Bearing) {
 // Gives each stroke that has no origin one that isn't taken.
 pub fn Drawing.give_origins(edit self, edit taken: Set<Origin>) {
   claim identical(@strokes, old @strokes) and @next_id == old @next_id
+  claim identical(@bearings, old @bearings)
   claim every id, origin in old @origins { @origins.get(id) == origin }
   claim every id, _ in @strokes {
     @origins.get(id) is some(origin)
@@ -105,7 +111,9 @@ pub fn Drawing.give_origins(edit self, edit taken: Set<Origin>) {
 // Copies some of a guide's strokes, in the guide's order, unless they're here already.
 pub fn Drawing.trace(edit self, guide: Drawing, ids: Set<StrokeId>) {
   claim every id, earlier in old @strokes {
-    @strokes.get(id) == earlier and @origins.get(id) == old @origins.get(id)
+    @strokes.get(id) == earlier
+      and @origins.get(id) == old @origins.get(id)
+      and @bearing(id) == old @bearing(id)
   }
 
   claim @strokes.values().starts_with(old @strokes.values())
@@ -128,7 +136,9 @@ pub fn Drawing.trace(edit self, guide: Drawing, ids: Set<StrokeId>) {
 
   for id, stroke in fresh {
     invariant every own, earlier in old @strokes {
-      @strokes.get(own) == earlier and @origins.get(own) == old @origins.get(own)
+      @strokes.get(own) == earlier
+        and @origins.get(own) == old @origins.get(own)
+        and @bearing(own) == old @bearing(own)
     }
 
     invariant @strokes.values().starts_with(old @strokes.values())
@@ -152,9 +162,12 @@ pub fn Drawing.trace(edit self, guide: Drawing, ids: Set<StrokeId>) {
   }
 }
 
-// One of its strokes is an exact copy of one of the guide's, and is the same stroke.
+// One of its strokes is an exact copy of one of the guide's, and is the same stroke, the same way
+// round.
 spec fn Drawing.is_tracing(self, own: StrokeId, guide: Drawing, id: StrokeId) -> Bool {
-  @strokes.get(own) == guide.strokes.get(id) and @origins.get(own) == guide.origins.get(id)
+  @strokes.get(own) == guide.strokes.get(id)
+    and @origins.get(own) == guide.origins.get(id)
+    and @bearing(own) == guide.bearing(id)
 }
 
 // Whether a guide's stroke is here, posed or not. An exact copy counts too, since that's all that
@@ -182,6 +195,7 @@ pub fn Drawing.erase(edit self, id: StrokeId) {
   claim every other, stroke in old @strokes { other == id or @strokes.get(other) == stroke }
   claim @strokes.keys() == old @strokes.keys().filter(other => other != id)
   claim every other, _ in @strokes { @origins.get(other) == old @origins.get(other) }
+  claim every other, _ in @strokes { @bearing(other) == old @bearing(other) }
 
   @strokes.retain((other, _) => other != id)
   _ = @origins.swap_remove(id)
@@ -192,6 +206,7 @@ pub fn Drawing.erase(edit self, id: StrokeId) {
 // bearing.
 pub fn Drawing.reshape(edit self, id: StrokeId, stroke: Stroke) {
   claim @strokes.keys() == old @strokes.keys() and identical(@origins, old @origins)
+  claim identical(@bearings, old @bearings)
   claim every other, earlier in old @strokes {
     @strokes.get(other) == if other == id { stroke } else { earlier }
   }

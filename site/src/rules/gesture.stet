@@ -82,6 +82,11 @@ pub fn Gesture.outcome(self) -> Drawing {
     result.origins.get(id) == origin or not result.strokes.has(id)
   }
 
+  // No gesture changes which of a stroke's ends is which.
+  claim every id, _ in @before.strokes {
+    result.bearing(id) == @before.bearing(id) or not result.strokes.has(id)
+  }
+
   // The pile keeps its order, and new strokes go on top.
   claim match @effect {
     :draw(stroke) => result.strokes.values() == @before.strokes.values() + [stroke]
@@ -127,6 +132,7 @@ fn erase_all(edit drawing: Drawing, ids: [StrokeId]) {
   claim drawing.strokes.keys() == old drawing.strokes.keys().filter(id => not ids.has(id))
   claim every id, stroke in old drawing.strokes { ids.has(id) or drawing.strokes.get(id) == stroke }
   claim every id, _ in drawing.strokes { drawing.origins.get(id) == old drawing.origins.get(id) }
+  claim every id, _ in drawing.strokes { drawing.bearing(id) == old drawing.bearing(id) }
 
   spec pile = drawing.strokes.keys()
   for at, id in ids {

@@ -40,7 +40,7 @@ fn hinge_of(stroke: Stroke, spot: Vector) -> Vector? {
 }
 
 pub fn Grip.pull(self, edit drawing: Drawing, spot: Vector) {
-  claim is_posed(old drawing, drawing, @ids)
+  claim is_posed(old drawing, drawing, @ids) and identical(drawing.bearings, old drawing.bearings)
 
   // A piece moves as one, and only a swing can change its shape, by rounding to the grid.
   claim if @is_piece {

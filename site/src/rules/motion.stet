@@ -6,6 +6,7 @@ import ./mark { Mark }
 import ./matching { Comparison, match_strokes }
 import ./pairing { Link, Pairing }
 import ./rig { Rig }
+import ./stroke { Stroke }
 import ./swing { Swing }
 import ./vector { Line, length_of }
 
@@ -54,6 +55,12 @@ pub fn Motion.new(book: Book, span: Span) -> Motion {
   claim result.pairing.remembers(before, after, by_hand)
   claim result.pairing.keeps_copies_still(before, after, by_hand)
 
+  // A stroke that was traced, and then only slid or swung, never trades ends.
+  claim every part in result.parts { part.keeps_ends(result.rig.swings, before, after) }
+  claim every link in result.pairing.links {
+    if link.has_one_bearing(before, after) { result.reading_of(link) == Reading {} }
+  }
+
   // Any other pair is a close match, in a comparison of these very drawings.
   claim every link in result.pairing.links {
     if link.is_pair() and not link.is_foregone(before, after, by_hand) {
@@ -65,13 +72,25 @@ pub fn Motion.new(book: Book, span: Span) -> Motion {
   comparison = Comparison(earlier, later)
   pairing = match_strokes(earlier, later, book.by_hand(span.from, span.to), comparison)
   var parts = pairing.links.map(link => Part(link, earlier, later)), swings = List<Swing>()
-  for edit part in parts {
+  for at, edit part in parts {
+    invariant every done in parts[..at] { done.keeps_ends(swings, earlier, later) }
+
     swing = swing_of(part.link, earlier, later, comparison) else continue
     part.swing = swings.size
     swings.push(swing)
   }
 
   Motion { span, pairing, parts, rig: Rig(swings) }
+}
+
+// If both its strokes have one bearing, it stands still, or swings from start to start and from end
+// to end.
+spec fn Part.keeps_ends(self, swings: [Swing], earlier: Drawing, later: Drawing) -> Bool {
+  if not @link.has_one_bearing(earlier, later) { return true }
+  from = stroke_of(earlier, @link.from) else return false
+  to = stroke_of(later, @link.to) else return false
+  index = @swing else return from.points == to.points
+  swings.get(index) is some(swing) and swing.keeps_ends(from, to)
 }
 
 fn Part.new(link: Link, earlier: Drawing, later: Drawing) -> Part {
@@ -83,13 +102,15 @@ fn Part.new(link: Link, earlier: Drawing, later: Drawing) -> Part {
   }
 }
 
-fn mark_of(drawing: Drawing, id: Int?) -> Mark? { Mark(try drawing.strokes.get(try id)) }
+fn stroke_of(drawing: Drawing, id: Int?) -> read Stroke? { drawing.strokes.get(try id) }
+fn mark_of(drawing: Drawing, id: Int?) -> Mark? { Mark(try stroke_of(drawing, id)) }
 
 fn swing_of(link: Link, earlier: Drawing, later: Drawing, comparison: Comparison) -> Swing? {
-  from = try earlier.strokes.get(try link.from)
-  to = try later.strokes.get(try link.to)
+  from = try stroke_of(earlier, link.from)
+  to = try stroke_of(later, link.to)
   if from.points == to.points { return none }
-  Swing(from, to, reading: own_reading(link, earlier, later) else (try comparison.of(link)).reading)
+  reading = own_reading(link, earlier, later) else (try comparison.of(link)).reading
+  Swing(from, to, reading: reading)
 }
 
 // How to read a stroke that's paired with itself and faces the same way. For any other pair, which

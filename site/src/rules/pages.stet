@@ -1,6 +1,7 @@
 // What each page of a flipbook shows.
 import ./book { Book, PageNumber, Span, is_route }
 import ./drawing { Drawing, StrokeId }
+import ./likeness { Reading }
 import ./mark { Mark }
 import ./motion { Motion }
 import ./pairing { Link, Pairing }
@@ -76,6 +77,16 @@ pub fn make_key(edit book: Book, page: PageNumber) {
     }
   }
 
+  // Between the new key and the nearer drawing, each end goes on to where it was going.
+  claim if not old book.is_key(page) and old book.span_at(page) is some(split) {
+    keeps_course(
+      book.drawing_or_blank(page),
+      old book.drawing_or_blank(if split.is_early(page) { split.from } else { split.to }),
+      Motion(old book, split),
+      page,
+    )
+  }
+
   if book.is_key(page) { return }
   span = book.span_at(page) else return
   is_early = span.is_early(page)
@@ -97,6 +108,7 @@ pub fn make_key(edit book: Book, page: PageNumber) {
   prove identical(book.drawing_or_blank(span.to), old book.drawing_or_blank(span.to))
   prove book.by_hand(span.from, page) == if is_early { near_half } else { far_half }
   prove book.by_hand(page, span.to) == if is_early { far_half } else { near_half }
+  prove identical(made.bearings, caught_on(page, nearer, motion).bearings)
 
   // A pair runs by way of the stroke that has its id in the nearer drawing.
   prove every id, _ in nearer.strokes { made.strokes.has(id) }
@@ -164,6 +176,24 @@ spec fn runs_through(book: Book, span: Span, page: PageNumber, link: Link) -> Bo
   }
 }
 
+spec fn keeps_course(made: Drawing, nearer: Drawing, motion: Motion, page: PageNumber) -> Bool {
+  every entry in motion.marks_on(page) { is_on_course(made, nearer, motion, page, entry.0) }
+}
+
+// A pair's stroke faces as the nearer drawing's does. It runs the same way as the earlier one, so
+// the later one is read just as it was.
+spec fn is_on_course(
+  made: Drawing,
+  nearer: Drawing,
+  motion: Motion,
+  page: PageNumber,
+  link: Link,
+) -> Bool {
+  id = paired_id(link, motion.span.is_early(page)) else return true
+  made.bearing(id).reading_to(nearer.bearing(id))
+    == if motion.span.is_early(page) { Reading {} } else { motion.reading_of(link) }
+}
+
 // A pair's stroke in the nearer drawing. A link that fades has none.
 fn paired_id(link: Link, is_early: Bool) -> StrokeId? {
   if not link.is_pair() { none } else if is_early { link.from } else { link.to }
@@ -187,7 +217,7 @@ fn each_to_itself(links: [Link], is_early: Bool) -> Pairing {
 // The nearer drawing, with each paired stroke moved to where the page shows it.
 fn caught_on(page: PageNumber, nearer: Drawing, motion: Motion) -> Drawing {
   spec is_early = motion.span.is_early(page)
-  claim has_ink_of(result, nearer)
+  claim has_ink_of(result, nearer) and keeps_course(result, nearer, motion, page)
   claim every entry in motion.marks_on(page) {
     if paired_id(entry.0, is_early) is some(id) {
       result.strokes.get(id)?.points == entry.1.line.map(Point.nearest)
@@ -213,6 +243,9 @@ fn caught_on(page: PageNumber, nearer: Drawing, motion: Motion) -> Drawing {
       caught.strokes.get(id) == stroke
         or any link in motion.pairing.links { paired_id(link, is_early) == id }
     }
+
+    invariant if is_early { identical(caught.bearings, nearer.bearings) }
+    invariant every done in marks[..at] { is_on_course(caught, nearer, motion, page, done.0) }
 
     (link, mark) = entry
     id = paired_id(link, motion.span.is_early(page)) else continue

@@ -47,6 +47,14 @@ pub spec fn Link.is_remembered(self, earlier: Drawing, later: Drawing) -> Bool {
     and earlier.origins.get(from) == later.origins.get(to)
 }
 
+// Whether it pairs a stroke with itself, the same way round, as tracing, sliding and swinging leave
+// it.
+pub spec fn Link.has_one_bearing(self, earlier: Drawing, later: Drawing) -> Bool {
+  @is_remembered(earlier, later)
+    and self is Link { from: some(from), to: some(to) }
+    and earlier.bearing(from) == later.bearing(to)
+}
+
 // Whether it pairs a stroke with an exact copy.
 pub spec fn Link.is_still(self, earlier: Drawing, later: Drawing) -> Bool {
   self is Link { from: some(from), to: some(to) }

@@ -85,6 +85,13 @@ pub spec fn is_posed(was: Drawing, now: Drawing, ids: [StrokeId]) -> Bool {
     }
 }
 
+// These strokes face the other way than they did, and no other's bearing has changed.
+spec fn is_mirrored(was: Drawing, now: Drawing, ids: [StrokeId]) -> Bool {
+  every id, _ in was.strokes {
+    now.bearing(id) == if ids.has(id) { was.bearing(id).mirrored() } else { was.bearing(id) }
+  }
+}
+
 // Each stroke that had ink on the paper still has some.
 pub spec fn loses_none(was: Drawing, now: Drawing) -> Bool {
   every id, before in was.strokes {
@@ -133,6 +140,14 @@ fn moved(drawing: Drawing, ids: [StrokeId], move: Move) -> Drawing? {
     keeps_distances(drawing, now, ids)
   }
 
+  claim if result is some(now) {
+    if move.turn is :mirror {
+      is_mirrored(drawing, now, ids)
+    } else {
+      identical(now.bearings, drawing.bearings)
+    }
+  }
+
   var now = drawing
   for id in ids {
     was = drawing.strokes.get(id) else continue
@@ -150,6 +165,7 @@ pub fn dragged(drawing: Drawing, ids: [StrokeId], turn: Turn, slide: Vector) -> 
   claim is_posed(drawing, result, ids) and loses_none(drawing, result)
   claim moves_as_one(drawing, result, ids)
   claim if turn is :straight { keeps_distances(drawing, result, ids) }
+  claim turn is :mirror or identical(result.bearings, drawing.bearings)
 
   var move = Move(turn, slide)
   for _ in 0..=most_slides_back {
@@ -165,6 +181,7 @@ pub fn dragged(drawing: Drawing, ids: [StrokeId], turn: Turn, slide: Vector) -> 
 pub fn turned_round(drawing: Drawing, ids: [StrokeId]) -> Drawing {
   claim is_posed(drawing, result, ids) and loses_none(drawing, result)
   claim keeps_distances(drawing, result, ids)
+  claim is_mirrored(drawing, result, ids) or identical(result, drawing)
 
   points = ids.filter_map(id => drawing.strokes.get(id)).flat_map(stroke => stroke.points)
   left = points.min_by(point => point.x) else return drawing

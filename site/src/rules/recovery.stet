@@ -18,7 +18,11 @@ pub fn Sightings.recover_bearings(edit self, edit drawing: Drawing, page: Int) {
   for id, origin in copy drawing.origins {
     line = drawing.strokes[id].line()
     bearing = match @last.get(origin) {
-      some((was, same)) => if is_slid(was, line) or is_swung(was, line) { same } else { Bearing { baseline: page } }
+      some((was, same)) => if is_slid(was, line) or is_swung(was, line) {
+        same
+      } else {
+        Bearing { baseline: page }
+      }
       none => Bearing {}
     }
 

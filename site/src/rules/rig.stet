@@ -15,6 +15,8 @@ pub type Rig { pub readonly swings: List<Swing>, order: List<(Int, Joint?)> }
 
 // Grows trees outward from their trunks, taking the tightest joint that's left each time.
 pub fn Rig.new(take swings: List<Swing>) -> Rig {
+  claim identical(result.swings, swings)
+
   var loose = trunks_first(swings), order = List<(Int, Joint?)>()
   var joints = List<Joint?>.filled(swings.size, none)
   while loose.min_by(index => looseness(joints[index])) is some(next) {

@@ -3,7 +3,7 @@
 import ./likeness { Reading }
 import ./outline { outline_steps }
 import ./stroke { Stroke }
-import ./vector { Line, Vector, blend, center_of, length_of, resample, unwind }
+import ./vector { Line, Vector, blend, center_of, has_same_ends, length_of, resample, unwind }
 
 const bone_length = 5.0
 const most_bones_per_step = 32
@@ -26,6 +26,9 @@ pub type Swing {
 }
 
 pub fn Swing.new(earlier: Stroke, later: Stroke, reading: Reading = Reading {}) -> Swing {
+  claim result.reading == reading
+  claim if reading == Reading {} { result.keeps_ends(earlier, later) }
+
   lengths = (length_of(earlier.line()), length_of(later.line()))
   per_step = max(lengths.0, lengths.1) / bone_length / F64(outline_steps)
   steps = per_step.ceil().to_int_clamped(1, most_bones_per_step) * outline_steps
@@ -37,6 +40,13 @@ pub fn Swing.new(earlier: Stroke, later: Stroke, reading: Reading = Reading {}) 
   turn = if is_dot { 0.0 } else { overall_turn(from, to) }
   bones = List.filled_by(steps, i => Bone(from[i + 1].minus(from[i]), to[i + 1].minus(to[i]), turn))
   Swing { from, to, reading, width, pivot: stillest_point(from, to), turn, bones }
+}
+
+// It takes the first point of one stroke to the first of the other, and the last to the last.
+pub spec fn Swing.keeps_ends(self, earlier: Stroke, later: Stroke) -> Bool {
+  @reading == Reading {}
+    and has_same_ends(@from, earlier.line())
+    and has_same_ends(@to, later.line())
 }
 
 // A bone goes the same way round as the whole stroke, or the stroke would tie itself in a knot.

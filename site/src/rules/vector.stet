@@ -45,9 +45,15 @@ pub fn center_of(points: [Vector]) -> Vector {
   total.times(1.0 / F64(max(points.size, 1)))
 }
 
+// Both start at one spot, and both end at one spot.
+pub spec fn has_same_ends(one: [Vector], other: [Vector]) -> Bool {
+  identical(one.first(), other.first()) and identical(one.last(), other.last())
+}
+
 // Cuts a line into steps of equal length, and returns the `steps + 1` points at their ends.
 pub fn resample(line: Line, steps: Int) -> Line {
   require steps >= 1
+  claim result.size == steps + 1 and has_same_ends(result, line)
 
   spacing = length_of(line) / F64(steps)
   var points: List<Vector> = [line[0]], walked = 0.0
