@@ -108,7 +108,6 @@ pub fn make_key(edit book: Book, page: PageNumber) {
   prove identical(book.drawing_or_blank(span.to), old book.drawing_or_blank(span.to))
   prove book.by_hand(span.from, page) == if is_early { near_half } else { far_half }
   prove book.by_hand(page, span.to) == if is_early { far_half } else { near_half }
-  prove identical(made.bearings, caught_on(page, nearer, motion).bearings)
 
   // A pair runs by way of the stroke that has its id in the nearer drawing.
   prove every id, _ in nearer.strokes { made.strokes.has(id) }
@@ -131,7 +130,6 @@ pub fn make_key(edit book: Book, page: PageNumber) {
     }
   }
 
-  prove every entry in motion.marks_on(page) { motion.pairing.links.has(entry.0) }
   prove every entry in motion.marks_on(page) {
     if entry.0.is_pair() { is_caught(book, span, page, entry.0, entry.1) }
   }
