@@ -1,29 +1,17 @@
 // A traced statue is tipped over, and the pages between are read back.
 import test_tabs { BrowserTab, css, open_tab }
-import ./rules/sketches { at, through }
-import ./rules/stroke { Stroke }
+import ./rules/sketches { at, hatted_statue, through }
 import ./rules/vector { Line, Vector }
 import ./visitor { drag, open_with, paths, rows_by_hand }
 
 with test_tabs
 
-// A torso, a head, a hat brim, an arm, an upper arm, a forearm and two legs.
-const hatted_statue: List<Stroke> = [
-  through([(600, 290), (600, 430)], brush: :body),
-  through([(600, 185)], brush: :body),
-  through([(530, 135), (670, 135)], brush: :slim),
-  through([(565, 295), (460, 425)]),
-  through([(635, 295), (690, 365)]),
-  through([(690, 365), (740, 435)]),
-  through([(580, 455), (500, 625)]),
-  through([(620, 455), (700, 625)]),
-]
-
 fn trace_and_gather(tab: BrowserTab) {
   for target in ["Turn the page", "Trace it all"] { tab.click(target) }
-  drag(tab, [(200, 50), (1000, 50), (1000, 750), (200, 750)])
+  gather(tab)
 }
 
+fn gather(tab: BrowserTab) { drag(tab, [(200, 50), (1000, 50), (1000, 750), (200, 750)]) }
 fn tip(tab: BrowserTab) { drag(tab, [(600, 290), (740, 430)]) }
 
 fn tipped_statue() -> BrowserTab {
@@ -130,6 +118,29 @@ test "a statue that was turned round, and then traced, falls in one piece" {
   expect_ends(tab, 4, (720, 359), (703, 525))
   expect_ends(tab, 5, (671, 310), (582, 320))
   expect_ends(tab, 6, (582, 320), (497, 335))
+}
+
+test "a statue faces its old way again if it's turned round twice, or that's undone or traced anew" {
+  tab = open_with([hatted_statue])
+  trace_and_gather(tab)
+  for target in each(
+    ["Turn it round", "Turn it round", "Pose"],
+    ["Turn it round", "Undo", "Pose"],
+    ["Turn it round", "Tear out", "Trace it all"],
+  ) {
+    tab.click(target)
+  }
+
+  gather(tab)
+  tip(tab)
+  expect_leaning(tab, 7)
+}
+
+test "turning round a stroke that looks no different for it is no step of Undo" {
+  tab = open_with([[through([(600, 290), (600, 430)])]])
+  trace_and_gather(tab)
+  for target in ["Turn it round", "Undo"] { tab.click(target) }
+  expect paths(tab) == []
 }
 
 fn new_book() -> BrowserTab {

@@ -6,7 +6,7 @@ import ./grip { Grip }
 import ./motion { Motion }
 import ./pages { make_key }
 import ./piece { dragged, turned_round }
-import ./sketches { at, backward, pair, through }
+import ./sketches { at, backward, hatted_statue, pair, through }
 import ./stroke { Stroke }
 import ./vector { Line, Vector, length_of, resample, unwind }
 
@@ -144,6 +144,31 @@ test "a traced stroke keeps its ends and turns the shorter way, unless it faces 
         expect_guessed_ends(book, span)
       }
     }
+  }
+}
+
+type Tip = Int where -175 <= it <= 175
+
+test "a statue's limbs stay on it however far it's tipped, whichever way each was drawn" (
+  is_backward: [Bool; 8],
+  tip: Tip,
+) {
+  var strokes = hatted_statue
+  for id, edit stroke in strokes {
+    if is_backward[id] { stroke = backward(stroke) }
+  }
+
+  var book = Book([Drawing(strokes)]), traced = Drawing()
+  (ids, hip) = (book.drawing_or_blank(1).strokes.keys(), at(600, 430))
+  traced.trace(book.drawing_or_blank(1), Set.of(ids))
+  book.put_drawing(13, dragged(traced, ids, :swing(hip, F64(tip).to_radians()), Vector {}))
+  for id, entry in Motion(book, Span { from: 1, to: 13 }).marks_on(7) {
+    due = strokes[id].line()
+      .map(spot => hip.plus(spot.minus(hip).turned(F64(tip).to_radians() / 2.0)))
+
+    // The brim leans with the rest, but takes a short cut round the head, which is only a dot.
+    cut = if id == 2 { entry.1.line[0].minus(due[0]) } else { Vector {} }
+    expect runs_along(entry.1.line, due.map(spot => spot.plus(cut)))
   }
 }
 

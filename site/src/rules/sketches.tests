@@ -20,6 +20,18 @@ pub const statue: List<Stroke> = [
   through([(100, 690), (1100, 690)], brush: :slim),
 ]
 
+// A torso, a head, a hat brim, an arm, an upper arm, a forearm and two legs.
+pub const hatted_statue: List<Stroke> = [
+  through([(600, 290), (600, 430)], brush: :body),
+  through([(600, 185)], brush: :body),
+  through([(530, 135), (670, 135)], brush: :slim),
+  through([(565, 295), (460, 425)]),
+  through([(635, 295), (690, 365)]),
+  through([(690, 365), (740, 435)]),
+  through([(580, 455), (500, 625)]),
+  through([(620, 455), (700, 625)]),
+]
+
 pub fn pair(from: Int, to: Int) -> Link { Link { from, to } }
 
 pub fn chosen(links: [Link]) -> Pairing {
