@@ -38,8 +38,11 @@ Each drag or turning round is one step of Undo. Gathering isn't one, and isn't s
 A traced stroke is *the same stroke* as the one that it came from, however either is posed later. So is a tracing of a tracing, and a made key's strokes count as traced from the nearer drawing's. A stroke that's drawn afresh remembers nothing.
 
 - The same stroke in two neighboring key drawings is paired with itself, however far it has gone, and ahead of an exact copy. That pair is automatic. Your own choice for either stroke comes first, and **Pair it automatically** brings the pair back.
+- When a stroke is paired with itself, automatically or by hand, each end goes to its own end, and it turns the shorter way round. A closed outline turns with its corners in their own order. At about a half turn, each stroke may go either way round.
+- If **Turn it round** has left it facing opposite ways in the two drawings, which end goes to which is guessed from its shape, as it is for two different strokes. So a level brim doesn't spin. Turning it round twice, or in both drawings, leaves it facing the same way.
 - Tracing skips a stroke that the page already holds, posed or not. Erase it, and you can trace it again.
 - The memory is saved with the book. One that was saved before strokes remembered plays as it did, and remembers what you trace from now on.
+- In a book that was saved before strokes remembered their ends, a stroke keeps its ends if its points show that it was only slid or swung since the last drawing that has it. Any other is guessed, as it was. **The limit** is that a straight or nearly straight stroke that was swung can't show this, since it might have been turned round, and nor can a made key's. To mend one, erase it, trace it again and pose it.
 
 ### Making a key drawing, and tearing one out
 
@@ -48,6 +51,7 @@ Each is one step of Undo.
 **Make it a key drawing** follows the nearer key drawing, which is the later one on a page that's exactly halfway.
 
 - Each paired stroke keeps the shape and place that it has on the page, and takes its brush and material from the nearer drawing. The strokes are piled as the page showed them.
+- Each stroke faces the way that the nearer drawing's does, and between those two, each end keeps to the course that it was on.
 - The nearer drawing's fading strokes are kept, exactly as drawn and fully solid. The farther drawing's are left out. One that's kept stands still between the new key and its own drawing. That's an automatic pair, like a traced stroke's.
 - Every pair, automatic or not, runs on through the new key to the same partner, and both halves count as made by hand.
 - A stroke that was told to fade still does, between the new key and the farther drawing. Other unpaired strokes are matched automatically.
@@ -63,6 +67,7 @@ Each is one step of Undo.
 | Strokes without a close match fade. | Two strokes are paired only by hand, or if they're the same stroke, or if one is an exact copy of the other, or if their score is under the limit when those two drawings are compared. A stroke and its exact copy are always paired, unless the hand, a remembered pair or another such copy has taken one of them. On every page between, a pair is solid, and a stroke with no partner is partly faded. | The score and its limit, that other good matches are found, that a copy is drawn standing still, and that a stroke fades gradually, the right way, where it stands and under whatever covers it. |
 | A pairing made by hand is never overruled. | While its strokes exist, it's in the pairing from which the motion is planned. A stroke keeps its id until it's erased, and no other stroke of that drawing gets it. The book keeps a pairing through drawing, moving keys (even past each other), making keys, removing other keys, and pairing or handing back other strokes. It runs on through a page that's made a key. All of this goes for "Let it fade" too. | That the dialog passes on the strokes that were picked, and that a new drawing inherits no pairings from one that was torn out. |
 | The same stroke in two neighboring key drawings is always paired with itself, unless either has a choice made by hand. | That pair is in the pairing from which the motion is planned. No drawing holds the same stroke twice. A tracing is the same stroke as the guide's, and a made key's strokes are the nearer drawing's. They stay so through drawing, tracing, posing, erasing others, and moving or tearing out keys. A stroke that's drawn afresh is the same as no other in the book. | Which strokes tracing skips, that the pair isn't shown as made by hand, that the memory lasts through Undo, reloading and copies, and that an old book starts with none. |
+| A stroke that's traced, and then only slid or swung, never trades ends on the way to its next key drawing. | Each stroke has a *bearing*, which says which way it faces and which end is which. A tracing gets the guide's, and no drawing, tracing, dragging or erasing changes it. Turning round reverses the way that the piece's strokes face, and no other's, unless it changes nothing. A stroke that's paired with itself, with one bearing in both drawings, stands still or has a swing planned from its first point to its first and from its last to its last. Between a made key and the nearer drawing, the bearings match the ends up as they were matched before. | That the pages follow that plan, the shorter way round and with an outline's corners in order. That a stroke posed by itself keeps its points in order. That a made key's pages follow its bearings, that other pairs move as if drawn afresh, that bearings last through Undo, reloading and copies, and what an old book's points show. |
 | A piece moves as one. | Holding any stroke of the piece holds all of it. A drag takes all of its points by one slide, or by one swing and one slide. Sliding and turning round keep every distance between its points exactly. No stroke outside it moves, and brushes, materials and the pile's order stay. Each of its strokes that had ink on the paper still has some. A tap moves nothing. | That a swing keeps distances, apart from rounding. That the piece goes where it's dragged, or is mirrored at all, and how far it slides back. Telling what's inside a loop, what's a detail, what's a tap and whether a stroke has ink on the paper. When gathering ends. |
 | Making a key never sends a paired stroke to another partner, and never loses a stroke that was more than half solid. | Every pair runs by hand through a stroke of the new key, to the partner that it had. The key has a stroke for each of the nearer drawing's and no more, in that drawing's order, brushes and materials. For each mark that was more than half solid, it has a stroke with that mark's points on the grid, or the fading stroke exactly as drawn. | That each shape goes with its own ink and its own pair, that the pile is the one that the page showed, that a fading stroke is kept unchanged on the halfway page, that one which is kept stands still, and that nothing else becomes a choice made by hand. |
 | Tearing out a drawing joins up the routes chosen by hand through it. | The two keys that become neighbors gain a pair for each such route whose ends had no choice between them, and gain nothing else. They keep every choice whose strokes exist. No other two drawings' pairings change. | What an old book's other order gains. |
@@ -72,7 +77,7 @@ The proofs are about site/src/rules, and about calls that return, so they don't 
 
 Reading a book is checked at run time. A saved book or an opened copy is refused if it gives a stroke two partners, has the same stroke twice in one drawing, or could give two strokes or two drawings one id. A copy is also refused if it has run out of ids, or pairs something that's yet to be drawn.
 
-The arcs, the joints, where a posed stroke lands, Undo, saving and files are only tested. Matching strokes that weren't traced is a good guess and no more: two legs that trade places can fool it. Which end of a stroke goes to which is a guess even for a traced one, so in a piece that's swung a long way between two keys, a limb may turn the other way round. Swing it in smaller steps.
+The arcs, the joints, where a posed stroke lands, Undo, saving and files are only tested. Matching strokes that weren't traced is a good guess and no more: two legs that trade places can fool it. A dot has no direction, so what sits on one takes a short cut round it: halfway through a quarter turn, a brim is about 15 lower on a round head, and near a half turn it crosses the head.
 
 Where the brief was silent:
 
@@ -80,18 +85,19 @@ Where the brief was silent:
 - The first version could save a separate pairing for each order of two drawings. Both count. Where they disagree about a stroke, each holds in its own order until you next change those drawings' pairings. Tearing out a drawing between them keeps both: a route is joined if its ends are free in the order that the two are in, and the other order takes it up if they're free there too. That's only tested, and the proof about moving keys past each other leaves those books out.
 - A press is a tap until it has strayed 10 pixels of the screen with a finger or a pen, or 5 with a mouse. After that it's a drag, even if it comes back, which is how to nudge a stroke by less.
 - Opening a dialog, choosing Pose again and pressing the open page's own picture don't let go of what's gathered. Escape or another tool drops a drag with Pose that's under way.
+- If turning round would move no point, as with one upright stick, it does nothing, and the stroke faces as it did. In a piece that does change, every stroke counts as turned round.
 - A stroke outside the piece takes its own details with it as ever, even one that's gathered.
 - The pairs that run through a made key still count as made by hand, though its strokes remember too.
 - Tracing also skips a stroke if the page has an exact copy of it, as an old book may, unless that copy is known to be another of the guide's strokes. The copy doesn't start to remember.
 - Your own later choice for a stroke replaces your earlier one. Erasing a stroke frees its partner, even for a route that's joined up later.
 - Starting guarded playback from the last page may rewind with the guard's eyes open, since the show hasn't begun.
 - The flipbook outlasts a crash of the browser. If it can't be saved, the page says so, and asks before you leave. Undo lasts until you reload, or another tab changes the book.
-- A book that an earlier version kept in the storage area `:local` is moved to `:unsent` when the page opens. That version can't see it there, so save a copy before rolling back. A version from before strokes remembered opens today's books, and forgets what was traced when it saves.
+- A book that an earlier version kept in the storage area `:local` is moved to `:unsent` when the page opens. That version can't see it there, so save a copy before rolling back. A version from before strokes remembered opens today's books, and forgets what was traced when it saves. One from before they remembered their ends forgets just those.
 - The guide lies under a drawing and the guard's torchlight over it. Neither is part of it, or of a download.
 
 ## The code
 
-- site/src/rules has no vars or views. `likeness`, `assignment` and `matching` propose pairs, and `pairing` settles them. `swing` moves one stroke, `rig` keeps strokes joined, and `motion` and `pages` say what each page shows. `lasso` gathers strokes, `grip` and `piece` pose them, and `sight` keeps them on the paper.
+- site/src/rules has no vars or views. `likeness`, `assignment` and `matching` propose pairs, and `pairing` settles them. `bearing` says which of a stroke's ends is which, and `recovery` works that out for an old book. `swing` moves one stroke, `rig` keeps strokes joined, and `motion` and `pages` say what each page shows. `lasso` gathers strokes, `grip` and `piece` pose them, and `sight` keeps them on the paper.
 - site/src/state has the vars and what changes them.
 - site/src/views has the markup, with a style sheet beside each view.
 
