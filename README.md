@@ -18,7 +18,7 @@ It opens on a sample. Press **Start your own**, and the guard will tell you what
 3. **Play** it, or **Sneak past the guard**, when the pages turn only while he blinks. Poke him to make him blink.
 4. If a stroke goes the wrong way, press **Fix pairings**, and pick it and its partner, or let it fade.
 
-The label under the frame moves a key drawing to another page, tears it out, or makes a filled-in page into a key drawing. The browser keeps one flipbook, of up to 999 pages. **File** saves and opens copies, and downloads the animation as an SVG that plays by itself.
+The label under the frame moves a key drawing to another page, holds its pose, tears it out, or makes a filled-in page into a key drawing. The browser keeps one flipbook, of up to 999 pages. **File** saves and opens copies, and downloads the animation as an SVG that plays by itself.
 
 Draw, Pose, gathering, Erase and tracing one stroke need a mouse, a pen or a finger. Everything else has keys.
 
@@ -43,6 +43,15 @@ A traced stroke is *the same stroke* as the one that it came from, however eithe
 - Tracing skips a stroke that the page already holds, posed or not. Erase it, and you can trace it again.
 - The memory is saved with the book. One that was saved before strokes remembered plays as it did, and remembers what you trace from now on.
 - In a book that was saved before strokes remembered their ends, a stroke keeps its ends if its points show that it was only slid or swung since the last drawing that has it. Any other is guessed, as it was. **The limit** is that a straight or nearly straight stroke that was swung can't show this, since it might have been turned round, and nor can a made key's. To mend one, erase it, trace it again and pose it.
+
+### Holding a pose
+
+**Hold this pose** puts a repeat of the open key drawing 6 pages on, which is about half a second, and opens that page. Press it again to hold the pose longer. Each hold is one step of Undo.
+
+- Every later key drawing goes 6 pages later, as if you'd moved each one. The open drawing and earlier ones stay where they are.
+- The repeat is an ordinary key drawing, whose strokes count as traced from the original's and are paired with them automatically. So every page from the one to the other shows that drawing, solid and still, until you change either.
+- The next move is the same as it was. Whatever you'd chosen by hand between the held drawing and the next, "Let it fade" included, now counts as made by hand between the repeat and the next.
+- If any drawing would land past page 999, the repeat included, nothing changes, and a message says "There's no room to hold this pose."
 
 ### Making a key drawing, and tearing one out
 
@@ -82,6 +91,7 @@ The arcs, the joints, where a posed stroke lands, Undo, saving and files are onl
 Where the brief was silent:
 
 - A pairing is between two particular drawings, whichever comes first. When you move a third between them, it waits, and no route through the third is guessed.
+- A hold copies the choices made by hand for the next move to the repeat, since that move would otherwise be guessed again and overrule them. The original keeps its own, which wait, and count again if the repeat is torn out. Choices that were already waiting aren't copied. A hold leaves the same tool in your hand, and a key drawing with no strokes can be held too.
 - The first version could save a separate pairing for each order of two drawings. Both count. Where they disagree about a stroke, each holds in its own order until you next change those drawings' pairings. Tearing out a drawing between them keeps both: a route is joined if its ends are free in the order that the two are in, and the other order takes it up if they're free there too. That's only tested, and the proof about moving keys past each other leaves those books out.
 - A press is a tap until it has strayed 10 pixels of the screen with a finger or a pen, or 5 with a mouse. After that it's a drag, even if it comes back, which is how to nudge a stroke by less.
 - Opening a dialog, choosing Pose again and pressing the open page's own picture don't let go of what's gathered. Escape or another tool drops a drag with Pose that's under way.
