@@ -1,0 +1,150 @@
+import json
+import ./drawing { Drawing }
+import ./mark { Mark }
+import ./motion { Motion }
+import ./pages { make_key, marks_on }
+import ./pairing { Link }
+import ./piece { turned_round }
+import ./sketches { pair, through }
+import ./stroke { Stroke }
+
+fn shown(book: Book, page: PageNumber) -> List<Mark> {
+  marks_on(book, page, motion: book.span_at(page).map(span => Motion(book, span)))
+}
+
+// Each page has a dot that's as far across as the page's number.
+fn keys_on(pages: [PageNumber]) -> Book {
+  var book = Book()
+  for page in pages { book.put_drawing(page, Drawing([through([(page, 0)])])) }
+  book
+}
+
+fn dots(book: Book) -> List<(Int, Int)> {
+  book.key_pages().map(page => (Int(page), Int(book.drawing_or_blank(page).strokes[0].points[0].x)))
+}
+
+test "later drawings make room, even if they're on the pages that the others move to" {
+  var book = keys_on([9, 2, 15, 3, 1, 8])
+  expect hold_pose(edit book, 2) == 8
+  expect dots(book) == [(1, 1), (2, 2), (8, 2), (9, 3), (14, 8), (15, 9), (21, 15)]
+}
+
+test "a hold may fill page 999, and changes nothing if it would go past" {
+  (page, last): (PageNumber, PageNumber) =
+    each((1, 993), (993, 993), (1, 994), (994, 994), (999, 999))
+  before = keys_on([1, last])
+  var book = copy before
+  if last == 993 {
+    expect hold_pose(edit book, page) == page + 6 and dots(book).last() == (999, 993)
+  } else {
+    expect hold_pose(edit book, page) is none and book == before
+  }
+}
+
+test "a page that isn't a key can't be held, but a key with no strokes can" {
+  var book = Book([Drawing(), Drawing()])
+  expect hold_pose(edit book, each(4, 20)) is none and book.key_pages() == [1, 13]
+  expect hold_pose(edit book, 1) == 7 and book.key_pages() == [1, 7, 19]
+}
+
+test "any drawing stands solid and still until its repeat" (
+  held: List<Stroke>,
+  next: List<Stroke>,
+) {
+  var book = Book([Drawing(held), Drawing(next)])
+  expect hold_pose(edit book, 1) == 7
+  for page in 1..=7 { expect shown(book, page) == held.map(Mark.new) }
+}
+
+test "choices made by hand go on from the repeat, and are still there if it's torn out" {
+  row = Drawing([100, 400, 900].map(x => through([(x, 50)])))
+  var book = Book([row, row])
+  choices = [pair(0, 1), Link { from: 2 }, Link { to: 2 }]
+  for link in choices { book.choose(Span { from: 1, to: 13 }, link) }
+  expect hold_pose(edit book, 1) == 7
+  expect book.by_hand(1, 7).links == [] and book.by_hand(7, 19).links == choices
+  book.remove_key(7)
+  expect book.by_hand(1, 19).links == choices
+}
+
+type SmallId = Int where 0 <= it <= 3
+type Slot = Int where 0 <= it <= 5
+
+type Edit =
+  | draw(SmallId)
+  | trace
+  | erase(SmallId)
+  | turn_round
+  | join(SmallId?, SmallId?)
+  | move(Slot)
+  | tear_out
+  | keep
+  | hold
+
+// There are few pages and few kinds of stroke, so that edits often meet and strokes have twins.
+fn edited_book(edits: [(Slot, Edit)]) -> Book {
+  limbs =
+    [100, 300, 500].map(y => Drawing([300, 600].map(x => through([(x, y), (x + 90, y + 200)]))))
+  var book = Book(limbs)
+  for (slot, change) in edits {
+    page = 1 + slot * 6
+    var drawing = book.drawing_or_blank(page)
+    match change {
+      :draw(place) => drawing.add(through([(place * 200, 100), (400, 300)]))
+      :trace => {
+        guide = book.drawing_or_blank(book.key_before(page) else continue)
+        drawing.trace(guide, Set.of(guide.strokes.keys()))
+      }
+      :erase(id) => drawing.erase(id)
+      :turn_round => drawing = turned_round(drawing, drawing.strokes.keys())
+      :join(from, to) => {
+        span = book.span_at(page) else continue
+        link = Link { from, to }
+        if link.fits(book.drawing_or_blank(span.from), book.drawing_or_blank(span.to)) {
+          book.choose(span, link)
+        }
+      }
+      :move(to) => _ = book.move_key(page, 1 + to * 6)
+      :tear_out => book.remove_key(page)
+      :keep => make_key(edit book, page)
+      :hold => _ = hold_pose(edit book, page)
+    }
+
+    if change is :draw(_) | :trace | :erase(_) | :turn_round { book.put_drawing(page, drawing) }
+  }
+
+  book
+}
+
+test "a held book plays just as it did, but for six more pages of the held drawing" (
+  edits: List<(Slot, Edit)>,
+  choice: Slot,
+) {
+  set_time_limit(120s)
+  before = edited_book(edits)
+  keys = before.key_pages()
+  if keys.is_empty() { return }
+  held = keys[choice % keys.size]
+  var book = copy before
+  expect hold_pose(edit book, held) == held + 6
+  expect book.key_pages()
+    == keys.filter(key => key <= held) + keys.filter(key => key >= held).map(key => key + 6)
+  for page in 1..=keys[keys.size - 1] + 7 {
+    expect shown(book, page) == shown(before, if page <= held { page } else { max(page - 6, held) })
+  }
+
+  expect book.by_hand(held, held + 6).links == []
+  expect Book.from_copy(json.encode(book)) == book
+}
+
+test "a repeat has the strokes, origins and bearings that tracing it all would give" (
+  edits: List<(Slot, Edit)>,
+) {
+  var book = edited_book(edits), traced = Drawing()
+  held = book.key_pages().last() else return
+  guide = book.drawing_or_blank(held)
+  traced.trace(guide, Set.of(guide.strokes.keys()))
+  repeat = book.drawing_or_blank(hold_pose(edit book, held) else panic("there's room"))
+  expect repeat.strokes.map((id, stroke) => (stroke, repeat.origins.get(id), repeat.bearing(id)))
+    == traced.strokes.map((id, stroke) => (stroke, traced.origins.get(id), traced.bearing(id)))
+}
