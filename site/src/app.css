@@ -12,6 +12,7 @@ main {
 }
 
 .exhibit {
+  container-type: inline-size;
   display: flex;
   flex: 1;
   flex-direction: column;

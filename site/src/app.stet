@@ -3,6 +3,7 @@ import widgets/shortcuts
 import widgets/toasts
 import widgets/tooltips
 import ./rules/book { Book }
+import ./rules/hold
 import ./rules/pages
 import ./state/commands
 import ./state/workbench
@@ -16,11 +17,12 @@ import ./views/toolbox { Toolbox }
 import ./views/transport { Transport }
 
 // No handler replaces a span's pairings wholesale. They change one link at a time, in the dialog,
-// or when a key drawing is made or torn out.
+// or when a key drawing is made, held or torn out.
 claim never uses Book.put_by_hand except [
   Book.choose,
   Book.release,
   Book.remove_key,
+  hold.hold_pose,
   pages.make_key,
 ]
 

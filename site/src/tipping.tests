@@ -1,8 +1,8 @@
 // A traced statue is tipped over, and the pages between are read back.
 import test_tabs { BrowserTab, css, open_tab }
 import ./rules/sketches { at, hatted_statue, through }
-import ./rules/vector { Line, Vector }
-import ./visitor { drag, open_with, paths, rows_by_hand }
+import ./rules/vector { Line }
+import ./visitor { drag, flip_to, line_of, new_book, open_with, paths, rows_by_hand }
 
 with test_tabs
 
@@ -21,25 +21,9 @@ fn tipped_statue() -> BrowserTab {
   tab
 }
 
-fn flip_to(tab: BrowserTab, page: Int) { tab.type("Flip through the pages", "{page}") }
-
 fn make_key_on(tab: BrowserTab, page: Int) {
   flip_to(tab, page)
   tab.click("Make it a key drawing")
-}
-
-// A stroke of the open page, counting up the pile from 1.
-fn line_of(tab: BrowserTab, number: Int) -> Line {
-  paths(tab)[number - 1].cut('L').1.map(spots => spots.split(' ').list().map(read_spot))
-    else panic("a path has steps")
-}
-
-fn read_spot(text: Str) -> Vector {
-  (x, y) = text.cut(',')
-  Vector {
-    x: x.to_float() else panic("a spot has an x"),
-    y: y?.to_float() else panic("a spot has a y"),
-  }
 }
 
 fn has_end_at(line: Line, spot: (Int, Int)) -> Bool {
@@ -141,12 +125,6 @@ test "turning round a stroke that looks no different for it is no step of Undo" 
   trace_and_gather(tab)
   for target in ["Turn it round", "Undo"] { tab.click(target) }
   expect paths(tab) == []
-}
-
-fn new_book() -> BrowserTab {
-  tab = open_tab("/")
-  for target in ["Start your own", "Limb"] { tab.click(target) }
-  tab
 }
 
 test "a key that's made between two limbs that were drawn opposite ways sets neither spinning" {

@@ -6,12 +6,19 @@ import ./rules/drawing { Drawing }
 import ./rules/mark { path_of }
 import ./rules/sketches { statue, through }
 import ./rules/stroke { Stroke }
+import ./rules/vector { Line, Vector }
 
 // Opens the page with key drawings saved on pages 1, 13, 25 and so on.
 pub fn open_with(drawings: [List<Stroke>]) -> BrowserTab {
   tab = open_tab("/")
   tab.store(:unsent, "flipbook", json.encode(Book(drawings.map(strokes => Drawing(strokes)))))
   tab.reload()
+  tab
+}
+
+pub fn new_book() -> BrowserTab {
+  tab = open_tab("/")
+  for target in ["Start your own", "Limb"] { tab.click(target) }
   tab
 }
 
@@ -33,6 +40,27 @@ pub fn paths(tab: BrowserTab, group: Str = "#ink") -> List<Text> {
   List.filled_by(tab.count(css("{group} .mark")), index => {
     tab.attribute(css("{group} .mark:nth-of-type({index + 1}) .edge"), "d") else ""
   })
+}
+
+// A stroke of the open page, counting up the pile from 1.
+pub fn line_of(tab: BrowserTab, number: Int) -> Line {
+  paths(tab)[number - 1].cut('L').1.map(spots => spots.split(' ').list().map(read_spot))
+    else panic("a path has steps")
+}
+
+fn read_spot(text: Str) -> Vector {
+  (x, y) = text.cut(',')
+  Vector {
+    x: x.to_float() else panic("a spot has an x"),
+    y: y?.to_float() else panic("a spot has a y"),
+  }
+}
+
+pub fn flip_to(tab: BrowserTab, page: Int) { tab.type("Flip through the pages", "{page}") }
+
+pub fn move_to(tab: BrowserTab, page: Str) {
+  tab.type("Move to page", page)
+  tab.click("Move")
 }
 
 pub fn counter(tab: BrowserTab) -> Text { tab.texts(css("#counter"))[0] }

@@ -4,6 +4,7 @@ import storage
 import extra/undo { History }
 import ../rules/book { Book, PageNumber, most_pages, usual_spacing }
 import ../rules/drawing { Drawing }
+import ../rules/hold { hold_pose }
 import ../rules/motion { Motion }
 import ../rules/pages { make_key, marks_on }
 import ../rules/sample { sample_drawings }
@@ -94,6 +95,14 @@ pub fn move_key(to: PageNumber) -> Bool {
   var edited = copy @book
   if not edited.move_key(@page, to) { return false }
   commit(edited, to)
+  true
+}
+
+// Returns false if there's no room for the repeat, or for the later drawings.
+pub fn hold() -> Bool {
+  var edited = copy @book
+  repeat = hold_pose(edit edited, @page) else return false
+  commit(edited, repeat)
   true
 }
 

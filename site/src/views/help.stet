@@ -29,6 +29,10 @@ pub view Help() {
           " to move them as one. With Pose, start on bare paper and draw a loop round them, or tap a stroke to add or drop it. Then drag any of them, or press “Turn it round”. Tap bare paper to let go."
         </li>
         <li>
+          <b>"Hold this pose"</b>
+          " to freeze a statue for about half a second. It repeats the open key drawing 6 pages on, and the later ones move along to make room. Press it again to hold the pose longer."
+        </li>
+        <li>
           <b>"Play it,"</b> " or sneak past the guard. The pages between are filled in for you."
         </li>
         <li><b>"Fix pairings"</b> " if an arm turns into a leg. What you choose always stands."</li>

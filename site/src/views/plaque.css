@@ -1,4 +1,4 @@
-.plaque, form, label {
+.plaque, .placing, form, label {
   display: flex;
   flex-direction: row;
   align-items: center;
@@ -7,7 +7,8 @@
   white-space: nowrap;
 }
 
-.plaque { flex-wrap: wrap; justify-content: center; gap: 6px 16px; min-height: 36px; outline: none; }
+.plaque, .placing { flex-wrap: wrap; justify-content: center; gap: 6px 16px; }
+.plaque { min-height: 36px; outline: none; }
 
 h2 {
   position: relative;
@@ -25,7 +26,7 @@ input { width: 3.8em; height: 30px; min-height: 0; padding-block: 0; text-align:
 form button { align-self: center; margin: 0; }
 
 /* Two rows are kept free, so that nothing below jumps as the pages go by. */
-@media (max-width: 560px) {
+@container (max-width: 640px) {
   .plaque { align-content: start; min-height: 76px; }
-  h2 { margin-inline: 15%; }
+  .wide { margin-inline: 15%; }
 }

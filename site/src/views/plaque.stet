@@ -11,12 +11,17 @@ pub view Plaque() {
       <h2>"Now showing"</h2>
     } else if flipbook.key_pages.find(flipbook.page) is some(index) {
       <h2>"Key drawing {index + 1}"</h2>
-      <MoveForm key={flipbook.page}/>
-      <button class="ghost small" on.click={flipbook.tear_out()}>
-        <Icon name={icons.trash_2}/>"Tear out"
+      <button class="ghost small" on.click={hold()}>
+        <Icon name={icons.hourglass}/>"Hold this pose"
       </button>
+      <div class="placing">
+        <MoveForm key={flipbook.page}/>
+        <button class="ghost small" on.click={flipbook.tear_out()}>
+          <Icon name={icons.trash_2}/>"Tear out"
+        </button>
+      </div>
     } else if flipbook.span_around is some(span) {
-      <h2>"Filled in between {span.from} and {span.to}"</h2>
+      <h2 class="wide">"Filled in between {span.from} and {span.to}"</h2>
       <button class="ghost small" on.click={flipbook.keep_as_key()}>
         <Icon name={icons.key_round}/>"Make it a key drawing"
       </button>
@@ -24,6 +29,12 @@ pub view Plaque() {
       <h2>"A blank page"</h2>
     }
   </div>
+}
+
+fn hold() {
+  if not flipbook.hold() {
+    toasts.show("There's no room to hold this pose.", kind: :warning)
+  }
 }
 
 view MoveForm() {

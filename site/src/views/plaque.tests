@@ -1,13 +1,8 @@
 import test_tabs { BrowserTab, css }
 import ../rules/sketches { through }
-import ../visitor { counter, drag, open_with, paths, rolling_ball, rows, rows_by_hand }
+import ../visitor { counter, drag, move_to, open_with, paths, rolling_ball, rows, rows_by_hand }
 
 with test_tabs
-
-fn move_to(tab: BrowserTab, page: Str) {
-  tab.type("Move to page", page)
-  tab.click("Move")
-}
 
 test "a key drawing moves to the page that's asked for, and the other stays on its own" {
   tab = rolling_ball()
