@@ -1,5 +1,7 @@
 // A statue holds a pose when its key drawing is repeated a few pages on.
 import ./book { Book, PageNumber, Span, most_pages }
+import ./drawing { Drawing }
+import ./pairing { Pairing }
 
 // This is about half a second.
 const held_pages = 6
@@ -7,25 +9,119 @@ const held_pages = 6
 // Repeats a key drawing, and returns the repeat's page. That's none if there's no key drawing to
 // repeat, or no room.
 pub fn hold_pose(edit book: Book, page: PageNumber) -> PageNumber? {
+  spec was = old book
+  claim (result is not none)
+    == (was.is_key(page) and every key: PageNumber { not was.is_key(key) or key + 6 <= 999 })
+  claim if result is some(repeat) { repeat == page + 6 } else { identical(book, was) }
+
+  // The later drawings go 6 pages on with their pairings, and the only new one is the repeat.
+  claim if result is some(repeat) {
+    keeps_keys(was, book, page) and book.is_key(repeat) and every key: PageNumber {
+      not book.is_key(key) or key == repeat or is_shifted_key(was, page, key)
+    }
+  }
+
+  // No key drawing is lost or altered, and none overtakes another.
+  claim every one: PageNumber {
+    every other: PageNumber {
+      if was.is_key(one) and was.is_key(other) and one <= other {
+        any first: PageNumber {
+          any second: PageNumber {
+            identical(book.drawing_on(first), was.drawing_on(one))
+              and identical(book.drawing_on(second), was.drawing_on(other))
+              and second - first >= other - one
+          }
+        }
+      }
+    }
+  }
+
+  // The repeat is a tracing of the whole drawing, with nothing to set up.
+  claim if result is some(repeat) {
+    is_repeat_of(book.drawing_or_blank(repeat), was.drawing_or_blank(page))
+      and book.span_at(page) == Span { from: page, to: repeat }
+      and book.by_hand(page, repeat).links.is_empty()
+  }
+
+  // No choice that was made by hand for the next move is overruled.
+  claim if result is some(repeat) and was.span_at(page) is some(move) {
+    book.span_at(repeat) is some(next)
+      and next.to - next.from == move.to - move.from
+      and book.by_hand(next.from, next.to) == was.by_hand(move.from, move.to)
+  }
+
   drawing = try book.drawing_on(page)
   if book.key_pages().any(key => key + held_pages > most_pages) { return none }
   repeat = page + held_pages
   make_room_after(edit book, page)
-  next = book.key_after(page)
+  spec roomy = book
+
+  // The repeat starts with no choices made by hand, even if a damaged book has some waiting for it.
   book.put_drawing(repeat, drawing)
+  prove keeps_pairings(roomy, book)
+  book.put_by_hand(Span { from: page, to: repeat }, Pairing())
+  prove keeps_pairings(roomy, book)
 
   // The next move now starts from the repeat, which has the same ids and so can take up the choices
   // that were made by hand for it.
-  if next is some(to) {
-    book.put_by_hand(Span { from: repeat, to }, book.by_hand(page, to))
+  prove if was.span_at(page) is some(move) {
+    book.span_at(repeat) is some(next) and next.from == repeat and next.to == move.to + 6
   }
 
+  if book.span_at(repeat) is some(next) { book.put_by_hand(next, book.by_hand(page, next.to)) }
+  prove keeps_pairings(roomy, book)
   repeat
+}
+
+spec fn keeps_pairings(was: Book, now: Book) -> Bool {
+  every from: PageNumber {
+    every to: PageNumber {
+      if was.is_key(from) and was.is_key(to) { now.by_hand(from, to) == was.by_hand(from, to) }
+    }
+  }
 }
 
 // The last key goes first, so that none lands on another.
 fn make_room_after(edit book: Book, page: PageNumber) {
+  proved require page + 6 <= 999
+  proved require every key: PageNumber { not book.is_key(key) or key + 6 <= 999 }
+  claim keeps_keys(old book, book, page)
+  claim every key: PageNumber { book.is_key(key) == is_shifted_key(old book, page, key) }
+
   for from in reverse page + 1..=most_pages - held_pages {
+    invariant keeps_keys(old book, book, from)
+    invariant every key: PageNumber { book.is_key(key) == is_shifted_key(old book, from, key) }
+
     _ = book.move_key(from, from + held_pages)
   }
+}
+
+// Where a key drawing goes when room is made after a page.
+spec fn shifted(key: PageNumber, page: Int) -> PageNumber? {
+  if key <= page { key } else { PageNumber.of(key + 6) }
+}
+
+spec fn is_shifted_key(was: Book, page: Int, key: PageNumber) -> Bool {
+  if key <= page { was.is_key(key) } else { key - 6 > page and key > 6 and was.is_key(key - 6) }
+}
+
+// Each key drawing is unchanged on its new page, and so are its pairings with each of the others.
+spec fn keeps_keys(was: Book, now: Book, page: Int) -> Bool {
+  every one: PageNumber {
+    not was.is_key(one)
+      or (shifted(one, page) is some(from)
+        and identical(now.drawing_on(from), was.drawing_on(one))
+        and every other: PageNumber {
+          if was.is_key(other) and shifted(other, page) is some(to) {
+            now.by_hand(from, to) == was.by_hand(one, other)
+          }
+        })
+  }
+}
+
+// It has the very same strokes, in the same order, and each counts as traced from the original's.
+spec fn is_repeat_of(repeat: Drawing, original: Drawing) -> Bool {
+  identical(repeat.strokes, original.strokes)
+    and identical(repeat.bearings, original.bearings)
+    and every id, origin in original.origins { repeat.origins.get(id) == origin }
 }
