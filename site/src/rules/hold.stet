@@ -1,7 +1,9 @@
 // A statue holds a pose when its key drawing is repeated a few pages on.
 import ./book { Book, PageNumber, Span, most_pages }
 import ./drawing { Drawing }
-import ./pairing { Pairing }
+import ./mark { Mark }
+import ./motion { Motion, shows_copies_as_drawn }
+import ./pairing { Link, Pairing }
 
 // This is about half a second.
 const held_pages = 6
@@ -43,6 +45,18 @@ pub fn hold_pose(edit book: Book, page: PageNumber) -> PageNumber? {
       and book.by_hand(page, repeat).links.is_empty()
   }
 
+  // Every page up to the repeat shows the held drawing, solid and still. A book gives each stroke
+  // an origin as it's put in or read.
+  spec has_origins = every id, _ in was.drawing_or_blank(page).strokes {
+    was.drawing_or_blank(page).origins.has(id)
+  }
+
+  claim if result is some(repeat) and has_origins {
+    every between: PageNumber {
+      if page < between < repeat { stands_still(book, Span { from: page, to: repeat }, between) }
+    }
+  }
+
   // No choice that was made by hand for the next move is overruled.
   claim if result is some(repeat) and was.span_at(page) is some(move) {
     book.span_at(repeat) is some(next)
@@ -64,12 +78,29 @@ pub fn hold_pose(edit book: Book, page: PageNumber) -> PageNumber? {
 
   // The next move now starts from the repeat, which has the same ids and so can take up the choices
   // that were made by hand for it.
+  prove every key: PageNumber { book.is_key(key) == (key == repeat or roomy.is_key(key)) }
+  prove if was.span_at(page) is some(move) {
+    shifted(move.to, page) is some(to)
+      and book.is_key(to)
+      and every key: PageNumber { not book.is_key(key) or key <= repeat or key >= to }
+  }
+
   prove if was.span_at(page) is some(move) {
     book.span_at(repeat) is some(next) and next.from == repeat and next.to == move.to + 6
   }
 
   if book.span_at(repeat) is some(next) { book.put_by_hand(next, book.by_hand(page, next.to)) }
   prove keeps_pairings(roomy, book)
+  prove every between: PageNumber {
+    if has_origins and page < between < repeat {
+      stands_still(book, Span { from: page, to: repeat }, between)
+    }
+  } by {
+    if has_origins and page < between < repeat {
+      repeat_stands_still(book, Span { from: page, to: repeat }, between)
+    }
+  }
+
   repeat
 }
 
@@ -124,4 +155,60 @@ spec fn is_repeat_of(repeat: Drawing, original: Drawing) -> Bool {
   identical(repeat.strokes, original.strokes)
     and identical(repeat.bearings, original.bearings)
     and every id, origin in original.origins { repeat.origins.get(id) == origin }
+}
+
+// Each page between shows the earlier drawing's strokes exactly as drawn, and nothing else.
+spec fn stands_still(book: Book, span: Span, page: PageNumber) -> Bool {
+  if Motion(book, span) returns motion and motion.marks_on(page) returns marks {
+    shows_just(marks, book.drawing_or_blank(span.from))
+  }
+}
+
+proof fn repeat_stands_still(book: Book, span: Span, page: PageNumber) {
+  spec held = book.drawing_or_blank(span.from)
+  spec repeat = book.drawing_or_blank(span.to)
+
+  require span.from < page < span.to and every id, _ in held.strokes { held.origins.has(id) }
+  require is_repeat_of(repeat, held) and book.by_hand(span.from, span.to).links.is_empty()
+
+  claim stands_still(book, span, page)
+
+  shows_copies_as_drawn(book, span, page)
+  if Motion(book, span) returns motion {
+    prove motion.pairing.remembers(held, repeat, book.by_hand(span.from, span.to).links)
+    pairs_each_with_itself(motion.pairing, held, repeat, book.by_hand(span.from, span.to).links)
+    prove every link in motion.pairing.links { link.is_still(held, repeat) }
+    if motion.marks_on(page) returns marks {
+      prove every entry in marks { motion.pairing.links.has(entry.0) }
+      prove every link in motion.pairing.links {
+        any entry in marks { entry.0 == link }
+      }
+    }
+  }
+}
+
+proof fn pairs_each_with_itself(pairing: Pairing, held: Drawing, repeat: Drawing, by_hand: [Link]) {
+  require is_repeat_of(repeat, held) and every id, _ in held.strokes { held.origins.has(id) }
+  require by_hand.is_empty() and pairing.remembers(held, repeat, by_hand)
+  require every link in pairing.links { link.fits(held, repeat) }
+  claim every id, _ in held.strokes { pairing.links.has(Link { from: id, to: id }) }
+  claim every link in pairing.links { link.is_pair() and link.from == link.to }
+
+  prove every id, _ in held.strokes { repeat.origins.get(id) == held.origins.get(id) }
+  prove every id, _ in held.origins { pairing.links.has(Link { from: id, to: id }) }
+  prove every link in pairing.links {
+    (link.from else link.to) is some(id) and pairing.links.has(Link { from: id, to: id })
+  }
+}
+
+spec fn shows_just(marks: [(Link, Mark)], held: Drawing) -> Bool {
+  (every id, _ in held.strokes {
+    any entry in marks { entry.0 == Link { from: id, to: id } }
+  })
+    and every entry in marks {
+      entry.0.from is some(id)
+        and entry.0.to == id
+        and held.strokes.get(id) is some(stroke)
+        and entry.1.is_exactly(stroke)
+    }
 }

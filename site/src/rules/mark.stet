@@ -39,6 +39,15 @@ pub fn Mark.toward(self, other: Mark, share: F64, line: Line) -> Mark {
     0.0 < result.opacity < 1.0 and (result.opacity <= 0.5 or share > 0.5)
   }
 
+  claim every stroke: Stroke {
+    if is_under_way
+        and @is_exactly(stroke)
+        and other.is_exactly(stroke)
+        and identical(line, @line) {
+      result.is_exactly(stroke)
+    }
+  }
+
   Mark {
     line,
     width: blend(@width, other.width, share),
@@ -50,13 +59,25 @@ pub fn Mark.toward(self, other: Mark, share: F64, line: Line) -> Mark {
 }
 
 fn mix(from: u32, to: u32, share: F64) -> u32 {
+  claim if from == to and from <= 0xffffff and 0.0 <= share <= 1.0 { result == from }
+
   var color: u32 = 0
-  for shift in [0, 8, 16] {
+  for at, shift in [0, 8, 16] {
+    invariant if from == to and 0.0 <= share <= 1.0 {
+      color == from & [0, 0xff, 0xffff, 0xffffff][at]
+    }
+
     channel = blend(F64((from >> shift) & 255), F64((to >> shift) & 255), share)
+    proof if from == to and 0.0 <= share <= 1.0 { keeps_channel(u8((from >> shift) & 255), share) }
     color |= u32(channel.round().to_int_clamped(0, 255)) << shift
   }
 
   color
+}
+
+proof fn keeps_channel(level: u8, share: F64) {
+  require 0.0 <= share <= 1.0
+  claim blend(F64(level), F64(level), share).round().to_int_clamped(0, 255) == level
 }
 
 // The `d` of an SVG path. It repeats the first point, since a path with no steps isn't drawn.

@@ -54,6 +54,7 @@ pub fn Motion.new(book: Book, span: Span) -> Motion {
   // The same stroke is paired with itself, and an exact copy stands still.
   claim result.pairing.remembers(before, after, by_hand)
   claim result.pairing.keeps_copies_still(before, after, by_hand)
+  claim every part in result.parts { part.rests_if_copied(before, after) }
 
   // A stroke that was traced, and then only slid or swung, never trades ends.
   claim every part in result.parts { part.keeps_ends(result.rig.swings, before, after) }
@@ -91,6 +92,29 @@ spec fn Part.keeps_ends(self, swings: [Swing], earlier: Drawing, later: Drawing)
   to = stroke_of(later, @link.to) else return false
   index = @swing else return from.points == to.points
   swings.get(index) is some(swing) and swing.keeps_ends(from, to)
+}
+
+// If its strokes are exact copies, it has no swing, and starts and ends as that stroke.
+spec fn Part.rests_if_copied(self, earlier: Drawing, later: Drawing) -> Bool {
+  not @link.is_still(earlier, later)
+    or (stroke_of(earlier, @link.from) is some(stroke)
+      and @swing is none
+      and @from.is_exactly(stroke)
+      and @to.is_exactly(stroke))
+}
+
+// On every page between, a stroke that's paired with its exact copy is shown exactly as drawn.
+pub proof fn shows_copies_as_drawn(book: Book, span: Span, page: PageNumber) {
+  require span.from < page < span.to
+
+  spec earlier = book.drawing_or_blank(span.from)
+  claim if Motion(book, span) returns motion and motion.marks_on(page) returns marks {
+    every entry in marks {
+      if entry.0.is_still(earlier, book.drawing_or_blank(span.to)) {
+        stroke_of(earlier, entry.0.from) is some(stroke) and entry.1.is_exactly(stroke)
+      }
+    }
+  }
 }
 
 fn Part.new(link: Link, earlier: Drawing, later: Drawing) -> Part {
@@ -167,6 +191,13 @@ pub fn Motion.marks_on(self, page: PageNumber) -> List<(Link, Mark)> {
     }
   }
 
+  // A part that has no swing, and no change of ink, is shown just as it starts.
+  claim if @span.from < page < @span.to {
+    every entry in result {
+      any part in @parts { part.link == entry.0 and part.is_shown_still_by(entry.1) }
+    }
+  }
+
   share = @share_on(page)
   lines = @rig.lines_at(share)
   var marks = @parts.map(part => {
@@ -178,6 +209,14 @@ pub fn Motion.marks_on(self, page: PageNumber) -> List<(Link, Mark)> {
   nearer = if is_early { @pairing } else { @pairing.reversed() }
   marks.sort_by(((link, _)) => height_of(if is_early { link } else { link.reversed() }, nearer))
   marks
+}
+
+spec fn Part.is_shown_still_by(self, mark: Mark) -> Bool {
+  every stroke: Stroke {
+    if @swing is none and @from.is_exactly(stroke) and @to.is_exactly(stroke) {
+      mark.is_exactly(stroke)
+    }
+  }
 }
 
 // Where a link is in the earlier drawing's pile. A stroke that isn't in that drawing goes just
