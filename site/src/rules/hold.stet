@@ -193,12 +193,6 @@ proof fn pairs_each_with_itself(pairing: Pairing, held: Drawing, repeat: Drawing
   require every link in pairing.links { link.fits(held, repeat) }
   claim every id, _ in held.strokes { pairing.links.has(Link { from: id, to: id }) }
   claim every link in pairing.links { link.is_pair() and link.from == link.to }
-
-  prove every id, _ in held.strokes { repeat.origins.get(id) == held.origins.get(id) }
-  prove every id, _ in held.origins { pairing.links.has(Link { from: id, to: id }) }
-  prove every link in pairing.links {
-    (link.from else link.to) is some(id) and pairing.links.has(Link { from: id, to: id })
-  }
 }
 
 spec fn shows_just(marks: [(Link, Mark)], held: Drawing) -> Bool {
