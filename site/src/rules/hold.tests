@@ -148,3 +148,15 @@ test "a repeat has the strokes, origins and bearings that tracing it all would g
   expect repeat.strokes.map((id, stroke) => (stroke, repeat.origins.get(id), repeat.bearing(id)))
     == traced.strokes.map((id, stroke) => (stroke, traced.origins.get(id), traced.bearing(id)))
 }
+
+test "a drawing from before strokes remembered is held still, and its repeat remembers" {
+  strokes = `[[0,{"points":[{"x":100,"y":50}]}],[1,{"points":[{"x":100,"y":50}]}]]`
+  saved = `{"keys":[[1,{"id":0,"drawing":{"strokes":STROKES,"next_id":2}}]],"next_id":1}`
+  var book = Book.from_copy(saved.replace("STROKES", strokes)) else panic("the book is sound")
+  expect hold_pose(edit book, 1) == 7
+  for page in 1..=7 {
+    expect shown(book, page) == List.filled(2, Mark(through([(100, 50)])))
+  }
+
+  expect book.drawing_or_blank(7).origins == book.drawing_or_blank(1).origins
+}
