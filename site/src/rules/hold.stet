@@ -104,6 +104,7 @@ pub fn hold_pose(edit book: Book, page: PageNumber) -> PageNumber? {
   repeat
 }
 
+// The keys that were already there have the same pairings with each other.
 spec fn keeps_pairings(was: Book, now: Book) -> Bool {
   every from: PageNumber {
     every to: PageNumber {
@@ -132,6 +133,7 @@ spec fn shifted(key: PageNumber, page: Int) -> PageNumber? {
   if key <= page { key } else { PageNumber.of(key + 6) }
 }
 
+// One of the book's key drawings lands on `key` when room is made after a page.
 spec fn is_shifted_key(was: Book, page: Int, key: PageNumber) -> Bool {
   if key <= page { was.is_key(key) } else { key - 6 > page and key > 6 and was.is_key(key - 6) }
 }
