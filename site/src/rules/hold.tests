@@ -41,6 +41,13 @@ test "a hold may fill page 999, and changes nothing if it would go past" {
   }
 }
 
+test "a pose can be held again and again, until the book is full" {
+  var book = keys_on([1, 13, 25])
+  for _ in 0..162 { expect hold_pose(edit book, 13) == 19 }
+  expect hold_pose(edit book, 13) is none
+  expect book.key_pages().size == 165 and dots(book).last() == (997, 25)
+}
+
 test "a page that isn't a key can't be held, but a key with no strokes can" {
   var book = Book([Drawing(), Drawing()])
   expect hold_pose(edit book, each(4, 20)) is none and book.key_pages() == [1, 13]
@@ -123,13 +130,18 @@ test "a held book plays just as it did, but for six more pages of the held drawi
   set_time_limit(120s)
   before = edited_book(edits)
   keys = before.key_pages()
-  if keys.is_empty() { return }
+  last = keys.last() else return
   held = keys[choice % keys.size]
   var book = copy before
+  if last > 993 {
+    expect hold_pose(edit book, held) is none and book == before
+    return
+  }
+
   expect hold_pose(edit book, held) == held + 6
   expect book.key_pages()
     == keys.filter(key => key <= held) + keys.filter(key => key >= held).map(key => key + 6)
-  for page in 1..=keys[keys.size - 1] + 7 {
+  for page in 1..=min(last + 7, 999) {
     expect shown(book, page) == shown(before, if page <= held { page } else { max(page - 6, held) })
   }
 
@@ -144,7 +156,9 @@ test "a repeat has the strokes, origins and bearings that tracing it all would g
   held = book.key_pages().last() else return
   guide = book.drawing_or_blank(held)
   traced.trace(guide, Set.of(guide.strokes.keys()))
-  repeat = book.drawing_or_blank(hold_pose(edit book, held) else panic("there's room"))
+  page = hold_pose(edit book, held)
+  expect (page is none) == (held > 993)
+  repeat = book.drawing_or_blank(page else return)
   expect repeat.strokes.map((id, stroke) => (stroke, repeat.origins.get(id), repeat.bearing(id)))
     == traced.strokes.map((id, stroke) => (stroke, traced.origins.get(id), traced.bearing(id)))
 }
