@@ -133,12 +133,9 @@ test "a held book plays just as it did, but for six more pages of the held drawi
   last = keys.last() else return
   held = keys[choice % keys.size]
   var book = copy before
-  if last > 993 {
-    expect hold_pose(edit book, held) is none and book == before
-    return
-  }
-
-  expect hold_pose(edit book, held) == held + 6
+  repeat = hold_pose(edit book, held)
+  expect if last > 993 { repeat is none and book == before } else { repeat == held + 6 }
+  if repeat is none { return }
   expect book.key_pages()
     == keys.filter(key => key <= held) + keys.filter(key => key >= held).map(key => key + 6)
   for page in 1..=min(last + 7, 999) {
