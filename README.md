@@ -69,26 +69,33 @@ Each is one step of Undo.
 
 ## Its rules
 
+Each rule is partly proved and partly only tested. These are only tested for all of them:
+
+- That the buttons, the pointer and the dialog hand the right strokes to the proved code, in site/src/rules, and that the screen and a download draw its answers rightly. Some of that is compared with a plain model in site/src/state/workbench.tests.
+- Where a moving stroke is on a filled-in page, and its shape there: the arcs and the joints. REVIEWS.md has cases that go wrong.
+- Undo, saving, files, and bringing an older version's book up to date.
+- That nothing panics or hangs.
+
 | Rule | Proved | Only tested |
 |-|-|-|
-| Key drawings appear exactly as drawn, on their own page numbers. | A stroke that's being drawn keeps each point that it's given. Drawing, tracing, posing and erasing leave the other strokes as they were, in order. A key page shows its strokes' own points, widths and colors, in order and fully solid. Changing, moving, removing or making one key leaves every other key as it was, on its page. A download has one frame for each page from the first key to the last, made from what that page shows. | Turning the pointer's path into points, on a grid of 1200 by 800, and finding the strokes that a tool touches. Turning points into SVG, on the screen and in a download, and a download's timing. |
-| Each stroke has at most one partner in the next drawing. | No pairing splits a stroke or merges two. In the motion between two keys, every stroke is either paired or fading, and none is made up. A page between has just one mark for each pair or fading stroke. | That a pair's mark goes from the one stroke to the other, and that the screen is given the open page's motion. |
-| Strokes without a close match fade. | Two strokes are paired only by hand, or if they're the same stroke, or if one is an exact copy of the other, or if their score is under the limit when those two drawings are compared. A stroke and its exact copy are always paired, unless the hand, a remembered pair or another such copy has taken one of them. On every page between, a pair is solid, a stroke that's paired with its exact copy is shown exactly as drawn, and a stroke with no partner is partly faded. | The score and its limit, that other good matches are found, and that a stroke fades gradually, the right way, where it stands and under whatever covers it. |
-| A pairing made by hand is never overruled. | While its strokes exist, it's in the pairing from which the motion is planned. A stroke keeps its id until it's erased, and no other stroke of that drawing gets it. The book keeps a pairing through drawing, moving keys (even past each other), making keys, holding poses, removing other keys, and pairing or handing back other strokes. It runs on through a page that's made a key, and the move after a hold keeps it. All of this goes for "Let it fade" too. | That the dialog passes on the strokes that were picked, and that a new drawing inherits no pairings from one that was torn out. |
-| The same stroke in two neighboring key drawings is always paired with itself, unless either has a choice made by hand. | That pair is in the pairing from which the motion is planned. No drawing holds the same stroke twice. A tracing is the same stroke as the guide's, and a made key's strokes are the nearer drawing's. They stay so through drawing, tracing, posing, erasing others, and moving or tearing out keys. A stroke that's drawn afresh is the same as no other in the book. | Which strokes tracing skips, that the pair isn't shown as made by hand, that the memory lasts through Undo, reloading and copies, and that an old book starts with none. |
-| A stroke that's traced, and then only slid or swung, never trades ends on the way to its next key drawing. | Each stroke has a *bearing*, which says which way it faces and which end is which. A tracing gets the guide's, and no drawing, tracing, dragging or erasing changes it. Turning round reverses the way that the piece's strokes face, and no other's, unless it changes nothing. A stroke that's paired with itself, with one bearing in both drawings, stands still or has a swing planned from its first point to its first and from its last to its last. Between a made key and the nearer drawing, the bearings match the ends up as they were matched before. | That the pages follow that plan, the shorter way round and with an outline's corners in order. That a stroke posed by itself keeps its points in order. That a made key's pages follow its bearings, that other pairs move as if drawn afresh, that bearings last through Undo, reloading and copies, and what an old book's points show. |
-| A piece moves as one. | Holding any stroke of the piece holds all of it. A drag takes all of its points by one slide, or by one swing and one slide. Sliding and turning round keep every distance between its points exactly. No stroke outside it moves, and brushes, materials and the pile's order stay. Each of its strokes that had ink on the paper still has some. A tap moves nothing. | That a swing keeps distances, apart from rounding. That the piece goes where it's dragged, or is mirrored at all, and how far it slides back. Telling what's inside a loop, what's a detail, what's a tap and whether a stroke has ink on the paper. When gathering ends. |
-| Just after a hold, every page from the held drawing to its repeat shows that drawing, solid and still. | The repeat has the very same strokes and bearings, each counts as traced, and no pair between the two is made by hand. Each page between shows every stroke with its own points, width and colors, fully solid, and nothing else. That's for a drawing whose strokes each have an *origin*, the mark by which a tracing remembers them, and any drawing that's put in a book does. | That the pages between pile the strokes in the drawing's order, that an old book's strokes get origins as it's read, and that the screen shows those pages. |
-| A hold never loses or alters a key drawing, or changes their order. | Each later drawing goes just 6 pages on and the rest stay, all unchanged and with their pairings. The only new key is the repeat, 6 pages on. The next move keeps its length and its choices made by hand. A key drawing's hold is refused just when a drawing would land past page 999, and then the book is unchanged. | That all the other pages look just as they did, that the repeat's page opens, and the message. |
-| Making a key never sends a paired stroke to another partner, and never loses a stroke that was more than half solid. | Every pair runs by hand through a stroke of the new key, to the partner that it had. The key has a stroke for each of the nearer drawing's and no more, in that drawing's order, brushes and materials. For each mark that was more than half solid, it has a stroke with that mark's points on the grid, or the fading stroke exactly as drawn. | That each shape goes with its own ink and its own pair, that the pile is the one that the page showed, that a fading stroke is kept unchanged on the halfway page, that one which is kept stands still, and that nothing else becomes a choice made by hand. |
-| Tearing out a drawing joins up the routes chosen by hand through it. | The two keys that become neighbors gain a pair for each such route whose ends had no choice between them, and gain nothing else. They keep every choice whose strokes exist. No other two drawings' pairings change. | What an old book's other order gains. |
-| Guarded playback advances only while the guard blinks. | Once it has started, no step turns the page unless his eyes are shut both before and after it. A page whose time is up does turn while they stay shut. No tick skips a page. He blinks when he's poked, or when his stare's time is up. | Keeping time, that his eyes are drawn shut, and that the screen follows the playback. |
+| Key drawings appear exactly as drawn, on their own page numbers. | A key page shows its own strokes, unchanged, in order and fully solid. A stroke keeps each point as it's drawn. No tool alters a stroke that it hasn't taken hold of. Changing, moving, making or tearing out one key leaves the others as they were, on their pages. A download has one frame for each page, from the first key to the last. | Turning the pointer's path into points on a grid of 1200 by 800, which strokes a tool takes hold of, and a download's timing. |
+| Each stroke has at most one partner in the next drawing. | No stroke splits, and no two merge. Every stroke is either paired or fading. A filled-in page shows each pair or fading stroke once, and nothing else. | That a pair does travel from the one stroke to the other. |
+| Strokes without a close match fade. | Two strokes are paired only by hand, or as the same stroke, or as exact copies, or if they score as a close match. A stroke and its exact copy are always paired, unless your own choice, a tracing or another copy has taken one of them. On a filled-in page, pairs are solid, paired copies stand still, and strokes with no partner are partly faded. | The score, what counts as close, and that close matches are found at all. That a stroke fades gradually, the right way and in its place. |
+| A pairing made by hand is never overruled. That includes "Let it fade". | It's used whenever its two drawings are neighbors and its strokes are there. It's kept when you draw, pair other strokes, move keys or tear out other keys. It runs on through a page that's made a key, and the move after a hold keeps it. **It isn't promised once you tear out either of its drawings,** even a hold's repeat or its original. | That a new drawing inherits no pairings from one that was torn out. |
+| The same stroke in two neighboring key drawings is always paired with itself, unless either has a choice made by hand. | It's always paired so. A tracing, or a made key's stroke, stays the same stroke as its source, however you pose it or rearrange the book. A stroke that's drawn afresh is the same as no other, and no drawing has the same stroke twice. | Which strokes tracing skips, and that the pair isn't shown as made by hand. |
+| A stroke that's traced, and then only slid or swung, never trades ends on the way to its next key drawing. | The book records which end is which, and which way the stroke faces. Tracing copies that record, and no drag changes it. Turning round changes it for the piece alone. If the two drawings' records agree, the move is planned with each end going to its own end. Between a made key and the nearer drawing, the records match the ends up as before. | That the pages follow those records and that plan, the shorter way round and with an outline's corners in order. That posing a stroke by itself doesn't swap its ends. That other pairs move as if drawn afresh. |
+| A piece moves as one when you pose it. | Dragging any of its strokes takes all of its points by one and the same move. Sliding and turning round keep its shape exactly. No other stroke moves, and brushes, materials and the pile's order stay. Each stroke that had ink on the paper still has some. A tap moves nothing. **This is about the key drawing.** On filled-in pages, a swung piece can come apart. | That a swing keeps its shape, apart from rounding. That it goes where it's dragged, or is mirrored at all, and how far it slides back. Telling what's inside a loop, what's a detail, what's a tap and what's on the paper. When gathering ends. |
+| Just after a hold, every page from the held drawing to its repeat shows that drawing, solid and still. | The repeat is a tracing of the whole drawing, with no pair made by hand between the two. Each page between shows every stroke exactly as drawn, fully solid, and nothing else. | That the pages between pile the strokes in the same order. The whole rule, for a drawing that was saved before strokes remembered. |
+| A hold never loses or alters a key drawing, or changes their order. | Later drawings go just 6 pages on and the rest stay, all unchanged and with their pairings. The only new key is the repeat. The next move keeps its length. A hold is refused just when a drawing would land past page 999, and then nothing changes. | That the other filled-in pages look just as they did. |
+| Making a key never sends a paired stroke to another partner, and never loses a stroke that was more than half solid. | Every pair runs through the new key to the partner that it had. The key has just the nearer drawing's strokes, in the same order, brushes and materials. Whatever was more than half solid is there, in the shape that the page showed, rounded to the grid. | That each shape goes with its own ink and its own pair, and is piled as the page showed. That a fading stroke is kept on the halfway page, and that one which is kept stands still. That nothing else becomes a choice made by hand. |
+| Tearing out a drawing joins up the routes chosen by hand through it. | If a stroke was paired by hand on both sides, its two partners become a pair, unless either already has a choice made by hand. The new neighbors keep their own choices, and gain nothing else. No other drawings' pairings change. | What's gained where a first-version book has a pairing for each order of two drawings. |
+| Guarded playback advances only while the guard blinks. | Once it has started, a page turns only while his eyes are shut, and then it does turn when its time is up. No page is skipped. He blinks when he's poked, or when his stare's time is up. | How long a page, a blink and a stare really last. |
 
-The proofs are about site/src/rules, and about calls that return, so they don't rule out a panic. That the state and the views call those rules with the right values is only tested, partly against a plain model in site/src/state/workbench.tests. The compiler does check that the book's three ways to write a pairing are used only by the dialog's actions, by making a key, by holding a pose and by tearing a key out. Undo, opening a copy and another tab replace the whole book.
+The compiler also checks that pairings are made or handed back only in the dialog, or by making, holding or tearing out a key. Undo, opening a copy and another tab replace the whole book.
 
-Reading a book is checked at run time. A saved book or an opened copy is refused if it gives a stroke two partners, has the same stroke twice in one drawing, or could give two strokes or two drawings one id. A copy is also refused if it has run out of ids, or pairs something that's yet to be drawn.
+A book is checked each time that it's read. It's refused if a stroke has two partners, if a drawing has the same stroke twice, or if two strokes or two drawings could get one id. A copy is also refused if it has run out of ids, or pairs something that's yet to be drawn.
 
-The arcs, the joints, where a posed stroke lands, Undo, saving and files are only tested. Matching strokes that weren't traced is a good guess and no more: two legs that trade places can fool it. A dot has no direction, so what sits on one takes a short cut round it: halfway through a quarter turn, a brim is about 15 lower on a round head, and near a half turn it crosses the head.
+Matching strokes that weren't traced is a good guess and no more: two legs that trade places can fool it. A dot has no direction, so what sits on one takes a short cut round it: halfway through a quarter turn, a brim is about 15 lower on a round head, and near a half turn it crosses the head.
 
 Where the brief was silent:
 
@@ -103,7 +110,7 @@ Where the brief was silent:
 - Tracing also skips a stroke if the page has an exact copy of it, as an old book may, unless that copy is known to be another of the guide's strokes. The copy doesn't start to remember.
 - Your own later choice for a stroke replaces your earlier one. Erasing a stroke frees its partner, even for a route that's joined up later.
 - Starting guarded playback from the last page may rewind with the guard's eyes open, since the show hasn't begun.
-- The flipbook outlasts a crash of the browser. If it can't be saved, the page says so, and asks before you leave. Undo lasts until you reload, or another tab changes the book.
+- The flipbook outlasts a crash of the browser. If it can't be saved, the page says so, and asks before you leave. Undo goes back 100 steps, and lasts until you reload, or another tab changes the book.
 - A book that an earlier version kept in the storage area `:local` is moved to `:unsent` when the page opens. That version can't see it there, so save a copy before rolling back. A version from before strokes remembered opens today's books, and forgets what was traced when it saves. One from before they remembered their ends forgets just those.
 - The guide lies under a drawing and the guard's torchlight over it. Neither is part of it, or of a download.
 
