@@ -43,3 +43,40 @@ The first two use this book. Page 1 has Limbs from (300,200) to (500,200) and fr
 4. **May a brim pass through its head?** README.md names this limit. Swing a statue by 170 degrees, and on page 7 a brim that sat 50 from the middle of a Body dot is 5 from it.
 
 Two other limits are as the owner has already ruled: a pairing waits while a third drawing is between, and guarded playback rewinds with the guard's eyes open.
+
+## 2027-01-08, a second look at the same code (29eaa4e)
+
+I tried the release build in Chromium, with real mouse, key and touch events, where the review above didn't go, and found three more bugs. The three above are still open. Nothing panicked.
+
+These were right:
+
+- Making a key on a random page of 170 moves whose strokes were drawn afresh, in either direction, and of a statue that's turned round. I saw no stroke start to spin.
+- Going Back to a tab, or waking a frozen one, after another had drawn. A tab that can't save keeps its book when another tab saves. A stored book that's cut short is set aside, and not overwritten.
+- Shortcuts in dialogs and on the slider, odd page numbers, drawing off the paper's edge, and resizing or pressing the right button in mid-stroke. A phone on its side, and a short window.
+- Two drawings of 300 strokes that all move, where no step took 2 seconds. With 800, each pairing takes about 9. A download of 999 pages of 60 moving strokes took 7 seconds, and is 119 MB.
+
+### Bugs
+
+Each starts from a new book. They're numbered on from those above.
+
+**4. When a statue raises an arm and moves its head, the head sinks into its chest.**
+
+- Input: with Body, draw (600,290) to (600,430) and a dot at (600,185). With Limb, draw (565,295) to (500,445). Turn the page and press "Trace it all". Drag (500,445) to (470,160), and (600,185) to (575,185). Open page 7.
+- Right: the head is at (588,185). It was only slid 25 to the left, on a torso that's still. It's just there if the arm isn't raised.
+- Seen: it's at (576,252), which is 67 too low, with its middle inside the torso, and it comes back up by page 13. Swinging the arm a quarter turn gives 41. If the head is slid by 15, it stays level. The pairs are right, so Fix pairings can't mend it, and making the page a key keeps the fault. Try bug 1's cure on this too.
+
+**5. When a statue steps forward and bows, its legs go backward and through the floor.**
+
+- Input: with Body, draw (300,300) to (300,470) and a dot at (300,195). With Limb, draw (300,470) to (240,680), and (300,470) to (360,680). With Slim, draw a floor from (50,715) to (1150,715). Turn the page and press "Trace it all". Gather by a loop through (150,100), (600,100), (600,690) and (150,690), drag (300,385) to (340,385), and press Escape. Tap (340,385) and (340,195), and drag (340,300) to (510,470). Open page 7.
+- Right: the feet are at (260,680) and (380,680). The legs were only slid 40 to the right, along the floor, and the torso swings about the hip. The same bow with no step leaves the legs still.
+- Seen: the feet are at (225,715) and (345,715), and stick out under the floor. They're 35 too low, and 15 to the left of where they started. A step of 100 sinks just as far.
+
+**6. A tap with Erase on an eye rubs out the whole head too, if the finger wobbles.**
+
+- Input: on a phone 390 pixels wide, draw a Body dot at (600,300), and Line dots at (580,290) and (620,290). With Erase, touch (580,290), move 3 pixels of the screen down, and lift.
+- Right: only that eye goes, as it does with no wobble. README.md says that a press is a tap until it has strayed 10 pixels with a finger, or 5 with a mouse, and Pose does take this press as a tap.
+- Seen: the eye and the head are both erased, and the other eye is left in the air. Undo brings them back, until you reload. It's the same with 9 pixels, and with 4 pixels of a mouse in a window of 1024 by 560. With Trace, the same tap on the guide's eye copies the head too.
+
+### For the owner to decide
+
+5. **Should a zigzag that's drawn again fade, if its teeth don't line up?** With Line, draw a zigzag of five peaks from (500,450) to (700,450), with its peaks at y = 300, as for hair or grass. Turn the page, and draw one of six peaks in the same place. They're paired, and on page 7 it's a level line with a knot at each end, from x = 437 to 763. "Let it fade" is a way out, and eight peaks against nine fade by themselves.
