@@ -2,7 +2,7 @@
 import test_tabs { BrowserTab, css, open_tab }
 import ./rules/sketches { at, through }
 import ./visitor {
-  counter, drag, flip_to, line_of, move_to, new_book, open_with, paths, rows, rows_by_hand,
+  counter, drag, flip_to, hold, line_of, move_to, new_book, open_with, paths, rows, rows_by_hand,
 }
 
 with test_tabs
@@ -22,10 +22,6 @@ fn rising_arm() -> BrowserTab {
   for target in ["Turn the page", "Trace it all"] { tab.click(target) }
   drag(tab, [(300, 300), (700, 300)])
   tab
-}
-
-fn hold(tab: BrowserTab, page: Int) {
-  for target in ["Key drawing on page {page}", "Hold this pose"] { tab.click(target) }
 }
 
 fn keys(tab: BrowserTab) -> Text { tab.texts(css(".key")).join(" ") }

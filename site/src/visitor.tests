@@ -63,6 +63,10 @@ pub fn move_to(tab: BrowserTab, page: Str) {
   tab.click("Move")
 }
 
+pub fn hold(tab: BrowserTab, page: Int) {
+  for target in ["Key drawing on page {page}", "Hold this pose"] { tab.click(target) }
+}
+
 pub fn counter(tab: BrowserTab) -> Text { tab.texts(css("#counter"))[0] }
 
 // Moves the pointer to a spot that's given in the paper's own units.
