@@ -1,7 +1,7 @@
 // A flipbook is its key drawings, each on a page of its own, and the pairings made by hand.
 import json { Json }
 import ./drawing { Drawing, Origin, StrokeId }
-import ./pairing { Link, Pairing }
+import ./pairing { Link, Pairing, stands_for }
 import ./recovery { Sightings }
 
 pub const most_pages = 999
@@ -325,6 +325,13 @@ pub fn Book.remove_key(edit self, page: PageNumber) {
     other == page or identical(@drawing_on(other), old @drawing_on(other))
   }
 
+  // Tearing out a twin never loses a choice made by hand between it and its other neighbor.
+  claim if @span_at(page) is some(span) {
+    every link: Link {
+      if is_passed_on(old self, span, page, link) { @is_in_force(span.from, span.to, link) }
+    }
+  }
+
   // No pairing made by hand between two other drawings is overruled.
   claim every from, _ in @keys {
     every to, _ in @keys {
@@ -453,6 +460,31 @@ pub spec fn is_route(book: Book, span: Span, page: PageNumber, link: Link) -> Bo
     book.is_in_force(span.from, page, Link { from: link.from, to: id })
       and book.is_in_force(page, span.to, Link { from: id, to: link.to })
   }
+}
+
+// Every stroke of each is the same stroke in the other, unchanged, and no choice made by hand stops
+// it from being paired with itself.
+spec fn are_twins(book: Book, from: PageNumber, to: PageNumber) -> Bool {
+  (earlier, later) = (book.drawing_or_blank(from), book.drawing_or_blank(to))
+  earlier.is_repeated_in(later) and later.is_repeated_in(earlier) and every link: Link {
+    if book.is_in_force(from, to, link) { link.is_remembered(earlier, later) }
+  }
+}
+
+// The page's drawing has a twin at one end of the span, and this is a choice made by hand between
+// it and the other end, with the twin's stroke in place of its own.
+spec fn is_passed_on(book: Book, span: Span, page: PageNumber, link: Link) -> Bool {
+  torn = book.drawing_or_blank(page)
+  (are_twins(book, span.from, page) and any choice: Link {
+    book.is_in_force(page, span.to, choice)
+      and link.to == choice.to
+      and stands_for(book.drawing_or_blank(span.from), link.from, torn, choice.from)
+  })
+    or (are_twins(book, page, span.to) and any choice: Link {
+      book.is_in_force(span.from, page, choice)
+        and link.from == choice.from
+        and stands_for(book.drawing_or_blank(span.to), link.to, torn, choice.to)
+    })
 }
 
 // Neither of the link's strokes has a choice made by hand in this span.

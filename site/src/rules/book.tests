@@ -1,3 +1,4 @@
+import ./motion { Motion }
 import ./sketches { chosen, pair, through }
 
 fn dot(x: Int) -> Drawing { Drawing([through([(x, 0)])]) }
@@ -180,6 +181,80 @@ test "tearing out a drawing keeps both orders of an old book's pairings" (saved:
     expect standing(book, 25, 1).has(route.reversed())
       == not backward.any(link => link.shares_stroke(route.reversed()))
   }
+}
+
+// How a drawing of three dots is made from the one on page 13.
+type Making = traced | posed(Third) | short_of(Third) | with_extra | afresh
+
+// The tracing starts from the dot `first`, so the same stroke may have another id in each drawing.
+fn made_from(guide: Drawing, making: Making, first: Third) -> Drawing {
+  var drawing = Drawing()
+  for step in 0..3 { drawing.trace(guide, Set.of([(first + step) % 3])) }
+  match making {
+    :traced => {}
+    :posed(id) => drawing.reshape(id, through([(500, 9)]))
+    :short_of(id) => drawing.erase(id)
+    :with_extra => drawing.add(through([(9, 9)]))
+    :afresh => drawing = Drawing(drawing.strokes.values())
+  }
+
+  drawing
+}
+
+// Each stroke's id in the twin, going by the pairs that the pages between really have.
+fn ids_in_twin(book: Book, twin: PageNumber) -> Map<Int, Int>? {
+  (own, other) = (book.drawing_or_blank(13), book.drawing_or_blank(twin))
+  var ids = Map<Int, Int>()
+  for link in Motion(book, Span { from: min(twin, 13), to: max(twin, 13) }).pairing.links {
+    (id, partner) = if twin > 13 {
+      (try link.from, try link.to)
+    } else {
+      (try link.to, try link.from)
+    }
+
+    if own.origins[id] != other.origins[partner] or own.strokes[id] != other.strokes[partner] {
+      return none
+    }
+
+    ids[id] = partner
+  }
+
+  ids
+}
+
+test "a twin's choices pass on and replace those that waited, and any other drawing's don't" (
+  neighbors: [(Making?, Third); 2],
+  choices: [(Third, Third?, Third?); 4],
+) {
+  middle = Drawing([9, 9, 300].map(x => through([(x, 9)])))
+  var book = Book([Drawing(), middle, Drawing()])
+  for side, (making, first) in neighbors {
+    book.put_drawing(
+      1 + side * 24,
+      made_from(book.drawing_or_blank(13), making else :traced, first),
+    )
+  }
+
+  spans = [Span { from: 1, to: 13 }, Span { from: 13, to: 25 }, Span { from: 1, to: 25 }]
+  for (span, from, to) in choices { book.choose(spans[span], Link { from, to }) }
+
+  // Without a twin, only routes are joined up.
+  var expected = book.in_force(1, 25).joined(book.routes(spans[2], 13))
+  if ids_in_twin(book, 1) is some(ids) {
+    for link in standing(book, 13, 25) {
+      expected.choose(Link { ..link, from: link.from.map(id => ids[id]) })
+    }
+  }
+
+  if ids_in_twin(book, 25) is some(ids) {
+    for link in standing(book, 1, 13) {
+      expected.choose(Link { ..link, to: link.to.map(id => ids[id]) })
+    }
+  }
+
+  book.remove_key(13)
+  expect Set.of(standing(book, 1, 25)) == Set.of(expected.links)
+  expect standing(book, 25, 1).map(link => link.reversed()) == standing(book, 1, 25)
 }
 
 test "a book reads back from JSON" {

@@ -190,6 +190,21 @@ pub fn Drawing.stroke_from(self, origin: Origin) -> StrokeId? {
   none
 }
 
+// Whether another drawing has each of these strokes, as the same stroke and unchanged.
+pub fn Drawing.is_repeated_in(self, other: Drawing) -> Bool {
+  claim result == every id, stroke in @strokes {
+    @origins.has(id) and any own, origin in other.origins {
+      @origins.get(id) == origin and other.strokes.get(own) == stroke
+    }
+  }
+
+  @strokes.all((id, stroke) => {
+    @origins.get(id) is some(origin)
+      and other.stroke_from(origin) is some(own)
+      and other.strokes.get(own) == stroke
+  })
+}
+
 pub fn Drawing.erase(edit self, id: StrokeId) {
   claim not @strokes.has(id)
   claim every other, stroke in old @strokes { other == id or @strokes.get(other) == stroke }

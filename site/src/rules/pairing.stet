@@ -47,6 +47,11 @@ pub spec fn Link.is_remembered(self, earlier: Drawing, later: Drawing) -> Bool {
     and earlier.origins.get(from) == later.origins.get(to)
 }
 
+// Two links' ends, in two drawings, are the same stroke, or else both are missing, as in a fade.
+pub spec fn stands_for(twin: Drawing, own: StrokeId?, original: Drawing, other: StrokeId?) -> Bool {
+  (own is none and other is none) or Link { from: own, to: other }.is_remembered(twin, original)
+}
+
 // Whether it pairs a stroke with itself, the same way round, as tracing, sliding and swinging leave
 // it.
 pub spec fn Link.has_one_bearing(self, earlier: Drawing, later: Drawing) -> Bool {
