@@ -65,7 +65,12 @@ Each is one step of Undo.
 - Every pair, automatic or not, runs on through the new key to the same partner, and both halves count as made by hand.
 - A stroke that was told to fade still does, between the new key and the farther drawing. Other unpaired strokes are matched automatically.
 
-**Tear out** joins up a route that was chosen by hand. If a stroke of that drawing is paired by hand with both the key before and the key after, its two partners become a pair made by hand. If either already has a choice made by hand between those two drawings, "Let it fade" included, that choice stands instead. Nothing else is joined up. So if you make a key and then tear it out, the pairs that ran through it stay made by hand.
+**Tear out** passes a drawing's choices to its twin. Two neighboring key drawings are *twins* if every stroke of each is the same stroke in the other, unchanged and paired with itself, as a held pose and its repeat are. When you tear out either, every choice made by hand between it and its other neighbor, "Let it fade" included, passes to the twin that's left. Each replaces any choice that was waiting there for either of its strokes. There are two limits:
+
+- Other waiting choices count again, even one that you've since handed back. So if you pair two strokes, hold the pose, press "Pair it automatically" after the repeat and then tear that out, your pair is back.
+- A drawing that has no twin passes nothing on, and one posed, added or erased stroke is enough for that. Its choices go with it, apart from the routes below, and those that were waiting count again.
+
+Tearing out a drawing that has no twin joins up a route that was chosen by hand. If a stroke of that drawing is paired by hand with both the key before and the key after, its two partners become a pair made by hand. If either already has a choice made by hand between those two drawings, "Let it fade" included, that choice stands instead. Nothing else is joined up. So if you make a key and then tear it out, the pairs that ran through it stay made by hand.
 
 ## Its rules
 
@@ -81,14 +86,15 @@ Each rule is partly proved and partly only tested. These are only tested for all
 | Key drawings appear exactly as drawn, on their own page numbers. | A key page shows its own strokes, unchanged, in order and fully solid. A stroke keeps each point as it's drawn. No tool alters a stroke that it hasn't taken hold of. Changing, moving, making or tearing out one key leaves the others as they were, on their pages. A download has one frame for each page, from the first key to the last. | Turning the pointer's path into points on a grid of 1200 by 800, which strokes a tool takes hold of, and a download's timing. |
 | Each stroke has at most one partner in the next drawing. | No stroke splits, and no two merge. Every stroke is either paired or fading. A filled-in page shows each pair or fading stroke once, and nothing else. | That a pair does travel from the one stroke to the other. |
 | Strokes without a close match fade. | Two strokes are paired only by hand, or as the same stroke, or as exact copies, or if they score as a close match. A stroke and its exact copy are always paired, unless your own choice, a tracing or another copy has taken one of them. On a filled-in page, pairs are solid, paired copies stand still, and strokes with no partner are partly faded. | The score, what counts as close, and that close matches are found at all. That a stroke fades gradually, the right way and in its place. |
-| A pairing made by hand is never overruled. That includes "Let it fade". | It's used whenever its two drawings are neighbors and its strokes are there. It's kept when you draw, pair other strokes, move keys or tear out other keys. It runs on through a page that's made a key, and the move after a hold keeps it. **It isn't promised once you tear out either of its drawings,** even a hold's repeat or its original. | That a new drawing inherits no pairings from one that was torn out. |
+| A pairing made by hand is never overruled. That includes "Let it fade". | It's used whenever its two drawings are neighbors and its strokes are there. It's kept when you draw, pair other strokes, move keys or tear out other keys, unless it was waiting and a twin's choice replaces it. It runs on through a page that's made a key, and the move after a hold keeps it. **It isn't promised once you tear out either of its drawings,** except as the rows on tearing out say. | That a new drawing inherits no pairings from one that was torn out. |
 | The same stroke in two neighboring key drawings is always paired with itself, unless either has a choice made by hand. | It's always paired so. A tracing, or a made key's stroke, stays the same stroke as its source, however you pose it or rearrange the book. A stroke that's drawn afresh is the same as no other, and no drawing has the same stroke twice. | Which strokes tracing skips, and that the pair isn't shown as made by hand. |
 | A stroke that's traced, and then only slid or swung, never trades ends on the way to its next key drawing. | The book records which end is which, and which way the stroke faces. Tracing copies that record, and no drag changes it. Turning round changes it for the piece alone. If the two drawings' records agree, the move is planned with each end going to its own end. Between a made key and the nearer drawing, the records match the ends up as before. | That the pages follow those records and that plan, the shorter way round and with an outline's corners in order. That posing a stroke by itself doesn't swap its ends. That other pairs move as if drawn afresh. |
 | A piece moves as one when you pose it. | Dragging any of its strokes takes all of its points by one and the same move. Sliding and turning round keep its shape exactly. No other stroke moves, and brushes, materials and the pile's order stay. Each stroke that had ink on the paper still has some. A tap moves nothing. **This is about the key drawing.** On filled-in pages, a swung piece can come apart. | That a swing keeps its shape, apart from rounding. That it goes where it's dragged, or is mirrored at all, and how far it slides back. Telling what's inside a loop, what's a detail, what's a tap and what's on the paper. When gathering ends. |
 | Just after a hold, every page from the held drawing to its repeat shows that drawing, solid and still. | The repeat is a tracing of the whole drawing, with no pair made by hand between the two. Each page between shows every stroke exactly as drawn, fully solid, and nothing else. | That the pages between pile the strokes in the same order. The whole rule, for a drawing that was saved before strokes remembered. |
 | A hold never loses or alters a key drawing, or changes their order. | Later drawings go just 6 pages on and the rest stay, all unchanged and with their pairings. The only new key is the repeat. The next move keeps its length. A hold is refused just when a drawing would land past page 999, and then nothing changes. | That the other filled-in pages look just as they did. |
 | Making a key never sends a paired stroke to another partner, and never loses a stroke that was more than half solid. | Every pair runs through the new key to the partner that it had. The key has just the nearer drawing's strokes, in the same order, brushes and materials. Whatever was more than half solid is there, in the shape that the page showed, rounded to the grid. | That each shape goes with its own ink and its own pair, and is piled as the page showed. That a fading stroke is kept on the halfway page, and that one which is kept stands still. That nothing else becomes a choice made by hand. |
-| Tearing out a drawing joins up the routes chosen by hand through it. | If a stroke was paired by hand on both sides, its two partners become a pair, unless either already has a choice made by hand. The new neighbors keep their own choices, and gain nothing else. No other drawings' pairings change. | What's gained where a first-version book has a pairing for each order of two drawings. |
+| Tearing out a twin never loses or overrules a choice made by hand between it and its other neighbor. | Each such choice then holds between the new neighbors, for the same strokes. It replaces just the waiting choices that share a stroke with it. | That the drawings which count as twins are just those whose pages pair every stroke with itself. |
+| Tearing out any other drawing joins up the routes chosen by hand through it. | If a stroke was paired by hand on both sides, its two partners become a pair, unless either already has a choice made by hand. The new neighbors keep their own choices, and gain nothing else. Twin or not, no other drawings' pairings change. | What the other order gains, where a first-version book has a pairing for each order of two drawings. |
 | Guarded playback advances only while the guard blinks. | Once it has started, a page turns only while his eyes are shut, and then it does turn when its time is up. No page is skipped. He blinks when he's poked, or when his stare's time is up. | How long a page, a blink and a stare really last. |
 
 The compiler also checks that pairings are made or handed back only in the dialog, or by making, holding or tearing out a key. Undo, opening a copy and another tab replace the whole book.
@@ -100,8 +106,9 @@ Matching strokes that weren't traced is a good guess and no more: two legs that 
 Where the brief was silent:
 
 - A pairing is between two particular drawings, whichever comes first. When you move a third between them, it waits, and no route through the third is guessed.
-- A hold copies the choices made by hand for the next move to the repeat, since that move would otherwise be guessed again and overrule them. The original keeps its own, which wait, and count again if the repeat is torn out. Choices that were already waiting aren't copied. A hold leaves the same tool in your hand, and a key drawing with no strokes can be held too.
-- The first version could save a separate pairing for each order of two drawings. Both count. Where they disagree about a stroke, each holds in its own order until you next change those drawings' pairings. Tearing out a drawing between them keeps both: a route is joined if its ends are free in the order that the two are in, and the other order takes it up if they're free there too. That's only tested, and the proof about moving keys past each other leaves those books out.
+- A hold copies the choices made by hand for the next move to the repeat, since that move would otherwise be guessed again and overrule them. The original keeps its own, which wait. Choices that were already waiting aren't copied. A hold leaves the same tool in your hand, and a key drawing with no strokes can be held too.
+- A drawing that has a twin on each side passes its choices to both. Strokes count as unchanged if they have the same points, brush and material, wherever they are in the pile.
+- The first version could save a separate pairing for each order of two drawings. Both count. Where they disagree about a stroke, each holds in its own order until you next change those drawings' pairings. Tearing out a drawing between them keeps both: a route is joined if its ends are free in the order that the two are in, and the other order takes it up if they're free there too. A twin's choice counts in both. That's only tested, and the proof about moving keys past each other leaves those books out.
 - A press is a tap until it has strayed 10 pixels of the screen with a finger or a pen, or 5 with a mouse. After that it's a drag, even if it comes back, which is how to nudge a stroke by less.
 - Opening a dialog, choosing Pose again and pressing the open page's own picture don't let go of what's gathered. Escape or another tool drops a drag with Pose that's under way.
 - If turning round would move no point, as with one upright stick, it does nothing, and the stroke faces as it did. In a piece that does change, every stroke counts as turned round.

@@ -1,7 +1,7 @@
 // A flipbook is its key drawings, each on a page of its own, and the pairings made by hand.
 import json { Json }
 import ./drawing { Drawing, Origin, StrokeId }
-import ./pairing { Link, Pairing, stands_for }
+import ./pairing { Link, Pairing, is_in_join, stands_for }
 import ./recovery { Sightings }
 
 pub const most_pages = 999
@@ -318,7 +318,8 @@ pub fn Book.move_key(edit self, from: PageNumber, to: PageNumber) -> Bool {
   true
 }
 
-// A stroke that was paired by hand with both neighbors leaves its two partners paired by hand.
+// A drawing passes its choices made by hand to its twin, if it has one. Otherwise, a stroke that
+// was paired by hand with both neighbors leaves its two partners paired by hand.
 pub fn Book.remove_key(edit self, page: PageNumber) {
   claim not @is_key(page)
   claim every other: PageNumber {
@@ -332,11 +333,15 @@ pub fn Book.remove_key(edit self, page: PageNumber) {
     }
   }
 
-  // No pairing made by hand between two other drawings is overruled.
+  // A choice between two other drawings gives way only to one that's passed on.
   claim every from, _ in @keys {
     every to, _ in @keys {
       every link in old @by_hand(from, to).links {
-        if old @is_in_force(from, to, link) { @by_hand(from, to).links.has(link) }
+        if old @is_in_force(from, to, link) {
+          @by_hand(from, to).links.has(link)
+            or (@span_at(page) is some(span)
+              and is_replaced(old self, span, page, if from < to { link } else { link.reversed() }))
+        }
       }
     }
   }
@@ -349,25 +354,60 @@ pub fn Book.remove_key(edit self, page: PageNumber) {
     }
   }
 
-  // They gain each route whose ends were free, and nothing else.
+  // They gain what's passed on and each route whose ends were free, and nothing else.
   claim if @span_at(page) is some(span) {
     every link: Link {
       @is_in_force(span.from, span.to, link)
-        == (old @is_in_force(span.from, span.to, link)
-          or (is_route(old self, span, page, link) and is_free(old self, span, link)))
+        == (is_passed_on(old self, span, page, link)
+          or (not is_replaced(old self, span, page, link)
+            and (old @is_in_force(span.from, span.to, link)
+              or (is_route(old self, span, page, link) and is_free(old self, span, link)))))
     }
   }
 
   gap = @gap_around(page)
   routes = if gap is some(span) { @routes(span, page) } else { Pairing() }
+  passed = if gap is some(span) { @passed_on(span, page) } else { Pairing() }
   _ = @keys.swap_remove(page)
   prove every from, _ in @keys {
     every to, _ in @keys { @by_hand(from, to) == old @by_hand(from, to) }
   }
 
   prove @span_at(page) == gap
+  prove if (old self).ignores_order() { @ignores_order() }
   spec torn = self
-  if gap is some(span) { @offer_by_hand(span, routes) }
+  if gap is some(span) {
+    prove every link: Link {
+      is_replaced(old self, span, page, link)
+        == any rival in passed.links { rival.shares_stroke(link) }
+    }
+
+    prove every link: Link { is_free(self, span, link) == is_free(old self, span, link) }
+    @offer_by_hand(span, routes)
+    spec joined = self
+    prove every link: Link {
+      @is_in_force(span.from, span.to, link)
+        == (old @is_in_force(span.from, span.to, link)
+          or (routes.links.has(link) and is_free(old self, span, link)))
+    }
+
+    @impose_by_hand(span, passed)
+    prove differs_only_in_pairing(torn, self, span)
+    prove every link: Link {
+      @is_in_force(span.from, span.to, link)
+        == (passed.links.has(link)
+          or (not is_replaced(old self, span, page, link)
+            and joined.is_in_force(span.from, span.to, link)))
+    }
+
+    prove every link: Link {
+      if old @is_in_force(span.to, span.from, link) {
+        @by_hand(span.to, span.from).links.has(link)
+          or is_replaced(old self, span, page, link.reversed())
+      }
+    }
+  }
+
   prove every other: PageNumber { @is_key(other) == torn.is_key(other) }
   prove @span_at(page) == gap
 }
@@ -394,6 +434,67 @@ fn Book.routes(self, span: Span, page: PageNumber) -> Pairing {
   claim every link: Link { result.links.has(link) == is_route(self, span, page, link) }
 
   @in_force(span.from, page).followed_by(@in_force(page, span.to))
+}
+
+// If there's a twin on each side, both sets of choices pair strokes with themselves, and can't
+// clash.
+fn Book.passed_on(self, span: Span, page: PageNumber) -> Pairing {
+  claim every link: Link {
+    result.links.has(link) == is_passed_on(self, span, page, link)
+  }
+
+  claim every link in result.links {
+    link.fits(@drawing_or_blank(span.from), @drawing_or_blank(span.to))
+  }
+
+  (earlier, later) = (@drawing_or_blank(span.from), @drawing_or_blank(span.to))
+  torn = @drawing_or_blank(page)
+  (arriving, leaving) = (@in_force(span.from, page), @in_force(page, span.to))
+  var back = Pairing(), forward = Pairing()
+  if arriving.leaves_twins(earlier, torn) { back = leaving.starting_in(earlier, torn) }
+  if leaving.leaves_twins(torn, later) {
+    forward = arriving.reversed().starting_in(later, torn).reversed()
+  }
+
+  prove arriving.leaves_twins(earlier, torn) == are_twins(self, span.from, page)
+  prove leaving.leaves_twins(torn, later) == are_twins(self, page, span.to)
+  prove every link: Link {
+    back.links.has(link) == is_passed_back(self, span, page, link)
+  }
+
+  prove every link: Link {
+    arriving.reversed().links.has(link.reversed()) == arriving.links.has(link)
+  }
+
+  prove every link: Link {
+    forward.links.has(link)
+      == (leaving.leaves_twins(torn, later)
+        and arriving.reversed().starting_in(later, torn).links.has(link.reversed()))
+  }
+
+  prove every link: Link {
+    forward.links.has(link) == is_passed_forward(self, span, page, link)
+  }
+
+  prove if are_twins(self, page, span.to) {
+    every link in back.links { link.is_remembered(earlier, later) }
+  }
+
+  prove if are_twins(self, span.from, page) {
+    every link in forward.links { link.is_remembered(earlier, later) }
+  }
+
+  prove every one in back.links {
+    every other in forward.links {
+      one.is_remembered(earlier, later) and other.is_remembered(earlier, later)
+    }
+  }
+
+  prove every one in back.links {
+    every other in forward.links { one == other or not one.shares_stroke(other) }
+  }
+
+  back.joined(forward)
 }
 
 // The choices made by hand, less those that have lost a stroke.
@@ -444,6 +545,30 @@ fn Book.offer_by_hand(edit self, span: Span, offered: Pairing) {
   }
 }
 
+// Adds links in place of any choices that their strokes had. An old book keeps its other choices
+// for each order.
+fn Book.impose_by_hand(edit self, span: Span, imposed: Pairing) {
+  proved require @is_key(span.from) and @is_key(span.to)
+  claim differs_only_in_pairing(old self, self, span)
+  claim every link: Link {
+    @by_hand(span.from, span.to).links.has(link)
+      == is_in_join(imposed, old @by_hand(span.from, span.to).links, link)
+  }
+
+  claim every link in old @by_hand(span.to, span.from).links {
+    @by_hand(span.to, span.from).links.has(link)
+      or any rival in imposed.links { rival.shares_stroke(link.reversed()) }
+  }
+
+  if imposed.links.is_empty() { return }
+  (forward, backward) = (@by_hand(span.from, span.to), @by_hand(span.to, span.from))
+  if backward == forward.reversed() {
+    @put_by_hand(span, imposed.joined(forward))
+  } else {
+    @put_each_order(span, imposed.joined(forward), imposed.reversed().joined(backward))
+  }
+}
+
 fn Book.put_each_order(edit self, span: Span, forward: Pairing, backward: Pairing) {
   proved require @is_key(span.from) and @is_key(span.to) and not @ignores_order()
   claim @by_hand(span.from, span.to) == forward and @by_hand(span.to, span.from) == backward
@@ -474,17 +599,33 @@ spec fn are_twins(book: Book, from: PageNumber, to: PageNumber) -> Bool {
 // The page's drawing has a twin at one end of the span, and this is a choice made by hand between
 // it and the other end, with the twin's stroke in place of its own.
 spec fn is_passed_on(book: Book, span: Span, page: PageNumber, link: Link) -> Bool {
-  torn = book.drawing_or_blank(page)
-  (are_twins(book, span.from, page) and any choice: Link {
+  opaque
+  is_passed_back(book, span, page, link) or is_passed_forward(book, span, page, link)
+}
+
+spec fn is_passed_back(book: Book, span: Span, page: PageNumber, link: Link) -> Bool {
+  (twin, torn) = (book.drawing_or_blank(span.from), book.drawing_or_blank(page))
+  are_twins(book, span.from, page) and any choice: Link {
     book.is_in_force(page, span.to, choice)
       and link.to == choice.to
-      and stands_for(book.drawing_or_blank(span.from), link.from, torn, choice.from)
-  })
-    or (are_twins(book, page, span.to) and any choice: Link {
-      book.is_in_force(span.from, page, choice)
-        and link.from == choice.from
-        and stands_for(book.drawing_or_blank(span.to), link.to, torn, choice.to)
-    })
+      and stands_for(twin, link.from, torn, choice.from)
+  }
+}
+
+spec fn is_passed_forward(book: Book, span: Span, page: PageNumber, link: Link) -> Bool {
+  (twin, torn) = (book.drawing_or_blank(span.to), book.drawing_or_blank(page))
+  are_twins(book, page, span.to) and any choice: Link {
+    book.is_in_force(span.from, page, choice)
+      and link.from == choice.from
+      and stands_for(twin, link.to, torn, choice.to)
+  }
+}
+
+spec fn is_replaced(book: Book, span: Span, page: PageNumber, link: Link) -> Bool {
+  opaque
+  any rival: Link {
+    is_passed_on(book, span, page, rival) and rival.shares_stroke(link)
+  }
 }
 
 // Neither of the link's strokes has a choice made by hand in this span.

@@ -257,6 +257,25 @@ test "a twin's choices pass on and replace those that waited, and any other draw
   expect standing(book, 25, 1).map(link => link.reversed()) == standing(book, 1, 25)
 }
 
+test "a twin's choice counts in both orders of an old book's pairings, which keep their others" (
+  saved: [Ends; 2],
+  choice: (Third?, Third),
+) {
+  passed = Link { from: choice.0, to: choice.1 }
+  var unread = routed_book()
+  unread.put_drawing(13, unread.drawing_or_blank(1))
+  unread.put_by_hand(Span { from: 1, to: 13 }, Pairing())
+  unread.put_by_hand(Span { from: 13, to: 25 }, chosen([passed]))
+  unread.keys[1].by_hand[2] = chosen_from(saved[0])
+  unread.keys[25].by_hand[0] = chosen_from(saved[1])
+  var book = Book.from_json(json.encode(unread)) else panic("the book is sound")
+  forward = chosen(standing(book, 1, 25) + [passed])
+  backward = chosen(standing(book, 25, 1) + [passed.reversed()])
+  book.remove_key(13)
+  expect Set.of(standing(book, 1, 25)) == Set.of(forward.links)
+  expect Set.of(standing(book, 25, 1)) == Set.of(backward.links)
+}
+
 test "a book reads back from JSON" {
   expect json.try_decode<Book>(json.encode(paired_book())) == paired_book()
 }

@@ -148,7 +148,7 @@ pub fn Pairing.joined(self, other: Pairing) -> Pairing {
   both
 }
 
-spec fn is_in_join(own: Pairing, others: [Link], link: Link) -> Bool {
+pub spec fn is_in_join(own: Pairing, others: [Link], link: Link) -> Bool {
   own.links.has(link)
     or (others.has(link) and every rival in own.links { not rival.shares_stroke(link) })
 }
@@ -192,6 +192,49 @@ spec fn is_by_way_of(firsts: [Link], seconds: [Link], link: Link) -> Bool {
       and first.from == link.from
       and seconds.has(Link { from: first.to, to: link.to })
   }
+}
+
+// Whether two drawings have just the same strokes, unchanged, and these choices made by hand let
+// each be paired with itself.
+pub fn Pairing.leaves_twins(self, earlier: Drawing, later: Drawing) -> Bool {
+  claim result
+    == (earlier.is_repeated_in(later)
+      and later.is_repeated_in(earlier)
+      and every link in @links { link.is_remembered(earlier, later) })
+
+  own = remembered(earlier, later)
+  earlier.is_repeated_in(later)
+    and later.is_repeated_in(earlier)
+    and @links.all(link => own.links.has(link))
+}
+
+// These links start in one drawing. This has them start from the same strokes in its twin, where
+// they may have other ids.
+pub fn Pairing.starting_in(self, twin: Drawing, original: Drawing) -> Pairing {
+  claim every link: Link {
+    result.links.has(link) == any was in @links {
+      link.to == was.to and stands_for(twin, link.from, original, was.from)
+    }
+  }
+
+  var moved = Pairing()
+  for at, was in @links {
+    invariant every link: Link {
+      moved.links.has(link) == any done in @links[..at] {
+        link.to == done.to and stands_for(twin, link.from, original, done.from)
+      }
+    }
+
+    var link = was
+    if was.from is some(id) {
+      origin = original.origins.get(id) else continue
+      link.from = twin.stroke_from(origin) else continue
+    }
+
+    moved.offer(link)
+  }
+
+  moved
 }
 
 // All of its pairs, and only those of its fading strokes that were told to fade.
