@@ -373,7 +373,6 @@ pub fn Book.remove_key(edit self, page: PageNumber) {
     every to, _ in @keys { @by_hand(from, to) == old @by_hand(from, to) }
   }
 
-  prove @span_at(page) == gap
   prove if (old self).ignores_order() { @ignores_order() }
   spec torn = self
   if gap is some(span) {
@@ -382,7 +381,6 @@ pub fn Book.remove_key(edit self, page: PageNumber) {
         == any rival in passed.links { rival.shares_stroke(link) }
     }
 
-    prove every link: Link { is_free(self, span, link) == is_free(old self, span, link) }
     @offer_by_hand(span, routes)
     spec joined = self
     prove every link: Link {
@@ -436,8 +434,7 @@ fn Book.routes(self, span: Span, page: PageNumber) -> Pairing {
   @in_force(span.from, page).followed_by(@in_force(page, span.to))
 }
 
-// If there's a twin on each side, both sets of choices pair strokes with themselves, and can't
-// clash.
+// What a drawing leaves to the twin before it and to the twin after it, if it has them.
 fn Book.passed_on(self, span: Span, page: PageNumber) -> Pairing {
   claim every link: Link {
     result.links.has(link) == is_passed_on(self, span, page, link)
@@ -476,18 +473,13 @@ fn Book.passed_on(self, span: Span, page: PageNumber) -> Pairing {
     forward.links.has(link) == is_passed_forward(self, span, page, link)
   }
 
+  // With a twin on each side, every choice pairs a stroke with itself, so no two can clash.
   prove if are_twins(self, page, span.to) {
     every link in back.links { link.is_remembered(earlier, later) }
   }
 
   prove if are_twins(self, span.from, page) {
     every link in forward.links { link.is_remembered(earlier, later) }
-  }
-
-  prove every one in back.links {
-    every other in forward.links {
-      one.is_remembered(earlier, later) and other.is_remembered(earlier, later)
-    }
   }
 
   prove every one in back.links {
