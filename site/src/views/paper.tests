@@ -1,7 +1,7 @@
-import test_tabs { css }
+import test_tabs { BrowserTab, css }
 import ../rules/sketches { through }
 import ../rules/stroke { Stroke }
-import ../visitor { drag, open_with, paths, point }
+import ../visitor { drag, open_with, paths, paths_of, point }
 
 with test_tabs
 
@@ -66,6 +66,53 @@ test "the eraser takes the top stroke and leaves the one under it" {
   expect paths(tab) == ["M100,100L100,100 500,100"]
   drag(tab, [(200, 10), (200, 700)])
   expect paths(tab) == []
+}
+
+const face: List<Stroke> = [
+  through([(600, 300)], brush: :body),
+  through([(580, 290)], brush: :line),
+  through([(620, 290)], brush: :line),
+]
+
+fn face_on_phone() -> BrowserTab {
+  tab = open_with([face])
+  tab.resize(390, 740)
+  tab
+}
+
+// Presses on the first eye, and strays down by some of the screen's pixels.
+fn press_eye(tab: BrowserTab, pixels: F64, is_finger: Bool) {
+  paper = css("#paper")
+  y = 290.0 + pixels * 1200.0 / tab.bounding_box(paper).width
+  if is_finger {
+    tab.finger_down(paper, 580.0, 290.0)
+    tab.finger_move(paper, 580.0, y)
+    tab.finger_up()
+  } else {
+    tab.point_at(paper, 580.0, 290.0)
+    tab.pointer_down()
+    tab.point_at(paper, 580.0, y)
+    tab.pointer_up()
+  }
+}
+
+test "a tap that wobbles erases or traces just the eye that it landed on" {
+  (pixels, is_finger) = each((3.0, true), (9.0, true), (4.0, false))
+  tab = face_on_phone()
+  for target in ["Turn the page", "Trace"] { tab.click(target) }
+  press_eye(tab, pixels, is_finger)
+  expect paths(tab) == paths_of([face[1]])
+  for target in ["Key drawing on page 1", "Erase"] { tab.click(target) }
+  press_eye(tab, pixels, is_finger)
+  expect paths(tab) == paths_of([face[0], face[2]])
+}
+
+test "a drag from an eye erases the head too" {
+  (pixels, is_finger) = each((11.0, true), (6.0, false), (33.0, true))
+  tab = face_on_phone()
+  tab.click("Erase")
+  press_eye(tab, pixels, is_finger)
+  expect paths(tab) == paths_of([face[2]])
 }
 
 test "erasing on a blank page doesn't make it a key drawing" {
