@@ -26,10 +26,12 @@ pub type Gesture {
   wobble: F64,
   is_tap: Bool = true,
 }
-  claim every method { identical(@before, old @before) }
+  claim every method {
+    identical((@before, @start, @wobble), (old @before, old @start, old @wobble))
+  }
 
 pub fn Gesture.new(before: Drawing, effect: Effect, spot: Vector, wobble: F64 = 0.0) -> Gesture {
-  claim identical(result.before, before)
+  claim identical((result.before, result.start, result.wobble), (before, spot, wobble))
 
   var gesture = Gesture { before, effect, start: spot, spot, wobble }
   gesture.move_to(spot)
@@ -37,6 +39,8 @@ pub fn Gesture.new(before: Drawing, effect: Effect, spot: Vector, wobble: F64 = 
 }
 
 pub fn Gesture.move_to(edit self, spot: Vector) {
+  claim @is_tap == (old @is_tap and not (spot.distance(@start) > @wobble))
+
   // A stroke that's being drawn keeps all that it has, and ends where the pointer is.
   claim if old @effect is :draw(was) {
     @effect is :draw(now)
@@ -94,6 +98,19 @@ pub fn Gesture.outcome(self) -> Drawing {
     :pose(_) | :gather(_) => result.strokes.keys() == @before.strokes.keys()
     :erase(ids) =>
       result.strokes.keys() == @before.strokes.keys().filter(id => not ids.keys().has(id))
+  }
+
+  // A tap erases or traces one stroke at most, and only the one that it landed on.
+  claim if @is_tap { (result.strokes.size - @before.strokes.size).abs() <= 1 }
+  claim if @is_tap and @effect is :erase(_) {
+    every id, _ in @before.strokes { result.strokes.has(id) == (@before.stroke_at(@start) != id) }
+  }
+
+  claim if @is_tap and @effect is :trace(guide, _) {
+    every own, stroke in result.strokes {
+      @before.strokes.has(own)
+        or (guide.stroke_at(@start) is some(id) and guide.strokes.get(id) == stroke)
+    }
   }
 
   var drawing = @before
