@@ -95,6 +95,7 @@ Each rule is partly proved and partly only tested. These are only tested for all
 | Making a key never sends a paired stroke to another partner, and never loses a stroke that was more than half solid. | Every pair runs through the new key to the partner that it had. The key has just the nearer drawing's strokes, in the same order, brushes and materials. Whatever was more than half solid is there, in the shape that the page showed, rounded to the grid. | That each shape goes with its own ink and its own pair, and is piled as the page showed. That a fading stroke is kept on the halfway page, and that one which is kept stands still. That nothing else becomes a choice made by hand. |
 | Tearing out a twin never loses or overrules a choice made by hand between it and its other neighbor. | Each such choice then holds between the new neighbors, for the same strokes. It replaces just the waiting choices that share a stroke with it. | That the drawings which count as twins are just those whose pages pair every stroke with itself. |
 | Tearing out any other drawing joins up the routes chosen by hand through it. | If a stroke was paired by hand on both sides, its two partners become a pair, unless either already has a choice made by hand. The new neighbors keep their own choices, and gain nothing else. Twin or not, no other drawings' pairings change. | What the other order gains, where a first-version book has a pairing for each order of two drawings. |
+| A tap erases or traces one stroke at most. | A press stays a tap until it strays past the wobble that it was given. A tap with Erase removes just the stroke where it landed, and one with Trace adds nothing but that stroke. | Which stroke is at a spot, how many pixels the wobble is, that Trace does add the stroke, and what a drag takes. |
 | Guarded playback advances only while the guard blinks. | Once it has started, a page turns only while his eyes are shut, and then it does turn when its time is up. No page is skipped. He blinks when he's poked, or when his stare's time is up. | How long a page, a blink and a stare really last. |
 
 The compiler also checks that pairings are made or handed back only in the dialog, or by making, holding or tearing out a key. Undo, opening a copy and another tab replace the whole book.
@@ -109,7 +110,7 @@ Where the brief was silent:
 - A hold copies the choices made by hand for the next move to the repeat, since that move would otherwise be guessed again and overrule them. The original keeps its own, which wait. Choices that were already waiting aren't copied. A hold leaves the same tool in your hand, and a key drawing with no strokes can be held too.
 - A drawing that has a twin on each side passes its choices to both. Strokes count as unchanged if they have the same points, brush and material, wherever they are in the pile.
 - The first version could save a separate pairing for each order of two drawings. Both count. Where they disagree about a stroke, each holds in its own order until you next change those drawings' pairings. Tearing out a drawing between them keeps both: a route is joined if its ends are free in the order that the two are in, and the other order takes it up if they're free there too. A twin's choice counts in both. That's only tested, and the proof about moving keys past each other leaves those books out.
-- A press is a tap until it has strayed 10 pixels of the screen with a finger or a pen, or 5 with a mouse. After that it's a drag, even if it comes back, which is how to nudge a stroke by less.
+- A press is a tap until it has strayed 10 pixels of the screen with a finger or a pen, or 5 with a mouse. After that it's a drag, even if it comes back, which is how to nudge a stroke by less. A tap with Erase or Trace takes only the stroke that it landed on. A drag takes everything along its whole path, from where it was pressed.
 - Opening a dialog, choosing Pose again and pressing the open page's own picture don't let go of what's gathered. Escape or another tool drops a drag with Pose that's under way.
 - If turning round would move no point, as with one upright stick, it does nothing, and the stroke faces as it did. In a piece that does change, every stroke counts as turned round.
 - A stroke outside the piece takes its own details with it as ever, even one that's gathered.

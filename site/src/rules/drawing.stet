@@ -117,6 +117,7 @@ pub fn Drawing.trace(edit self, guide: Drawing, ids: Set<StrokeId>) {
   }
 
   claim @strokes.values().starts_with(old @strokes.values())
+  claim @strokes.size <= old @strokes.size + ids.size
   claim every id, _ in guide.strokes {
     if ids.has(id) and not (old self).holds(guide, id) {
       any own, _ in @strokes { @is_tracing(own, guide, id) }
@@ -134,7 +135,9 @@ pub fn Drawing.trace(edit self, guide: Drawing, ids: Set<StrokeId>) {
     every _, origin in @origins { guide.origins.get(id) != origin }
   }
 
+  prove fresh.size <= ids.size by { pigeonhole(fresh.keys(), id => id, ids.keys()) }
   for id, stroke in fresh {
+    invariant @strokes.size == old @strokes.size + fresh.size - _rest.size()
     invariant every own, earlier in old @strokes {
       @strokes.get(own) == earlier
         and @origins.get(own) == old @origins.get(own)
@@ -206,7 +209,7 @@ pub fn Drawing.is_repeated_in(self, other: Drawing) -> Bool {
 }
 
 pub fn Drawing.erase(edit self, id: StrokeId) {
-  claim not @strokes.has(id)
+  claim not @strokes.has(id) and @strokes.size >= old @strokes.size - 1
   claim every other, stroke in old @strokes { other == id or @strokes.get(other) == stroke }
   claim @strokes.keys() == old @strokes.keys().filter(other => other != id)
   claim every other, _ in @strokes { @origins.get(other) == old @origins.get(other) }

@@ -72,13 +72,26 @@ fn sweep(edit ids: Set<StrokeId>, drawing: Drawing, from: Vector, to: Vector) {
   }
 }
 
+// A tap's wobble is swept too, but only counts if the press goes on to be a drag.
+fn Gesture.taken(self, drawing: Drawing, swept: Set<StrokeId>) -> Set<StrokeId> {
+  claim if @is_tap { result.size <= 1 }
+  claim every id: StrokeId {
+    result.has(id) == if @is_tap { drawing.stroke_at(@start) == id } else { swept.has(id) }
+  }
+
+  if not @is_tap { return swept }
+  var tapped = Set<StrokeId>()
+  if drawing.stroke_at(@start) is some(id) { tapped.add(id) }
+  tapped
+}
+
 // The drawing as it would be if the pointer were lifted now.
 pub fn Gesture.outcome(self) -> Drawing {
   // A stroke that isn't posed or erased keeps its points and its id, and so its pairings.
   claim every id, stroke in @before.strokes {
     result.strokes.get(id) == stroke
       or (@effect is :pose(grip) and grip.ids.has(id) and not @is_tap)
-      or (@effect is :erase(ids) and ids.has(id))
+      or (@effect is :erase(ids) and @taken(@before, ids).has(id))
   }
 
   // A stroke that isn't erased stays the same stroke.
@@ -96,8 +109,8 @@ pub fn Gesture.outcome(self) -> Drawing {
     :draw(stroke) => result.strokes.values() == @before.strokes.values() + [stroke]
     :trace(_, _) => result.strokes.values().starts_with(@before.strokes.values())
     :pose(_) | :gather(_) => result.strokes.keys() == @before.strokes.keys()
-    :erase(ids) =>
-      result.strokes.keys() == @before.strokes.keys().filter(id => not ids.keys().has(id))
+    :erase(ids) => result.strokes.keys()
+      == @before.strokes.keys().filter(id => not @taken(@before, ids).keys().has(id))
   }
 
   // A tap erases or traces one stroke at most, and only the one that it landed on.
@@ -116,10 +129,10 @@ pub fn Gesture.outcome(self) -> Drawing {
   var drawing = @before
   match @effect {
     :draw(stroke) => drawing.add(stroke)
-    :trace(guide, ids) => drawing.trace(guide, ids)
+    :trace(guide, ids) => drawing.trace(guide, @taken(guide, ids))
     :pose(grip) => if not @is_tap { grip.pull(edit drawing, @spot) }
     :gather(_) => {}
-    :erase(ids) => erase_all(edit drawing, ids.keys())
+    :erase(ids) => erase_all(edit drawing, @taken(@before, ids).keys())
   }
 
   drawing
@@ -147,6 +160,7 @@ pub fn Gesture.gathers(self, gathered: Set<StrokeId>) -> Set<StrokeId> {
 
 fn erase_all(edit drawing: Drawing, ids: [StrokeId]) {
   claim drawing.strokes.keys() == old drawing.strokes.keys().filter(id => not ids.has(id))
+  claim drawing.strokes.size >= old drawing.strokes.size - ids.size
   claim every id, stroke in old drawing.strokes { ids.has(id) or drawing.strokes.get(id) == stroke }
   claim every id, _ in drawing.strokes { drawing.origins.get(id) == old drawing.origins.get(id) }
   claim every id, _ in drawing.strokes { drawing.bearing(id) == old drawing.bearing(id) }
@@ -154,6 +168,7 @@ fn erase_all(edit drawing: Drawing, ids: [StrokeId]) {
   spec pile = drawing.strokes.keys()
   for at, id in ids {
     invariant drawing.strokes.keys() == pile.filter(other => not ids[..at].has(other))
+    invariant drawing.strokes.size >= pile.size - at
 
     drawing.erase(id)
     proof erase_one_more(pile, ids, at)
