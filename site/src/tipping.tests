@@ -1,8 +1,7 @@
 // A traced statue is tipped over, and the pages between are read back.
 import test_tabs { BrowserTab, css, open_tab }
 import ./rules/sketches { at, hatted_statue, through }
-import ./rules/vector { Line }
-import ./visitor { drag, flip_to, line_of, new_book, open_with, paths, rows_by_hand }
+import ./visitor { drag, expect_ends, flip_to, has_end_at, line_of, new_book, open_with, paths, rows_by_hand }
 
 with test_tabs
 
@@ -24,15 +23,6 @@ fn tipped_statue() -> BrowserTab {
 fn make_key_on(tab: BrowserTab, page: Int) {
   flip_to(tab, page)
   tab.click("Make it a key drawing")
-}
-
-fn has_end_at(line: Line, spot: (Int, Int)) -> Bool {
-  [line[0], line[line.size - 1]].any(end => end.distance(at(spot.0, spot.1)) <= 5.0)
-}
-
-fn expect_ends(tab: BrowserTab, number: Int, one: (Int, Int), other: (Int, Int)) {
-  line = line_of(tab, number)
-  expect has_end_at(line, one) and has_end_at(line, other)
 }
 
 fn expect_leaning(tab: BrowserTab, page: Int) {

@@ -4,7 +4,7 @@ import test_tabs { BrowserTab, css, open_tab }
 import ./rules/book { Book }
 import ./rules/drawing { Drawing }
 import ./rules/mark { path_of }
-import ./rules/sketches { statue, through }
+import ./rules/sketches { at, statue, through }
 import ./rules/stroke { Stroke }
 import ./rules/vector { Line, Vector }
 
@@ -54,6 +54,15 @@ fn read_spot(text: Str) -> Vector {
     x: x.to_float() else panic("a spot has an x"),
     y: y?.to_float() else panic("a spot has a y"),
   }
+}
+
+pub fn has_end_at(line: Line, spot: (Int, Int)) -> Bool {
+  [line[0], line[line.size - 1]].any(end => end.distance(at(spot.0, spot.1)) <= 5.0)
+}
+
+pub fn expect_ends(tab: BrowserTab, number: Int, one: (Int, Int), other: (Int, Int)) {
+  line = line_of(tab, number)
+  expect has_end_at(line, one) and has_end_at(line, other)
 }
 
 pub fn flip_to(tab: BrowserTab, page: Int) { tab.type("Flip through the pages", "{page}") }

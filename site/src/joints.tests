@@ -1,0 +1,61 @@
+// Statues are drawn and posed, and the page halfway is read back.
+import test_tabs { BrowserTab }
+import ./visitor { drag, expect_ends, flip_to, new_book }
+
+with test_tabs
+
+fn draw(tab: BrowserTab, brush: Str, strokes: [List<(Int, Int)>]) {
+  tab.click(brush)
+  for spots in strokes { drag(tab, spots) }
+}
+
+fn trace_it_all(tab: BrowserTab) {
+  for target in ["Turn the page", "Trace it all"] { tab.click(target) }
+}
+
+fn draw_bust(tab: BrowserTab, limbs: [List<(Int, Int)>]) {
+  draw(tab, "Body", [[(600, 290), (600, 430)], [(600, 185)]])
+  draw(tab, "Limb", limbs)
+}
+
+fn bust_with_arms() -> BrowserTab {
+  tab = new_book()
+  draw_bust(tab, [[(560, 295), (500, 445)], [(640, 295), (700, 445)]])
+  tab
+}
+
+test "both shoulders stay put as both arms are raised, whether they're traced or drawn afresh" {
+  tab = bust_with_arms()
+  if each(true, false) {
+    trace_it_all(tab)
+    for x in [500, 700] { drag(tab, [(x, 445), (x, 145)]) }
+  } else {
+    tab.click("Turn the page")
+    draw_bust(tab, [[(560, 295), (500, 145)], [(640, 295), (700, 145)]])
+  }
+
+  flip_to(tab, 7)
+  expect_ends(tab, 3, (560, 295), (398, 295))
+  expect_ends(tab, 4, (640, 295), (802, 295))
+}
+
+test "a head that's slid a little stays level while an arm is raised" {
+  tab = bust_with_arms()
+  trace_it_all(tab)
+  drag(tab, [(500, 445), (500, 145)])
+  drag(tab, [(600, 185), (575, 185)])
+  flip_to(tab, 7)
+  expect_ends(tab, 2, (588, 185), (588, 185))
+  expect_ends(tab, 3, (560, 295), (398, 295))
+}
+
+test "a forearm follows its elbow, though it starts beside a still torso" {
+  tab = new_book()
+  draw_bust(tab, [[(640, 295), (640, 395)], [(640, 395), (640, 495)]])
+  trace_it_all(tab)
+  for y in [330, 470] { drag(tab, [(640, y)]) }
+  drag(tab, [(640, 370), (715, 295)])
+  flip_to(tab, 7)
+  expect_ends(tab, 3, (640, 295), (711, 366))
+  expect_ends(tab, 4, (711, 366), (781, 436))
+}
