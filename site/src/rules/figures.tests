@@ -1,0 +1,145 @@
+// Statues of many builds make moves of each kind, and the pages between are compared with where
+// plain geometry puts each stroke.
+import random
+import ./book { Book, Span }
+import ./drawing { Drawing }
+import ./motion { Motion }
+import ./sketches { at, backward, through }
+import ./stroke { Brush, Stroke }
+import ./vector { Line, Vector, resample }
+
+// A swing about a hinge, and then a slide.
+data Move { hinge: Vector = Vector {}, degrees: Int = 0, slide: Vector = Vector {} }
+
+fn Move.carry(self, spot: Vector, share: F64) -> Vector {
+  swung = spot.minus(@hinge).turned(F64(@degrees).to_radians() * share)
+  @hinge.plus(swung).plus(@slide.times(share))
+}
+
+// A stroke, and the moves that take it to its next pose: its own, and then those that carry it.
+data Part { stroke: Stroke, moves: List<Move> }
+
+fn Part.new(stroke: Stroke, moves: [Move] = []) -> Part { Part { stroke, moves } }
+
+fn Part.line_at(self, share: F64) -> Line {
+  var line = @stroke.line()
+  for move in @moves { line = line.map(spot => move.carry(spot, share)) }
+  line
+}
+
+fn stick(from: Vector, length: Int, heading: Int, brush: Brush = :limb) -> Stroke {
+  to = from.plus(Vector.polar(F64(length), F64(heading).to_radians()))
+  through([(0, 0)], brush: brush).along([from, to])
+}
+
+fn tip_of(stroke: Stroke) -> Vector { stroke.points[stroke.points.size - 1].vector() }
+
+// The seed chooses the order that the strokes were drawn in, and which way each runs.
+fn shuffled(take parts: List<Part>, seed: u64) -> List<Part> {
+  var rng = random.new(seed)
+  rng.shuffle(edit parts)
+  for edit part in parts {
+    if rng.below(2) == 0 { part.stroke = backward(part.stroke) }
+  }
+
+  parts
+}
+
+// Page 13 is traced from page 1, and posed.
+fn motion_of(parts: [Part]) -> Motion {
+  var book = Book([Drawing(parts.map(part => part.stroke))])
+  var posed = book.drawing_or_blank(1)
+  for id, part in parts { posed.reshape(id, part.stroke.along(part.line_at(1.0))) }
+  book.put_drawing(13, posed)
+  Motion(book, Span { from: 1, to: 13 })
+}
+
+// How far the worst end or middle of any stroke is from its place, on three of the pages between.
+fn worst_miss(parts: [Part]) -> F64 {
+  motion = motion_of(parts)
+  var worst = 0.0
+  for (page, share) in [(4, 0.15625), (7, 0.5), (10, 0.84375)] {
+    for id, entry in motion.marks_on(page) {
+      due = resample(parts[id].line_at(share), 2)
+      for step, spot in resample(entry.1.line, 2) { worst = max(worst, spot.distance(due[step])) }
+    }
+  }
+
+  worst
+}
+
+type Heading = Int where -180 <= it <= 180
+type Turn = Int where -170 <= it <= 170
+type Bend = Int where -80 <= it <= 80
+type Percent = Int where 0 <= it <= 100
+type Across = Int where 0 <= it <= 55
+type Nudge = Int where -30 <= it <= 30
+type Tremor = Int where -3 <= it <= 3
+
+// A forearm starts out bent, and makes some or all of the upper arm's turn.
+data Arm { across: Across, heading: Heading, turn: Turn, forearm: (Bend, Percent)? }
+
+// `side` is -1 for the left arm, and 1 for the right.
+fn Arm.parts(self, side: Int) -> List<Part> {
+  shoulder = at(600 + side * @across, 295)
+  raising = Move { hinge: shoulder, degrees: @turn }
+  (bend, lag) = @forearm else return [Part(stick(shoulder, 160, @heading), moves: [raising])]
+  upper = stick(shoulder, 100, @heading)
+  flexing = Move { hinge: tip_of(upper), degrees: -@turn * lag / 100 }
+  forearm = stick(tip_of(upper), 100, @heading + bend)
+  [Part(upper, moves: [raising]), Part(forearm, moves: [flexing, raising])]
+}
+
+// A torso that's drawn again by hand is never quite where it was, which is its `tremor`.
+test "on a still torso, each arm and the head move as they would alone" (
+  arms: [Arm; 2],
+  nod: (Nudge, Nudge),
+  brush: Brush,
+  tremor: (Tremor, Tremor),
+  order: u64,
+) {
+  (nodding, trembling) =
+    (Move { slide: at(nod.0, nod.1 / 2) }, Move { slide: at(tremor.0, tremor.1) })
+  bust = [
+    Part(through([(600, 290), (600, 430)], brush: brush), moves: [trembling]),
+    Part(through([(600, 185)], brush: :body), moves: [nodding]),
+    Part(through([(585, 200), (615, 200)], brush: :line), moves: [nodding]),
+  ]
+
+  expect worst_miss(shuffled(bust + arms[0].parts(-1) + arms[1].parts(1), order)) <= 5.0
+}
+
+type Near = Int where -150 <= it <= 150
+
+// Any stroke near the shoulder, swung about its tip and slid.
+data Clutter { ends: [(Near, Near); 2], brush: Brush, turn: Heading, slide: (Nudge, Nudge) }
+
+fn Clutter.part(self) -> Part {
+  stroke = through(@ends.map(((x, y)) => (600 + x, 295 + y)), brush: @brush)
+  Part(stroke, moves: [
+    Move { hinge: tip_of(stroke), degrees: @turn, slide: at(@slide.0, @slide.1) },
+  ])
+}
+
+test "a limb on a still torso keeps the end that it's swung about still, whatever else moves" (
+  arm: (Across, Heading, Heading),
+  brushes: (Brush, Brush),
+  is_backward: Bool,
+  others: [List<Clutter>; 2],
+) {
+  shoulder = at(600 + arm.0, 295)
+  limb = stick(shoulder, 160, arm.1, brush: brushes.0)
+  own = [
+    Part(if is_backward { backward(limb) } else { limb }, moves: [
+      Move { hinge: shoulder, degrees: arm.2 },
+    ]),
+    Part(through([(600, 290), (600, 430)], brush: brushes.1)),
+  ]
+
+  (under, over) = (others[0].map(other => other.part()), others[1].map(other => other.part()))
+  motion = motion_of(under + own + over)
+  for page in 2..13 {
+    line = motion.marks_on(page)[under.size].1.line
+    expect line[if is_backward { line.size - 1 } else { 0 }].distance(shoulder) < 0.5
+  }
+}
