@@ -44,6 +44,18 @@ A traced stroke is *the same stroke* as the one that it came from, however eithe
 - The memory is saved with the book. One that was saved before strokes remembered plays as it did, and remembers what you trace from now on.
 - In a book that was saved before strokes remembered their ends, a stroke keeps its ends if its points show that it was only slid or swung since the last drawing that has it. Any other is guessed, as it was. **The limit** is that a straight or nearly straight stroke that was swung can't show this, since it might have been turned round, and nor can a made key's. To mend one, erase it, trace it again and pose it.
 
+### Which stroke hangs from which
+
+On filled-in pages, a stroke either goes its own way or hangs from another and is carried by it. That's a guess from the two drawings, by these rules. Distances are on the paper's grid of 1200 by 800, and whatever moves by less than 20 counts as still.
+
+- **Joints.** Two strokes *touch* if an end of one is within 45 of the same part of the other's ink in both drawings. A stroke hangs only from one that it touches and went along with: it has to end up near where that one would have carried it, give or take a third of the way that it moved. Of several, it takes the one that it slipped on least. So a forearm follows its elbow.
+- **A still torso.** A still stroke hangs from nothing. A limb that's swung about one end keeps that end still, though its far end may stretch to stay joined, as at the hip of a planted leg. Limbs that swing from the same part of a still stroke go their own ways, even if their hands meet. Anything else that touches a still stroke, as a head does, goes its own way unless another carried it almost exactly, as a neck would.
+
+They stop here:
+
+- A head that's slid just as a swinging arm beside it would have carried it is taken to be carried, and goes on a slight arc.
+- If both hands are joined in both drawings, a forearm may follow the other hand and not its own elbow. An elbow may also part a little if its hand stays put beside the shoulder.
+
 ### Holding a pose
 
 **Hold this pose** puts a repeat of the open key drawing 6 pages on, which is about half a second, and opens that page. Press it again to hold the pose longer. Each hold is one step of Undo.
@@ -74,10 +86,10 @@ Tearing out a drawing that has no twin joins up a route that was chosen by hand.
 
 ## Its rules
 
-Each rule is partly proved and partly only tested. These are only tested for all of them:
+Most rules are partly proved and partly only tested. These are only tested for all of them:
 
 - That the buttons, the pointer and the dialog hand the right strokes to the proved code, in site/src/rules, and that the screen and a download draw its answers rightly. Some of that is compared with a plain model in site/src/state/workbench.tests.
-- Where a moving stroke is on a filled-in page, and its shape there: the arcs and the joints. REVIEWS.md has cases that go wrong.
+- Where a moving stroke is on a filled-in page, and its shape there: the arcs, and which stroke hangs from which. Generated statues are compared with plain geometry in site/src/rules/figures.tests.
 - Undo, saving, files, and bringing an older version's book up to date.
 - That nothing panics or hangs.
 
@@ -95,6 +107,7 @@ Each rule is partly proved and partly only tested. These are only tested for all
 | Making a key never sends a paired stroke to another partner, and never loses a stroke that was more than half solid. | Every pair runs through the new key to the partner that it had. The key has just the nearer drawing's strokes, in the same order, brushes and materials. Whatever was more than half solid is there, in the shape that the page showed, rounded to the grid. | That each shape goes with its own ink and its own pair, and is piled as the page showed. That a fading stroke is kept on the halfway page, and that one which is kept stands still. That nothing else becomes a choice made by hand. |
 | Tearing out a twin never loses or overrules a choice made by hand between it and its other neighbor. | Each such choice then holds between the new neighbors, for the same strokes. It replaces just the waiting choices that share a stroke with it. | That the drawings which count as twins are just those whose pages pair every stroke with itself. |
 | Tearing out any other drawing joins up the routes chosen by hand through it. | If a stroke was paired by hand on both sides, its two partners become a pair, unless either already has a choice made by hand. The new neighbors keep their own choices, and gain nothing else. Twin or not, no other drawings' pairings change. | What the other order gains, where a first-version book has a pairing for each order of two drawings. |
+| A limb that's swung about one end, on a torso that stands still, keeps that end still on every page between, whatever else moves. | Nothing. | All of it, on generated limbs among other moving strokes. |
 | A tap erases or traces one stroke at most. | A press stays a tap until it strays past the wobble that it was given. A tap with Erase removes just the stroke where it landed, and one with Trace adds nothing but that stroke. | Which stroke is at a spot, how many pixels the wobble is, that Trace does add the stroke, and what a drag takes. |
 | Guarded playback advances only while the guard blinks. | Once it has started, a page turns only while his eyes are shut, and then it does turn when its time is up. No page is skipped. He blinks when he's poked, or when his stare's time is up. | How long a page, a blink and a stare really last. |
 
@@ -124,7 +137,7 @@ Where the brief was silent:
 
 ## The code
 
-- site/src/rules has no vars or views. `likeness`, `assignment` and `matching` propose pairs, and `pairing` settles them. `bearing` says which of a stroke's ends is which, and `recovery` works that out for an old book. `swing` moves one stroke, `rig` keeps strokes joined, and `motion` and `pages` say what each page shows. `hold` repeats a key drawing. `lasso` gathers strokes, `grip` and `piece` pose them, and `sight` keeps them on the paper.
+- site/src/rules has no vars or views. `likeness`, `assignment` and `matching` propose pairs, and `pairing` settles them. `bearing` says which of a stroke's ends is which, and `recovery` works that out for an old book. `swing` moves one stroke, `joint` and `support` say what it may hang from, `rig` keeps strokes joined, and `motion` and `pages` say what each page shows. `hold` repeats a key drawing. `lasso` gathers strokes, `grip` and `piece` pose them, and `sight` keeps them on the paper.
 - site/src/state has the vars and what changes them.
 - site/src/views has the markup, with a style sheet beside each view.
 

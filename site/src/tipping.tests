@@ -1,7 +1,9 @@
 // A traced statue is tipped over, and the pages between are read back.
 import test_tabs { BrowserTab, css, open_tab }
 import ./rules/sketches { at, hatted_statue, through }
-import ./visitor { drag, expect_ends, flip_to, has_end_at, line_of, new_book, open_with, paths, rows_by_hand }
+import ./visitor {
+  drag, expect_ends, flip_to, has_end_at, line_of, new_book, open_with, paths, rows_by_hand,
+}
 
 with test_tabs
 

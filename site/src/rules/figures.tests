@@ -143,3 +143,46 @@ test "a limb on a still torso keeps the end that it's swung about still, whateve
     expect line[if is_backward { line.size - 1 } else { 0 }].distance(shoulder) < 0.5
   }
 }
+
+const torso = through([(600, 290), (600, 430)], brush: :body)
+
+test "arms whose hands meet in both drawings still swing their own ways" {
+  arms = [(560, -150), (640, 150)].map(((x, degrees)) => {
+    Part(through([(x, 295), (600, 445)]), moves: [Move { hinge: at(x, 295), degrees }])
+  })
+
+  expect worst_miss([Part(torso)] + arms) <= 1.0
+}
+
+test "a head that's lifted clear of its torso doesn't hang from an arm" {
+  head = Part(through([(600, 185)], brush: :body), moves: [Move { slide: at(-20, -50) }])
+  arm = Part(stick(at(560, 295), 160, -150), moves: [Move { hinge: at(560, 295), degrees: 100 }])
+  expect worst_miss([Part(torso), head, arm]) <= 1.0
+}
+
+test "a head goes round with its neck, though it touches a still torso" {
+  nodding = [Move { hinge: at(600, 290), degrees: 80 }]
+  neck = Part(through([(600, 290), (600, 230)], brush: :slim), moves: nodding)
+  expect worst_miss([Part(torso), neck, Part(through([(600, 185)], brush: :body), moves: nodding)])
+    <= 1.0
+}
+
+test "a head goes with its torso as it bows in front of a still wall" {
+  bowing = [Move { hinge: at(600, 430), degrees: 50 }]
+  wall = Part(through([(400, 230), (1000, 230)], brush: :body))
+  expect worst_miss([
+    wall,
+    Part(torso, moves: bowing),
+    Part(through([(600, 185)], brush: :body), moves: bowing),
+  ]) <= 1.0
+}
+
+test "an elbow stays joined as it swings across, with the hand on the hip" {
+  upper =
+    Part(through([(640, 295), (710, 365)]), moves: [Move { hinge: at(640, 295), degrees: 90 }])
+  lower =
+    Part(through([(640, 435), (710, 365)]), moves: [Move { hinge: at(640, 435), degrees: -90 }])
+  lines = motion_of([Part(torso), upper, lower]).marks_on(7).map(entry => entry.1.line)
+  expect lines[1][0].distance(at(640, 295)) < 0.01 and lines[2][0].distance(at(640, 435)) < 0.01
+  expect lines[1][lines[1].size - 1].distance(lines[2][lines[2].size - 1]) < 0.01
+}

@@ -81,7 +81,14 @@ pub fn Motion.new(book: Book, span: Span) -> Motion {
     swings.push(swing)
   }
 
-  Motion { span, pairing, parts, rig: Rig(swings) }
+  Motion { span, pairing, parts, rig: Rig(swings, copies: copies_in(parts, earlier)) }
+}
+
+// The paired strokes that don't move at all. Those that do may rest on them.
+fn copies_in(parts: [Part], earlier: Drawing) -> List<Swing> {
+  parts
+    .filter(part => part.link.is_pair() and part.swing is none)
+    .filter_map(part => stroke_of(earlier, part.link.from).map(stroke => Swing(stroke, stroke)))
 }
 
 // If both its strokes have one bearing, it stands still, or swings from start to start and from end

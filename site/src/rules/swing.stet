@@ -9,7 +9,7 @@ const bone_length = 5.0
 const most_bones_per_step = 32
 
 // A point that moves less than this was meant to stand still.
-const planted_slack = 20.0
+pub const planted_slack = 20.0
 
 type Bone { from_length: F64, to_length: F64, angle: F64, turn: F64 }
 
@@ -20,6 +20,8 @@ pub type Swing {
   pub readonly to: Line,
   pub readonly reading: Reading,
   pub readonly width: F64,
+  pub readonly length: F64,
+  pub readonly is_dot: Bool,
   pub readonly pivot: Int,
   pub readonly turn: F64,
   bones: List<Bone>,
@@ -30,7 +32,8 @@ pub fn Swing.new(earlier: Stroke, later: Stroke, reading: Reading = Reading {}) 
   claim if reading == Reading {} { result.keeps_ends(earlier, later) }
 
   lengths = (length_of(earlier.line()), length_of(later.line()))
-  per_step = max(lengths.0, lengths.1) / bone_length / F64(outline_steps)
+  length = max(lengths.0, lengths.1)
+  per_step = length / bone_length / F64(outline_steps)
   steps = per_step.ceil().to_int_clamped(1, most_bones_per_step) * outline_steps
   from = resample(earlier.line(), steps)
   to = reading.follow(later.line(), steps)
@@ -39,7 +42,7 @@ pub fn Swing.new(earlier: Stroke, later: Stroke, reading: Reading = Reading {}) 
   is_dot = min(lengths.0, lengths.1) < width / 2.0
   turn = if is_dot { 0.0 } else { overall_turn(from, to) }
   bones = List.filled_by(steps, i => Bone(from[i + 1].minus(from[i]), to[i + 1].minus(to[i]), turn))
-  Swing { from, to, reading, width, pivot: stillest_point(from, to), turn, bones }
+  Swing { from, to, reading, width, length, is_dot, pivot: stillest_point(from, to), turn, bones }
 }
 
 // It takes the first point of one stroke to the first of the other, and the last to the last.
@@ -81,7 +84,20 @@ fn stillest_point(from: Line, to: Line) -> Int {
   best
 }
 
-pub fn Swing.is_planted(self) -> Bool { @from[@pivot].distance(@to[@pivot]) < planted_slack }
+pub fn Swing.shift_of(self, step: Int) -> Vector { @to[step].minus(@from[step]) }
+pub fn Swing.drift(self) -> F64 { @shift_of(@pivot).length() }
+pub fn Swing.is_planted(self) -> Bool { @drift() < planted_slack }
+
+pub fn Swing.stands_still(self) -> Bool {
+  for step in 0..@from.size {
+    if @shift_of(step).length() >= planted_slack { return false }
+  }
+
+  true
+}
+
+// A stroke that's pulled by such a point can stretch, and leave its pivot where it is.
+pub fn Swing.is_far_from_pivot(self, step: Int) -> Bool { (step - @pivot).abs() > @from.size / 2 }
 
 // The stroke when it's `share` of the way there, from 0 to 1.
 pub fn Swing.line_at(self, share: F64) -> Line {

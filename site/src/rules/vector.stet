@@ -23,6 +23,11 @@ pub fn Vector.toward(self, other: Vector, share: F64) -> Vector {
 
 pub fn Vector.turned(self, angle: F64) -> Vector { Vector.polar(@length(), @angle() + angle) }
 
+// Like `toward`, but for something that's fixed to a stroke which turns by `angle` on the way.
+pub fn Vector.swung_toward(self, other: Vector, angle: F64, share: F64) -> Vector {
+  @toward(other.turned(-angle), share).turned(angle * share)
+}
+
 // The same direction as `angle`, but no more than half a turn from `near`.
 pub fn unwind(angle: F64, near: F64) -> F64 {
   near + (angle - near + half_turn).floor_mod(2.0 * half_turn) - half_turn

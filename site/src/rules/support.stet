@@ -1,0 +1,70 @@
+// What keeps a moving stroke on its own course, so that it isn't dragged by one that it touches.
+import ./joint { Joint, firm_limit, joint_between, reach_between, widest_joint }
+import ./swing { Swing, planted_slack }
+import ./vector { Vector }
+
+// An end that moves less than this stays put, even with nothing to rest on.
+const pin_slack = 6.0
+
+// These go from the best trunk to the worst.
+pub type Support =
+  // It stands still, or is one of a pair of arms.
+  | fixed
+  // It swings from a still stroke.
+  | socketed
+  // One of its ends stays put.
+  | pinned
+  // It touches a still stroke, or is planted.
+  | resting
+  | free
+
+// A joint has to be less loose than this for the stroke to hang by it.
+pub fn Support.looseness(self, swing: Swing) -> F64 {
+  match self {
+    :fixed => -F64.infinity()
+    :socketed | :pinned | :resting => firm_limit(swing)
+    :free => F64.infinity()
+  }
+}
+
+// A stroke hangs only from one that carried it, and never by a part that stays put. A dot doesn't
+// show how it turned, so there's no telling what it carried.
+pub fn Support.allows(self, joint: Joint, limb: Swing, host: Swing) -> Bool {
+  match self {
+    :fixed => false
+    :socketed | :pinned => joint.has_carried(limb, host) and limb.is_far_from_pivot(joint.step)
+    :resting => joint.has_carried(limb, host)
+    :free => joint.has_carried(limb, host) or host.is_dot
+  }
+}
+
+// `copies` are the strokes that are the very same in both drawings. One that's drawn again in the
+// same place counts as still too.
+pub fn supports_of(swings: [Swing], copies: [Swing]) -> List<Support> {
+  still = copies + swings.filter(swing => swing.stands_still())
+  sockets = swings.filter_map(swing => socket_of(swing, still))
+  swings.map(swing => support_of(swing, still, sockets))
+}
+
+fn support_of(swing: Swing, still: [Swing], sockets: [Vector]) -> Support {
+  if swing.stands_still() { return :fixed }
+  if socket_of(swing, still) is some(own) {
+    // Limbs from one part of a torso go their own ways, even if their hands meet.
+    is_shared = sockets.count(other => other.distance(own) < widest_joint) > 1
+    return if is_shared { :fixed } else { :socketed }
+  }
+
+  ends = [0, swing.from.size - 1]
+  if ends.any(step => swing.shift_of(step).length() < pin_slack) { return :pinned }
+  if swing.is_planted() or still.any(host => joint_between(swing, host) is not none) { :resting } else { :free }
+}
+
+// The spot on a still stroke that a limb swings from. Of those near its pivot, the likeliest torso
+// is the thickest that isn't a dot, as a head is.
+fn socket_of(limb: Swing, still: [Swing]) -> Vector? {
+  if limb.stands_still() or not limb.is_planted() { return none }
+  pivot = limb.from[limb.pivot]
+  near = still.filter(host => pivot.distance_to_line(host.from) < reach_between(limb, host))
+  torso = try near.min_by(host => (host.is_dot, -host.width, pivot.distance_to_line(host.from)))
+  torso.from.min_by(spot => spot.distance(pivot))
+}
