@@ -59,3 +59,25 @@ test "a forearm follows its elbow, though it starts beside a still torso" {
   expect_ends(tab, 3, (640, 295), (711, 366))
   expect_ends(tab, 4, (711, 366), (781, 436))
 }
+
+test "a statue that steps forward and bows keeps its feet on the floor" {
+  step = each(40, 300, 0)
+  tab = new_book()
+  draw(tab, "Body", [[(300, 300), (300, 470)], [(300, 195)]])
+  draw(tab, "Limb", [[(300, 470), (240, 680)], [(300, 470), (360, 680)]])
+  trace_it_all(tab)
+  if step > 0 {
+    drag(tab, [(150, 100), (600, 100), (600, 750), (150, 750)])
+    drag(tab, [(300, 385), (300 + step, 385)])
+    tab.press("escape")
+  }
+
+  for y in [385, 195] { drag(tab, [(300 + step, y)]) }
+  drag(tab, [(300 + step, 300), (470 + step, 470)])
+  flip_to(tab, 7)
+  x = 300 + step / 2
+  expect_ends(tab, 1, (x, 470), (x + 120, 350))
+  expect_ends(tab, 2, (x + 194, 276), (x + 194, 276))
+  expect_ends(tab, 3, (x, 470), (x - 60, 680))
+  expect_ends(tab, 4, (x, 470), (x + 60, 680))
+}
