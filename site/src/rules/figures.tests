@@ -186,3 +186,71 @@ test "an elbow stays joined as it swings across, with the hand on the hip" {
   expect lines[1][0].distance(at(640, 295)) < 0.01 and lines[2][0].distance(at(640, 435)) < 0.01
   expect lines[1][lines[1].size - 1].distance(lines[2][lines[2].size - 1]) < 0.01
 }
+
+type Stride = Int where -300 <= it <= 300
+type Bow = Int where -120 <= it <= 120
+type Rise = Int where -20 <= it <= 25
+type Arms = missing | carried | dangling
+
+// The legs start `hips` across and down from the end of the torso.
+data Build { hips: (Across, Rise), arms: Arms, is_slight: Bool, has_floor: Bool }
+
+// `upper` moves all but the legs.
+fn Build.parts(self, upper: [Move], lower: [Move]) -> List<Part> {
+  (brush, head) = if @is_slight { (Brush.limb, 225) } else { (Brush.body, 195) }
+  var parts: List<Part> = [
+    Part(through([(600, 300), (600, 470)], brush: brush), moves: upper),
+    Part(through([(600, head)], brush: :body), moves: upper),
+  ]
+
+  for side in [-1, 1] {
+    hip = (600 + side * @hips.0, 470 + @hips.1)
+    parts.push(Part(through([hip, (hip.0 + side * 60, 680)]), moves: lower))
+    arm = through([(600 + side * 35, 305), (600 + side * 110, 420)])
+    dangling = Move { hinge: arm.points[0].vector(), degrees: -upper[0].degrees }
+    match @arms {
+      :missing => {}
+      :carried => parts.push(Part(arm, moves: upper))
+      :dangling => parts.push(Part(arm, moves: [dangling] + upper))
+    }
+  }
+
+  if @has_floor {
+    parts.push(Part(through([(50, 715), (1150, 715)], brush: :slim)))
+  }
+
+  parts
+}
+
+// README.md's limit: a hand or a neck that a step brings back to where it was stays put there.
+fn has_end_back_in_place(part: Part) -> Bool {
+  (before, after) = (part.line_at(0.0), part.line_at(1.0))
+  [0, before.size - 1].any(end => before[end].y < 450.0 and before[end].distance(after[end]) < 7.0)
+}
+
+test "legs slide straight along while the torso bows about the hip, and takes the rest with it" (
+  build: Build,
+  stride: Stride,
+  bow: Bow,
+  order: u64,
+) {
+  step = Move { slide: at(stride, 0) }
+  parts = build.parts([Move { hinge: at(600, 470), degrees: bow }, step], [step])
+  if stride != 0 and parts.any(has_end_back_in_place) { return }
+  expect worst_miss(shuffled(parts, order)) <= 5.0
+}
+
+test "a statue that steps, bows and swings both legs goes by its hip, and not by its head" {
+  step = Move { slide: at(80, 0) }
+  (bowing, striding) =
+    (Move { hinge: at(600, 470), degrees: 70 }, Move { hinge: at(600, 470), degrees: -25 })
+  build = Build { hips: (0, 0), arms: :missing, is_slight: false, has_floor: false }
+  expect worst_miss(build.parts([bowing, step], [striding, step])) <= 1.0
+}
+
+test "a forearm that's kept level isn't taken for a leg, on a torso that steps or on none" {
+  step = Move { slide: at(each(0, 80), 0) }
+  arm = Arm { across: 40, heading: 90, turn: -60, forearm: (0, 100) }.parts(1)
+  parts = if step.slide.x == 0.0 { arm } else { [Part(torso)] + arm }
+  expect worst_miss(parts.map(part => Part(part.stroke, moves: part.moves + [step]))) <= 1.0
+}
