@@ -5,8 +5,9 @@ import ./support { Support, supports_of }
 import ./swing { Swing }
 import ./vector { Line, Vector }
 
-// The stroke `index` hangs by a joint from the stroke `host`.
-type Hanging { index: Int, host: Int, joint: Joint }
+// The stroke `index` hangs by a joint from the stroke `host`. If it `stretches`, its pivot stays
+// where it is, as a planted foot should.
+type Hanging { index: Int, host: Int, joint: Joint, stretches: Bool }
 
 // In `hangings`, each stroke comes after the one that it hangs from.
 pub type Rig { pub readonly swings: List<Swing>, hangings: List<Hanging> }
@@ -23,10 +24,11 @@ pub fn Rig.new(take swings: List<Swing>, copies: [Swing] = []) -> Rig {
     loose.retain(index => index != host)
     if firmest[host] is some(hanging) { hangings.push(hanging) }
     for index in loose {
-      joint = joint_between(swings[index], swings[host]) else continue
-      if joint.looseness >= looseness[index] { continue }
-      if not supports[index].allows(joint, swings[index], swings[host]) { continue }
-      firmest[index] = Hanging { index, host, joint }
+      (limb, support) = (swings[index], supports[index])
+      joint = joint_between(limb, swings[host]) else continue
+      if joint.looseness >= looseness[index] or not support.allows(joint, limb, swings[host]) { continue }
+      stretches = support != :free and limb.is_planted() and limb.is_far_from_pivot(joint.step)
+      firmest[index] = Hanging { index, host, joint, stretches }
       looseness[index] = joint.looseness
     }
   }
@@ -45,22 +47,21 @@ fn trunks_first(swings: [Swing], supports: [Support]) -> List<Int> {
 // Each stroke when it's `share` of the way there, in the order that the swings were given.
 pub fn Rig.lines_at(self, share: F64) -> List<Line> {
   var lines = @swings.map(swing => swing.line_at(share))
-  for Hanging { index, host, joint } in @hangings {
+  for Hanging { index, host, joint, stretches } in @hangings {
     // The gap across a joint turns with the host.
     (before, after) = joint.gaps(@swings[index], @swings[host])
     gap = before.swung_toward(after, @swings[host].turn, share)
     socket = lines[host][joint.host_step].plus(gap)
-    lines[index] = pulled(@swings[index], lines[index], joint.step, socket)
+    lines[index] = pulled(@swings[index], lines[index], joint.step, socket, stretches)
   }
 
   lines
 }
 
-// Moves a line so that its point `step` is at the socket. A planted foot stays where it is.
-fn pulled(swing: Swing, line: Line, step: Int, socket: Vector) -> Line {
+// Moves a line so that its point `step` is at the socket.
+fn pulled(swing: Swing, line: Line, step: Int, socket: Vector, stretches: Bool) -> Line {
   shift = socket.minus(line[step])
   reach = step - swing.pivot
-  stretches = swing.is_planted() and swing.is_far_from_pivot(step)
   List.filled_by(line.size, i => {
     give = if stretches { (F64(i - swing.pivot) / F64(reach)).clamp(0.0, 1.0) } else { 1.0 }
     line[i].plus(shift.times(give))

@@ -1,5 +1,6 @@
 // What keeps a moving stroke on its own course, so that it isn't dragged by one that it touches.
 import ./joint { Joint, firm_limit, joint_between, reach_between, widest_joint }
+import ./stride { figures_in, stride_of }
 import ./swing { Swing, planted_slack }
 import ./vector { Vector }
 
@@ -8,7 +9,7 @@ const pin_slack = 6.0
 
 // These go from the best trunk to the worst.
 pub type Support =
-  // It stands still, or is one of a pair of arms.
+  // It stands still, is one of a pair of arms, or slides along as its figure steps.
   | fixed
   // It swings from a still stroke.
   | socketed
@@ -17,13 +18,15 @@ pub type Support =
   // It touches a still stroke, or is planted.
   | resting
   | free
+  // It's a dot that another stroke swung round.
+  | riding
 
 // A joint has to be less loose than this for the stroke to hang by it.
 pub fn Support.looseness(self, swing: Swing) -> F64 {
   match self {
     :fixed => -F64.infinity()
     :socketed | :pinned | :resting => firm_limit(swing)
-    :free => F64.infinity()
+    :free | :riding => F64.infinity()
   }
 }
 
@@ -34,7 +37,7 @@ pub fn Support.allows(self, joint: Joint, limb: Swing, host: Swing) -> Bool {
     :fixed => false
     :socketed | :pinned => joint.has_carried(limb, host) and limb.is_far_from_pivot(joint.step)
     :resting => joint.has_carried(limb, host)
-    :free => joint.has_carried(limb, host) or host.is_dot
+    :free | :riding => joint.has_carried(limb, host) or host.is_dot
   }
 }
 
@@ -43,10 +46,24 @@ pub fn Support.allows(self, joint: Joint, limb: Swing, host: Swing) -> Bool {
 pub fn supports_of(swings: [Swing], copies: [Swing]) -> List<Support> {
   still = copies + swings.filter(swing => swing.stands_still())
   sockets = swings.filter_map(swing => socket_of(swing, still))
-  swings.map(swing => support_of(swing, still, sockets))
+  var supports = swings.map(swing => support_of(swing, swings, still, sockets))
+  for figure in figures_in(swings) {
+    if figure.any(index => supports[index] is :fixed | :socketed | :pinned) { continue }
+    stride = stride_of(figure.map(index => swings[index])) else continue
+    for index in figure {
+      if swings[index].slide() is some(own) and own.distance(stride) < planted_slack {
+        supports[index] = :fixed
+      } else if swings[index].is_planted() {
+        // The step has only happened to bring it back to where it was.
+        supports[index] = :free
+      }
+    }
+  }
+
+  supports
 }
 
-fn support_of(swing: Swing, still: [Swing], sockets: [Vector]) -> Support {
+fn support_of(swing: Swing, all: [Swing], still: [Swing], sockets: [Vector]) -> Support {
   if swing.stands_still() { return :fixed }
   if socket_of(swing, still) is some(own) {
     // Limbs from one part of a torso go their own ways, even if their hands meet.
@@ -56,7 +73,16 @@ fn support_of(swing: Swing, still: [Swing], sockets: [Vector]) -> Support {
 
   ends = [0, swing.from.size - 1]
   if ends.any(step => swing.shift_of(step).length() < pin_slack) { return :pinned }
+  if swing.is_dot and all.any(host => rides_on(swing, host)) { return :riding }
   if swing.is_planted() or still.any(host => joint_between(swing, host) is not none) { :resting } else { :free }
+}
+
+// A dot never seems to turn, so a head could pass for a good trunk. It gives itself away by hanging
+// from its torso far more firmly than the torso could from it.
+fn rides_on(dot: Swing, host: Swing) -> Bool {
+  own = joint_between(dot, host) else return false
+  opposite = joint_between(host, dot) else return false
+  own.looseness < firm_limit(dot) and own.looseness + planted_slack < opposite.looseness
 }
 
 // The spot on a still stroke that a limb swings from. Of those near its pivot, the likeliest torso

@@ -11,6 +11,9 @@ const most_bones_per_step = 32
 // A point that moves less than this was meant to stand still.
 pub const planted_slack = 20.0
 
+// A stroke that turns by less than this, about 15 degrees, was only slid.
+const least_turn = 0.26
+
 type Bone { from_length: F64, to_length: F64, angle: F64, turn: F64 }
 
 // `to` is the later stroke as `reading` reads it, and has as many points as `from`. `pivot` is the
@@ -87,6 +90,11 @@ fn stillest_point(from: Line, to: Line) -> Int {
 pub fn Swing.shift_of(self, step: Int) -> Vector { @to[step].minus(@from[step]) }
 pub fn Swing.drift(self) -> F64 { @shift_of(@pivot).length() }
 pub fn Swing.is_planted(self) -> Bool { @drift() < planted_slack }
+
+// How far it went, if it was only slid. A dot can't show that.
+pub fn Swing.slide(self) -> Vector? {
+  if @is_dot or @turn.abs() >= least_turn { none } else { @shift_of(@pivot) }
+}
 
 pub fn Swing.stands_still(self) -> Bool {
   for step in 0..@from.size {
