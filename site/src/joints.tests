@@ -81,3 +81,23 @@ test "a statue that steps forward and bows keeps its feet on the floor" {
   expect_ends(tab, 3, (x, 470), (x - 60, 680))
   expect_ends(tab, 4, (x, 470), (x + 60, 680))
 }
+
+test "a face keeps its place in an outlined head that's tipped over, even if that isn't closed" {
+  end = each(400, 415)
+  tab = new_book()
+  draw(tab, "Limb", [[(400, 700), (400, 400)]])
+  draw(tab, "Line", [
+    [(400, 400), (300, 400), (300, 200), (500, 200), (500, 400), (end, 400)],
+    [(375, 280)],
+    [(425, 280)],
+    [(375, 330), (425, 330)],
+  ])
+
+  trace_it_all(tab)
+  drag(tab, [(200, 100), (600, 100), (600, 780), (200, 780)])
+  drag(tab, [(400, 450), (650, 700)])
+  flip_to(tab, 7)
+  expect_ends(tab, 3, (679, 385), (679, 385))
+  expect_ends(tab, 4, (715, 421), (715, 421))
+  expect_ends(tab, 5, (644, 421), (679, 456))
+}
