@@ -258,3 +258,63 @@ test "a forearm that's kept level isn't taken for a leg, on a torso that steps o
   parts = if step.slide.x == 0.0 { arm } else { [Part(torso)] + arm }
   expect worst_miss(parts.map(part => Part(part.stroke, moves: part.moves + [step]))) <= 1.0
 }
+
+type Radius = Int where 60 <= it <= 150
+type Sides = Int where 4 <= it <= 12
+type Opening = Int where 0 <= it <= 60
+type Inset = Int where -45 <= it <= 45
+
+// An outline is begun at `start` degrees, and stops `opening` degrees short. Each dot is some
+// hundredths of the radius from the middle.
+data Head {
+  radius: Radius,
+  sides: Sides,
+  start: Heading,
+  opening: Opening,
+  dots: [(Inset, Inset, Brush); 2],
+}
+
+fn Head.strokes(self) -> List<Stroke> {
+  y = 400 - @radius
+  corners = List.filled_by(@sides + 1, corner => {
+    degrees = @start + min(corner * 360 / @sides, 360 - @opening)
+    at(600, y).plus(Vector.polar(F64(@radius), F64(degrees).to_radians()))
+  })
+
+  mouth = through([(580, y + 20), (620, y + 20)], brush: :line)
+  [through([(0, 0)], brush: :line).along(corners), mouth] + @dots.map(((across, down, brush)) => {
+    through([(600 + across * @radius / 100, y + down * @radius / 100)], brush: brush)
+  })
+}
+
+test "what's inside an outline keeps its place in it, however they're swung and slid together" (
+  head: Head,
+  tip: Turn,
+  stride: Stride,
+  has_body: Bool,
+  order: u64,
+) {
+  var strokes = head.strokes()
+  if has_body {
+    strokes.push(through([(600, 700), (600, 400 - head.radius / 4)]))
+  }
+
+  tipping = Move { hinge: at(600, 700), degrees: tip, slide: at(stride, 0) }
+  parts = shuffled(strokes.map(stroke => Part(stroke, moves: [tipping])), order)
+
+  // The whole piece may take another way there, so long as every end takes the same one.
+  var detours = List<Vector>()
+  for id, entry in motion_of(parts).marks_on(7) {
+    due = resample(parts[id].line_at(0.5), 1)
+    for end, spot in resample(entry.1.line, 1) { detours.push(spot.minus(due[end])) }
+  }
+
+  expect detours.all(detour => detour.distance(detours[0]) <= 5.0)
+}
+
+test "a ball that's moved by itself inside a turning outline goes straight" {
+  corners = [(400, 200), (800, 200), (800, 600), (400, 600), (400, 200)]
+  box = Part(through(corners, brush: :line), moves: [Move { hinge: at(600, 400), degrees: 60 }])
+  ball = Part(through([(520, 350)]), moves: [Move { slide: at(0, 120) }])
+  expect motion_of([box, ball]).marks_on(7)[1].1.line[0].distance(at(520, 410)) < 0.01
+}
