@@ -51,6 +51,7 @@ On filled-in pages, a stroke either goes its own way or hangs from another and i
 - **Joints.** Two strokes *touch* if an end of one is within 45 of the same part of the other's ink in both drawings. A stroke hangs only from one that it touches and went along with: it has to end up near where that one would have carried it, give or take a third of the way that it moved. Of several, it takes the one that it slipped on least. So a forearm follows its elbow.
 - **A still torso.** A still stroke hangs from nothing. A limb that's swung about one end keeps that end still, though its far end may stretch to stay joined, as at the hip of a planted leg. Limbs that swing from the same part of a still stroke go their own ways, even if their hands meet. Anything else that touches a still stroke, as a head does, goes its own way unless another carried it almost exactly, as a neck would.
 - **A step.** Moving strokes that touch make a figure. If no end of it stays put, it goes by its torso, which is its thickest stroke, if that was only slid. Otherwise it goes by its legs, which are its lowest strokes, if one of those was only slid. Whatever was slid just as far goes straight along, and the rest hangs from that. A stroke that turns by under 15 degrees counts as only slid, and a dot never does.
+- **An outline.** A stroke counts as touching an outline if both its ends are inside that, and it went with it. An outline is one stroke whose ends are no farther apart than a quarter of its length. The gap between them turns with it, so a U doesn't pinch when it's only swung.
 
 They stop here:
 
@@ -58,6 +59,7 @@ They stop here:
 - If both hands are joined in both drawings, a forearm may follow the other hand and not its own elbow. An elbow may also part a little if its hand stays put beside the shoulder.
 - If a step and a bow bring a hand or the neck back to within 6 of where it was, or a whole stroke to within 20, that stays put and the statue swings about it.
 - If the torso and both legs turn, the point of the torso that moves least goes straight. That's the hip when it bows the way that it steps. When it bows the other way, the feet may dip.
+- An outline that's made of several strokes, or is open wider than that, holds only what touches its ink.
 
 ### Holding a pose
 

@@ -295,9 +295,8 @@ test "what's inside an outline keeps its place in it, however they're swung and 
   order: u64,
 ) {
   var strokes = head.strokes()
-  if has_body {
-    strokes.push(through([(600, 700), (600, 400 - head.radius / 4)]))
-  }
+  chin = strokes[0].points.max_by(point => point.y) else panic("an outline has corners")
+  if has_body { strokes.push(through([(600, 700), (chin.x, chin.y)])) }
 
   tipping = Move { hinge: at(600, 700), degrees: tip, slide: at(stride, 0) }
   parts = shuffled(strokes.map(stroke => Part(stroke, moves: [tipping])), order)
@@ -317,4 +316,26 @@ test "a ball that's moved by itself inside a turning outline goes straight" {
   box = Part(through(corners, brush: :line), moves: [Move { hinge: at(600, 400), degrees: 60 }])
   ball = Part(through([(520, 350)]), moves: [Move { slide: at(0, 120) }])
   expect motion_of([box, ball]).marks_on(7)[1].1.line[0].distance(at(520, 410)) < 0.01
+}
+
+test "a mouth goes with its outline, and not with a solid dot that's nearer to the neck" {
+  head = Head {
+    radius: 143,
+    sides: 4,
+    start: 104,
+    opening: 28,
+    dots: [(0, 0, :body), (0, 19, :body)],
+  }
+
+  tipping = Move { hinge: at(600, 700), degrees: 150 }
+  strokes = head.strokes() + [through([(600, 700), (600, 365)])]
+  expect worst_miss(strokes.map(stroke => Part(stroke, moves: [tipping]))) <= 2.0
+}
+
+test "a fork keeps its tips apart as it's swung" {
+  fork = through([(555, 40), (555, 300), (645, 300), (645, 40)], brush: :slim)
+  swinging = Move { hinge: at(600, 400), degrees: 150 }
+  expect worst_miss([through([(600, 400), (600, 300)]), fork].map(stroke => Part(stroke, moves: [
+    swinging,
+  ]))) <= 2.0
 }

@@ -18,7 +18,7 @@ pub fn enclosed(drawing: Drawing, lasso: Points) -> Set<StrokeId> {
 }
 
 // This counts the turns that the loop makes about the point, so going round twice does no harm.
-fn is_inside(point: Point, lasso: Points) -> Bool {
+pub fn is_inside(point: Point, lasso: Points) -> Bool {
   var turns = 0, from = lasso[lasso.size - 1]
   for to in lasso {
     side = (to.x - from.x) * (point.y - from.y) - (to.y - from.y) * (point.x - from.x)

@@ -1,4 +1,4 @@
-// Strokes that touch in both drawings stay together in between. So a forearm follows the elbow
+// Strokes that are joined in both drawings stay together in between. So a forearm follows the elbow
 // round, and a face goes with its head, though nobody said what belongs to what.
 import ./joint { Joint, joint_between }
 import ./support { Support, supports_of }
@@ -26,7 +26,10 @@ pub fn Rig.new(take swings: List<Swing>, copies: [Swing] = []) -> Rig {
     for index in loose {
       (limb, support) = (swings[index], supports[index])
       joint = joint_between(limb, swings[host]) else continue
-      if joint.looseness >= looseness[index] or not support.allows(joint, limb, swings[host]) { continue }
+      if joint.looseness >= looseness[index] or not support.allows(joint, limb, swings[host]) {
+        continue
+      }
+
       stretches = support != :free and limb.is_planted() and limb.is_far_from_pivot(joint.step)
       firmest[index] = Hanging { index, host, joint, stretches }
       looseness[index] = joint.looseness

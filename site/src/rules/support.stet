@@ -74,7 +74,11 @@ fn support_of(swing: Swing, all: [Swing], still: [Swing], sockets: [Vector]) -> 
   ends = [0, swing.from.size - 1]
   if ends.any(step => swing.shift_of(step).length() < pin_slack) { return :pinned }
   if swing.is_dot and all.any(host => rides_on(swing, host)) { return :riding }
-  if swing.is_planted() or still.any(host => joint_between(swing, host) is not none) { :resting } else { :free }
+  if swing.is_planted() or still.any(host => joint_between(swing, host) is not none) {
+    :resting
+  } else {
+    :free
+  }
 }
 
 // A dot never seems to turn, so a head could pass for a good trunk. It gives itself away by hanging

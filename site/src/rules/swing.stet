@@ -126,6 +126,9 @@ fn Swing.hold_ends(self, edit line: List<Vector>, share: F64) {
   last = @bones.size
   (before, after) = (@from[last].minus(@from[0]), @to[last].minus(@to[0]))
   if before.distance(after) > 0.3 * length_of(@from) { return }
-  error = before.toward(after, share).minus(line[last])
+
+  // The gap in an outline that's swung turns with it, or the outline would pinch.
+  turn = if before.turned(@turn).distance(after) < before.distance(after) { @turn } else { 0.0 }
+  error = before.swung_toward(after, turn, share).minus(line[last])
   for i in 0..=last { line[i] = line[i].plus(error.times(F64(i) / F64(last))) }
 }
