@@ -120,7 +120,13 @@ The compiler also checks that pairings are made or handed back only in the dialo
 
 A book is checked each time that it's read. It's refused if a stroke has two partners, if a drawing has the same stroke twice, or if two strokes or two drawings could get one id. A copy is also refused if it has run out of ids, or pairs something that's yet to be drawn.
 
-Matching strokes that weren't traced is a good guess and no more: two legs that trade places can fool it. A dot has no direction, so what sits on one takes a short cut round it: halfway through a quarter turn, a brim is about 15 lower on a round head, and near a half turn it crosses the head.
+Filled-in pages have these limits too:
+
+- Matching strokes that weren't traced is a good guess and no more. Two legs that trade places can fool it.
+- A brim cuts across a dot. A dot has no direction, so what sits on one takes a short cut round it: halfway through a quarter turn, a brim is about 15 lower on a round head, and near a half turn it crosses the head.
+- A statue may come apart in an exact half turn, since each stroke may go either way round. Put a key drawing partway.
+- A zigzag that's drawn again with another number of peaks may be paired, and tie itself in knots on the way. "Let it fade" is the way out.
+- A U may pinch if it's drawn again in another shape as it turns.
 
 Where the brief was silent:
 

@@ -80,3 +80,7 @@ Each starts from a new book. They're numbered on from those above.
 ### For the owner to decide
 
 5. **Should a zigzag that's drawn again fade, if its teeth don't line up?** With Line, draw a zigzag of five peaks from (500,450) to (700,450), with its peaks at y = 300, as for hair or grass. Turn the page, and draw one of six peaks in the same place. They're paired, and on page 7 it's a level line with a knot at each end, from x = 437 to 763. "Let it fade" is a way out, and eight peaks against nine fade by themselves.
+
+## 2027-01-08, the owner's answers
+
+Bugs 1 to 6 are mended, and each has a test. A torn-out drawing now passes its choices to its twin, which answers questions 1 and 2. 100 steps of Undo are enough. The brim and the zigzag stay, and README.md names them as limits.
