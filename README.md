@@ -48,7 +48,7 @@ A traced stroke is *the same stroke* as the one that it came from, however eithe
 
 On filled-in pages, a stroke either goes its own way or hangs from another and is carried by it. That's a guess from the two drawings, by these rules. Distances are on the paper's grid of 1200 by 800, and whatever moves by less than 20 counts as still.
 
-- **Joints.** Two strokes *touch* if an end of one is within 45 of the same part of the other's ink in both drawings. A stroke hangs only from one that it touches and went along with: it has to end up near where that one would have carried it, give or take a third of the way that it moved. Of several, it takes the one that it slipped on least. So a forearm follows its elbow.
+- **Joints.** Two strokes *touch* if an end of one is within 45 of the same part of the other's ink in both drawings. A stroke hangs only from one that it touches and went along with: it has to end up near where that one would have carried it, give or take a third of the way that it moved. That isn't asked of what sits on a dot. Of several, it takes the one that it slipped on least. So a forearm follows its elbow.
 - **A still torso.** A still stroke hangs from nothing. A limb that's swung about one end keeps that end still, though its far end may stretch to stay joined, as at the hip of a planted leg. Limbs that swing from the same part of a still stroke go their own ways, even if their hands meet. Anything else that touches a still stroke, as a head does, goes its own way unless another carried it almost exactly, as a neck would.
 - **A step.** Moving strokes that touch make a figure. If no end of it stays put, it goes by its torso, which is its thickest stroke, if that was only slid. Otherwise it goes by its legs, which are its lowest strokes, if one of those was only slid. Whatever was slid just as far goes straight along, and the rest hangs from that. A stroke that turns by under 15 degrees counts as only slid, and a dot never does.
 - **An outline.** A stroke counts as touching an outline if both its ends are inside that, and it went with it. An outline is one stroke whose ends are no farther apart than a quarter of its length. The gap between them turns with it, so a U doesn't pinch when it's only swung.
@@ -113,7 +113,7 @@ Most rules are partly proved and partly only tested. These are only tested for a
 | Tearing out a twin never loses or overrules a choice made by hand between it and its other neighbor. | Each such choice then holds between the new neighbors, for the same strokes. It replaces just the waiting choices that share a stroke with it. | That the drawings which count as twins are just those whose pages pair every stroke with itself. |
 | Tearing out any other drawing joins up the routes chosen by hand through it. | If a stroke was paired by hand on both sides, its two partners become a pair, unless either already has a choice made by hand. The new neighbors keep their own choices, and gain nothing else. Twin or not, no other drawings' pairings change. | What the other order gains, where a first-version book has a pairing for each order of two drawings. |
 | A limb that's swung about one end, on a torso that stands still, keeps that end still on every page between, whatever else moves. | Nothing. | All of it, on generated limbs among other moving strokes. |
-| A tap erases or traces one stroke at most. | A press stays a tap until it strays past the wobble that it was given. A tap with Erase removes just the stroke where it landed, and one with Trace adds nothing but that stroke. | Which stroke is at a spot, how many pixels the wobble is, that Trace does add the stroke, and what a drag takes. |
+| A tap erases or traces one stroke at most. | A tap stays one until it strays past the wobble that it was given. A tap with Erase removes just the stroke where it landed, and one with Trace adds nothing but that stroke. | That a press starts as a tap, which stroke is at a spot, how many pixels the wobble is, that Trace does add the stroke, and what a drag takes. |
 | Guarded playback advances only while the guard blinks. | Once it has started, a page turns only while his eyes are shut, and then it does turn when its time is up. No page is skipped. He blinks when he's poked, or when his stare's time is up. | How long a page, a blink and a stare really last. |
 
 The compiler also checks that pairings are made or handed back only in the dialog, or by making, holding or tearing out a key. Undo, opening a copy and another tab replace the whole book.
