@@ -41,7 +41,7 @@ A traced stroke is *the same stroke* as the one that it came from, however eithe
 - When a stroke is paired with itself, automatically or by hand, each end goes to its own end, and it turns the shorter way round. A closed outline turns with its corners in their own order. At about a half turn, each stroke may go either way round.
 - If **Turn it round** has left it facing opposite ways in the two drawings, which end goes to which is guessed from its shape, as it is for two different strokes. So a level brim doesn't spin. Turning it round twice, or in both drawings, leaves it facing the same way.
 - Tracing skips a stroke that the page already holds, posed or not. Erase it, and you can trace it again.
-- The memory is saved with the book. One that was saved before strokes remembered plays as it did, and remembers what you trace from now on.
+- The memory is saved with the book. One that was saved before strokes remembered is paired as it was, and remembers what you trace from now on.
 - In a book that was saved before strokes remembered their ends, a stroke keeps its ends if its points show that it was only slid or swung since the last drawing that has it. Any other is guessed, as it was. **The limit** is that a straight or nearly straight stroke that was swung can't show this, since it might have been turned round, and nor can a made key's. To mend one, erase it, trace it again and pose it.
 
 ### Which stroke hangs from which
