@@ -2,7 +2,8 @@
 import test_tabs { BrowserTab, css, open_tab }
 import ./rules/sketches { at, through }
 import ./visitor {
-  counter, drag, flip_to, hold, line_of, move_to, new_book, open_with, paths, rows, rows_by_hand,
+  click_all, counter, drag, flip_to, hold, line_of, move_to, new_book, open_with, paths, rows,
+  rows_by_hand, turn_and_trace,
 }
 
 with test_tabs
@@ -17,9 +18,9 @@ fn rising_arm() -> BrowserTab {
   drag(tab, [(300, 400), (500, 400)])
   tab.click("Body")
   drag(tab, [(800, 300)])
-  for target in ["Turn the page", "Limb"] { tab.click(target) }
+  click_all(tab, ["Turn the page", "Limb"])
   drag(tab, [(300, 400), (300, 200)])
-  for target in ["Turn the page", "Trace it all"] { tab.click(target) }
+  turn_and_trace(tab)
   drag(tab, [(300, 300), (700, 300)])
   tab
 }
@@ -83,7 +84,7 @@ test "pressing again holds the last pose longer, in the download too" {
   tab = rising_arm()
   hold(tab, 25)
   expect tab.is_focused("Hold this pose")
-  for target in ["Hold this pose", "File", "Download the animation"] { tab.click(target) }
+  click_all(tab, ["Hold this pose", "File", "Download the animation"])
   expect keys(tab) == "1 13 25 31 37"
   expect tab.downloads()[0].text().lines().count(line => line.contains("<animate")) == 37
 }
@@ -108,7 +109,7 @@ test "a repeat can be changed or torn out, and the original stays as it was" {
   expect_first_pose(tab, 1)
   flip_to(tab, 4)
   expect paths(tab) == [level_limb, dot] and opacities(tab) == ["1", "0.5"]
-  for target in ["Key drawing on page 7", "Tear out"] { tab.click(target) }
+  click_all(tab, ["Key drawing on page 7", "Tear out"])
   expect keys(tab) == "1 19 31"
   expect_rising_arm(tab, 10)
 }
@@ -148,12 +149,10 @@ test "only a key drawing that isn't playing can be held" {
 test "a pairing made by hand isn't overruled by a hold, however long" {
   row = [100, 420, 900].map(x => through([(x, 50)]))
   tab = open_with([row, row])
-  for target in [
+  click_all(tab, [
     "Fix pairings", "Stroke 1 on page 1", "Stroke 2 on page 13", "Stroke 3 on page 1",
     "Let it fade", "Done",
-  ] {
-    tab.click(target)
-  }
+  ])
 
   flip_to(tab, 4)
   before = (paths(tab), opacities(tab))

@@ -1,16 +1,12 @@
 // Statues are drawn and posed, and the page halfway is read back.
 import test_tabs { BrowserTab }
-import ./visitor { drag, expect_ends, flip_to, new_book }
+import ./visitor { drag, expect_ends, flip_to, new_book, turn_and_trace }
 
 with test_tabs
 
 fn draw(tab: BrowserTab, brush: Str, strokes: [List<(Int, Int)>]) {
   tab.click(brush)
   for spots in strokes { drag(tab, spots) }
-}
-
-fn trace_it_all(tab: BrowserTab) {
-  for target in ["Turn the page", "Trace it all"] { tab.click(target) }
 }
 
 fn draw_bust(tab: BrowserTab, limbs: [List<(Int, Int)>]) {
@@ -27,7 +23,7 @@ fn bust_with_arms() -> BrowserTab {
 test "both shoulders stay put as both arms are raised, whether they're traced or drawn afresh" {
   tab = bust_with_arms()
   if each(true, false) {
-    trace_it_all(tab)
+    turn_and_trace(tab)
     for x in [500, 700] { drag(tab, [(x, 445), (x, 145)]) }
   } else {
     tab.click("Turn the page")
@@ -41,7 +37,7 @@ test "both shoulders stay put as both arms are raised, whether they're traced or
 
 test "a head that's slid a little stays level while an arm is raised" {
   tab = bust_with_arms()
-  trace_it_all(tab)
+  turn_and_trace(tab)
   drag(tab, [(500, 445), (500, 145)])
   drag(tab, [(600, 185), (575, 185)])
   flip_to(tab, 7)
@@ -52,7 +48,7 @@ test "a head that's slid a little stays level while an arm is raised" {
 test "a forearm follows its elbow, though it starts beside a still torso" {
   tab = new_book()
   draw_bust(tab, [[(640, 295), (640, 395)], [(640, 395), (640, 495)]])
-  trace_it_all(tab)
+  turn_and_trace(tab)
   for y in [330, 470] { drag(tab, [(640, y)]) }
   drag(tab, [(640, 370), (715, 295)])
   flip_to(tab, 7)
@@ -65,7 +61,7 @@ test "a statue that steps forward and bows keeps its feet on the floor" {
   tab = new_book()
   draw(tab, "Body", [[(300, 300), (300, 470)], [(300, 195)]])
   draw(tab, "Limb", [[(300, 470), (240, 680)], [(300, 470), (360, 680)]])
-  trace_it_all(tab)
+  turn_and_trace(tab)
   if step > 0 {
     drag(tab, [(150, 100), (600, 100), (600, 750), (150, 750)])
     drag(tab, [(300, 385), (300 + step, 385)])
@@ -93,7 +89,7 @@ test "a face keeps its place in an outlined head that's tipped over, even if tha
     [(375, 330), (425, 330)],
   ])
 
-  trace_it_all(tab)
+  turn_and_trace(tab)
   drag(tab, [(200, 100), (600, 100), (600, 780), (200, 780)])
   drag(tab, [(400, 450), (650, 700)])
   flip_to(tab, 7)

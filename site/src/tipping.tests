@@ -2,13 +2,14 @@
 import test_tabs { BrowserTab, css, open_tab }
 import ./rules/sketches { at, hatted_statue, through }
 import ./visitor {
-  drag, expect_ends, flip_to, has_end_at, line_of, new_book, open_with, paths, rows_by_hand,
+  click_all, drag, expect_ends, flip_to, has_end_at, line_of, new_book, open_with, paths,
+  rows_by_hand, turn_and_trace,
 }
 
 with test_tabs
 
 fn trace_and_gather(tab: BrowserTab) {
-  for target in ["Turn the page", "Trace it all"] { tab.click(target) }
+  turn_and_trace(tab)
   gather(tab)
 }
 
@@ -48,7 +49,7 @@ test "a statue that's tipped over leans in one piece, and still does after a rel
   tab.reload()
   expect_leaning(tab, 7)
 
-  for target in ["File", "Save a copy"] { tab.click(target) }
+  click_all(tab, ["File", "Save a copy"])
   friend = open_tab("/", browser: "friend")
   friend.add_file("statues.json", "application/json", tab.downloads()[0].text().bytes)
   friend.type("Saved copy", "statues.json")
@@ -70,7 +71,7 @@ test "a statue falls in one piece through a made key, and by hand once that's to
   expect_ends(tab, 4, (678, 314), (511, 322))
   expect_ends(tab, 5, (724, 366), (708, 454))
 
-  for target in ["Key drawing on page 3", "Tear out", "Fix pairings"] { tab.click(target) }
+  click_all(tab, ["Key drawing on page 3", "Tear out", "Fix pairings"])
   expect rows_by_hand(tab).size == 8
   tab.click("Done")
   expect_leaning(tab, 7)
@@ -99,14 +100,13 @@ test "a statue that was turned round, and then traced, falls in one piece" {
 test "a statue faces its old way again if it's turned round twice, or that's undone or traced anew" {
   tab = open_with([hatted_statue])
   trace_and_gather(tab)
-  for target in each(
+  targets = each(
     ["Turn it round", "Turn it round", "Pose"],
     ["Turn it round", "Undo", "Pose"],
     ["Turn it round", "Tear out", "Trace it all"],
-  ) {
-    tab.click(target)
-  }
+  )
 
+  click_all(tab, targets)
   gather(tab)
   tip(tab)
   expect_leaning(tab, 7)
@@ -115,7 +115,7 @@ test "a statue faces its old way again if it's turned round twice, or that's und
 test "turning round a stroke that looks no different for it is no step of Undo" {
   tab = open_with([[through([(600, 290), (600, 430)])]])
   trace_and_gather(tab)
-  for target in ["Turn it round", "Undo"] { tab.click(target) }
+  click_all(tab, ["Turn it round", "Undo"])
   expect paths(tab) == []
 }
 

@@ -1,6 +1,6 @@
 // A hold is taken out again, and the choices made by hand are read back.
 import test_tabs { BrowserTab }
-import ./visitor { drag, hold, new_book, rows_by_hand }
+import ./visitor { click_all, drag, hold, new_book, rows_by_hand }
 
 with test_tabs
 
@@ -14,7 +14,7 @@ fn two_poses() -> BrowserTab {
 }
 
 fn choose(tab: BrowserTab, from: Int, to: Int, picks: [Str; 2]) {
-  for target in ["Fix pairings", "{from} → {to}", picks[0], picks[1], "Done"] { tab.click(target) }
+  click_all(tab, ["Fix pairings", "{from} → {to}", picks[0], picks[1], "Done"])
 }
 
 fn cross(tab: BrowserTab, from: Int, to: Int) {
@@ -22,11 +22,11 @@ fn cross(tab: BrowserTab, from: Int, to: Int) {
 }
 
 fn tear_out(tab: BrowserTab, page: Int) {
-  for target in ["Key drawing on page {page}", "Tear out"] { tab.click(target) }
+  click_all(tab, ["Key drawing on page {page}", "Tear out"])
 }
 
 fn choices(tab: BrowserTab, from: Int, to: Int) -> List<Text> {
-  for target in ["Fix pairings", "{from} → {to}"] { tab.click(target) }
+  click_all(tab, ["Fix pairings", "{from} → {to}"])
   found = rows_by_hand(tab)
   tab.click("Done")
   found

@@ -16,11 +16,17 @@ pub fn open_with(drawings: [List<Stroke>]) -> BrowserTab {
   tab
 }
 
+pub fn click_all(tab: BrowserTab, targets: [Str]) {
+  for target in targets { tab.click(target) }
+}
+
 pub fn new_book() -> BrowserTab {
   tab = open_tab("/")
-  for target in ["Start your own", "Limb"] { tab.click(target) }
+  click_all(tab, ["Start your own", "Limb"])
   tab
 }
+
+pub fn turn_and_trace(tab: BrowserTab) { click_all(tab, ["Turn the page", "Trace it all"]) }
 
 // A ball goes from x = 100 on page 1 to x = 420 on page 13, by way of 150 on page 4 and 260 on 7.
 pub fn rolling_ball() -> BrowserTab { open_with([[through([(100, 50)])], [through([(420, 50)])]]) }
@@ -28,7 +34,7 @@ pub fn rolling_ball() -> BrowserTab { open_with([[through([(100, 50)])], [throug
 // The statue is on page 1, and has just been traced onto page 13, with Pose in hand.
 pub fn traced_statue() -> BrowserTab {
   tab = open_with([statue])
-  for target in ["Turn the page", "Trace it all"] { tab.click(target) }
+  turn_and_trace(tab)
   tab
 }
 
@@ -73,7 +79,7 @@ pub fn move_to(tab: BrowserTab, page: Str) {
 }
 
 pub fn hold(tab: BrowserTab, page: Int) {
-  for target in ["Key drawing on page {page}", "Hold this pose"] { tab.click(target) }
+  click_all(tab, ["Key drawing on page {page}", "Hold this pose"])
 }
 
 pub fn counter(tab: BrowserTab) -> Text { tab.texts(css("#counter"))[0] }

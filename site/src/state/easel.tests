@@ -1,6 +1,6 @@
 import test_tabs
 import ../rules/sketches { statue }
-import ../visitor { drag, paths, paths_of, rows, traced_statue }
+import ../visitor { click_all, drag, paths, paths_of, rows, traced_statue }
 
 with test_tabs
 
@@ -13,7 +13,7 @@ test "tracing again gives a posed arm no twin, and brings it back once it's eras
   tab.click("Undo")
   expect paths(tab) == paths_of(statue)
 
-  for target in ["Redo", "Erase"] { tab.click(target) }
+  click_all(tab, ["Redo", "Erase"])
   drag(tab, [(330, 250)])
   tab.click("Trace it all")
   expect paths(tab) == paths_of(statue[..3] + statue[4..] + [statue[3]])

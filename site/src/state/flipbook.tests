@@ -1,6 +1,6 @@
 import test_tabs { css, open_tab }
 import ../rules/sketches { through }
-import ../visitor { counter, drag, open_with, paths }
+import ../visitor { click_all, counter, drag, open_with, paths, turn_and_trace }
 
 with test_tabs
 
@@ -48,7 +48,7 @@ test "two tabs draw in one book, and the first can't undo the second's work" {
 test "a drawing outlasts a browser that's killed" {
   tab = open_tab("/")
   on_disk = tab.stored(:local, "flipbook")
-  for target in ["Turn the page", "Trace it all"] { tab.click(target) }
+  turn_and_trace(tab)
 
   // A crash takes the last minute of what was put in this area.
   tab.store(:local, "flipbook", on_disk, is_heard: false)
@@ -70,7 +70,7 @@ test "the browser asks before leaving, just while there's work that couldn't be 
   tab.set_storage_full(true)
   tab.click("Tear out")
   tab.set_storage_full(not has_room_again)
-  for target in ["Key drawing on page 25", "Tear out"] { tab.click(target) }
+  click_all(tab, ["Key drawing on page 25", "Tear out"])
   tab.reload()
   expect tab.browser_messages().has("Leave site?") == not has_room_again
 }

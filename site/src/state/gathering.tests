@@ -2,7 +2,7 @@ import test_tabs { BrowserTab, css, open_tab }
 import ../rules/sketches { shifted, statue, through }
 import ../rules/stroke { Point, Stroke }
 import ../visitor {
-  drag, expect_own_numbers, gathered, paths, paths_of, point, press_along, rows_by_hand,
+  click_all, drag, expect_own_numbers, gathered, paths, paths_of, point, press_along, rows_by_hand,
   statue_loop, traced_statue,
 }
 
@@ -35,10 +35,6 @@ test "a press that strays and comes back is a drag, which can nudge a stroke" {
   tab = traced_statue()
   drag(tab, [(700, 690), (700, 600), (702, 690)])
   expect paths(tab)[6] == "M102,690L102,690 1102,690" and gathered(tab) == []
-}
-
-fn click_all(tab: BrowserTab, targets: [Str]) {
-  for target in targets { tab.click(target) }
 }
 
 test "gathering ends when the animator goes on to something else" {

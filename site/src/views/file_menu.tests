@@ -3,7 +3,8 @@ import ../rules/book { Span }
 import ../rules/drawing { Drawing }
 import ../rules/sketches { pair, through }
 import ../visitor {
-  counter, drag, expect_own_numbers, paths, rolling_ball, rows, rows_by_hand, striding_statue,
+  click_all, counter, drag, expect_own_numbers, paths, rolling_ball, rows, rows_by_hand,
+  striding_statue, turn_and_trace,
 }
 
 with test_tabs
@@ -66,9 +67,7 @@ test "a copy is refused if it has run out of ids, or has a pairing for a drawing
 test "a saved copy keeps its page numbers and its pairings made by hand" {
   tab = rolling_ball()
   tab.type("Move to page", "5")
-  for target in ["Move", "Fix pairings", "Stroke 1 on page 5", "Let it fade", "Done"] {
-    tab.click(target)
-  }
+  click_all(tab, ["Move", "Fix pairings", "Stroke 1 on page 5", "Let it fade", "Done"])
 
   choose(tab, "Save a copy")
   friend = open_tab("/", browser: "friend")
@@ -80,12 +79,10 @@ test "a saved copy keeps its page numbers and its pairings made by hand" {
 
 test "a tracing of a tracing outlasts tearing out, Undo, a reload, a copy and a move" {
   tab = striding_statue()
-  for target in ["Turn the page", "Trace it all", "Key drawing on page 13", "Tear out"] {
-    tab.click(target)
-  }
+  click_all(tab, ["Turn the page", "Trace it all", "Key drawing on page 13", "Tear out"])
 
   expect_own_numbers(tab, 1, 25)
-  for target in ["Undo", "Redo"] { tab.click(target) }
+  click_all(tab, ["Undo", "Redo"])
   tab.reload()
   expect_own_numbers(tab, 1, 25)
 
@@ -110,9 +107,9 @@ test "a book from before strokes remembered knows only what's traced from it now
   }
 
   // The exact copy on page 13 isn't traced again, but it's lost once it has gone far enough.
-  for target in ["Key drawing on page 13", "Trace it all"] { tab.click(target) }
+  click_all(tab, ["Key drawing on page 13", "Trace it all"])
   drag(tab, [(100, 50), (1150, 750)])
-  for target in ["Turn the page", "Trace it all"] { tab.click(target) }
+  turn_and_trace(tab)
   drag(tab, [(1150, 750), (100, 60)])
   tab.click("Fix pairings")
   expect rows(tab) == ["1@13, 1@25"]
@@ -137,7 +134,7 @@ test "in an old book or copy, a new choice keeps those that were made in the oth
     open_copy(tab, old_book())
   }
 
-  for target in ["Fix pairings", "Stroke 3 on page 1", "Let it fade"] { tab.click(target) }
+  click_all(tab, ["Fix pairings", "Stroke 3 on page 1", "Let it fade"])
   expect rows_by_hand(tab) == ["1@1, 1@13", "2@1, 3@13", "3@1"]
 }
 

@@ -2,7 +2,7 @@ import test_tabs { BrowserTab, css, open_tab, wait }
 import ../rules/sketches { at, through }
 import ../rules/vector { Vector }
 import ../visitor {
-  drag, expect_own_numbers, open_with, paths, rows, rows_by_hand, striding_statue,
+  click_all, drag, expect_own_numbers, open_with, paths, rows, rows_by_hand, striding_statue,
 }
 
 with test_tabs
@@ -60,7 +60,7 @@ test "a pairing made by hand isn't overruled when its two drawings trade places"
 
 test "a pairing made by hand outlasts posing its stroke, erasing another and tracing" {
   tab = open_bench()
-  for target in ["Stroke 2 on page 1", "Stroke 2 on page 13", "Done"] { tab.click(target) }
+  click_all(tab, ["Stroke 2 on page 1", "Stroke 2 on page 13", "Done"])
   tab.click("Key drawing on page 13")
   tab.click("Pose")
   drag(tab, [(100, 300), (100, 500)])
@@ -75,11 +75,11 @@ test "a pairing made by hand outlasts posing its stroke, erasing another and tra
 test "a pairing made by hand runs on through a page that's made a key, which can be undone" {
   tab = open_bench()
   cross_over(tab)
-  for target in ["Done", "Page 4", "Make it a key drawing", "Fix pairings"] { tab.click(target) }
+  click_all(tab, ["Done", "Page 4", "Make it a key drawing", "Fix pairings"])
   expect rows_by_hand(tab) == ["1@1, 1@4", "2@1, 2@4"]
   tab.click("4 → 13")
   expect rows_by_hand(tab) == ["1@4, 1@13", "2@4, 2@13"]
-  for target in ["Done", "Undo", "Fix pairings"] { tab.click(target) }
+  click_all(tab, ["Done", "Undo", "Fix pairings"])
   expect rows_by_hand(tab) == ["1@1, 1@13"]
 }
 
@@ -148,9 +148,9 @@ test "choices add up, and handing one stroke back keeps the others" {
   balls = [through([(100, 100)]), through([(300, 100)]), through([(500, 100)])]
   tab = open_with([balls, balls])
   tab.click("Fix pairings")
-  for target in ["Stroke 1 on page 1", "Stroke 2 on page 13"] { tab.click(target) }
-  for target in ["Stroke 1 on page 13", "Stroke 2 on page 1"] { tab.click(target) }
-  for target in ["Stroke 3 on page 13", "Let it fade"] { tab.click(target) }
+  click_all(tab, ["Stroke 1 on page 1", "Stroke 2 on page 13"])
+  click_all(tab, ["Stroke 1 on page 13", "Stroke 2 on page 1"])
+  click_all(tab, ["Stroke 3 on page 13", "Let it fade"])
   expect rows_by_hand(tab) == ["1@1, 2@13", "2@1, 1@13", "3@13"]
 
   tab.click(each("Stroke 2 on page 1", "Stroke 1 on page 13"))
@@ -161,9 +161,9 @@ test "choices add up, and handing one stroke back keeps the others" {
 test "a stroke whose chosen partner was erased is free, with nothing to hand back" {
   tab = open_bench()
   cross_over(tab)
-  for target in ["Done", "Erase"] { tab.click(target) }
+  click_all(tab, ["Done", "Erase"])
   drag(tab, [(100, 100)])
-  for target in ["Fix pairings", "Stroke 1 on page 13"] { tab.click(target) }
+  click_all(tab, ["Fix pairings", "Stroke 1 on page 13"])
   expect rows(tab) == ["2@1, 1@13", "2@13"] and rows_by_hand(tab) == []
   expect tab.is_visible("Let it fade") and not tab.is_visible("Pair it automatically")
 }
@@ -241,8 +241,8 @@ test "traced legs keep their partners through a stride, unless the hand says oth
   expect end_of(paths(tab)[5]).distance(at(250, 661)) <= 2.0
 
   (choice, chosen) = each(("Stroke 6 on page 13", "5@1, 6@13"), ("Let it fade", "5@1"))
-  for target in ["Fix pairings", "Stroke 5 on page 1", choice] { tab.click(target) }
+  click_all(tab, ["Fix pairings", "Stroke 5 on page 1", choice])
   expect rows_by_hand(tab) == [chosen]
-  for target in ["Stroke 5 on page 1", "Pair it automatically", "Done"] { tab.click(target) }
+  click_all(tab, ["Stroke 5 on page 1", "Pair it automatically", "Done"])
   expect_own_numbers(tab, 1, 13)
 }

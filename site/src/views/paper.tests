@@ -1,7 +1,7 @@
 import test_tabs { BrowserTab, css }
 import ../rules/sketches { through }
 import ../rules/stroke { Stroke }
-import ../visitor { drag, open_with, paths, paths_of, point }
+import ../visitor { click_all, drag, open_with, paths, paths_of, point }
 
 with test_tabs
 
@@ -99,10 +99,10 @@ fn press_eye(tab: BrowserTab, pixels: F64, is_finger: Bool) {
 test "a tap that wobbles erases or traces just the eye that it landed on" {
   (pixels, is_finger) = each((3.0, true), (9.0, true), (4.0, false))
   tab = face_on_phone()
-  for target in ["Turn the page", "Trace"] { tab.click(target) }
+  click_all(tab, ["Turn the page", "Trace"])
   press_eye(tab, pixels, is_finger)
   expect paths(tab) == paths_of([face[1]])
-  for target in ["Key drawing on page 1", "Erase"] { tab.click(target) }
+  click_all(tab, ["Key drawing on page 1", "Erase"])
   press_eye(tab, pixels, is_finger)
   expect paths(tab) == paths_of([face[0], face[2]])
 }

@@ -1,6 +1,8 @@
 import test_tabs { BrowserTab, css }
 import ../rules/sketches { through }
-import ../visitor { counter, drag, move_to, open_with, paths, rolling_ball, rows, rows_by_hand }
+import ../visitor {
+  click_all, counter, drag, move_to, open_with, paths, rolling_ball, rows, rows_by_hand,
+}
 
 with test_tabs
 
@@ -110,7 +112,7 @@ test "a key that's made exactly halfway follows the later drawing" {
 
 test "scenery that was told to fade in does so before a key that keeps it, and then stands still" {
   tab = open_with([[limb_bar], [body_bar, square]])
-  for target in ["Fix pairings", "Stroke 2 on page 13", "Let it fade", "Done"] { tab.click(target) }
+  click_all(tab, ["Fix pairings", "Stroke 2 on page 13", "Let it fade", "Done"])
   make_key_on(tab, 7)
   expect widths(tab) == [104.0, 6.0] and is_bar_at(paths(tab)[0], 320)
   tab.click("Fix pairings")
@@ -124,7 +126,7 @@ test "scenery that was told to fade in does so before a key that keeps it, and t
 }
 
 fn rows_by_hand_in(tab: BrowserTab, span: Str) -> List<Text> {
-  for target in ["Fix pairings", span] { tab.click(target) }
+  click_all(tab, ["Fix pairings", span])
   found = rows_by_hand(tab)
   tab.click("Done")
   found
@@ -161,9 +163,7 @@ test "automatic pairs run on through a new key as if made by hand, and outlast P
 test "half of a pair that runs through a new key can be handed back" {
   tab = crossing_bars()
   make_key_on(tab, 4)
-  for target in ["Fix pairings", "Stroke 1 on page 4", "Pair it automatically", "Done"] {
-    tab.click(target)
-  }
+  click_all(tab, ["Fix pairings", "Stroke 1 on page 4", "Pair it automatically", "Done"])
 
   expect rows_by_hand_in(tab, "1 → 4") == ["2@1, 2@4"]
   expect rows_by_hand_in(tab, "4 → 13") == ["1@4, 1@13", "2@4, 2@13"]
@@ -176,7 +176,7 @@ fn falling_bars() -> BrowserTab {
 
 // Each end is a stroke's number and its page.
 fn pair_by_hand(tab: BrowserTab, from: (Int, Int), to: (Int, Int)) {
-  for target in ["Fix pairings", "{from.1} → {to.1}"] { tab.click(target) }
+  click_all(tab, ["Fix pairings", "{from.1} → {to.1}"])
   for (number, page) in [from, to] { tab.click("Stroke {number} on page {page}") }
   tab.click("Done")
 }
@@ -186,9 +186,7 @@ fn choose_route(tab: BrowserTab) {
   pair_by_hand(tab, (2, 13), (2, 25))
 }
 
-fn tear_out_middle(tab: BrowserTab) {
-  for target in ["Key drawing on page 13", "Tear out"] { tab.click(target) }
-}
+fn tear_out_middle(tab: BrowserTab) { click_all(tab, ["Key drawing on page 13", "Tear out"]) }
 
 test "a route chosen by hand is joined up when its middle is torn out, in one step of Undo" {
   tab = falling_bars()
