@@ -1,6 +1,6 @@
 import test_tabs { css, open_tab }
 import ./rules/sketches { through }
-import ./visitor { counter, open_with, paths, rolling_ball }
+import ./visitor { counter, flip_to, open_with, paths, rolling_ball }
 
 with test_tabs
 
@@ -14,7 +14,7 @@ test "the strip and the slider open key drawings and the pages between" {
   tab = rolling_ball()
   tab.click("Page 4")
   expect counter(tab) == "Page 4 of 13" and paths(tab)[0].starts_with("M150,50L")
-  tab.type("Flip through the pages", "7")
+  flip_to(tab, 7)
   expect paths(tab)[0].starts_with("M260,50L")
   tab.click("Key drawing on page 13")
   expect paths(tab) == ["M420,50L420,50"]

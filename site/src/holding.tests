@@ -3,7 +3,7 @@ import test_tabs { BrowserTab, css, open_tab }
 import ./rules/sketches { at, through }
 import ./visitor {
   click_all, counter, drag, flip_to, hold, line_of, move_to, new_book, open_with, paths, rows,
-  rows_by_hand, turn_and_trace,
+  rows_by_hand, tear_out, turn_and_trace,
 }
 
 with test_tabs
@@ -109,7 +109,7 @@ test "a repeat can be changed or torn out, and the original stays as it was" {
   expect_first_pose(tab, 1)
   flip_to(tab, 4)
   expect paths(tab) == [level_limb, dot] and opacities(tab) == ["1", "0.5"]
-  click_all(tab, ["Key drawing on page 7", "Tear out"])
+  tear_out(tab, 7)
   expect keys(tab) == "1 19 31"
   expect_rising_arm(tab, 10)
 }

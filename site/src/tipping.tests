@@ -2,8 +2,8 @@
 import test_tabs { BrowserTab, css, open_tab }
 import ./rules/sketches { at, hatted_statue, through }
 import ./visitor {
-  click_all, drag, expect_ends, flip_to, has_end_at, line_of, new_book, open_with, paths,
-  rows_by_hand, turn_and_trace,
+  choices, click_all, drag, expect_ends, flip_to, has_end_at, line_of, make_key_on, move_to,
+  new_book, open_with, paths, tear_out, turn_and_trace,
 }
 
 with test_tabs
@@ -21,11 +21,6 @@ fn tipped_statue() -> BrowserTab {
   trace_and_gather(tab)
   tip(tab)
   tab
-}
-
-fn make_key_on(tab: BrowserTab, page: Int) {
-  flip_to(tab, page)
-  tab.click("Make it a key drawing")
 }
 
 fn expect_leaning(tab: BrowserTab, page: Int) {
@@ -59,8 +54,7 @@ test "a statue that's tipped over leans in one piece, and still does after a rel
 test "a tipped statue gets up in one piece when its drawings trade places" {
   tab = tipped_statue()
   tab.click("Key drawing on page 1")
-  tab.type("Move to page", "25")
-  tab.click("Move")
+  move_to(tab, "25")
   expect_leaning(tab, 19)
 }
 
@@ -71,9 +65,8 @@ test "a statue falls in one piece through a made key, and by hand once that's to
   expect_ends(tab, 4, (678, 314), (511, 322))
   expect_ends(tab, 5, (724, 366), (708, 454))
 
-  click_all(tab, ["Key drawing on page 3", "Tear out", "Fix pairings"])
-  expect rows_by_hand(tab).size == 8
-  tab.click("Done")
+  tear_out(tab, 3)
+  expect choices(tab, 1, 13).size == 8
   expect_leaning(tab, 7)
 }
 

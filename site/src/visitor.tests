@@ -82,6 +82,14 @@ pub fn hold(tab: BrowserTab, page: Int) {
   click_all(tab, ["Key drawing on page {page}", "Hold this pose"])
 }
 
+pub fn make_key_on(tab: BrowserTab, page: Int) {
+  click_all(tab, ["Page {page}", "Make it a key drawing"])
+}
+
+pub fn tear_out(tab: BrowserTab, page: Int) {
+  click_all(tab, ["Key drawing on page {page}", "Tear out"])
+}
+
 pub fn counter(tab: BrowserTab) -> Text { tab.texts(css("#counter"))[0] }
 
 // Moves the pointer to a spot that's given in the paper's own units.
@@ -150,4 +158,25 @@ pub fn rows_by_hand(tab: BrowserTab) -> List<Text> {
   }
 
   found
+}
+
+// Opens the dialog at one span, reads its rows that were made by hand, and closes it.
+pub fn choices(tab: BrowserTab, from: Int, to: Int) -> List<Text> {
+  click_all(tab, ["Fix pairings", "{from} → {to}"])
+  found = rows_by_hand(tab)
+  tab.click("Done")
+  found
+}
+
+// Opens the dialog at one span, presses two of its buttons, and closes it.
+pub fn fix_pairings(tab: BrowserTab, from: Int, to: Int, picks: [Str; 2]) {
+  click_all(tab, ["Fix pairings", "{from} → {to}", picks[0], picks[1], "Done"])
+}
+
+// Each end is a stroke's number and its page.
+pub fn pair_by_hand(tab: BrowserTab, from: (Int, Int), to: (Int, Int)) {
+  fix_pairings(tab, from.1, to.1, [
+    "Stroke {from.0} on page {from.1}",
+    "Stroke {to.0} on page {to.1}",
+  ])
 }

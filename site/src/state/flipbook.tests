@@ -1,6 +1,6 @@
 import test_tabs { css, open_tab }
 import ../rules/sketches { through }
-import ../visitor { click_all, counter, drag, open_with, paths, turn_and_trace }
+import ../visitor { counter, drag, flip_to, open_with, paths, turn_and_trace }
 
 with test_tabs
 
@@ -22,7 +22,7 @@ test "an arm that's drawn again over the guide, from the other end, swings throu
 test "a blank page waits while the earlier ones are looked at" {
   tab = open_with([[through([(5, 5)])]])
   tab.click("Turn the page")
-  tab.type("Flip through the pages", "6")
+  flip_to(tab, 6)
   expect counter(tab) == "Page 6 of 13"
 }
 
@@ -70,7 +70,7 @@ test "the browser asks before leaving, just while there's work that couldn't be 
   tab.set_storage_full(true)
   tab.click("Tear out")
   tab.set_storage_full(not has_room_again)
-  click_all(tab, ["Key drawing on page 25", "Tear out"])
+  visitor.tear_out(tab, 25)
   tab.reload()
   expect tab.browser_messages().has("Leave site?") == not has_room_again
 }

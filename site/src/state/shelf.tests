@@ -2,7 +2,7 @@ import json
 import test_tabs { BrowserTab, open_blank_tab }
 import ../rules/book { Book }
 import ../rules/drawing { Drawing }
-import ../visitor { click_all, counter, rolling_ball }
+import ../visitor { counter, rolling_ball, tear_out }
 
 with test_tabs
 
@@ -27,7 +27,7 @@ test "an old book that there's no room to copy still opens, and its changes are 
   tab.visit("/")
   expect counter(tab) == "Page 1 of 25"
   tab.set_storage_full(false)
-  click_all(tab, ["Key drawing on page 25", "Tear out"])
+  tear_out(tab, 25)
   tab.reload()
   expect counter(tab) == "Page 1 of 13"
 }

@@ -2,7 +2,7 @@
 import random
 import test_tabs { BrowserTab, css }
 import ../rules/sketches { through }
-import ../visitor { open_with, paths, rows, rows_by_hand }
+import ../visitor { move_to, open_with, paths, rows, rows_by_hand, tear_out }
 
 with test_tabs
 
@@ -104,8 +104,7 @@ fn Model.follow(edit self, tab: BrowserTab, step: Step) {
     :move(key, slot) => {
       (at, page) = (key % @keys.size, 1 + slot * 4)
       tab.click("Key drawing on page {@keys[at].page}")
-      tab.type("Move to page", "{page}")
-      tab.click("Move")
+      move_to(tab, "{page}")
       if @keys.all(other => other.page != page) { @keys[at].page = page }
       @keys.sort_by(other => other.page)
     }

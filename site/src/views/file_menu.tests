@@ -3,8 +3,8 @@ import ../rules/book { Span }
 import ../rules/drawing { Drawing }
 import ../rules/sketches { pair, through }
 import ../visitor {
-  click_all, counter, drag, expect_own_numbers, paths, rolling_ball, rows, rows_by_hand,
-  striding_statue, turn_and_trace,
+  click_all, counter, drag, expect_own_numbers, move_to, paths, rolling_ball, rows, rows_by_hand,
+  striding_statue, tear_out, turn_and_trace,
 }
 
 with test_tabs
@@ -79,8 +79,8 @@ test "a saved copy keeps its page numbers and its pairings made by hand" {
 
 test "a tracing of a tracing outlasts tearing out, Undo, a reload, a copy and a move" {
   tab = striding_statue()
-  click_all(tab, ["Turn the page", "Trace it all", "Key drawing on page 13", "Tear out"])
-
+  turn_and_trace(tab)
+  tear_out(tab, 13)
   expect_own_numbers(tab, 1, 25)
   click_all(tab, ["Undo", "Redo"])
   tab.reload()
@@ -90,8 +90,7 @@ test "a tracing of a tracing outlasts tearing out, Undo, a reload, a copy and a 
   friend = open_tab("/", browser: "friend")
   open_copy(friend, tab.downloads()[0].text())
   expect_own_numbers(friend, 1, 25)
-  friend.type("Move to page", "30")
-  friend.click("Move")
+  move_to(friend, "30")
   expect_own_numbers(friend, 25, 30)
 }
 

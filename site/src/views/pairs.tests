@@ -2,7 +2,8 @@ import test_tabs { BrowserTab, css, open_tab, wait }
 import ../rules/sketches { at, through }
 import ../rules/vector { Vector }
 import ../visitor {
-  click_all, drag, expect_own_numbers, open_with, paths, rows, rows_by_hand, striding_statue,
+  click_all, drag, expect_own_numbers, move_to, open_with, paths, rows, rows_by_hand,
+  striding_statue,
 }
 
 with test_tabs
@@ -42,8 +43,7 @@ test "a pairing made by hand isn't overruled by a perfect match, or by moving it
   tab.click("Done")
   tab.click("Key drawing on page 13")
   drag(tab, [(100, 100)])
-  tab.type("Move to page", "9")
-  tab.click("Move")
+  move_to(tab, "9")
   tab.click("Fix pairings")
   expect rows(tab)[0] == "1@1, 1@9"
 }
@@ -52,8 +52,7 @@ test "a pairing made by hand isn't overruled when its two drawings trade places"
   tab = open_bench()
   cross_over(tab)
   tab.click("Done")
-  tab.type("Move to page", "20")
-  tab.click("Move")
+  move_to(tab, "20")
   tab.click("Fix pairings")
   expect rows(tab) == ["1@13, 1@20", "2@13, 2@20"] and rows_by_hand(tab) == ["1@13, 1@20"]
 }

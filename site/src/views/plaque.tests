@@ -1,7 +1,8 @@
 import test_tabs { BrowserTab, css }
 import ../rules/sketches { through }
 import ../visitor {
-  click_all, counter, drag, move_to, open_with, paths, rolling_ball, rows, rows_by_hand,
+  choices, click_all, counter, drag, flip_to, make_key_on, move_to, open_with, paths, rolling_ball,
+  rows, rows_by_hand,
 }
 
 with test_tabs
@@ -24,14 +25,6 @@ test "a key drawing can't land on another, or outside the book" {
   expect tab.value("Move to page") == ""
 }
 
-test "tearing a drawing out leaves the other on its page, and can be undone" {
-  tab = rolling_ball()
-  tab.click("Tear out")
-  expect tab.texts(css(".key")) == ["13"] and tab.is_visible("A blank page")
-  tab.click("Undo")
-  expect paths(tab) == ["M100,50L100,50"]
-}
-
 test "a filled-in page can be drawn on only once it's been made a key" {
   tab = rolling_ball()
   tab.click("Page 7")
@@ -47,11 +40,6 @@ test "a filled-in page can be drawn on only once it's been made a key" {
 const square = through([(800, 100), (1100, 100), (1100, 300), (800, 300), (800, 100)], brush: :line)
 const limb_bar = through([(300, 300), (300, 500)])
 const body_bar = through([(340, 300), (340, 500)], brush: :body)
-
-fn make_key_on(tab: BrowserTab, page: Int) {
-  tab.click("Page {page}")
-  tab.click("Make it a key drawing")
-}
 
 // An attribute of each mark on the open page, or of a part of each, from the bottom one up.
 fn numbers(tab: BrowserTab, name: Str, part: Str = "") -> List<F64> {
@@ -105,7 +93,7 @@ test "a key that's made exactly halfway follows the later drawing" {
   expect widths(tab) == [104.0] and is_bar_at(paths(tab)[0], 320)
   expect_square_fading(tab, 2, 6)
   for page in 8..=13 {
-    tab.type("Flip through the pages", "{page}")
+    flip_to(tab, page)
     expect widths(tab) == [104.0]
   }
 }
@@ -120,16 +108,9 @@ test "scenery that was told to fade in does so before a key that keeps it, and t
   tab.click("Done")
   expect_square_fading(tab, 2, 6)
   for page in 7..=13 {
-    tab.type("Flip through the pages", "{page}")
+    flip_to(tab, page)
     expect square_opacity(tab) == 1.0
   }
-}
-
-fn rows_by_hand_in(tab: BrowserTab, span: Str) -> List<Text> {
-  click_all(tab, ["Fix pairings", span])
-  found = rows_by_hand(tab)
-  tab.click("Done")
-  found
 }
 
 // If these were matched afresh from page 4, they'd trade partners.
@@ -156,8 +137,8 @@ test "automatic pairs run on through a new key as if made by hand, and outlast P
     expect paths(tab).count(path => before.has(path)) == 1
   }
 
-  expect rows_by_hand_in(tab, "4 → 13") == ["1@4, 1@13", "2@4, 2@13"]
-  expect rows_by_hand_in(tab, "1 → 4") == ["1@1, 1@4", "2@1, 2@4"]
+  expect choices(tab, 4, 13) == ["1@4, 1@13", "2@4, 2@13"]
+  expect choices(tab, 1, 4) == ["1@1, 1@4", "2@1, 2@4"]
 }
 
 test "half of a pair that runs through a new key can be handed back" {
@@ -165,61 +146,6 @@ test "half of a pair that runs through a new key can be handed back" {
   make_key_on(tab, 4)
   click_all(tab, ["Fix pairings", "Stroke 1 on page 4", "Pair it automatically", "Done"])
 
-  expect rows_by_hand_in(tab, "1 → 4") == ["2@1, 2@4"]
-  expect rows_by_hand_in(tab, "4 → 13") == ["1@4, 1@13", "2@4, 2@13"]
-}
-
-// Two bars fall down pages 1, 13 and 25.
-fn falling_bars() -> BrowserTab {
-  open_with([100, 300, 500].map(y => [300, 600].map(x => through([(x, y), (x, y + 200)]))))
-}
-
-// Each end is a stroke's number and its page.
-fn pair_by_hand(tab: BrowserTab, from: (Int, Int), to: (Int, Int)) {
-  click_all(tab, ["Fix pairings", "{from.1} → {to.1}"])
-  for (number, page) in [from, to] { tab.click("Stroke {number} on page {page}") }
-  tab.click("Done")
-}
-
-fn choose_route(tab: BrowserTab) {
-  pair_by_hand(tab, (1, 1), (2, 13))
-  pair_by_hand(tab, (2, 13), (2, 25))
-}
-
-fn tear_out_middle(tab: BrowserTab) { click_all(tab, ["Key drawing on page 13", "Tear out"]) }
-
-test "a route chosen by hand is joined up when its middle is torn out, in one step of Undo" {
-  tab = falling_bars()
-  choose_route(tab)
-  tear_out_middle(tab)
-  expect rows_by_hand_in(tab, "1 → 25") == ["1@1, 2@25"]
-
-  tab.click("Undo")
-  expect rows_by_hand_in(tab, "1 → 13") == ["1@1, 2@13"]
-  expect rows_by_hand_in(tab, "13 → 25") == ["2@13, 2@25"]
-
-  tab.click("Redo")
-  tab.reload()
-  tab.click("Fix pairings")
-  expect rows(tab) == ["1@1, 2@25", "2@1, 1@25"] and rows_by_hand(tab) == ["1@1, 2@25"]
-}
-
-test "a route that was only half chosen by hand isn't joined up" {
-  tab = falling_bars()
-  pair_by_hand(tab, (1, 1), (2, 13))
-  tear_out_middle(tab)
-  tab.click("Fix pairings")
-  expect rows(tab) == ["1@1, 1@25", "2@1, 2@25"] and rows_by_hand(tab) == []
-}
-
-test "a choice that was waiting stands, in place of a route through the drawing that's torn out" {
-  tab = falling_bars()
-  tab.click("Key drawing on page 13")
-  move_to(tab, "30")
-  pair_by_hand(tab, (1, 1), (1, 25))
-  move_to(tab, "13")
-  choose_route(tab)
-  tear_out_middle(tab)
-  tab.click("Fix pairings")
-  expect rows(tab) == ["1@1, 1@25", "2@1, 2@25"] and rows_by_hand(tab) == ["1@1, 1@25"]
+  expect choices(tab, 1, 4) == ["2@1, 2@4"]
+  expect choices(tab, 4, 13) == ["1@4, 1@13", "2@4, 2@13"]
 }
