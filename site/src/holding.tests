@@ -1,9 +1,9 @@
 // A statue holds a pose, and the pages are read back.
 import test_tabs { BrowserTab, css, open_tab }
-import ./rules/sketches { at, through }
+import ./rules/sketches { through }
 import ./visitor {
-  click_all, counter, drag, flip_to, hold, line_of, move_to, new_book, open_with, paths, rows,
-  rows_by_hand, tear_out, turn_and_trace,
+  click_all, counter, drag, expect_runs, flip_to, hold, move_to, new_book, opacities, open_with,
+  paths, rows, rows_by_hand, tear_out, turn_and_trace,
 }
 
 with test_tabs
@@ -27,17 +27,9 @@ fn rising_arm() -> BrowserTab {
 
 fn keys(tab: BrowserTab) -> Text { tab.texts(css(".key")).join(" ") }
 
-fn opacities(tab: BrowserTab) -> List<Text> {
-  List.filled_by(paths(tab).size, index => {
-    tab.attribute(css("#ink .mark:nth-of-type({index + 1})"), "opacity") else ""
-  })
-}
-
 fn expect_limb(tab: BrowserTab, page: Int, from: (Int, Int), to: (Int, Int)) {
   flip_to(tab, page)
-  line = line_of(tab, 1)
-  expect line[0].distance(at(from.0, from.1)) <= 2.0
-  expect line[line.size - 1].distance(at(to.0, to.1)) <= 2.0
+  expect_runs(tab, 1, from, to)
 }
 
 fn expect_rising_arm(tab: BrowserTab, page: Int) {

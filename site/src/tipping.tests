@@ -2,8 +2,8 @@
 import test_tabs { BrowserTab, css, open_tab }
 import ./rules/sketches { at, hatted_statue, through }
 import ./visitor {
-  choices, click_all, drag, expect_ends, flip_to, has_end_at, line_of, make_key_on, move_to,
-  new_book, open_with, paths, tear_out, turn_and_trace,
+  choices, click_all, drag, ends_of, expect_ends, flip_to, has_end_at, line_of, make_key_on,
+  move_to, new_book, open_with, paths, tear_out, turn_and_trace,
 }
 
 with test_tabs
@@ -32,8 +32,8 @@ fn expect_leaning(tab: BrowserTab, page: Int) {
   expect_ends(tab, 6, (710, 448), (695, 533))
   expect_ends(tab, 7, (568, 434), (391, 497))
   expect_ends(tab, 8, (596, 462), (533, 639))
-  brim = line_of(tab, 3)
-  slope = brim[brim.size - 1].minus(brim[0])
+  brim = ends_of(tab, 3)
+  slope = brim.1.minus(brim.0)
   expect (slope.y / slope.x).is_near(1.0, 0.01)
 }
 
@@ -120,7 +120,7 @@ test "a key that's made between two limbs that were drawn opposite ways sets nei
   make_key_on(tab, 10)
   for page in [5, 11, 12] {
     flip_to(tab, page)
-    expect has_end_at(line_of(tab, 1), (300, 400))
+    expect has_end_at(ends_of(tab, 1), (300, 400))
   }
 }
 

@@ -41,17 +41,34 @@ pub fn traced_statue() -> BrowserTab {
 // What `paths` gives if just these strokes are on show.
 pub fn paths_of(strokes: [Stroke]) -> List<Text> { strokes.map(stroke => path_of(stroke.line())) }
 
-// The path of each mark in a group, from the bottom one up.
-pub fn paths(tab: BrowserTab, group: Str = "#ink") -> List<Text> {
+// An attribute of each mark in a group, or of a part of each, from the bottom one up.
+pub fn attributes(tab: BrowserTab, name: Str, part: Str = "", group: Str = "#ink") -> List<Text> {
   List.filled_by(tab.count(css("{group} .mark")), index => {
-    tab.attribute(css("{group} .mark:nth-of-type({index + 1}) .edge"), "d") else ""
+    tab.attribute(css("{group} .mark:nth-of-type({index + 1}) {part}"), name)
+      else panic("a mark has no {name}")
   })
 }
 
-// A stroke of the open page, counting up the pile from 1.
+pub fn paths(tab: BrowserTab, group: Str = "#ink") -> List<Text> {
+  attributes(tab, "d", part: ".edge", group: group)
+}
+
+pub fn opacities(tab: BrowserTab) -> List<Text> { attributes(tab, "opacity") }
+
+// A stroke of the open page, counting up the pile from 1. It has to give back the very same path,
+// so comparing its points is as strict as comparing the text.
 pub fn line_of(tab: BrowserTab, number: Int) -> Line {
-  paths(tab)[number - 1].cut('L').1.map(spots => spots.split(' ').list().map(read_spot))
-    else panic("a path has steps")
+  path = paths(tab)[number - 1]
+  steps = path.cut('L').1 else panic("a path has steps")
+  line: Line = steps.split(' ').list().map(read_spot)
+  expect path_of(line) == path
+  line
+}
+
+// Where a stroke starts, and where it ends.
+pub fn ends_of(tab: BrowserTab, number: Int) -> (Vector, Vector) {
+  line = line_of(tab, number)
+  (line[0], line[line.size - 1])
 }
 
 fn read_spot(text: Str) -> Vector {
@@ -62,13 +79,21 @@ fn read_spot(text: Str) -> Vector {
   }
 }
 
-pub fn has_end_at(line: Line, spot: (Int, Int)) -> Bool {
-  [line[0], line[line.size - 1]].any(end => end.distance(at(spot.0, spot.1)) <= 5.0)
+pub fn has_end_at(ends: (Vector, Vector), spot: (Int, Int)) -> Bool {
+  [ends.0, ends.1].any(end => end.distance(at(spot.0, spot.1)) <= 5.0)
 }
 
+// The stroke may run either way, and each end may be out by 5.
 pub fn expect_ends(tab: BrowserTab, number: Int, one: (Int, Int), other: (Int, Int)) {
-  line = line_of(tab, number)
-  expect has_end_at(line, one) and has_end_at(line, other)
+  ends = ends_of(tab, number)
+  expect has_end_at(ends, one) and has_end_at(ends, other)
+}
+
+// This is stricter: the stroke has to run this way, and each end may only be out by 2.
+pub fn expect_runs(tab: BrowserTab, number: Int, from: (Int, Int), to: (Int, Int)) {
+  (start, end) = ends_of(tab, number)
+  expect start.distance(at(from.0, from.1)) <= 2.0
+  expect end.distance(at(to.0, to.1)) <= 2.0
 }
 
 pub fn flip_to(tab: BrowserTab, page: Int) { tab.type("Flip through the pages", "{page}") }

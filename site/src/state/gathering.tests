@@ -2,8 +2,8 @@ import test_tabs { BrowserTab, css, open_tab }
 import ../rules/sketches { shifted, statue, through }
 import ../rules/stroke { Point, Stroke }
 import ../visitor {
-  click_all, drag, expect_own_numbers, gathered, paths, paths_of, point, press_along, rows_by_hand,
-  statue_loop, traced_statue,
+  click_all, drag, ends_of, expect_own_numbers, gathered, paths, paths_of, point, press_along,
+  rows_by_hand, statue_loop, traced_statue,
 }
 
 with test_tabs
@@ -127,17 +127,17 @@ test "a gathered statue slides as one, in one step of Undo" {
 
   // A moving stroke is cut into many short steps, so only its ends are compared.
   tab.click("Page 7")
-  expect paths(tab).map(ends_of)
-    == paths_of(shifted(statue[..6], 200, 0) + [statue[6]]).map(ends_of)
+  expect paths(tab).size == 7
+  for index, stroke in shifted(statue[..6], 200, 0) + [statue[6]] {
+    due = stroke.line()
+    expect ends_of(tab, index + 1) == (due[0], due[due.size - 1])
+  }
+
   expect tab.count(css("#ink .mark[opacity='1']")) == 7
   tab.click("Undo")
   expect paths(tab) == paths_of(statue)
   tab.click("Undo")
   expect paths(tab) == []
-}
-
-fn ends_of(path: Text) -> Text {
-  "{path.cut('L').0} {path.cut_last(' ').1 else path.cut('L').1 else ""}"
 }
 
 test "a statue bows from the hip once its legs are dropped" {

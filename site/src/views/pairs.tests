@@ -1,8 +1,7 @@
 import test_tabs { BrowserTab, css, open_tab, wait }
 import ../rules/sketches { at, through }
-import ../rules/vector { Vector }
 import ../visitor {
-  click_all, drag, expect_own_numbers, move_to, open_with, paths, rows, rows_by_hand,
+  click_all, drag, ends_of, expect_own_numbers, move_to, open_with, paths, rows, rows_by_hand,
   striding_statue,
 }
 
@@ -226,18 +225,13 @@ test "each sheet shows its own drawing, and partners have the same number" {
     and tab.texts(css(".later text")) == ["2", "1"]
 }
 
-fn end_of(path: Str) -> Vector {
-  (x, some(y)) = (path.cut_last(' ').1 else path).cut(',') else panic("a path ends at a point")
-  Vector { x: x.to_float() else panic("x is a number"), y: y.to_float() else panic("so is y") }
-}
-
 test "traced legs keep their partners through a stride, unless the hand says otherwise" {
   tab = striding_statue()
-  expect paths(tab)[4..6].map(path => end_of(path)) == [at(458, 588), at(142, 588)]
+  expect [5, 6].map(leg => ends_of(tab, leg).1) == [at(458, 588), at(142, 588)]
   expect_own_numbers(tab, 1, 13)
   tab.click("Page 7")
-  expect end_of(paths(tab)[4]).distance(at(350, 661)) <= 2.0
-  expect end_of(paths(tab)[5]).distance(at(250, 661)) <= 2.0
+  expect ends_of(tab, 5).1.distance(at(350, 661)) <= 2.0
+  expect ends_of(tab, 6).1.distance(at(250, 661)) <= 2.0
 
   (choice, chosen) = each(("Stroke 6 on page 13", "5@1, 6@13"), ("Let it fade", "5@1"))
   click_all(tab, ["Fix pairings", "Stroke 5 on page 1", choice])

@@ -1,8 +1,8 @@
 import test_tabs { BrowserTab, css }
 import ../rules/sketches { through }
 import ../visitor {
-  choices, click_all, counter, drag, flip_to, make_key_on, move_to, open_with, paths, rolling_ball,
-  rows, rows_by_hand,
+  attributes, choices, click_all, counter, drag, flip_to, make_key_on, move_to, opacities,
+  open_with, paths, rolling_ball, rows, rows_by_hand,
 }
 
 with test_tabs
@@ -41,15 +41,7 @@ const square = through([(800, 100), (1100, 100), (1100, 300), (800, 300), (800, 
 const limb_bar = through([(300, 300), (300, 500)])
 const body_bar = through([(340, 300), (340, 500)], brush: :body)
 
-// An attribute of each mark on the open page, or of a part of each, from the bottom one up.
-fn numbers(tab: BrowserTab, name: Str, part: Str = "") -> List<F64> {
-  List.filled_by(paths(tab).size, index => {
-    text = tab.attribute(css("#ink .mark:nth-of-type({index + 1}) {part}"), name)
-    text?.to_float() else panic("a mark has no {name}")
-  })
-}
-
-fn widths(tab: BrowserTab) -> List<F64> { numbers(tab, "stroke-width", part: ".edge") }
+fn widths(tab: BrowserTab) -> List<Text> { attributes(tab, "stroke-width", part: ".edge") }
 
 fn is_bar_at(path: Str, x: Int) -> Bool {
   path.starts_with("M{x},300L")
@@ -58,23 +50,23 @@ fn is_bar_at(path: Str, x: Int) -> Bool {
 }
 
 // How solid the square is on the open page, if it's there with its very points.
-fn square_opacity(tab: BrowserTab) -> F64? {
+fn square_opacity(tab: BrowserTab) -> Text? {
   at = try paths(tab).find("M800,100L800,100 1100,100 1100,300 800,300 800,100")
-  numbers(tab, "opacity")[at]
+  opacities(tab)[at]
 }
 
 fn expect_square_fading(tab: BrowserTab, from: Int, to: Int) {
   for page in from..=to {
     tab.click("Page {page}")
-    expect square_opacity(tab) is some(opacity) and 0.0 < opacity < 1.0
+    expect square_opacity(tab)?.to_float() is some(opacity) and 0.0 < opacity < 1.0
   }
 }
 
 test "a key that's made near the earlier drawing keeps its scenery, and is one step of Undo" {
   tab = open_with([[limb_bar, square], [body_bar]])
   make_key_on(tab, 2)
-  expect widths(tab) == [44.0, 6.0] and is_bar_at(paths(tab)[0], 301)
-  expect square_opacity(tab) == 1.0
+  expect widths(tab) == ["44", "6"] and is_bar_at(paths(tab)[0], 301)
+  expect square_opacity(tab) == "1"
   expect_square_fading(tab, 3, 12)
   tab.click("Undo")
   expect counter(tab) == "Page 2 of 13" and tab.is_visible("Filled in between 1 and 13")
@@ -84,17 +76,17 @@ test "a key that's made near the earlier drawing keeps its scenery, and is one s
 test "a key that's made near the later drawing takes its brush" {
   tab = open_with([[limb_bar, square], [body_bar]])
   make_key_on(tab, 12)
-  expect widths(tab) == [104.0] and is_bar_at(paths(tab)[0], 339)
+  expect widths(tab) == ["104"] and is_bar_at(paths(tab)[0], 339)
 }
 
 test "a key that's made exactly halfway follows the later drawing" {
   tab = open_with([[limb_bar, square], [body_bar]])
   make_key_on(tab, 7)
-  expect widths(tab) == [104.0] and is_bar_at(paths(tab)[0], 320)
+  expect widths(tab) == ["104"] and is_bar_at(paths(tab)[0], 320)
   expect_square_fading(tab, 2, 6)
   for page in 8..=13 {
     flip_to(tab, page)
-    expect widths(tab) == [104.0]
+    expect widths(tab) == ["104"]
   }
 }
 
@@ -102,14 +94,14 @@ test "scenery that was told to fade in does so before a key that keeps it, and t
   tab = open_with([[limb_bar], [body_bar, square]])
   click_all(tab, ["Fix pairings", "Stroke 2 on page 13", "Let it fade", "Done"])
   make_key_on(tab, 7)
-  expect widths(tab) == [104.0, 6.0] and is_bar_at(paths(tab)[0], 320)
+  expect widths(tab) == ["104", "6"] and is_bar_at(paths(tab)[0], 320)
   tab.click("Fix pairings")
   expect rows_by_hand(tab).has("2@7")
   tab.click("Done")
   expect_square_fading(tab, 2, 6)
   for page in 7..=13 {
     flip_to(tab, page)
-    expect square_opacity(tab) == 1.0
+    expect square_opacity(tab) == "1"
   }
 }
 
