@@ -1,16 +1,10 @@
 import json
+import ./animator { Edit, Slot, shown }
 import ./drawing { Drawing }
 import ./mark { Mark }
-import ./motion { Motion }
-import ./pages { make_key, marks_on }
 import ./pairing { Link }
-import ./piece { turned_round }
 import ./sketches { pair, through }
 import ./stroke { Stroke }
-
-fn shown(book: Book, page: PageNumber) -> List<Mark> {
-  marks_on(book, page, motion: book.span_at(page).map(span => Motion(book, span)))
-}
 
 // Each page has a dot that's as far across as the page's number.
 fn keys_on(pages: [PageNumber]) -> Book {
@@ -74,52 +68,11 @@ test "choices made by hand go on from the repeat, and are still there if it's to
   expect book.by_hand(1, 19).links == choices
 }
 
-type SmallId = Int where 0 <= it <= 3
-type Slot = Int where 0 <= it <= 5
-
-type Edit =
-  | draw(SmallId)
-  | trace
-  | erase(SmallId)
-  | turn_round
-  | join(SmallId?, SmallId?)
-  | move(Slot)
-  | tear_out
-  | keep
-  | hold
-
-// There are few pages and few kinds of stroke, so that edits often meet and strokes have twins.
 fn edited_book(edits: [(Slot, Edit)]) -> Book {
   limbs =
     [100, 300, 500].map(y => Drawing([300, 600].map(x => through([(x, y), (x + 90, y + 200)]))))
   var book = Book(limbs)
-  for (slot, change) in edits {
-    page = 1 + slot * 6
-    var drawing = book.drawing_or_blank(page)
-    match change {
-      :draw(place) => drawing.add(through([(place * 200, 100), (400, 300)]))
-      :trace => {
-        guide = book.drawing_or_blank(book.key_before(page) else continue)
-        drawing.trace(guide, Set.of(guide.strokes.keys()))
-      }
-      :erase(id) => drawing.erase(id)
-      :turn_round => drawing = turned_round(drawing, drawing.strokes.keys())
-      :join(from, to) => {
-        span = book.span_at(page) else continue
-        link = Link { from, to }
-        if link.fits(book.drawing_or_blank(span.from), book.drawing_or_blank(span.to)) {
-          book.choose(span, link)
-        }
-      }
-      :move(to) => _ = book.move_key(page, 1 + to * 6)
-      :tear_out => book.remove_key(page)
-      :keep => make_key(edit book, page)
-      :hold => _ = hold_pose(edit book, page)
-    }
-
-    if change is :draw(_) | :trace | :erase(_) | :turn_round { book.put_drawing(page, drawing) }
-  }
-
+  for (slot, change) in edits { change.apply(edit book, slot, 6) }
   book
 }
 

@@ -1,13 +1,10 @@
 import json
+import ./animator { Edit, Slot, SmallId, shown }
 import ./mark { path_of }
 import ./sketches { at, chosen, pair, ring, through }
 import ./stroke { Stroke }
 
 const first_span = Span { from: 1, to: 13 }
-
-fn shown(book: Book, page: PageNumber) -> List<Mark> {
-  marks_on(book, page, motion: book.span_at(page).map(span => Motion(book, span)))
-}
 
 fn two_keys(earlier: [Stroke], later: [Stroke]) -> Book { Book([Drawing(earlier), Drawing(later)]) }
 
@@ -79,8 +76,6 @@ test "any two drawings have pages between them" (earlier: List<Stroke>, later: L
   // Halfway there, a pair is one solid mark and a stroke by itself is half of one.
   expect marks.sum(mark => mark.opacity) * 2.0 == F64(earlier.size + later.size)
 }
-
-type SmallId = Int where 0 <= it <= 3
 
 // A loop may be read from any point, and is then closed.
 fn lies_along(mark: Mark, stroke: Stroke) -> Bool {
@@ -278,41 +273,10 @@ test "a fading stroke that a new key keeps is still paired with itself once it's
   expect book.by_hand(1, 2).links == []
 }
 
-type EarlyPage = Int where 1 <= it <= 5
-
-type Edit =
-  | draw
-  | trace(SmallId)
-  | erase(SmallId)
-  | join(SmallId?, SmallId?)
-  | move(EarlyPage)
-  | tear_out
-  | keep
-
-test "a copy of any book that can be made opens unchanged" (edits: List<(EarlyPage, Edit)>) {
+test "a copy of any book that can be made opens unchanged" (edits: List<(Slot, Edit)>) {
   var book = two_keys([through([(1, 1)])], [through([(5, 5)])])
-  for (page, change) in edits {
-    var drawing = book.drawing_or_blank(page)
-    match change {
-      :draw => drawing.add(through([(page * 9, 9)]))
-      :trace(id) => {
-        guide = book.key_before(page) else continue
-        drawing.trace(book.drawing_or_blank(guide), Set.of([id]))
-      }
-      :erase(id) => drawing.erase(id)
-      :join(from, to) => {
-        span = book.span_at(page) else continue
-        link = Link { from, to }
-        if link.fits(book.drawing_or_blank(span.from), book.drawing_or_blank(span.to)) {
-          book.choose(span, link)
-        }
-      }
-      :move(to) => _ = book.move_key(page, to)
-      :tear_out => book.remove_key(page)
-      :keep => make_key(edit book, page)
-    }
-
-    if change is :draw | :trace(_) | :erase(_) { book.put_drawing(page, drawing) }
+  for (slot, change) in edits {
+    change.apply(edit book, slot, 1)
     expect Book.from_copy(json.encode(book)) == book
   }
 }

@@ -58,7 +58,7 @@ fn trace(edit book: Book, from: PageNumber, onto: PageNumber) {
 
 fn opened(text: Str) -> Book { Book.from_copy(text) else panic("the book is sound") }
 fn line_on(book: Book, page: PageNumber) -> Line { book.drawing_or_blank(page).strokes[0].line() }
-fn shown(motion: Motion, page: PageNumber) -> Line { motion.marks_on(page)[0].1.line }
+fn line_shown(motion: Motion, page: PageNumber) -> Line { motion.marks_on(page)[0].1.line }
 
 // From a line's start to its middle.
 fn heading_of(line: Line) -> Vector { resample(line, 2)[1].minus(line[0]) }
@@ -76,11 +76,12 @@ fn runs_along(line: Line, due: Line) -> Bool {
 fn expect_own_ends(book: Book, span: Span) {
   motion = Motion(book, span)
   (from, to) = (line_on(book, span.from), line_on(book, span.to))
-  expect runs_along(shown(motion, span.from), from) and runs_along(shown(motion, span.to), to)
+  expect runs_along(line_shown(motion, span.from), from)
+    and runs_along(line_shown(motion, span.to), to)
 
   // At about a half turn, either way round will do.
   whole = turn_between(from, to)
-  half = turn_between(from, shown(motion, (span.from + span.to) / 2))
+  half = turn_between(from, line_shown(motion, (span.from + span.to) / 2))
   expect half.is_near(whole / 2.0, 5.0) or (whole.abs() > 170.0 and half.abs().is_near(90.0, 10.0))
 }
 
@@ -205,8 +206,8 @@ test "a made key goes on to the nearer drawing as it was going, however that's p
 
   was = line_on(book, nearer)
   pose(edit book, nearer, how)
-  due = shown(motion, nearer).map(spot => carried(spot, was, line_on(book, nearer)))
-  expect runs_along(shown(Motion(book, near_half), nearer), due)
+  due = line_shown(motion, nearer).map(spot => carried(spot, was, line_on(book, nearer)))
+  expect runs_along(line_shown(Motion(book, near_half), nearer), due)
   expect_guessed_ends(book, far_half)
 }
 
@@ -216,7 +217,9 @@ const old_book = `{"keys":[[1,{"id":0,"drawing":{"strokes":[[0,{"points":[{"x":5
 
 test "an old book's brim doesn't start to spin, and what's traced from it now keeps its ends" {
   var book = opened(old_book)
-  expect runs_along(shown(Motion(book, Span { from: 1, to: 13 }), 7), [at(540, 135), at(680, 135)])
+  expect runs_along(line_shown(Motion(book, Span { from: 1, to: 13 }), 7), [
+    at(540, 135), at(680, 135),
+  ])
   trace(edit book, 37, 49)
   pose(edit book, 49, :swing((0, 0), 150))
   expect_own_ends(book, Span { from: 37, to: 49 })
@@ -264,5 +267,7 @@ test "an old book's made key between limbs that were drawn opposite ways sets ne
   var book = Book(limbs.map(limb => Drawing([limb])))
   make_key(edit book, 10)
   motion = Motion(reopened_as_old(book), Span { from: 10, to: 13 })
-  for page in [11, 12] { expect shown(motion, page)[0].distance(at(300, 400)) < 1.0 }
+  for page in [11, 12] {
+    expect line_shown(motion, page)[0].distance(at(300, 400)) < 1.0
+  }
 }
