@@ -1,13 +1,8 @@
 // Statues are drawn and posed, and the page halfway is read back.
 import test_tabs { BrowserTab }
-import ./visitor { drag, expect_ends, flip_to, new_book, turn_and_trace }
+import ./visitor { drag, draw, expect_ends, expect_runs, flip_to, new_book, turn_and_trace }
 
 with test_tabs
-
-fn draw(tab: BrowserTab, brush: Str, strokes: [List<(Int, Int)>]) {
-  tab.click(brush)
-  for spots in strokes { drag(tab, spots) }
-}
 
 fn draw_bust(tab: BrowserTab, limbs: [List<(Int, Int)>]) {
   draw(tab, "Body", [[(600, 290), (600, 430)], [(600, 185)]])
@@ -96,4 +91,17 @@ test "a face keeps its place in an outlined head that's tipped over, even if tha
   expect_ends(tab, 3, (679, 385), (679, 385))
   expect_ends(tab, 4, (715, 421), (715, 421))
   expect_ends(tab, 5, (644, 421), (679, 456))
+}
+
+test "a dot goes round with a jar that has a narrow mouth, and straight if the jar is wide open" {
+  jar: List<(Int, Int)> = [(340, 200), (300, 200), (300, 400), (500, 400), (500, 200), (460, 200)]
+  (left_out, due) = each((0, (697, 403)), (1, (610, 490)))
+  tab = new_book()
+  draw(tab, "Limb", [[(400, 700), (400, 400)]])
+  draw(tab, "Line", [jar[left_out..jar.size - left_out], [(400, 280)]])
+  turn_and_trace(tab)
+  drag(tab, [(200, 100), (600, 100), (600, 780), (200, 780)])
+  drag(tab, [(400, 450), (650, 700)])
+  flip_to(tab, 7)
+  expect_runs(tab, 3, due, due)
 }

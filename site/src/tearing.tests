@@ -2,7 +2,7 @@
 import test_tabs { BrowserTab, css }
 import ./rules/sketches { through }
 import ./visitor {
-  choices, drag, fix_pairings, hold, move_to, new_book, open_with, pair_by_hand, paths,
+  choices, click_all, drag, fix_pairings, hold, move_to, new_book, open_with, pair_by_hand, paths,
   rolling_ball, rows, rows_by_hand, tear_out,
 }
 
@@ -62,12 +62,21 @@ test "a choice that was waiting stands, in place of a route through the drawing 
   expect rows(tab) == ["1@1, 1@25", "2@1, 2@25"] and rows_by_hand(tab) == ["1@1, 1@25"]
 }
 
-// Pages 1 and 13 each have two level limbs, drawn afresh.
-fn two_poses() -> BrowserTab {
+fn first_pose() -> BrowserTab {
   tab = new_book()
   for y in [200, 500] { drag(tab, [(300, y), (500, y)]) }
+  tab
+}
+
+fn draw_second_pose(tab: BrowserTab) {
   tab.click("Turn the page")
   for y in [220, 520] { drag(tab, [(320, y), (520, y)]) }
+}
+
+// Pages 1 and 13 each have two level limbs, drawn afresh.
+fn two_poses() -> BrowserTab {
+  tab = first_pose()
+  draw_second_pose(tab)
   tab
 }
 
@@ -138,4 +147,33 @@ test "a waiting choice counts again, though its copy was handed back after the h
   expect choices(tab, 7, 19) == []
   tear_out(tab, 7)
   expect choices(tab, 1, 19) == ["1@1, 2@19"]
+}
+
+test "a twin that was traced in another order gets the choice for its own stroke" {
+  tab = first_pose()
+  click_all(tab, ["Turn the page", "Trace"])
+  for y in [500, 200] { drag(tab, [(400, y)]) }
+  tab.click("Draw")
+  draw_second_pose(tab)
+  pair_by_hand(tab, (1, 13), (1, 25))
+  tear_out(tab, 13)
+  expect choices(tab, 1, 25) == ["2@1, 1@25"]
+}
+
+test "a drawing with a twin on each side passes its choices to both" {
+  tab = two_poses()
+  for page in [1, 7] { hold(tab, page) }
+  pair_by_hand(tab, (1, 1), (1, 7))
+  pair_by_hand(tab, (2, 7), (2, 13))
+  tear_out(tab, 7)
+  expect choices(tab, 1, 13) == ["1@1, 1@13", "2@1, 2@13"]
+}
+
+test "a repeat is no twin if a stroke was told to fade on the way to it" {
+  tab = two_poses()
+  hold(tab, 1)
+  fix_pairings(tab, 1, 7, ["Stroke 1 on page 1", "Let it fade"])
+  pair_by_hand(tab, (1, 7), (2, 19))
+  tear_out(tab, 7)
+  expect choices(tab, 1, 19) == []
 }

@@ -133,6 +133,11 @@ pub fn drag(tab: BrowserTab, spots: [(Int, Int)]) {
   tab.pointer_up()
 }
 
+pub fn draw(tab: BrowserTab, brush: Str, strokes: [List<(Int, Int)>]) {
+  tab.click(brush)
+  for spots in strokes { drag(tab, spots) }
+}
+
 // This goes round the whole statue, but not round the floor.
 pub const statue_loop: List<(Int, Int)> = [(150, 100), (560, 100), (560, 740), (150, 740)]
 

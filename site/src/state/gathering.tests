@@ -2,8 +2,8 @@ import test_tabs { BrowserTab, css, open_tab }
 import ../rules/sketches { shifted, statue, through }
 import ../rules/stroke { Point, Stroke }
 import ../visitor {
-  click_all, drag, ends_of, expect_own_numbers, gathered, paths, paths_of, point, press_along,
-  rows_by_hand, statue_loop, traced_statue,
+  click_all, drag, draw, ends_of, expect_own_numbers, gathered, new_book, paths, paths_of, point,
+  press_along, rows_by_hand, statue_loop, traced_statue,
 }
 
 with test_tabs
@@ -160,6 +160,20 @@ test "a statue that's dragged to the edge stops where even its eye is in sight" 
   drag(tab, statue_loop)
   drag(tab, [(300, 375), (1199, 375)])
   expect paths(tab) == paths_of(shifted(statue[..6], 885, 0) + [statue[6]])
+}
+
+test "at the edge, a lone head loses its eye off the paper, and a gathered one keeps it in sight" {
+  tab = new_book()
+  draw(tab, "Body", [[(600, 300)]])
+  draw(tab, "Line", [[(630, 290)]])
+  tab.click("Pose")
+  drag(tab, [(580, 320), (1199, 320)])
+  expect paths(tab) == ["M1219,300L1219,300", "M1249,290L1249,290"]
+
+  tab.click("Undo")
+  drag(tab, [(580, 320)])
+  drag(tab, [(580, 320), (1199, 320)])
+  expect paths(tab) == ["M1170,300L1170,300", "M1200,290L1200,290"]
 }
 
 test "tapped strokes move with their details, until another tool is chosen" {

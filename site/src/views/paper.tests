@@ -1,7 +1,7 @@
 import test_tabs { BrowserTab, css }
 import ../rules/sketches { through }
 import ../rules/stroke { Stroke }
-import ../visitor { click_all, drag, open_with, paths, paths_of, point }
+import ../visitor { click_all, drag, draw, new_book, open_with, paths, paths_of, point }
 
 with test_tabs
 
@@ -113,6 +113,29 @@ test "a drag from an eye erases the head too" {
   tab.click("Erase")
   press_eye(tab, pixels, is_finger)
   expect paths(tab) == paths_of([face[2]])
+}
+
+// Like `drag`, but with a finger.
+fn touch(tab: BrowserTab, spots: [(Int, Int)]) {
+  paper = css("#paper")
+  tab.finger_down(paper, F64(spots[0].0), F64(spots[0].1))
+  for (x, y) in spots[1..] { tab.finger_move(paper, F64(x), F64(y)) }
+  tab.finger_up()
+}
+
+test "a tap on bare paper erases nothing, though it wobbles onto a line that a drag would take" {
+  tab = new_book()
+  tab.resize(390, 740)
+  draw(tab, "Line", [[(300, 300), (500, 300)]])
+  tab.click("Erase")
+  touch(tab, [(400, 330), (400, 320)])
+  expect paths(tab).size == 1
+  touch(tab, [(400, 320)])
+  expect paths(tab) == []
+  tab.click("Undo")
+  expect paths(tab).size == 1
+  touch(tab, [(400, 330), (400, 250)])
+  expect paths(tab) == []
 }
 
 test "erasing on a blank page doesn't make it a key drawing" {
