@@ -4,7 +4,7 @@ import widgets/toasts
 import widgets/tooltips
 import ./rules/book { Book }
 import ./rules/hold
-import ./rules/pages
+import ./rules/new_key
 import ./state/commands
 import ./state/workbench
 import ./views/guard { Guard }
@@ -23,7 +23,7 @@ claim never uses Book.put_by_hand except [
   Book.release,
   Book.remove_key,
   hold.hold_pose,
-  pages.make_key,
+  new_key.make_key,
 ]
 
 claim never uses Book.choose except [workbench.pick, workbench.fade_picked]

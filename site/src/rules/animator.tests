@@ -1,12 +1,27 @@
 // What tests of the rules do to a book and read from it, as an animator would.
-import ./book { Book, PageNumber }
+import ./book { Book, PageNumber, Span }
+import ./drawing { Drawing }
+import ./hold { hold_pose }
 import ./mark { Mark }
 import ./motion { Motion }
-import ./hold { hold_pose }
-import ./pages { make_key, marks_on }
+import ./new_key { make_key }
+import ./pages { marks_on }
 import ./pairing { Link }
 import ./piece { turned_round }
 import ./sketches { through }
+import ./stroke { Stroke }
+
+pub const first_span = Span { from: 1, to: 13 }
+
+pub fn two_keys(earlier: [Stroke], later: [Stroke]) -> Book {
+  Book([Drawing(earlier), Drawing(later)])
+}
+
+pub fn reshape(edit book: Book, page: PageNumber, id: Int, stroke: Stroke) {
+  var drawing = book.drawing_or_blank(page)
+  drawing.reshape(id, stroke)
+  book.put_drawing(page, drawing)
+}
 
 pub fn shown(book: Book, page: PageNumber) -> List<Mark> {
   marks_on(book, page, motion: book.span_at(page).map(span => Motion(book, span)))
@@ -15,6 +30,7 @@ pub fn shown(book: Book, page: PageNumber) -> List<Mark> {
 // There are few pages and few kinds of stroke, so that edits often meet and strokes have copies.
 pub type Slot = Int where 0 <= it <= 5
 pub type SmallId = Int where 0 <= it <= 3
+pub type Choices = List<(SmallId?, SmallId?)>
 
 pub type Edit =
   | draw_dot

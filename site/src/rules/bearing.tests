@@ -4,7 +4,7 @@ import ./book { Book, PageNumber, Span }
 import ./drawing { Drawing }
 import ./grip { Grip }
 import ./motion { Motion }
-import ./pages { make_key }
+import ./new_key { make_key }
 import ./piece { dragged, turned_round }
 import ./sketches { at, backward, hatted_statue, pair, through }
 import ./stroke { Stroke }
@@ -98,7 +98,16 @@ fn expect_guessed_ends(book: Book, span: Span) {
 }
 
 type Slot = Int where 0 <= it <= 3
-type Edit = pose(Pose) | turn_round | trace | keep | tear_out | move(Slot) | pair_by_hand | reload
+
+type Edit =
+  | pose(Pose)
+  | turn_round
+  | trace
+  | make_key
+  | tear_out
+  | move(Slot)
+  | pair_by_hand
+  | reload
 
 test "a traced stroke keeps its ends and turns the shorter way, unless it faces the other way" (
   shape: Shape,
@@ -125,7 +134,7 @@ test "a traced stroke keeps its ends and turns the shorter way, unless it faces 
         trace(edit book, guide, page)
         is_turned[page] = is_turned[guide]
       }
-      (:keep, false, some(span)) if is_turned[span.from] == is_turned[span.to] => {
+      (:make_key, false, some(span)) if is_turned[span.from] == is_turned[span.to] => {
         make_key(edit book, page)
         is_turned[page] = is_turned[span.from]
       }

@@ -1,3 +1,4 @@
+import ./animator { Edit, Slot, two_keys }
 import ./sketches { chosen, pair, through }
 
 test "every choice in an old book counts in both orders, unless one for that order conflicts" (
@@ -83,4 +84,12 @@ test "a copy is refused if it reads an outline from a place that isn't on it" {
     .replace(`"bearings":[]`, `"bearings":[[0,{"reading":{"shift":15}}]]`)
   expect Book.from_copy(saved) is not none
   expect Book.from_copy(saved.replace("15", each("16", "-1"))) is none
+}
+
+test "a copy of any book that can be made opens unchanged" (edits: List<(Slot, Edit)>) {
+  var book = two_keys([through([(1, 1)])], [through([(5, 5)])])
+  for (slot, change) in edits {
+    change.apply(edit book, slot, 1)
+    expect Book.from_copy(json.encode(book)) == book
+  }
 }

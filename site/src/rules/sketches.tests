@@ -54,3 +54,8 @@ pub fn ring(center: Vector, radius: F64, degrees: Int = 0) -> Stroke {
 
   Stroke { points }
 }
+
+// With so few kinds of stroke, some are often exact copies of others.
+pub fn posts(places: [Int]) -> List<Stroke> {
+  places.map(place => through([(place * place * 100, 100), (place * place * 100, 300)]))
+}

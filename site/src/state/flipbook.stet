@@ -6,7 +6,8 @@ import ../rules/book { Book, PageNumber, most_pages, usual_spacing }
 import ../rules/drawing { Drawing }
 import ../rules/hold { hold_pose }
 import ../rules/motion { Motion }
-import ../rules/pages { make_key, marks_on }
+import ../rules/new_key
+import ../rules/pages { marks_on }
 import ../rules/sample { sample_drawings }
 import ./gathering
 import ./shelf
@@ -112,9 +113,9 @@ pub fn tear_out() {
   commit(edited, @page)
 }
 
-pub fn keep_as_key() {
+pub fn make_key() {
   var edited = copy @book
-  make_key(edit edited, @page)
+  new_key.make_key(edit edited, @page)
   commit(edited, @page)
 }
 

@@ -22,7 +22,7 @@ pub view Plaque() {
       </div>
     } else if flipbook.span_around is some(span) {
       <h2 class="wide">"Filled in between {span.from} and {span.to}"</h2>
-      <button class="ghost small" on.click={flipbook.keep_as_key()}>
+      <button class="ghost small" on.click={flipbook.make_key()}>
         <Icon name={icons.key_round}/>"Make it a key drawing"
       </button>
     } else {
