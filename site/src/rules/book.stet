@@ -1,4 +1,6 @@
 // A flipbook is its key drawings, each on a page of its own, and the pairings made by hand.
+// The simple changes to one are here: putting in a drawing, choosing or handing back a pair, and
+// moving a key. Each larger one has a file of its own: new_key.stet, hold.stet and tearing.stet.
 import json { Json }
 import ./drawing { Drawing, Origin, StrokeId }
 import ./pairing { Link, Pairing, is_in_join, stands_for }
@@ -61,23 +63,6 @@ pub fn Book.new(drawings: [Drawing] = []) -> Book {
   book
 }
 
-fn Book.origins(self) -> Set<Origin> {
-  claim every _, key in @keys {
-    every _, origin in key.drawing.origins { result.has(origin) }
-  }
-
-  var origins = Set<Origin>()
-  for _, key in @keys {
-    invariant every page, done in @keys {
-      _rest.has(page) or every _, origin in done.drawing.origins { origins.has(origin) }
-    }
-
-    origins.extend(key.drawing.origins.values())
-  }
-
-  origins
-}
-
 pub fn Book.is_key(self, page: PageNumber) -> Bool { @keys.has(page) }
 pub fn Book.drawing_on(self, page: PageNumber) -> Drawing? { @keys.get(page)?.drawing }
 
@@ -136,6 +121,23 @@ pub fn Book.by_hand(self, from: PageNumber, to: PageNumber) -> Pairing {
 // A link was made by hand and its strokes are there, so `Motion.new` has to keep it.
 pub spec fn Book.is_in_force(self, from: PageNumber, to: PageNumber, link: Link) -> Bool {
   @by_hand(from, to).links.has(link) and link.fits(@drawing_or_blank(from), @drawing_or_blank(to))
+}
+
+fn Book.origins(self) -> Set<Origin> {
+  claim every _, key in @keys {
+    every _, origin in key.drawing.origins { result.has(origin) }
+  }
+
+  var origins = Set<Origin>()
+  for _, key in @keys {
+    invariant every page, done in @keys {
+      _rest.has(page) or every _, origin in done.drawing.origins { origins.has(origin) }
+    }
+
+    origins.extend(key.drawing.origins.values())
+  }
+
+  origins
 }
 
 pub fn Book.put_drawing(edit self, page: PageNumber, drawing: Drawing) {

@@ -1,11 +1,18 @@
 // Reading a book from the browser's storage or a saved copy, whichever version wrote it.
 part of book
 
-// Reads what the browser has kept, or a saved copy.
+// Reads what the browser has kept, or a saved copy, and brings it up to date.
 pub fn Book.from_json(text: Str) -> Book? {
   var book = try json.try_decode<Book>(text)
+  join_both_orders(edit book)
+  give_missing_origins(edit book)
+  recover_bearings(edit book)
+  book
+}
 
-  // If the first version saved a pairing for each order, each takes up the other's choices.
+// If the first version saved a pairing for each order of two drawings, each takes up the other's
+// choices. They still differ wherever they disagree about a stroke.
+fn join_both_orders(edit book: Book) {
   var joined = List<(PageNumber, KeyId, Pairing)>()
   for page, key in book.keys {
     for _, other in book.keys {
@@ -16,22 +23,24 @@ pub fn Book.from_json(text: Str) -> Book? {
   }
 
   for (page, id, pairing) in joined { book.keys[page].by_hand[id] = pairing }
+}
 
-  // In a book that was saved before strokes remembered, no two are the same.
+// In a book that was saved before strokes remembered, no two are the same.
+fn give_missing_origins(edit book: Book) {
   var taken = book.origins()
   for page in book.keys.keys() { book.keys[page].drawing.give_origins(edit taken) }
+}
 
-  // One that was saved before they had bearings doesn't say which strokes were turned round.
-  if not book.has_bearings {
-    var sightings = Sightings()
-    for page in book.key_pages() {
-      sightings.recover_bearings(edit book.keys[page].drawing, page)
-    }
-
-    book.has_bearings = true
+// One that was saved before they had bearings doesn't say which strokes were turned round. This
+// follows each stroke by its origin, so those have to be given first.
+fn recover_bearings(edit book: Book) {
+  if book.has_bearings { return }
+  var sightings = Sightings()
+  for page in book.key_pages() {
+    sightings.recover_bearings(edit book.keys[page].drawing, page)
   }
 
-  book
+  book.has_bearings = true
 }
 
 // A file may have been edited, so it's checked for what would only go wrong later.

@@ -29,8 +29,11 @@ pub fn make_key(edit book: Book, page: PageNumber) {
     }
   }
 
+  // The span that the new key splits. There's none unless the page is a filled-in one.
+  spec around = if old book.is_key(page) { none } else { old book.span_at(page) }
+
   // It follows the nearer drawing, which is the later one on a page that's exactly halfway.
-  claim if not old book.is_key(page) and old book.span_at(page) is some(split) {
+  claim if around is some(split) {
     has_ink_of(
       book.drawing_or_blank(page),
       old book.drawing_or_blank(
@@ -40,28 +43,28 @@ pub fn make_key(edit book: Book, page: PageNumber) {
   }
 
   // No stroke that was more than half solid is lost.
-  claim if not old book.is_key(page) and old book.span_at(page) is some(split) {
+  claim if around is some(split) {
     every entry in Motion(old book, split).marks_on(page) {
       if entry.1.opacity > 0.5 { is_caught(book, split, page, entry.0, entry.1) }
     }
   }
 
   // A choice made by hand still holds, "Let it fade" included.
-  claim if not old book.is_key(page) and old book.span_at(page) is some(split) {
+  claim if around is some(split) {
     every link in old book.by_hand(split.from, split.to).links {
       if old book.is_in_force(split.from, split.to, link) { runs_through(book, split, page, link) }
     }
   }
 
   // No paired stroke is sent to another partner, even if its pair was automatic.
-  claim if not old book.is_key(page) and old book.span_at(page) is some(split) {
+  claim if around is some(split) {
     every link in Motion(old book, split).pairing.links {
       if link.is_pair() { runs_through(book, split, page, link) }
     }
   }
 
   // Between the new key and the nearer drawing, each end goes on to where it was going.
-  claim if not old book.is_key(page) and old book.span_at(page) is some(split) {
+  claim if around is some(split) {
     keeps_course(
       book.drawing_or_blank(page),
       old book.drawing_or_blank(if split.is_early(page) { split.from } else { split.to }),
