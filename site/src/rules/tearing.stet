@@ -1,8 +1,13 @@
 // Tearing out a key drawing, and what becomes of the choices that were made by hand for it.
 part of book
 
-// A drawing passes its choices made by hand to its twin, if it has one. Otherwise, a stroke that
-// was paired by hand with both neighbors leaves its two partners paired by hand.
+// Tears out a key drawing. Its two neighbors gain two kinds of choice made by hand:
+// - A route is a stroke that was paired by hand with both of them. Its two partners are offered to
+//   each other, and become a pair if neither has a choice already.
+// - If either neighbor is its twin, its choices with the other are passed on, and overrule any that
+//   were waiting.
+// Routes are offered whether there's a twin or not. With one they add nothing, since each is also
+// a choice that's passed on, as `twin_passes_on_routes` shows.
 pub fn Book.remove_key(edit self, page: PageNumber) {
   claim not @is_key(page)
   claim every other: PageNumber {
@@ -93,6 +98,14 @@ pub fn Book.remove_key(edit self, page: PageNumber) {
   prove @span_at(page) == gap
 }
 
+// The only choice that twins can have between them pairs a stroke with itself. So that half of a
+// route just names the twin's stroke, and the whole route is its other half, passed on.
+pub proof fn twin_passes_on_routes(book: Book, span: Span, page: PageNumber, link: Link) {
+  require are_twins(book, span.from, page) or are_twins(book, page, span.to)
+  require is_route(book, span, page, link)
+  claim is_passed_on(book, span, page, link)
+}
+
 // The span from the key before a page to the key after it.
 fn Book.gap_around(self, page: PageNumber) -> Span? {
   claim if result is some(span) {
@@ -179,8 +192,7 @@ fn Book.in_force(self, from: PageNumber, to: PageNumber) -> Pairing {
   @by_hand(from, to).fitting(@drawing_or_blank(from), @drawing_or_blank(to))
 }
 
-// Adds the links whose strokes have no choice made by hand. An old book may have a pairing for each
-// order, and this isn't the owner's change to them, so both stay.
+// Adds the links whose strokes have no choice made by hand.
 fn Book.offer_by_hand(edit self, span: Span, offered: Pairing) {
   proved require @is_key(span.from) and @is_key(span.to)
   claim differs_only_in_pairing(old self, self, span)
@@ -203,25 +215,24 @@ fn Book.offer_by_hand(edit self, span: Span, offered: Pairing) {
     is_free(self, span, link) == every rival in standing.links { not rival.shares_stroke(link) }
   }
 
-  if @by_hand(span.to, span.from) == @by_hand(span.from, span.to).reversed() {
-    prove every link: Link {
+  prove if not @has_two_orders(span) {
+    every link: Link {
       if @is_in_force(span.to, span.from, link) {
         @is_in_force(span.from, span.to, link.reversed())
       }
     }
+  }
 
-    prove every link: Link {
+  prove if not @has_two_orders(span) {
+    every link: Link {
       if @is_in_force(span.to, span.from, link) { forward.reversed().links.has(link) }
     }
-
-    @put_by_hand(span, forward)
-  } else {
-    @put_each_order(span, forward, @in_force(span.to, span.from).joined(forward.reversed()))
   }
+
+  @amend_by_hand(span, forward, was => was.in_force(span.to, span.from).joined(forward.reversed()))
 }
 
-// Adds links in place of any choices that their strokes had. An old book keeps its other choices
-// for each order.
+// Adds links in place of any choices that their strokes had.
 fn Book.impose_by_hand(edit self, span: Span, imposed: Pairing) {
   proved require @is_key(span.from) and @is_key(span.to)
   claim differs_only_in_pairing(old self, self, span)
@@ -236,22 +247,30 @@ fn Book.impose_by_hand(edit self, span: Span, imposed: Pairing) {
   }
 
   if imposed.links.is_empty() { return }
-  (forward, backward) = (@by_hand(span.from, span.to), @by_hand(span.to, span.from))
-  if backward == forward.reversed() {
-    @put_by_hand(span, imposed.joined(forward))
-  } else {
-    @put_each_order(span, imposed.joined(forward), imposed.reversed().joined(backward))
-  }
+  forward = imposed.joined(@by_hand(span.from, span.to))
+  @amend_by_hand(span, forward, was => imposed.reversed().joined(was.by_hand(span.to, span.from)))
 }
 
-fn Book.put_each_order(edit self, span: Span, forward: Pairing, backward: Pairing) {
-  proved require @is_key(span.from) and @is_key(span.to) and not @ignores_order()
-  claim @by_hand(span.from, span.to) == forward and @by_hand(span.to, span.from) == backward
+// Gives a span a new pairing, which is read backward if its drawings trade places. But if a
+// first-version book has two orders, both stay, since tearing out isn't the animator's own change
+// to them. Only then is `backward` asked for the other order's new pairing.
+fn Book.amend_by_hand(edit self, span: Span, forward: Pairing, backward: fn(Book) -> Pairing) {
+  proved require @is_key(span.from) and @is_key(span.to)
+  claim @by_hand(span.from, span.to) == forward
+  claim @by_hand(span.to, span.from)
+    == if (old self).has_two_orders(span) { backward(old self) } else { forward.reversed() }
   claim differs_only_in_pairing(old self, self, span)
 
+  if not @has_two_orders(span) { return @put_by_hand(span, forward) }
+  opposite = backward(self)
   (earlier_id, later_id) = (@keys[span.from].id, @keys[span.to].id)
   @keys[span.from].by_hand[later_id] = forward
-  @keys[span.to].by_hand[earlier_id] = backward
+  @keys[span.to].by_hand[earlier_id] = opposite
+}
+
+// Whether the span's pairing depends on which drawing comes first.
+fn Book.has_two_orders(self, span: Span) -> Bool {
+  @by_hand(span.to, span.from) != @by_hand(span.from, span.to).reversed()
 }
 
 // One stroke on the page is paired by hand with each of the link's two strokes.
