@@ -16,7 +16,7 @@ type Degrees = Int where -180 <= it <= 180
 type Shift = Int where -200 <= it <= 200
 type Corner = Int where 0 <= it <= 3
 
-// A limb whose elbow is out of line by `bend` hundredths of its length, or a square outline that's
+// A limb whose elbow is out of line by `bend` hundredths of its length, or a closed square that's
 // begun at one of its corners.
 type Form = limb(bend: Bend) | square(first: Corner)
 data Shape { form: Form, length: Length, heading: Degrees, is_backward: Bool }

@@ -1,6 +1,6 @@
 // Where one stroke could hang from another, and how firmly.
 import ./lasso { is_inside }
-import ./outline { outline_steps }
+import ./profile { profile_steps }
 import ./stroke { Point, Points }
 import ./swing { Swing, planted_slack }
 import ./vector { Vector }
@@ -66,11 +66,11 @@ fn touching_joint(limb: Swing, host: Swing) -> Joint? {
   reach = reach_between(limb, host)
   if limb.from[0].distance(host.from[0]) > limb.length + host.length + reach { return none }
   var best: Joint? = none, least = F64.infinity()
-  for end in [0, outline_steps] {
-    for along in 0..=outline_steps {
+  for end in [0, profile_steps] {
+    for along in 0..=profile_steps {
       for ends in [(end, along), (along, end)] {
-        step = ends.0 * (limb.from.size - 1) / outline_steps
-        host_step = ends.1 * (host.from.size - 1) / outline_steps
+        step = ends.0 * (limb.from.size - 1) / profile_steps
+        host_step = ends.1 * (host.from.size - 1) / profile_steps
         before = limb.from[step].distance(host.from[host_step])
         distance = max(before, limb.to[step].distance(host.to[host_step]))
         if distance >= reach or distance / 10.0 >= least { continue }

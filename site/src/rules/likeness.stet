@@ -1,5 +1,5 @@
 // How unlike two strokes are, by shape and position, whichever way round they were drawn.
-import ./outline { Outline, outline_steps }
+import ./profile { Profile, profile_steps }
 import ./vector { Line, Vector, half_turn, resample }
 
 // Two strokes are a close match if they cost less than this.
@@ -23,10 +23,10 @@ const most_for_uprooting_loop = 200.0
 // A stroke shorter than this is mostly a dot, so its shape and direction say little.
 const dot_length = 50.0
 
-type Shift = Int where 0 <= it < outline_steps
+type Shift = Int where 0 <= it < profile_steps
 
 // How to read the later stroke, so that it runs the way that the earlier one does. A loop may also
-// have been begun at another place, which is `shift` steps of its outline further on.
+// have been begun at another place, which is `shift` steps of its profile further on.
 pub data Reading { is_reversed: Bool = false, shift: Shift = 0 }
 
 // The line as it's read, in `steps` equal steps.
@@ -37,7 +37,7 @@ pub fn Reading.follow(self, line: Line, steps: Int) -> Line {
 
 fn Reading.index(self, step: Int, steps: Int) -> Int {
   along = if @is_reversed { steps - step } else { step }
-  if @shift == 0 { along } else { (along + @shift * steps / outline_steps) % steps }
+  if @shift == 0 { along } else { (along + @shift * steps / profile_steps) % steps }
 }
 
 // If this reading fits a second stroke to a first, and the next fits a third to the second, this is
@@ -45,20 +45,20 @@ fn Reading.index(self, step: Int, steps: Int) -> Int {
 pub fn Reading.then(self, next: Reading) -> Reading {
   Reading {
     is_reversed: @is_reversed != next.is_reversed,
-    shift: next.index(@shift, outline_steps) % outline_steps,
+    shift: next.index(@shift, profile_steps) % profile_steps,
   }
 }
 
 // The reading that fits the earlier stroke to the later one.
 pub fn Reading.undone(self) -> Reading {
-  if @is_reversed { self } else { Reading { shift: (outline_steps - @shift) % outline_steps } }
+  if @is_reversed { self } else { Reading { shift: (profile_steps - @shift) % profile_steps } }
 }
 
 pub data Likeness { cost: Int, reading: Reading }
 
 // Finds the reading that makes two strokes most alike. `drift` is how far the whole figure went.
-pub fn likeness(earlier: Outline, later: Outline, drift: Vector = Vector {}) -> Likeness {
-  shifts = if earlier.is_loop() and later.is_loop() { outline_steps } else { 1 }
+pub fn likeness(earlier: Profile, later: Profile, drift: Vector = Vector {}) -> Likeness {
+  shifts = if earlier.is_loop() and later.is_loop() { profile_steps } else { 1 }
   var best = Reading {}, best_cost = 0.0, least_doubt = F64.infinity()
   for shift in 0..shifts {
     for is_reversed in [false, true] {
@@ -81,7 +81,7 @@ pub fn likeness(earlier: Outline, later: Outline, drift: Vector = Vector {}) -> 
 // When one limb is all that moves, its swing looks like a drift, which suits both readings. The one
 // that keeps an end where it was has to win, however short the limb and wide the swing. So moving
 // both ends costs nearly as much as a half turn.
-fn uprooting_cost(earlier: Outline, later: Outline, reading: Reading) -> F64 {
+fn uprooting_cost(earlier: Profile, later: Profile, reading: Reading) -> F64 {
   if earlier.is_loop() {
     return min(distance_moved(earlier, later, reading, Vector {}), most_for_uprooting_loop)
   }
@@ -92,22 +92,22 @@ fn uprooting_cost(earlier: Outline, later: Outline, reading: Reading) -> F64 {
 }
 
 // A stroke may have stayed behind or gone with the figure, which is cheaper than going alone.
-fn place_cost(earlier: Outline, later: Outline, reading: Reading, drift: Vector) -> F64 {
+fn place_cost(earlier: Profile, later: Profile, reading: Reading, drift: Vector) -> F64 {
   alone = distance_moved(earlier, later, reading, Vector {}) * per_unit_moved
   carried = distance_moved(earlier, later, reading, drift) * per_unit_moved
   min(alone, carried + drift.dot(drift) * per_squared_unit_carried)
 }
 
 // A limb that swings keeps one end still, so the part that moved least counts most.
-fn distance_moved(earlier: Outline, later: Outline, reading: Reading, drift: Vector) -> F64 {
+fn distance_moved(earlier: Profile, later: Profile, reading: Reading, drift: Vector) -> F64 {
   center = earlier.center.plus(drift).distance(later.center)
   min(center, stiller_end_moved(earlier, later, reading, drift)) * 0.75 + center * 0.25
 }
 
-fn stiller_end_moved(earlier: Outline, later: Outline, reading: Reading, drift: Vector) -> F64 {
+fn stiller_end_moved(earlier: Profile, later: Profile, reading: Reading, drift: Vector) -> F64 {
   var least = F64.infinity()
-  for step in [0, outline_steps] {
-    tip = later.points[reading.index(step, outline_steps)]
+  for step in [0, profile_steps] {
+    tip = later.points[reading.index(step, profile_steps)]
     least = min(least, earlier.points[step].plus(drift).distance(tip))
   }
 
@@ -116,11 +116,11 @@ fn stiller_end_moved(earlier: Outline, later: Outline, reading: Reading, drift: 
 
 // Turns and scales one stroke to lie on the other as well as it can (a Procrustes fit), and charges
 // for the turn and for what still doesn't fit.
-fn shape_cost(earlier: Outline, later: Outline, reading: Reading) -> F64 {
+fn shape_cost(earlier: Profile, later: Profile, reading: Reading) -> F64 {
   var fit = Vector {}, earlier_spread = 0.0, later_spread = 0.0
   for step, point in earlier.points {
     from = point.minus(earlier.center)
-    to = later.points[reading.index(step, outline_steps)].minus(later.center)
+    to = later.points[reading.index(step, profile_steps)].minus(later.center)
     fit.x += from.dot(to)
     fit.y += from.cross(to)
     earlier_spread += from.dot(from)
@@ -133,7 +133,7 @@ fn shape_cost(earlier: Outline, later: Outline, reading: Reading) -> F64 {
   weight * (misfit * for_other_shape + fit.angle().abs() / half_turn * for_half_turn)
 }
 
-fn ends_cost(earlier: Outline, later: Outline, reading: Reading) -> F64 {
+fn ends_cost(earlier: Profile, later: Profile, reading: Reading) -> F64 {
   if earlier.is_loop() and later.is_loop() { return charge(reading.shift != 0, for_other_start) }
   start = if reading.is_reversed { later.end_socket } else { later.start_socket }
   end = if reading.is_reversed { later.start_socket } else { later.end_socket }
@@ -149,7 +149,7 @@ fn socket_cost(earlier: Vector?, later: Vector?) -> F64 {
 }
 
 // The differences that no reading can change.
-fn kind_cost(earlier: Outline, later: Outline) -> F64 {
+fn kind_cost(earlier: Profile, later: Profile) -> F64 {
   doublings = ((earlier.length + dot_length) / (later.length + dot_length)).log2().abs()
   doublings * for_double_length
     + charge(earlier.is_loop() != later.is_loop(), for_opening_loop)

@@ -1,10 +1,10 @@
 import ./drawing { Drawing }
-import ./outline { outlines_of }
+import ./profile { profiles_of }
 import ./sketches { at, backward, ring, through }
 import ./stroke { Stroke }
 
 fn compare(earlier: Stroke, later: Stroke) -> Likeness {
-  likeness(Outline(0, earlier), Outline(0, later))
+  likeness(Profile(0, earlier), Profile(0, later))
 }
 
 fn arm() -> Stroke { through([(300, 300), (500, 300)]) }
@@ -43,7 +43,7 @@ test "a shaky tap is a dot, and not a loop" {
 
 test "a forearm is read from the elbow, though the hand ends up nearer to where the elbow was" {
   earlier =
-    outlines_of(Drawing([through([(0, 300), (100, 300)]), through([(100, 300), (200, 300)])]))
-  later = outlines_of(Drawing([through([(0, 300), (70, 230)]), through([(70, 230), (90, 380)])]))
+    profiles_of(Drawing([through([(0, 300), (100, 300)]), through([(100, 300), (200, 300)])]))
+  later = profiles_of(Drawing([through([(0, 300), (70, 230)]), through([(70, 230), (90, 380)])]))
   expect not likeness(earlier[1], later[1]).reading.is_reversed
 }

@@ -79,7 +79,7 @@ test "a book that was saved before strokes remembered opens, and no two of its s
   expect book.origins().size == 2
 }
 
-test "a copy is refused if it reads an outline from a place that isn't on it" {
+test "a copy is refused if it reads a loop from a place that isn't on it" {
   saved = json.encode(Book([dot(1)]))
     .replace(`"bearings":[]`, `"bearings":[[0,{"reading":{"shift":15}}]]`)
   expect Book.from_copy(saved) is not none

@@ -2,7 +2,7 @@
 import ./assignment { cheapest_assignment }
 import ./drawing { Drawing, StrokeId }
 import ./likeness { Likeness, close_cost, likeness }
-import ./outline { Outline, outlines_of }
+import ./profile { Profile, profiles_of }
 import ./pairing { Link, Pairing, foregone, settle }
 import ./vector { Vector, center_of }
 
@@ -13,7 +13,7 @@ const tracing_slack = 18.0
 pub type Comparison { pub readonly pairs: Map<StrokeId, Map<StrokeId, Likeness>> }
 
 pub fn Comparison.new(earlier: Drawing, later: Drawing) -> Comparison {
-  (starts, ends) = (outlines_of(earlier), outlines_of(later))
+  (starts, ends) = (profiles_of(earlier), profiles_of(later))
   drift = center_of_movers(ends, starts).minus(center_of_movers(starts, ends))
   Comparison {
     pairs: Map.of(
@@ -24,12 +24,12 @@ pub fn Comparison.new(earlier: Drawing, later: Drawing) -> Comparison {
 }
 
 // The middle of the figure, leaving out any scenery that stands still in the other drawing.
-fn center_of_movers(outlines: [Outline], others: [Outline]) -> Vector {
-  movers = outlines.filter(outline => not others.any(other => is_traced(outline, other)))
-  center_of((if movers.is_empty() { outlines } else { movers }).map(outline => outline.center))
+fn center_of_movers(profiles: [Profile], others: [Profile]) -> Vector {
+  movers = profiles.filter(profile => not others.any(other => is_traced(profile, other)))
+  center_of((if movers.is_empty() { profiles } else { movers }).map(profile => profile.center))
 }
 
-fn is_traced(one: Outline, other: Outline) -> Bool {
+fn is_traced(one: Profile, other: Profile) -> Bool {
   one.center.distance(other.center) < tracing_slack
     and (one.length - other.length).abs() < tracing_slack * 2.0
 }

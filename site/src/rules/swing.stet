@@ -1,7 +1,7 @@
 // How one stroke turns into its partner. Sliding each point straight across would shrink a limb on
 // the way. So a stroke is a chain of short bones, whose lengths and angles change instead.
 import ./likeness { Reading }
-import ./outline { outline_steps }
+import ./profile { profile_steps }
 import ./stroke { Stroke }
 import ./vector { Line, Vector, blend, center_of, has_same_ends, length_of, resample, unwind }
 
@@ -36,8 +36,8 @@ pub fn Swing.new(earlier: Stroke, later: Stroke, reading: Reading = Reading {}) 
 
   lengths = (length_of(earlier.line()), length_of(later.line()))
   length = max(lengths.0, lengths.1)
-  per_step = length / bone_length / F64(outline_steps)
-  steps = per_step.ceil().to_int_clamped(1, most_bones_per_step) * outline_steps
+  per_step = length / bone_length / F64(profile_steps)
+  steps = per_step.ceil().to_int_clamped(1, most_bones_per_step) * profile_steps
   from = resample(earlier.line(), steps)
   to = reading.follow(later.line(), steps)
 
