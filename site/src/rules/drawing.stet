@@ -22,7 +22,7 @@ pub type Drawing {
 }
   claim every id, _ in @bearings { @strokes.has(id) }
   claim every id, _ in @origins { @strokes.has(id) }
-  // No drawing holds the same stroke twice.
+  // No drawing has the same stroke twice.
   // allow(slow-guard): matching a drawing compares every two strokes too, and far more slowly.
   claim every id, origin in @origins {
     every other, rival in @origins { id == other or origin != rival }
@@ -119,18 +119,18 @@ pub fn Drawing.trace(edit self, guide: Drawing, ids: Set<StrokeId>) {
   claim @strokes.values().starts_with(old @strokes.values())
   claim @strokes.size <= old @strokes.size + ids.size
   claim every id, _ in guide.strokes {
-    if ids.has(id) and not (old self).holds(guide, id) {
+    if ids.has(id) and not (old self).has_stroke_of(guide, id) {
       any own, _ in @strokes { @is_tracing(own, guide, id) }
     }
   }
 
   claim every own, _ in @strokes {
     old @strokes.has(own) or any id, _ in guide.strokes {
-      ids.has(id) and not (old self).holds(guide, id) and @is_tracing(own, guide, id)
+      ids.has(id) and not (old self).has_stroke_of(guide, id) and @is_tracing(own, guide, id)
     }
   }
 
-  fresh = guide.strokes.filter((id, _) => ids.has(id) and not @holds(guide, id))
+  fresh = guide.strokes.filter((id, _) => ids.has(id) and not @has_stroke_of(guide, id))
   prove every id, _ in fresh {
     every _, origin in @origins { guide.origins.get(id) != origin }
   }
@@ -175,7 +175,7 @@ spec fn Drawing.is_tracing(self, own: StrokeId, guide: Drawing, id: StrokeId) ->
 
 // Whether a guide's stroke is here, posed or not. An exact copy counts too, since that's all that
 // an old book has to go by, unless it's really another of the guide's strokes.
-fn Drawing.holds(self, guide: Drawing, id: StrokeId) -> Bool {
+fn Drawing.has_stroke_of(self, guide: Drawing, id: StrokeId) -> Bool {
   @has_origin(guide.origins.get(id)) or @strokes.any((own, stroke) => {
     guide.strokes.get(id) == stroke and not guide.has_origin(@origins.get(own))
   })

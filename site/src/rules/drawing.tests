@@ -36,25 +36,25 @@ test "a stroke that's in the guide twice is traced twice, so that it still ends 
 }
 
 // Two strokes that are exact copies, as a book would keep them.
-fn twins() -> Drawing {
+fn two_copies() -> Drawing {
   var drawing = Drawing(List.filled(2, through([(5, 5)]))), taken = Set<Origin>()
   drawing.give_origins(edit taken)
   drawing
 }
 
-test "a stroke that was posed isn't traced again until it's erased, even if its twin is here" {
+test "a stroke that was posed isn't traced again until it's erased, even if a copy of it is here" {
   var drawing = Drawing()
-  drawing.trace(twins(), Set.of([0, 1]))
+  drawing.trace(two_copies(), Set.of([0, 1]))
   drawing.reshape(1, through([(9, 9)]))
-  drawing.trace(twins(), Set.of([0, 1]))
+  drawing.trace(two_copies(), Set.of([0, 1]))
   expect drawing.strokes.keys() == [0, 1]
   drawing.erase(1)
-  drawing.trace(twins(), Set.of([0, 1]))
-  expect drawing.strokes.keys() == [0, 2] and drawing.origins[2] == twins().origins[1]
+  drawing.trace(two_copies(), Set.of([0, 1]))
+  expect drawing.strokes.keys() == [0, 2] and drawing.origins[2] == two_copies().origins[1]
 }
 
-test "an exact copy that remembers nothing isn't given a twin, and still remembers nothing" {
+test "an exact copy that remembers nothing isn't traced again, and still remembers nothing" {
   var drawing = Drawing([through([(5, 5)])])
-  drawing.trace(twins(), Set.of([0]))
+  drawing.trace(two_copies(), Set.of([0]))
   expect drawing == Drawing([through([(5, 5)])])
 }

@@ -1,4 +1,4 @@
-// A stroke that's being posed. Held near an end, it swings about the other end. Held anywhere
+// A stroke that's being posed. Gripped near an end, it swings about the other end. Gripped anywhere
 // else, it slides.
 import ./drawing { Drawing, StrokeId }
 import ./piece { dragged, is_detail, is_posed, keeps_distances, loses_none, moves_as_one, piece_of }
@@ -6,29 +6,29 @@ import ./sight { on_paper, way_into_sight }
 import ./stroke { Stroke }
 import ./vector { Vector, unwind }
 
-// `ids` are all that goes with the held stroke: the piece if it's part of that, or else itself and
-// the details that are drawn on it.
+// `ids` are all that goes with the gripped stroke: the piece if it's part of that, or else itself
+// and the details that are drawn on it.
 pub type Grip {
   pub readonly id: StrokeId,
   pub readonly ids: List<StrokeId>,
   is_piece: Bool,
-  held: Stroke,
+  gripped: Stroke,
   start: Vector,
   hinge: Vector?,
 }
 
 pub fn Grip.at(drawing: Drawing, spot: Vector, gathered: Set<StrokeId> = Set()) -> Grip? {
-  // Holding any stroke of the piece holds all of it, and nothing else.
+  // Gripping any stroke of the piece grips all of it, and nothing else.
   claim if result is some(grip) and piece_of(drawing, gathered).has(grip.id) {
     grip.is_piece and grip.ids == piece_of(drawing, gathered)
   }
 
   id = try drawing.stroke_at(spot)
-  held = try drawing.strokes.get(id)
+  gripped = try drawing.strokes.get(id)
   piece = piece_of(drawing, gathered)
   is_piece = piece.has(id)
   ids = if is_piece { piece } else { piece_of(drawing, Set.of([id])) }
-  Grip { id, ids, is_piece, held, start: spot, hinge: hinge_of(held, spot) }
+  Grip { id, ids, is_piece, gripped, start: spot, hinge: hinge_of(gripped, spot) }
 }
 
 fn hinge_of(stroke: Stroke, spot: Vector) -> Vector? {
@@ -59,7 +59,7 @@ pub fn Grip.pull(self, edit drawing: Drawing, spot: Vector) {
     return
   }
 
-  back = way_into_sight(@held.line().map(point => @carry(point, target)), @held.brush)
+  back = way_into_sight(@gripped.line().map(point => @carry(point, target)), @gripped.brush)
   for id in @ids {
     stroke = drawing.strokes.get(id) else continue
     posed = stroke.along(stroke.line().map(point => @carry(point, target).plus(back)))

@@ -2,7 +2,7 @@ import ./sketches { at, through }
 import ./stroke { Brush }
 import ./vector { length_of, resample }
 
-test "only thinner strokes that lie wholly on top of the held one go with it" {
+test "only thinner strokes that lie wholly on top of the gripped one go with it" {
   drawing = Drawing([
     through([(300, 280)], brush: :line),  // It's hidden under the head.
     through([(300, 300)], brush: :body),
@@ -35,7 +35,7 @@ fn is_in_sight(stroke: Stroke) -> Bool {
   })
 }
 
-test "a stroke stays in sight if its hinge is off the paper, or it's held by a near miss" {
+test "a stroke stays in sight if its hinge is off the paper, or it's gripped by a near miss" {
   drawing = each(
     posed(Drawing([through([(50, 400), (-150, 400)])]), at(45, 400), at(0, 0)),
     posed(Drawing([through([(300, 400)], brush: :line)]), at(320, 400), at(-50, 400)),
@@ -56,8 +56,8 @@ test "no drag takes a stroke out of sight, or changes its length" (
   target: (Anywhere, Anywhere),
 ) {
   stroke = through([(start.0, start.1), (end.0, end.1)], brush: brush)
-  held = at(start.0 + miss.0, start.1 + miss.1)
-  moved = posed(Drawing([stroke]), held, at(target.0, target.1)).strokes.values()[0]
+  gripped = at(start.0 + miss.0, start.1 + miss.1)
+  moved = posed(Drawing([stroke]), gripped, at(target.0, target.1)).strokes.values()[0]
   expect is_in_sight(moved)
   expect (length_of(moved.line()) - length_of(stroke.line())).abs() < 1.5
 }

@@ -53,7 +53,9 @@ pub fn hold_pose(edit book: Book, page: PageNumber) -> PageNumber? {
 
   claim if result is some(repeat) and has_origins {
     every between: PageNumber {
-      if page < between < repeat { stands_still(book, Span { from: page, to: repeat }, between) }
+      if page < between < repeat {
+        shows_held_drawing(book, Span { from: page, to: repeat }, between)
+      }
     }
   }
 
@@ -93,11 +95,11 @@ pub fn hold_pose(edit book: Book, page: PageNumber) -> PageNumber? {
   prove keeps_pairings(roomy, book)
   prove every between: PageNumber {
     if has_origins and page < between < repeat {
-      stands_still(book, Span { from: page, to: repeat }, between)
+      shows_held_drawing(book, Span { from: page, to: repeat }, between)
     }
   } by {
     if has_origins and page < between < repeat {
-      repeat_stands_still(book, Span { from: page, to: repeat }, between)
+      repeat_shows_held_drawing(book, Span { from: page, to: repeat }, between)
     }
   }
 
@@ -160,26 +162,26 @@ spec fn is_repeat_of(repeat: Drawing, original: Drawing) -> Bool {
 }
 
 // Each page between shows the earlier drawing's strokes exactly as drawn, and nothing else.
-spec fn stands_still(book: Book, span: Span, page: PageNumber) -> Bool {
+spec fn shows_held_drawing(book: Book, span: Span, page: PageNumber) -> Bool {
   if Motion(book, span) returns motion and motion.marks_on(page) returns marks {
     shows_just(marks, book.drawing_or_blank(span.from))
   }
 }
 
-proof fn repeat_stands_still(book: Book, span: Span, page: PageNumber) {
+proof fn repeat_shows_held_drawing(book: Book, span: Span, page: PageNumber) {
   spec held = book.drawing_or_blank(span.from)
   spec repeat = book.drawing_or_blank(span.to)
 
   require span.from < page < span.to and every id, _ in held.strokes { held.origins.has(id) }
   require is_repeat_of(repeat, held) and book.by_hand(span.from, span.to).links.is_empty()
 
-  claim stands_still(book, span, page)
+  claim shows_held_drawing(book, span, page)
 
   shows_copies_as_drawn(book, span, page)
   if Motion(book, span) returns motion {
     prove motion.pairing.remembers(held, repeat, book.by_hand(span.from, span.to).links)
     pairs_each_with_itself(motion.pairing, held, repeat, book.by_hand(span.from, span.to).links)
-    prove every link in motion.pairing.links { link.is_still(held, repeat) }
+    prove every link in motion.pairing.links { link.is_exact_copy(held, repeat) }
     if motion.marks_on(page) returns marks {
       prove every entry in marks { motion.pairing.links.has(entry.0) }
       prove every link in motion.pairing.links {

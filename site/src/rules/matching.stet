@@ -62,7 +62,7 @@ pub fn match_strokes(
 
   claim every link in result.links { link.fits(earlier, later) }
   claim result.remembers(earlier, later, by_hand.links)
-  claim result.keeps_copies_still(earlier, later, by_hand.links)
+  claim result.pairs_copies(earlier, later, by_hand.links)
   claim every link in result.links {
     if link.is_pair() and not link.is_foregone(earlier, later, by_hand.links) {
       comparison.of(link) is some(found) and found.cost < close_cost

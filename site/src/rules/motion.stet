@@ -13,7 +13,7 @@ import ./vector { Line, length_of }
 const trail_steps = 16
 const shortest_trail = 60.0
 
-// `swing` is the part's place in the rig. It has none if it fades or stands still.
+// `swing` is the part's place in the rig. It has none if it fades, or if none of its points moves.
 type Part { link: Link, from: Mark, to: Mark, swing: Int? = none }
 
 pub type Motion {
@@ -51,9 +51,9 @@ pub fn Motion.new(book: Book, span: Span) -> Motion {
 
   claim every link in result.pairing.links { link.fits(before, after) }
 
-  // The same stroke is paired with itself, and an exact copy stands still.
+  // The same stroke is paired with itself, and an exact copy is shown as drawn.
   claim result.pairing.remembers(before, after, by_hand)
-  claim result.pairing.keeps_copies_still(before, after, by_hand)
+  claim result.pairing.pairs_copies(before, after, by_hand)
   claim every part in result.parts { part.rests_if_copied(before, after) }
 
   // A stroke that was traced, and then only slid or swung, never trades ends.
@@ -91,8 +91,8 @@ fn copies_in(parts: [Part], earlier: Drawing) -> List<Swing> {
     .filter_map(part => stroke_of(earlier, part.link.from).map(stroke => Swing(stroke, stroke)))
 }
 
-// If both its strokes have one bearing, it stands still, or swings from start to start and from end
-// to end.
+// If both its strokes have one bearing, its points don't move, or it swings from start to start and
+// from end to end.
 spec fn Part.keeps_ends(self, swings: [Swing], earlier: Drawing, later: Drawing) -> Bool {
   if not @link.has_one_bearing(earlier, later) { return true }
   from = stroke_of(earlier, @link.from) else return false
@@ -103,7 +103,7 @@ spec fn Part.keeps_ends(self, swings: [Swing], earlier: Drawing, later: Drawing)
 
 // If its strokes are exact copies, it has no swing, and starts and ends as that stroke.
 spec fn Part.rests_if_copied(self, earlier: Drawing, later: Drawing) -> Bool {
-  not @link.is_still(earlier, later)
+  not @link.is_exact_copy(earlier, later)
     or (stroke_of(earlier, @link.from) is some(stroke)
       and @swing is none
       and @from.is_exactly(stroke)
@@ -117,7 +117,7 @@ pub proof fn shows_copies_as_drawn(book: Book, span: Span, page: PageNumber) {
   spec earlier = book.drawing_or_blank(span.from)
   claim if Motion(book, span) returns motion and motion.marks_on(page) returns marks {
     every entry in marks {
-      if entry.0.is_still(earlier, book.drawing_or_blank(span.to)) {
+      if entry.0.is_exact_copy(earlier, book.drawing_or_blank(span.to)) {
         stroke_of(earlier, entry.0.from) is some(stroke) and entry.1.is_exactly(stroke)
       }
     }
@@ -201,7 +201,7 @@ pub fn Motion.marks_on(self, page: PageNumber) -> List<(Link, Mark)> {
   // A part that has no swing, and no change of ink, is shown just as it starts.
   claim if @span.from < page < @span.to {
     every entry in result {
-      any part in @parts { part.link == entry.0 and part.is_shown_still_by(entry.1) }
+      any part in @parts { part.link == entry.0 and part.is_shown_as_drawn_by(entry.1) }
     }
   }
 
@@ -218,7 +218,7 @@ pub fn Motion.marks_on(self, page: PageNumber) -> List<(Link, Mark)> {
   marks
 }
 
-spec fn Part.is_shown_still_by(self, mark: Mark) -> Bool {
+spec fn Part.is_shown_as_drawn_by(self, mark: Mark) -> Bool {
   every stroke: Stroke {
     if @swing is none and @from.is_exactly(stroke) and @to.is_exactly(stroke) {
       mark.is_exactly(stroke)

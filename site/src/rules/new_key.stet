@@ -87,7 +87,7 @@ pub fn make_key(edit book: Book, page: PageNumber) {
   book.put_by_hand(Span { from: span.from, to: page }, if is_early { near_half } else { far_half })
   book.put_by_hand(Span { from: page, to: span.to }, if is_early { far_half } else { near_half })
 
-  // The book holds what was just put in it.
+  // The book has what was just put in it.
   spec made = book.drawing_or_blank(page)
   prove identical(made.strokes, caught_on(page, nearer, motion).strokes)
   prove identical(book.drawing_or_blank(span.from), old book.drawing_or_blank(span.from))

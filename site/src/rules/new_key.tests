@@ -67,7 +67,7 @@ test "a fading stroke that a new key keeps stands still on the way to its own dr
   }
 }
 
-test "a kept stroke and a paired one don't trade partners that are twins" {
+test "a kept stroke and a paired one don't trade partners that are exact copies" {
   var book = with_choices(posts([0, 1]), posts([0, 0]), [(0, none)])
   make_key(edit book, 7)
   expect Motion(book, Span { from: 7, to: 13 }).pairing.links == [pair(0, 0), pair(1, 1)]

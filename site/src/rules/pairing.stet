@@ -61,7 +61,7 @@ pub spec fn Link.has_one_bearing(self, earlier: Drawing, later: Drawing) -> Bool
 }
 
 // Whether it pairs a stroke with an exact copy.
-pub spec fn Link.is_still(self, earlier: Drawing, later: Drawing) -> Bool {
+pub spec fn Link.is_exact_copy(self, earlier: Drawing, later: Drawing) -> Bool {
   self is Link { from: some(from), to: some(to) }
     and earlier.strokes.has(from)
     and earlier.strokes.get(from) == later.strokes.get(to)
@@ -69,7 +69,7 @@ pub spec fn Link.is_still(self, earlier: Drawing, later: Drawing) -> Bool {
 
 // Whether it can be made with no search, however unlike its strokes score.
 pub spec fn Link.is_foregone(self, earlier: Drawing, later: Drawing, by_hand: [Link]) -> Bool {
-  by_hand.has(self) or @is_remembered(earlier, later) or @is_still(earlier, later)
+  by_hand.has(self) or @is_remembered(earlier, later) or @is_exact_copy(earlier, later)
 }
 
 pub type Pairing { pub readonly links: List<Link> }
@@ -103,12 +103,7 @@ pub spec fn Pairing.remembers(self, earlier: Drawing, later: Drawing, by_hand: [
 
 // A stroke and its exact copy are paired, unless the hand, a remembered pair or another such copy
 // has taken one of them.
-pub spec fn Pairing.keeps_copies_still(
-  self,
-  earlier: Drawing,
-  later: Drawing,
-  by_hand: [Link],
-) -> Bool {
+pub spec fn Pairing.pairs_copies(self, earlier: Drawing, later: Drawing, by_hand: [Link]) -> Bool {
   every from, stroke in earlier.strokes {
     every to, other in later.strokes {
       stroke != other or any link in @links {
@@ -274,7 +269,7 @@ pub fn foregone(earlier: Drawing, later: Drawing, by_hand: Pairing) -> Pairing {
   }
 
   claim result.remembers(earlier, later, by_hand.links)
-  claim result.keeps_copies_still(earlier, later, by_hand.links)
+  claim result.pairs_copies(earlier, later, by_hand.links)
   claim every link in result.links {
     link.fits(earlier, later) and link.is_foregone(earlier, later, by_hand.links)
   }
@@ -304,7 +299,7 @@ fn remembered(earlier: Drawing, later: Drawing) -> Pairing {
 
     to = later.stroke_from(origin) else continue
 
-    // Neither drawing holds a stroke twice, so both of these are free.
+    // Neither drawing has a stroke twice, so both of these are free.
     prove every link in pairing.links { link.from != from and link.to != to }
     pairing.offer(Link { from, to })
   }
@@ -313,7 +308,10 @@ fn remembered(earlier: Drawing, later: Drawing) -> Pairing {
 }
 
 fn copies(earlier: Drawing, later: Drawing) -> List<Link> {
-  claim every link in result { link.fits(earlier, later) and link.is_still(earlier, later) }
+  claim every link in result {
+    link.fits(earlier, later) and link.is_exact_copy(earlier, later)
+  }
+
   claim every from, stroke in earlier.strokes {
     every to, other in later.strokes { stroke != other or result.has(Link { from, to }) }
   }

@@ -80,12 +80,12 @@ fn expect_moved_as_one(before: [Stroke], after: [Stroke], ids: [Int], slack: F64
 }
 
 test "no drag bends a piece, takes one of its strokes off the paper, or moves any other" (
-  held: Sketch,
+  gripped: Sketch,
   others: List<(Bool, Sketch)>,
   is_at_tip: Bool,
   target: (Across, Down),
 ) {
-  strokes = sketched(others.map(other => other.1) + [held])
+  strokes = sketched(others.map(other => other.1) + [gripped])
   gathered = List.filled_by(strokes.size, id => id).filter(id => others.get(id)?.0 else true)
   line = strokes[others.size].line()
   from = if is_at_tip { line[0] } else { line[0].toward(line[1], 0.5) }
@@ -98,7 +98,7 @@ test "no drag bends a piece, takes one of its strokes off the paper, or moves an
 
 type Near = Int where 300 <= it <= 500
 
-test "away from the edge, the held stroke lands just where it would have alone" (
+test "away from the edge, the gripped stroke lands just where it would have alone" (
   ends: [(Near, Near); 2],
   is_at_tip: Bool,
   target: (Near, Near),

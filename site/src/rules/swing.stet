@@ -116,13 +116,13 @@ pub fn Swing.line_at(self, share: F64) -> Line {
     line.push(tip)
   }
 
-  @hold_ends(edit line, share)
+  @keep_gap(edit line, share)
   shift = @from[@pivot].toward(@to[@pivot], share).minus(line[@pivot])
   line.map(point => point.plus(shift))
 }
 
 // If the ends lie the same way in both drawings, as a loop's or a smile's do, they mustn't part.
-fn Swing.hold_ends(self, edit line: List<Vector>, share: F64) {
+fn Swing.keep_gap(self, edit line: List<Vector>, share: F64) {
   last = @bones.size
   (before, after) = (@from[last].minus(@from[0]), @to[last].minus(@to[0]))
   if before.distance(after) > 0.3 * length_of(@from) { return }

@@ -86,13 +86,13 @@ pub fn trace_all() {
 
 pub fn turn_round() {
   piece = piece_of(flipbook.drawing, gathering.ids)
-  put_and_hold(turned_round(flipbook.drawing, piece), copy gathering.ids)
+  put_and_gather(turned_round(flipbook.drawing, piece), copy gathering.ids)
 }
 
-// Any change to the book lets go of what's gathered, so this takes hold again afterward.
-fn put_and_hold(drawing: Drawing, ids: Set<StrokeId>) {
+// Any change to the book lets go of what's gathered, so this gathers again afterward.
+fn put_and_gather(drawing: Drawing, ids: Set<StrokeId>) {
   flipbook.put_drawing(drawing)
-  gathering.hold(ids)
+  gathering.gather(ids)
 }
 
 pub fn put_down(pointer: Int, spot: Vector, wobble: F64) {
@@ -132,7 +132,7 @@ pub fn move_to(pointer: Int, spot: Vector) {
 
 pub fn lift(pointer: Int) {
   if is_pressing(pointer) and @press.take() is some(press) {
-    put_and_hold(press.gesture.outcome(), press.gesture.gathers(gathering.ids))
+    put_and_gather(press.gesture.outcome(), press.gesture.gathers(gathering.ids))
   }
 }
 

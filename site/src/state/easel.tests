@@ -4,7 +4,7 @@ import ../visitor { click_all, drag, paths, paths_of, rows, traced_statue }
 
 with test_tabs
 
-test "tracing again gives a posed arm no twin, and brings it back once it's erased" {
+test "tracing again doesn't double a posed arm, and brings it back once it's erased" {
   tab = traced_statue()
   drag(tab, [(480, 310), (330, 160)])
   posed = paths(tab)

@@ -3,5 +3,5 @@ import ../rules/drawing { StrokeId }
 
 pub var ids = Set<StrokeId>()
 
-pub fn hold(chosen: Set<StrokeId>) { @ids = chosen }
+pub fn gather(chosen: Set<StrokeId>) { @ids = chosen }
 pub fn let_go() { @ids.clear() }

@@ -83,7 +83,7 @@ test "a pairing made by hand runs on through a page that's made a key, which can
 
 test "strokes can be picked in the drawings, where partners share a color" {
   tab = open_bench()
-  (left, right) = (css(".earlier .piece:first-of-type"), css(".later .piece:first-of-type"))
+  (left, right) = (css(".earlier .stroke:first-of-type"), css(".later .stroke:first-of-type"))
   expect tab.attribute(left, "style") != tab.attribute(right, "style")
   tab.click(left)
   tab.click(right)
@@ -95,9 +95,9 @@ test "after a pick, the keyboard still shows which stroke it has got to" {
   tab = open_bench()
   tab.press_in("Stroke 1 on page 1", "enter")
   tab.focus("Stroke 1 on page 13")
-  expect tab.count(css(".later .piece.lit:first-of-type")) == 1
+  expect tab.count(css(".later .stroke.lit:first-of-type")) == 1
   tab.focus("Let it fade")
-  expect tab.count(css(".later .piece.lit:first-of-type")) == 0
+  expect tab.count(css(".later .stroke.lit:first-of-type")) == 0
 }
 
 test "whatever is picked, each stroke lights up when its button has the focus" {
@@ -107,7 +107,7 @@ test "whatever is picked, each stroke lights up when its button has the focus" {
   for (sheet, page) in [("earlier", 1), ("later", 13)] {
     for number in [1, 2] {
       tab.focus("Stroke {number} on page {page}")
-      expect tab.count(css(".{sheet} .piece.lit:nth-of-type({number})")) == 1
+      expect tab.count(css(".{sheet} .stroke.lit:nth-of-type({number})")) == 1
     }
   }
 }
@@ -219,8 +219,9 @@ test "each sheet shows its own drawing, and partners have the same number" {
   later = [through([(500, 100), (560, 290)]), through([(100, 100), (40, 290)])]
   tab = open_with([earlier, later])
   tab.click("Fix pairings")
-  expect tab.attribute(css(".earlier .piece:first-of-type .rim"), "d") == "M100,100L100,100 100,300"
-  expect tab.attribute(css(".later .piece:first-of-type .rim"), "d") == "M500,100L500,100 560,290"
+  expect tab.attribute(css(".earlier .stroke:first-of-type .rim"), "d")
+    == "M100,100L100,100 100,300"
+  expect tab.attribute(css(".later .stroke:first-of-type .rim"), "d") == "M500,100L500,100 560,290"
   expect tab.texts(css(".earlier text")) == ["1", "2"]
     and tab.texts(css(".later text")) == ["2", "1"]
 }

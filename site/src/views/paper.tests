@@ -173,7 +173,7 @@ test "tracing copies a stroke of the guide exactly, and only once" {
   expect paths(tab) == ["M100,700L100,700 500,700", "M300,100L300,100"]
 }
 
-test "a limb swings when it's held by an end, and slides when it's held by the middle" {
+test "a limb swings when it's gripped by an end, and slides when it's gripped by the middle" {
   tab = open_with([[through([(300, 300), (500, 300)])]])
   tab.click("Pose")
   drag(tab, [(490, 300), (300, 50)])

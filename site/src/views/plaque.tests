@@ -121,8 +121,8 @@ test "automatic pairs run on through a new key as if made by hand, and outlast P
   make_key_on(tab, 4)
 
   // These are the middles of the two strokes.
-  held: (Int, Int)? = each(none, (500, 484), (347, 527))
-  if held is some((x, y)) {
+  gripped: (Int, Int)? = each(none, (500, 484), (347, 527))
+  if gripped is some((x, y)) {
     before = paths(tab)
     tab.click("Pose")
     drag(tab, [(x, y), (x + 400, y - 300)])

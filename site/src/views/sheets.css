@@ -3,14 +3,14 @@
 figcaption { position: absolute; top: 6px; left: 12px; margin: 0; color: var(--ink); font-weight: 600; pointer-events: none; }
 
 path { fill: none; }
-.piece { cursor: pointer; }
+.stroke { cursor: pointer; }
 .halo { stroke: transparent; }
 .rim { stroke: oklch(0.48 0.16 var(--hue)); }
 .core { stroke: oklch(0.82 0.13 var(--hue)); }
 .fading .rim { stroke: #9b978c; }
 .fading .core { stroke: #e4dfd2; }
-.lit .halo, .piece:hover .halo { stroke: #2b2a3355; }
-.piece.picked .halo { stroke: var(--ink); }
+.lit .halo, .stroke:hover .halo { stroke: #2b2a3355; }
+.stroke.picked .halo { stroke: var(--ink); }
 
 text {
   fill: var(--ink);

@@ -35,20 +35,20 @@ pub view Sheet(motion: Motion, side: Side) {
       for id, stroke in @drawing.strokes key id {
         end = side.end(id)
         link = motion.pairing.links.first_where(other => other.shares_stroke(end)) else continue
-        <Piece stroke={stroke} end={end} link={link}/>
+        <SheetStroke stroke={stroke} end={end} link={link}/>
       }
     </svg>
   </figure>
 }
 
-view Piece(stroke: Stroke, end: Link, link: Link) {
+view SheetStroke(stroke: Stroke, end: Link, link: Link) {
   live path = path_of(stroke.line())
   live middle = resample(stroke.line(), 2)[1]
 
   // This is for the pointer. The keyboard picks the same strokes from the list.
   <g
     role="presentation"
-    class="piece"
+    class="stroke"
     class.fading={not link.is_pair()}
     class.lit={is_lit(link) or workbench.hovered == end}
     class.picked={workbench.picked == end}
