@@ -1,20 +1,31 @@
-// Where one stroke could hang from another, and how firmly.
+// The rule "Joints" in README.md: where one stroke could hang from another, and how firmly.
 import ./lasso { is_inside }
 import ./profile { profile_steps }
 import ./stroke { Point, Points }
-import ./swing { Swing, planted_slack }
+import ./swing { Swing }
 import ./vector { Vector }
 
-// The widest gap between two strokes' ink that still counts as a joint.
-pub const widest_joint = 45.0
+part outline
 
-// Rounding to the grid may leave a joint this far out.
+// The widest gap between two strokes' ink that still counts as a joint.
+const widest_joint = 45.0
+
+// A stroke that was carried may slip by a third of the way that it moved, and rounding to the grid
+// may leave it a little farther out.
+const travel_per_slip = 3.0
 const rounding_slack = 3.0
+
+// A joint's looseness is its slip, and a tenth of the way across it. It's the slip that shows on
+// the pages between, so that counts for far more.
+const gap_per_looseness = 10.0
+
+// A joint is firm if it's less loose than this. A long move is drawn less exactly, so the limit
+// grows to a quarter of the way that the stroke drifted.
+const least_firm_limit = 20.0
+const drift_per_firm_limit = 4.0
 
 // The point `step` of a limb hangs from the point `host_step` of its host.
 pub data Joint { step: Int, host_step: Int, looseness: F64 = 0.0 }
-
-const start_to_start = Joint { step: 0, host_step: 0 }
 
 // The way across it from the host, in each drawing.
 pub fn Joint.gaps(self, limb: Swing, host: Swing) -> (Vector, Vector) {
@@ -29,39 +40,24 @@ fn Joint.slip(self, limb: Swing, host: Swing) -> F64 {
 
 // Whether the host accounts for most of the way that the limb's point went.
 pub fn Joint.has_carried(self, limb: Swing, host: Swing) -> Bool {
-  @slip(limb, host) < limb.shift_of(@step).length() / 3.0 + rounding_slack
+  @slip(limb, host) < limb.shift_of(@step).length() / travel_per_slip + rounding_slack
 }
 
-// Any joint of this stroke's that's less loose is a firm one. A long move is drawn less exactly.
-pub fn firm_limit(swing: Swing) -> F64 { max(planted_slack, swing.drift() / 4.0) }
+// Any joint of this stroke's that's less loose is a firm one.
+pub fn firm_limit(swing: Swing) -> F64 {
+  max(least_firm_limit, swing.drift() / drift_per_firm_limit)
+}
 
 // Two strokes touch if their middles come nearer than this.
 pub fn reach_between(one: Swing, other: Swing) -> F64 {
   (one.width + other.width) / 2.0 + widest_joint
 }
 
-// What's drawn inside an outline is joined to it, however far it is from the ink.
 pub fn joint_between(limb: Swing, host: Swing) -> Joint? {
-  if not is_drawn_in(limb, host) and not is_drawn_in(host, limb) {
-    return touching_joint(limb, host)
-  }
-
-  Joint { ..start_to_start, looseness: start_to_start.slip(limb, host) }
+  outline_joint(limb, host) else touching_joint(limb, host)
 }
 
-// Whether a stroke's ends are inside an outline that's closed or nearly so, and it went with that.
-fn is_drawn_in(detail: Swing, outline: Swing) -> Bool {
-  (start, end) = (outline.from[0], outline.from[outline.from.size - 1])
-  tips = [detail.from[0], detail.from[detail.from.size - 1]]
-  if start.distance(end) >= outline.length / 4.0 { return false }
-  if tips.any(tip => tip.distance(start) > outline.length) { return false }
-  if start_to_start.slip(detail, outline) >= firm_limit(detail) { return false }
-  border: Points = outline.from.map(Point.nearest)
-  tips.all(tip => is_inside(Point.nearest(tip), border))
-}
-
-// Looks where an end of either stroke is near the same part of the other in both drawings. It's a
-// joint's slip that shows on the pages between, so that counts for far more than its width.
+// Looks where an end of either stroke is near the same part of the other in both drawings.
 fn touching_joint(limb: Swing, host: Swing) -> Joint? {
   reach = reach_between(limb, host)
   if limb.from[0].distance(host.from[0]) > limb.length + host.length + reach { return none }
@@ -73,8 +69,8 @@ fn touching_joint(limb: Swing, host: Swing) -> Joint? {
         host_step = ends.1 * (host.from.size - 1) / profile_steps
         before = limb.from[step].distance(host.from[host_step])
         distance = max(before, limb.to[step].distance(host.to[host_step]))
-        if distance >= reach or distance / 10.0 >= least { continue }
-        looseness = distance / 10.0 + Joint { step, host_step }.slip(limb, host)
+        if distance >= reach or distance / gap_per_looseness >= least { continue }
+        looseness = distance / gap_per_looseness + Joint { step, host_step }.slip(limb, host)
         if looseness < least {
           (best, least) = (Joint { step, host_step, looseness }, looseness)
         }

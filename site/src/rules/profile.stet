@@ -8,6 +8,15 @@ pub const profile_steps = 16
 // Two strokes touch if the gap between their ink is no wider than this.
 const touching_gap = 14.0
 
+// A loop's ends are nearer together than this share of its length. A loop may be read from any of
+// its points, which draws ink across its gap. So it has to be more tightly closed than the outlines
+// of outline.stet, which only surround things.
+const widest_loop_gap = 0.15
+
+// A shaky tap can end where it began too, but it's too short to have a hole in it. A loop is longer
+// than this many widths of its brush.
+const least_loop_widths = 3.0
+
 pub data Profile {
   id: StrokeId,
   points: Line,
@@ -31,9 +40,9 @@ pub fn Profile.new(id: StrokeId, stroke: Stroke) -> Profile {
 pub fn Profile.start(self) -> Vector { @points[0] }
 pub fn Profile.end(self) -> Vector { @points[profile_steps] }
 
-// A shaky tap can end where it began too, but it has no hole in it.
 pub fn Profile.is_loop(self) -> Bool {
-  @length > @brush.width * 3.0 and @start().distance(@end()) < @length * 0.15
+  @length > @brush.width * least_loop_widths
+    and @start().distance(@end()) < @length * widest_loop_gap
 }
 
 fn Profile.is_touched(self, tip: Vector, brush: Brush) -> Bool {

@@ -1,7 +1,10 @@
 // A statue that steps has no still point to go by, so it goes by whatever was only slid.
-import ./joint { joint_between, widest_joint }
+import ./joint { joint_between }
 import ./swing { Swing }
 import ./vector { Line, Vector }
+
+// A stroke is a leg if it comes nearer than this to the level of its figure's lowest point.
+const leg_clearance = 45.0
 
 // Sorts the strokes that move into groups that hold together by their joints.
 pub fn figures_in(swings: [Swing]) -> List<List<Int>> {
@@ -27,7 +30,7 @@ pub fn figures_in(swings: [Swing]) -> List<List<Int>> {
 pub fn stride_of(figure: [Swing]) -> Vector? {
   torso = try figure.max_by(swing => (swing.width, swing.length))
   ground = try figure.map(depth_of).max()
-  legs = figure.filter(swing => depth_of(swing) > ground - widest_joint)
+  legs = figure.filter(swing => depth_of(swing) > ground - leg_clearance)
   if legs.any(leg => leg.is_planted() and leg.slide() is none) { return none }
   torso.slide() else legs.sorted_by(depth_of).filter_map(leg => leg.slide()).last()
 }

@@ -1,11 +1,20 @@
 // What keeps a moving stroke on its own course, so that it isn't dragged by one that it touches.
-import ./joint { Joint, firm_limit, joint_between, reach_between, widest_joint }
+import ./joint { Joint, firm_limit, joint_between, reach_between }
 import ./stride { figures_in, stride_of }
-import ./swing { Swing, planted_slack }
+import ./swing { Swing }
 import ./vector { Vector }
 
 // An end that moves less than this stays put, even with nothing to rest on.
 const pin_slack = 6.0
+
+// Two sockets that are nearer together than this are on the same part of a torso.
+const shared_socket_gap = 45.0
+
+// Two strokes were slid just as far if their slides differ by less than this.
+const stride_slack = 20.0
+
+// A dot rides on a stroke if its joint to that is firmer by this much than the other way round.
+const riding_margin = 20.0
 
 // These go from the best trunk to the worst.
 pub type Support =
@@ -51,7 +60,7 @@ pub fn supports_of(swings: [Swing], copies: [Swing]) -> List<Support> {
     if figure.any(index => supports[index] is :fixed | :socketed | :pinned) { continue }
     stride = stride_of(figure.map(index => swings[index])) else continue
     for index in figure {
-      if swings[index].slide() is some(own) and own.distance(stride) < planted_slack {
+      if swings[index].slide() is some(own) and own.distance(stride) < stride_slack {
         supports[index] = :fixed
       } else if swings[index].is_planted() {
         // The step has only happened to bring it back to where it was.
@@ -67,7 +76,7 @@ fn support_of(swing: Swing, all: [Swing], still: [Swing], sockets: [Vector]) -> 
   if swing.stands_still() { return :fixed }
   if socket_of(swing, still) is some(own) {
     // Limbs from one part of a torso go their own ways, even if their hands meet.
-    is_shared = sockets.count(other => other.distance(own) < widest_joint) > 1
+    is_shared = sockets.count(other => other.distance(own) < shared_socket_gap) > 1
     return if is_shared { :fixed } else { :socketed }
   }
 
@@ -86,7 +95,7 @@ fn support_of(swing: Swing, all: [Swing], still: [Swing], sockets: [Vector]) -> 
 fn rides_on(dot: Swing, host: Swing) -> Bool {
   own = joint_between(dot, host) else return false
   opposite = joint_between(host, dot) else return false
-  own.looseness < firm_limit(dot) and own.looseness + planted_slack < opposite.looseness
+  own.looseness < firm_limit(dot) and own.looseness + riding_margin < opposite.looseness
 }
 
 // The spot on a still stroke that a limb swings from. Of those near its pivot, the likeliest torso

@@ -9,10 +9,14 @@ const bone_length = 5.0
 const most_bones_per_step = 32
 
 // A point that moves less than this was meant to stand still.
-pub const planted_slack = 20.0
+const planted_slack = 20.0
 
 // A stroke that turns by less than this, about 15 degrees, was only slid.
 const least_turn = 0.26
+
+// The gap between a stroke's ends is kept if it changes by no more than this share of the stroke's
+// length. One that changes more is a limb that bends or swings, and is left to its bones.
+const most_kept_gap_change = 0.3
 
 type Bone { from_length: F64, to_length: F64, angle: F64, turn: F64 }
 
@@ -125,7 +129,7 @@ pub fn Swing.line_at(self, share: F64) -> Line {
 fn Swing.keep_gap(self, edit line: List<Vector>, share: F64) {
   last = @bones.size
   (before, after) = (@from[last].minus(@from[0]), @to[last].minus(@to[0]))
-  if before.distance(after) > 0.3 * length_of(@from) { return }
+  if before.distance(after) > most_kept_gap_change * length_of(@from) { return }
 
   // The gap in an outline that's swung turns with it, or the outline would pinch.
   turn = if before.turned(@turn).distance(after) < before.distance(after) { @turn } else { 0.0 }
