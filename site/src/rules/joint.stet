@@ -54,7 +54,8 @@ pub fn reach_between(one: Swing, other: Swing) -> F64 {
 }
 
 pub fn joint_between(limb: Swing, host: Swing) -> Joint? {
-  outline_joint(limb, host) else touching_joint(limb, host)
+  if is_drawn_in(limb, host) or is_drawn_in(host, limb) { return outline_joint(limb, host) }
+  touching_joint(limb, host)
 }
 
 // Looks where an end of either stroke is near the same part of the other in both drawings.

@@ -10,8 +10,7 @@ const widest_opening = 0.25
 const start_to_start = Joint { step: 0, host_step: 0 }
 
 // Either stroke may be the outline.
-fn outline_joint(limb: Swing, host: Swing) -> Joint? {
-  if not is_drawn_in(limb, host) and not is_drawn_in(host, limb) { return none }
+fn outline_joint(limb: Swing, host: Swing) -> Joint {
   Joint { ..start_to_start, looseness: start_to_start.slip(limb, host) }
 }
 

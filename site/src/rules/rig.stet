@@ -1,5 +1,12 @@
 // Strokes that are joined in both drawings stay together in between. So a forearm follows the elbow
 // round, and a face goes with its head, though nobody said what belongs to what.
+//
+// Each of README.md's four joint rules has a file:
+// - "Joints" is joint.stet.
+// - "A still torso" is torso.stet.
+// - "A step" is stride.stet.
+// - "An outline" is outline.stet.
+// support.stet weighs them for each stroke, and this file hangs the strokes from each other.
 import ./joint { Joint, joint_between }
 import ./support { Support, supports_of }
 import ./swing { Swing }
@@ -30,8 +37,7 @@ pub fn Rig.new(take swings: List<Swing>, copies: [Swing] = []) -> Rig {
         continue
       }
 
-      stretches = support != :free and limb.is_planted() and limb.is_far_from_pivot(joint.step)
-      firmest[index] = Hanging { index, host, joint, stretches }
+      firmest[index] = Hanging { index, host, joint, stretches: support.stretches(joint, limb) }
       looseness[index] = joint.looseness
     }
   }
@@ -43,7 +49,7 @@ pub fn Rig.new(take swings: List<Swing>, copies: [Swing] = []) -> Rig {
 fn trunks_first(swings: [Swing], supports: [Support]) -> List<Int> {
   List.filled_by(swings.size, index => index).sorted_by(index => {
     swing = swings[index]
-    (Int(supports[index]), not swing.is_planted(), -swing.width, swing.turn.abs())
+    (supports[index].rank, not swing.is_planted(), -swing.width, swing.turn.abs())
   })
 }
 
