@@ -1,7 +1,7 @@
 // A stroke that's being posed. Gripped near an end, it swings about the other end. Gripped anywhere
 // else, it slides.
 import ./drawing { Drawing, StrokeId }
-import ./piece { dragged, is_detail, is_posed, keeps_distances, loses_none, moves_as_one, piece_of }
+import ./piece { Turn, dragged, is_posed, keeps_distances, loses_none, moves_as_one, piece_of }
 import ./sight { on_paper, way_into_sight }
 import ./stroke { Stroke }
 import ./vector { Vector, unwind }
@@ -39,6 +39,13 @@ fn hinge_of(stroke: Stroke, spot: Vector) -> Vector? {
   if reach > stroke.brush.width / 2.0 + 20.0 and is_at_tip { ends[1] } else { none }
 }
 
+// A piece and a lone stroke are given the same turn and the same slide. They differ at the paper's
+// edge:
+// - A piece slides back or stops short until each of its strokes is in sight. So a gathered head
+//   goes only as far as its eye can.
+// - A lone stroke slides back until it's in sight itself. Its details may be left off the paper.
+// A piece also slides by whole steps of the grid, and stops at the grid's end, to keep its shape.
+// Each of a lone stroke's points just goes to the nearest one on the grid.
 pub fn Grip.pull(self, edit drawing: Drawing, spot: Vector) {
   claim is_posed(old drawing, drawing, @ids) and identical(drawing.bearings, old drawing.bearings)
 
@@ -49,27 +56,28 @@ pub fn Grip.pull(self, edit drawing: Drawing, spot: Vector) {
       and (@hinge is not none or keeps_distances(old drawing, drawing, @ids))
   }
 
-  target = on_paper(spot)
+  (turn, slide) = @drag_to(on_paper(spot))
   if @is_piece {
-    drawing = match @hinge {
-      some(hinge) => dragged(drawing, @ids, :swing(hinge, @angle_to(target, hinge)), Vector {})
-      none => dragged(drawing, @ids, :straight, target.minus(@start))
-    }
-
-    return
-  }
-
-  back = way_into_sight(@gripped.line().map(point => @carry(point, target)), @gripped.brush)
-  for id in @ids {
-    stroke = drawing.strokes.get(id) else continue
-    posed = stroke.along(stroke.line().map(point => @carry(point, target).plus(back)))
-    drawing.reshape(id, posed)
+    drawing = dragged(drawing, @ids, turn, slide)
+  } else {
+    @drag_alone(edit drawing, turn, slide)
   }
 }
 
-fn Grip.carry(self, point: Vector, target: Vector) -> Vector {
-  hinge = @hinge else return point.plus(target.minus(@start))
-  hinge.plus(point.minus(hinge).turned(@angle_to(target, hinge)))
+// The turn and the slide that take the grip to a target.
+fn Grip.drag_to(self, target: Vector) -> (Turn, Vector) {
+  hinge = @hinge else return (:straight, target.minus(@start))
+  (:swing(hinge, @angle_to(target, hinge)), Vector {})
+}
+
+fn Grip.drag_alone(self, edit drawing: Drawing, turn: Turn, slide: Vector) {
+  line = @gripped.line().map(point => turn.carry(point).plus(slide))
+  back = way_into_sight(line, @gripped.brush)
+  for id in @ids {
+    stroke = drawing.strokes.get(id) else continue
+    posed = stroke.along(stroke.line().map(point => turn.carry(point).plus(slide).plus(back)))
+    drawing.reshape(id, posed)
+  }
 }
 
 // This goes the shorter way round, which matters to a piece that has to stop short.

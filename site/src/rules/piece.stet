@@ -33,6 +33,14 @@ pub fn is_detail(drawing: Drawing, id: StrokeId, host: StrokeId) -> Bool {
 
 pub type Turn = straight | swing(hinge: Vector, angle: F64) | mirror
 
+pub fn Turn.carry(self, point: Vector) -> Vector {
+  match self {
+    :straight => point
+    :swing(hinge, angle) => hinge.plus(point.minus(hinge).turned(angle))
+    :mirror => Vector { ..point, x: -point.x }
+  }
+}
+
 // This is far more than the grid is wide, so a move that's cut down to it still isn't allowed.
 const most_steps = 1_000_000
 type Steps = Int where -most_steps <= it <= most_steps
@@ -48,11 +56,12 @@ fn whole(number: F64) -> Steps { number.round().to_int_clamped(-most_steps, most
 
 // It's none if the point would leave the grid, where holding it back would squash the piece.
 fn Move.carry(self, point: Point) -> Point? {
+  // Only a swing needs rounding. Whole numbers are quicker for the others, and plainly exact.
   (x, y): (Int, Int) = match @turn {
     :straight => (point.x, point.y)
     :mirror => (-point.x, point.y)
-    :swing(hinge, angle) => {
-      swung = hinge.plus(point.vector().minus(hinge).turned(angle))
+    :swing(_, _) => {
+      swung = @turn.carry(point.vector())
       (whole(swung.x), whole(swung.y))
     }
   }
@@ -148,7 +157,7 @@ fn moved(drawing: Drawing, ids: [StrokeId], move: Move) -> Drawing? {
     }
   }
 
-  var now = drawing
+  var now = copy drawing
   for id in ids {
     was = drawing.strokes.get(id) else continue
     stroke = try move.carry_stroke(was)
@@ -214,7 +223,7 @@ fn way_back(drawing: Drawing, ids: [StrokeId], move: Move) -> Vector? {
 fn farthest_allowed(drawing: Drawing, ids: [StrokeId], move_at: fn(F64) -> Move) -> Drawing {
   claim moves_as_one(drawing, result, ids)
 
-  var best = drawing, low = 0.0, high = 1.0
+  var best = copy drawing, low = 0.0, high = 1.0
 
   // Staying put is a move too.
   prove is_carried(drawing, drawing, ids, Move { turn: :straight, x: 0, y: 0 })
