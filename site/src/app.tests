@@ -1,6 +1,6 @@
-import test_tabs { css, open_tab }
+import test_tabs { becomes_true, css, open_tab }
 import ./rules/sketches { through }
-import ./visitor { counter, flip_to, open_with, paths, rolling_ball }
+import ./visitor { counter, drag, expect_runs, flip_to, open_with, paths, rolling_ball }
 
 with test_tabs
 
@@ -8,6 +8,21 @@ test "a first visit opens the sample" {
   tab = open_tab("/")
   expect counter(tab) == "Page 1 of 49" and paths(tab).size == 17
   expect tab.texts(css(".key")) == ["1", "13", "25", "37", "49"]
+}
+
+test "README.md's first animation works as it's shown there" {
+  tab = open_tab("/")
+  tab.click("Start your own")
+  drag(tab, [(600, 400), (800, 400)])
+  tab.click("Turn the page")
+  expect counter(tab) == "Page 13 of 13"
+  expect paths(tab, group: "#guide") == ["M600,400L600,400 800,400"]
+
+  drag(tab, [(600, 400), (600, 200)])
+  flip_to(tab, 7)
+  expect_runs(tab, 1, (600, 400), (741, 259))
+  tab.click("Play")
+  expect becomes_true(10s, () => paths(tab) == ["M600,400L600,400 600,200"])
 }
 
 test "the strip and the slider open key drawings and the pages between" {
